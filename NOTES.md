@@ -1,0 +1,35 @@
+# Notes
+
+## Open questions
+The brief leaves these open. Each says what the app does until the owner decides otherwise.
+
+- **Does a vote have to wait for everyone?** No, since one helper who is away would hold it up for good. The owner is told who hasn't voted, and may close it anyway. A vote that nobody has voted in can't be closed, so no dish earns thirty days from a 0–0 tie.
+- **When do the thirty days end?** Thirty times 24 hours after the vote is closed, so the app shows a time with the date.
+- **Does a challenger that wins get thirty days too?** No. The brief gives them to "a dish that survives", so a newcomer can be challenged at once, and its win isn't a defense.
+- **May a dish that lost try again?** Yes, at any time, and it keeps its record.
+
+## Rules that always hold
+1. Once the owner has opened the menu, it never changes size.
+2. From then on, a dish gets on only by beating the dish that it named, and takes that dish's number. A dish comes off only by losing.
+3. A challenger wins only with more votes than the incumbent. A tie keeps the incumbent.
+4. A dish that survives can't be challenged for thirty days.
+5. A dish is in only one open challenge, on either side, even when two people propose at the same moment.
+6. A challenge sets a dish that's off the menu against one that's on it, in the name of whoever proposed it. Its dishes never change.
+7. Nobody votes before the tasting or after the close. Everyone has one vote, which only they can cast or change.
+8. Only an owner closes a vote. The result is the count of its ballots, and is never changed or removed.
+9. A challenge that has been tasted can't be withdrawn.
+10. No two dishes have the same name, and no dish is renamed, since that would change the menu with no vote.
+11. Nobody is shown another person's ballot, and nobody is shown the score before the close, not even an owner.
+
+## Other rules
+Each kind of person may also do all that's listed above them.
+
+| Who | May |
+|-|-|
+| A visitor | See the menu, and every dish with its record, its scores and when it can be challenged. They see no person's name, pitch or note |
+| A helper | See the challenges and who has voted. Propose, vote and write tasting notes. Move the tasting of their own proposal, or withdraw it |
+| Family | Move any tasting, and say that it has been held, which opens the vote. Edit a dish's price, description and picture. Invite and disable helpers |
+| An owner | Set up and open the menu, edit the signboard, withdraw any proposal, close votes and give roles |
+
+- Nobody joins without an invitation, since every account is a vote.
+- Dates and times are Singapore's, wherever the reader is.
