@@ -11,7 +11,6 @@ import ./people { invited }
 test "each route keeps users apart" with scenarios {
   set_time_limit(5m)
   access_test.run(play, set_up_users, [
-    :shared("/_calls/account/join"),
     :shared("/_calls/reset/*"),
     :shared("/_calls/menu/*"),
   ])
@@ -20,7 +19,7 @@ test "each route keeps users apart" with scenarios {
 // The test above lets a `:shared` route send anything. This one plays a scene twice, changing only
 // a secret, and fails if any route then sends an outsider something different. Copy it for each
 // thing that your app hides, such as a private title or a bid.
-test "only staff can tell what a member's email address is" with scenarios {
+test "only the family can tell what a helper's email address is" with scenarios {
   set_time_limit(5m)
   two_worlds.run(play, worlds => {
     (owner, (bo, _)) = (signed_in("owner"), invited("bo"))

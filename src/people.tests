@@ -19,7 +19,7 @@ fn id_of(staff: TestClient, name: Str) -> Text {
   copy (everyone.first_where(it => it.email == "{name}@example.com") else panic("not listed")).id
 }
 
-test "an owner invites someone as staff, demotes them, and disables them"
+test "an owner invites someone as family, demotes them, and disables them"
     with scenarios, test_tabs {
   play(() => {
     (office, since) = (signed_in("owner").open_tab("/account"), checkpoint())
@@ -32,14 +32,16 @@ test "an owner invites someone as staff, demotes them, and disables them"
 
     ann = signed_in("ann")
     expect ann.send(Server.people.list()).size == 2
-    office.click("Make ann@example.com helper")
+    office.click("Change ann@example.com")
+    office.click("Make helper")
     expect ann.send(Server.people.list()) fails e and e.kind is :forbidden
-    office.click("Disable ann@example.com")
+    office.click("Change ann@example.com")
+    office.click("Disable")
     expect ann.send(Server.people.list()) fails e and e.kind is :signed_out
   })
 }
 
-test "staff can't give a role, or change their equals or an owner" with scenarios {
+test "family can't give a role, or change their equals or an owner" with scenarios {
   play(() => {
     ((ann, _), _) = (invited("ann", :family), invited("bo", :family))
     inviting = Server.people.invite("cy", "cy@example.com", :family)

@@ -1,4 +1,9 @@
-// The staff's list of accounts. For anyone else the query is refused, and they get the error page.
+// The family's list of accounts. For anyone else the query is refused, and they get the error page.
+import avatar { Avatar }
+import icons { Icon }
+import extra/data_table
+import widgets/menus
+import widgets/toasts
 import ../../src/account
 import ../../src/people { Person }
 import ../../src/roles { Role }
@@ -9,69 +14,88 @@ view PeopleScreen() at "/people" in Shell {
   live me = await Server.account.me()
   live is_owner = @me?.is_owner == true
 
-  <title>"People"</title>
-  <h1>"People"</h1>
-  <ul class="list">
-    for person in @everyone { <PersonRow person={person} is_owner={@is_owner}/> }
-  </ul>
-  <h2>"Invite someone"</h2>
+  <title>"The crew"</title>
+  <hgroup><h1>"The crew"</h1><p>"Everyone who works at the stall has one vote."</p></hgroup>
+  <PeopleTable everyone={@everyone} is_owner={@is_owner}/>
+  <section><h2>"Invite someone"</h2><InviteForm is_owner={@is_owner}/></section>
+}
+
+view PeopleTable(everyone: List<Person>, is_owner: Bool) {
+  live columns = [
+    data_table.column("name", "Name"),
+    data_table.column("email", "Email"),
+    data_table.column("role", "Role"),
+    data_table.actions_column("Changes"),
+  ]
+  live table =
+    data_table.table(everyone, person => person.id, @columns, default_sort: "name", is_paged: false)
+
+  <data_table.Table table={@table} label="The crew">
+    view cell(person, field) {
+      match field {
+        "name" => <span class="row"><Avatar name={person.name}/>{person.name}</span>
+        "role" => <RoleCell person={person}/>
+        "actions" => if person.may_change { <PersonMenu person={person} is_owner={is_owner}/> }
+        else => "{@table.cell_text(person, field)}"
+      }
+    }
+  </data_table.Table>
+}
+
+view RoleCell(person: Person) {
+  <span class="row">
+    {person.role.name}
+    if person.is_invited { <span class="badge warning">"Invited"</span> }
+    if person.is_disabled { <span class="badge">"Disabled"</span> }
+  </span>
+}
+
+view PersonMenu(person: Person, is_owner: Bool) {
+  <menus.Menu aria-label="Change {person.email}" class="ghost icon">
+    view label() { <Icon name={icons.ellipsis}/> }
+    for role in Role.all.filter(it => is_owner and it != person.role) key role {
+      <menus.MenuItem on.click={await Server.people.set_role(person.id, role)}>
+        "Make {role.name}"
+      </menus.MenuItem>
+    }
+    <menus.MenuItem on.click={await Server.people.set_disabled(person.id, not person.is_disabled)}>
+      if person.is_disabled { "Enable" } else { "Disable" }
+    </menus.MenuItem>
+    if person.is_invited {
+      <menus.MenuItem on.click={await Server.people.withdraw(person.id)}>
+        "Withdraw invitation"
+      </menus.MenuItem>
+    }
+  </menus.Menu>
+}
+
+view InviteForm(is_owner: Bool) {
   <form
     class="card"
     on.submit={
       await Server.people.invite(form)
       form.reset()
+      toasts.show("Their invitation is on its way.", kind: :success)
     }
   >
-    <Field label="Their name" name="name" required autocomplete="off"/>
-    <Field label="Their email" name="email" type="email" required autocomplete="off"/>
-    <label>
-      "Their role"
-      <select name="role">
-        for role in Role.all.filter(it => @is_owner or it is :helper) key role {
-          <option value={role}>{role.name}</option>
-        }
-      </select>
-    </label>
-    if @is_owner {
-      <p class="muted">"An owner can demote or disable any other owner, including you."</p>
-    }
-    <button class="primary">"Invite"</button>
-  </form>
-}
-
-view PersonRow(person: Person, is_owner: Bool) {
-  <li tabindex="-1">
-    <div>
-      "{person.name} ({person.email})"
-      <small>
-        {person.role.name}
-        if person.is_invited { ", invited" }
-      </small>
+    <div class="columns">
+      <Field label="Their name" name="name" required autocomplete="off"/>
+      <Field label="Their email" name="email" type="email" required autocomplete="off"/>
+      <label>
+        "Their role"
+        <select name="role">
+          for role in Role.all.filter(it => is_owner or it is :helper) key role {
+            <option value={role}>{role.name}</option>
+          }
+        </select>
+      </label>
     </div>
-    if person.may_change {
-      for role in Role.all.filter(it => is_owner and it != person.role) key role {
-        <button
-          aria-label="Make {person.email} {role.name}"
-          on.click={await Server.people.set_role(person.id, role)}
-        >
-          "Make {role.name}"
-        </button>
-      }
-      verb = if person.is_disabled { "Enable" } else { "Disable" }
-      <button
-        aria-label="{verb} {person.email}"
-        on.click={await Server.people.set_disabled(person.id, not person.is_disabled)}
-      >
-        {verb}
-      </button>
-      if person.is_invited {
-        <button
-          aria-label="Delete {person.email}"
-          on.click={await Server.people.withdraw(person.id)}
-        >
-          "Delete"
-        </button>
-      }
+    if is_owner {
+      <p class="muted">
+        "Helpers propose and vote. Family also run tastings, edit dishes and invite helpers. "
+        "Owners also close votes, and can demote or disable any other owner, including you."
+      </p>
     }
-  </li>
+    <footer><button class="primary">"Invite"</button></footer>
+  </form>
 }
