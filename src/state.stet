@@ -3,7 +3,11 @@
 import server/members
 import server/saved_state
 import server/store
+import ./challenge { Challenge, ChallengeIndexes }
+import ./challenge_rules
 import ./dish { Dish, DishIndexes }
+import ./menu_rules
+import ./place { Place }
 import ./roles { Role }
 
 // A form shows the message that follows each `where`.
@@ -14,9 +18,25 @@ pub type State {
   // By user id. Show these to others, and not email addresses.
   pub names: store.Table<Text, UserName> = store.Table(),
   pub dishes: store.Table<Text, Dish, store.InMemory, DishIndexes> = store.Table(),  // by id
+  pub menu: store.Table<Text, Place> = store.Table(),                                // by dish id
+  pub challenges: store.Table<Text, Challenge, store.InMemory, ChallengeIndexes> = store.Table(),
 }
 
 pub State is store.Tables
+
+// The menu is empty until the owner opens it, with all of its first dishes at once.
+pub fn State.is_open(self) -> Bool { @menu.size() > 0 }
+
+// Returns the challenge with its id.
+pub fn State.open_challenge_of(self, dish_id: Str) -> (Text, Challenge)? {
+  @challenges.find(it => it.open, dish_id)
+}
+
+pub fn State.is_in_use(self, dish_id: Str) -> Bool {
+  @menu.has(dish_id)
+    or @challenges.count_by(it => it.open, dish_id) > 0
+    or @challenges.count_by(it => it.closed, dish_id) > 0
+}
 
 pub const database = saved_state.Database<State>.new()
 
@@ -37,10 +57,10 @@ pub State is saved_state.Stored {
   staff_role = Role.family.rank()  // The lowest rank for an export that takes `Staff`.
 
   // This runs after every change, whichever mutation, job or sign-up made it. If a rule is broken,
-  // nothing is saved. To add a rule, copy one of these, and test it in state.tests.
+  // nothing is saved. state.tests breaks each of them on purpose.
   fn rules(before: State, after: State, edit tx: saved_state.Tx) {
     // A new table won't compile until it's listed here. Give it a rule, or write `name: _`.
-    State { names, dishes } = after
+    State { names, dishes: _, menu: _, challenges: _ } = after
 
     only_own_name = names.all_changes(before.names, (member_id, _, _) => member_id == tx.user_id)
     tx.guard_rule(
@@ -48,10 +68,27 @@ pub State is saved_state.Stored {
       only_own_name or tx.role >= Role.family.rank(),
     )
 
-    keeps_names = dishes.all_changes(before.dishes, (_, was, now) => {
-      was is none or now is none or was?.name == now?.name
-    })
+    is_opened_by_owner = before.is_open() or not after.is_open() or tx.role >= Role.owner.rank()
+    tx.guard_rule("only the owner opens the menu", is_opened_by_owner)
+    tx.guard_rule("the menu never changes size", menu_rules.keeps_size(before, after))
+    tx.guard_rule("only a vote changes the menu", menu_rules.changes_only_by_vote(before, after))
+    tx.guard_rule("the winner has the place", menu_rules.follows_verdicts(before, after, tx.now))
+    tx.guard_rule("a dish is never renamed", menu_rules.keeps_names(before, after))
+    tx.guard_rule("a dish with a record is kept", menu_rules.keeps_dishes_in_use(before, after))
 
-    tx.guard_rule("a dish is never renamed", keeps_names)
+    tx.guard_rule(
+      "a proposal is fair",
+      challenge_rules.are_proposed_fairly(before, after, tx.user_id),
+    )
+    tx.guard_rule(
+      "a survivor rests thirty days",
+      challenge_rules.let_survivors_rest(before, after, tx.now),
+    )
+    tx.guard_rule("a dish is in one open challenge", challenge_rules.share_no_dish(before, after))
+    tx.guard_rule("a challenge keeps its dishes", challenge_rules.keep_their_dishes(before, after))
+    tx.guard_rule(
+      "a challenge moves in order",
+      challenge_rules.move_in_order(before, after, tx.user_id, tx.role, tx.now),
+    )
   }
 }

@@ -1,24 +1,162 @@
 // These tests break each rule in `State.rules` on purpose. The mutations never do, so nothing else
-// would notice if a rule were weakened or removed. The same works for a rule that you add.
+// would notice if a rule were weakened or removed.
+import time
+import ./challenge { Stage, Tally, Verdict }
+import ./dish { Listing }
 
-// Returns whether the rules let `user_id` make this edit, starting from a State with one dish.
-fn is_allowed(user_id: Str, role: Int = 0, make_edit: fn(edit State)) -> Bool {
-  var before = State {}
-  before.dishes.insert("1", Dish { name: "Laksa", listing: dish.Listing { price: 5.00 } })
-  var after = copy before, tx = saved_state.fake_tx(user_id, Moment.epoch(), role)
+const now = Moment.epoch() + 1000h
+
+// Ann has proposed otah against satay, and popiah's challenge to laksa is being voted on. Rojak
+// has a millisecond of rest left, and chendol's has just ended. Prata is off the menu.
+fn sample_state() -> State {
+  var db = State {}
+  for name in ["laksa", "satay", "rojak", "chendol", "popiah", "otah", "prata"] {
+    db.dishes.insert(name, Dish { name, listing: Listing { price: 5.00 } })
+  }
+
+  db.menu.insert("laksa", place_at(1))
+  db.menu.insert("satay", place_at(2))
+  db.menu.insert("rojak", Place { ..place_at(3), defended_at: now - 720h + 1ms })
+  db.menu.insert("chendol", Place { ..place_at(4), defended_at: now - 720h })
+  db.challenges.insert("proposed", by_ann("otah", "satay"))
+  db.challenges.insert("voting", Challenge { ..by_ann("popiah", "laksa"), stage: :voting })
+  db.challenges.insert("closed", Challenge { ..by_ann("prata", "rojak"), stage: closed(0, 1) })
+  db
+}
+
+fn place_at(number: Int) -> Place { Place { number, since: Moment.epoch() } }
+
+fn by_ann(challenger_id: Str, incumbent_id: Str) -> Challenge {
+  Challenge {
+    challenger_id,
+    incumbent_id,
+    proposer_id: "ann",
+    pitch: "",
+    tasting_on: time.date(now),
+  }
+}
+
+fn closed(challenger: Int, incumbent: Int) -> Stage {
+  :closed(Verdict { tally: Tally { challenger, incumbent }, closed_at: now })
+}
+
+fn set_stage(edit db: State, id: Str, stage: Stage) {
+  _ = db.challenges.update(id, it => { it.stage = stage })
+}
+
+fn swap_laksa(edit db: State) {
+  db.menu.remove("laksa")
+  db.menu.insert("popiah", Place { number: 1, since: now })
+}
+
+fn keep_laksa(edit db: State) {
+  db.menu.put("laksa", Place { ..place_at(1), defended_at: now })
+}
+
+// Returns the name of the first rule that the edit breaks, or "". Anyone but "family" and "owner"
+// is a helper.
+fn broken_by(user_id: Str, make_edit: fn(edit State)) -> Text {
+  before = sample_state()
+  role = Role.from_name(user_id) else :helper
+  var after = copy before, tx = saved_state.fake_tx(user_id, now, role.rank())
   make_edit(edit after)
   saved_state.run_rules(before, after, edit tx)
-  tx.broken_rule is none  // It's an Error, whose text() is the rule's message, or else its name.
+  if tx.broken_rule is some(rule) { "{rule.text()}" } else { "" }
+}
+
+fn broken_by_proposal(challenger_id: Str, incumbent_id: Str, user_id: Str = "ann") -> Text {
+  broken_by(user_id, db => db.challenges.insert("new", by_ann(challenger_id, incumbent_id)))
+}
+
+fn broken_by_close(stage: Stage, user_id: Str = "owner", change_menu: fn(edit State)) -> Text {
+  broken_by(user_id, db => {
+    set_stage(edit db, "voting", stage)
+    change_menu(edit db)
+  })
 }
 
 test "only the family can set someone else's name" {
-  expect is_allowed("ann", current => current.names.put("ann", "Ann"))
-  expect not is_allowed("bo", current => current.names.put("ann", "Ann"))
-  expect is_allowed("bo", Role.family.rank(), current => current.names.put("ann", "Ann"))
+  expect broken_by(each("ann", "family"), db => db.names.put("ann", "Ann")) == ""
+  expect broken_by("bo", db => db.names.put("ann", "Ann"))
+    == "only the family can set someone else's name"
 }
 
-test "a dish is never renamed" {
-  expect not is_allowed("ann", current => {
-    _ = current.dishes.update("1", it => { it.name = "Satay" })
-  })
+test "only the owner opens the menu" {
+  (before, role) = (State {}, each(Role.helper, Role.family, Role.owner))
+  var after = copy before, tx = saved_state.fake_tx("ann", now, role.rank())
+  after.menu.insert("laksa", place_at(1))
+  saved_state.run_rules(before, after, edit tx)
+  expect (tx.broken_rule is none) == (role is :owner)
+}
+
+test "the menu never changes size" {
+  rule = "the menu never changes size"
+  expect broken_by("owner", db => db.menu.insert("prata", place_at(5))) == rule
+  expect broken_by("owner", db => db.menu.remove("chendol")) == rule
+}
+
+test "only a vote changes the menu, or ends a dish's rest" {
+  rule = "only a vote changes the menu"
+  expect broken_by("owner", swap_laksa) == rule
+  expect broken_by("owner", keep_laksa) == rule
+  expect broken_by("owner", db => db.menu.put("rojak", place_at(3))) == rule
+}
+
+test "the winner has the place, and a tie keeps the incumbent" {
+  rule = "the winner has the place"
+  expect broken_by_close(closed(2, 1), swap_laksa) == ""
+  expect broken_by_close(closed(2, 1), keep_laksa) == rule
+  expect broken_by_close(closed(2, 2), keep_laksa) == ""
+  expect broken_by_close(closed(2, 2), swap_laksa) == rule
+  expect broken_by_close(closed(2, 2), _ => {}) == rule
+}
+
+test "a dish is never renamed, nor removed once it has a record" {
+  expect broken_by("owner", db => {
+    _ = db.dishes.update("laksa", it => { it.name = "Pizza" })
+  }) == "a dish is never renamed"
+
+  id = each("chendol", "otah", "prata")
+  expect broken_by("owner", db => db.dishes.remove(id)) == "a dish with a record is kept"
+}
+
+test "a proposal sets a dish that's off the menu against one that's on it, in one's own name" {
+  rule = "a proposal is fair"
+  expect broken_by_proposal(each("rojak", "chendol", "pizza"), "chendol") == rule
+  expect broken_by_proposal("prata", "pizza") == rule
+  expect broken_by_proposal("prata", "chendol", user_id: "bo") == rule
+}
+
+test "a survivor rests for thirty days, to the millisecond" {
+  expect broken_by_proposal("prata", "rojak") == "a survivor rests thirty days"
+  expect broken_by_proposal("prata", "chendol") == ""
+}
+
+test "a dish is in one open challenge, on either side" {
+  rule = "a dish is in one open challenge"
+  expect broken_by_proposal("prata", each("laksa", "satay")) == rule
+  expect broken_by_proposal(each("otah", "popiah"), "chendol") == rule
+}
+
+test "a challenge keeps its dishes" {
+  changed = each(by_ann("otah", "rojak"), by_ann("prata", "satay"))
+  expect broken_by("ann", db => db.challenges.put("proposed", changed))
+    == "a challenge keeps its dishes"
+}
+
+test "each step of a challenge is taken in order, by someone who may" {
+  rule = "a challenge moves in order"
+  expect broken_by("family", db => set_stage(edit db, "proposed", :voting)) == ""
+  expect broken_by("ann", db => set_stage(edit db, "proposed", :voting)) == rule
+  expect broken_by(each("ann", "owner"), db => db.challenges.remove("proposed")) == ""
+  expect broken_by("family", db => db.challenges.remove("proposed")) == rule
+  expect broken_by("owner", db => db.challenges.remove("voting")) == rule
+  expect broken_by("owner", db => set_stage(edit db, "voting", :proposed)) == rule
+  expect broken_by_close(closed(2, 1), user_id: "family", swap_laksa) == rule
+}
+
+test "a result is never removed or reopened" {
+  rule = "a challenge moves in order"
+  expect broken_by("owner", db => db.challenges.remove("closed")) == rule
+  expect broken_by("owner", db => set_stage(edit db, "closed", :voting)) == rule
 }

@@ -1,0 +1,48 @@
+// A challenge sets a dish that's off the menu against one that's on it.
+import time
+import server/store
+
+pub type Pitch = Text where it.char_count() <= 500, "Keep your reason to 500 characters."
+
+pub type Side = challenger | incumbent
+
+// The votes for each side.
+pub data Tally { challenger: Int, incumbent: Int }
+
+pub fn Tally.winner(self) -> Side {
+  claim (result is :challenger) == (@challenger > @incumbent)
+  claim if @challenger == @incumbent { result is :incumbent }
+
+  if @challenger > @incumbent { :challenger } else { :incumbent }
+}
+
+pub data Verdict { tally: Tally, closed_at: Moment }
+
+pub type Stage = proposed | voting | closed(Verdict)
+
+// `tasting_on` is the day that's planned, until the tasting has been held.
+pub data Challenge {
+  challenger_id: Text,
+  incumbent_id: Text,
+  proposer_id: Text,
+  pitch: Pitch,
+  tasting_on: time.Date,
+  stage: Stage = :proposed,
+}
+
+pub fn Challenge.is_open(self) -> Bool { @stage is not :closed(_) }
+
+// Both find a challenge by either of its dishes' ids.
+pub data ChallengeIndexes { open: store.Index<Text>, closed: store.Index<Text> }
+
+pub ChallengeIndexes is store.Indexes<Text, Challenge> {
+  fn add_keys(edit self, _id: Text, challenge: Challenge) {
+    if challenge.is_open() {
+      @open.add_unique(challenge.challenger_id)
+      @open.add_unique(challenge.incumbent_id)
+    } else {
+      @closed.add(challenge.challenger_id)
+      @closed.add(challenge.incumbent_id)
+    }
+  }
+}
