@@ -48,8 +48,12 @@ fn set_up_users(name: Str) -> Customer {
   Customer {
     people: [user],
     staff: [copy owner, copy clerk],  // They may see every user's data.
-    staff_only: ["/_calls/people/*"],
-    refused: [(signed_out, "/_calls/account/name"), (clerk, only_for_owners)],
+    staff_only: ["/_calls/people/*", "/_calls/setup/*"],
+    refused: [
+      (signed_out, "/_calls/account/name"),
+      (copy clerk, only_for_owners),
+      (clerk, "/_calls/setup/*"),
+    ],
     leavers: [(leaver, owner.new_call(Server.people.set_disabled(leaver_id, true)))],
   }
 }

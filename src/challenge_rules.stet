@@ -54,7 +54,8 @@ pub fn move_in_order(before: State, after: State, user_id: Str, rank: Int, now: 
       (some(:proposed), some(:proposed)) => is_proposer or rank >= Role.family.rank()
       (some(:proposed), none) => is_proposer or rank >= Role.owner.rank()
       (some(:proposed), some(:voting)) => rank >= Role.family.rank()
-      (some(:voting), some(:closed(verdict))) => rank >= Role.owner.rank() and verdict.closed_at == now
+      (some(:voting), some(:closed(verdict))) =>
+        rank >= Role.owner.rank() and verdict.closed_at == now
       else => false
     }
   })

@@ -3,9 +3,13 @@ import server/backend { User }
 import ./dish { Listing }
 import ./state { State }
 
-pub data MenuItem { key id: Text, name: Text, listing: Listing }
+pub data MenuItem { key id: Text, number: Int, name: Text, listing: Listing }
 
 export query items(_user: User?, db: State) -> List<MenuItem> by anyone {
-  db.dishes.all()
-    .map(row => MenuItem { id: row.key(), name: row.value().name, listing: row.value().listing })
+  found = db.menu.all().to_list().map(((id, place)) => {
+    saved = db.dish(id)
+    MenuItem { id, number: place.number, name: saved.name, listing: saved.listing }
+  })
+
+  found.sorted_by(item => item.number)
 }

@@ -37,5 +37,8 @@ pub fn keeps_names(before: State, after: State) -> Bool {
 }
 
 pub fn keeps_dishes_in_use(before: State, after: State) -> Bool {
-  after.dishes.all_changes(before.dishes, (id, _, dish) => dish is not none or not after.is_in_use(id))
+  after.dishes.all_changes(
+    before.dishes,
+    (id, _, dish) => dish is not none or not after.is_in_use(id),
+  )
 }

@@ -27,6 +27,16 @@ pub State is store.Tables
 // The menu is empty until the owner opens it, with all of its first dishes at once.
 pub fn State.is_open(self) -> Bool { @menu.size() > 0 }
 
+// This is for an id that another row holds. The rules keep such a dish from being removed.
+pub fn State.dish(self, id: Str) -> Dish {
+  @dishes.get(id) else panic("a dish that's in use is kept")
+}
+
+// Returns the dish with its id.
+pub fn State.dish_named(self, name: Str) -> (Text, Dish)? {
+  @dishes.find(it => it.name, dish.name_key(name))
+}
+
 // Returns the challenge with its id.
 pub fn State.open_challenge_of(self, dish_id: Str) -> (Text, Challenge)? {
   @challenges.find(it => it.open, dish_id)
@@ -36,6 +46,10 @@ pub fn State.is_in_use(self, dish_id: Str) -> Bool {
   @menu.has(dish_id)
     or @challenges.count_by(it => it.open, dish_id) > 0
     or @challenges.count_by(it => it.closed, dish_id) > 0
+}
+
+pub fn State.remove_dish_if_unused(edit self, id: Str) {
+  if not @is_in_use(id) { @dishes.remove(id) }
 }
 
 pub const database = saved_state.Database<State>.new()
