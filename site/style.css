@@ -1,9 +1,18 @@
 @import "stet/look";
 
-/* The build works out the page's colors from this one. `stet doc PAGE-PARTS.look` has the other settings, and the classes. */
-@palette { color: #0f766e }
+/* The colors are a hawker's signboard: red, with yellow lettering. */
+@palette { color: #c22a1e; gray: warm }
+
+:root {
+  --radius: 0.75rem;
+  --font-heading: "Iowan Old Style", Georgia, "DejaVu Serif", serif;
+  --sign-red: #b71f16;
+  --sign-yellow: #ffdf6b;
+  --counter: light-dark(#fff3d9, #352a1f);
+}
 
 .sign-in { width: 100%; max-width: 24rem; margin-inline: auto }
+.sign-in + a { text-align: center }
 .signed-out { visibility: hidden }
 .sign-in-again { width: 26rem; border: 0; background: none; box-shadow: none }
 .sign-in-again[open] { display: grid; gap: 1rem }

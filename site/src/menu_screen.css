@@ -1,0 +1,50 @@
+.board {
+  display: grid;
+  grid-template-columns: repeat(auto-fill, minmax(min(19rem, 100%), 1fr));
+  gap: 1.25rem;
+  padding: 0;
+  list-style: none;
+}
+
+.dish {
+  display: flex;
+  flex-direction: column;
+  margin: 0;
+  overflow: hidden;
+  border: 1px solid var(--border);
+  border-radius: var(--radius);
+  background: var(--card);
+  break-inside: avoid;
+}
+
+.plate { position: relative; display: grid; place-items: center; padding: 0.5rem; background: var(--counter) }
+.food { width: 11rem; height: auto }
+
+.place {
+  position: absolute;
+  inset: 0.75rem auto auto 0.75rem;
+  display: grid;
+  place-items: center;
+  width: 2em;
+  height: 2em;
+  border-radius: 50%;
+  background: var(--sign-red);
+  color: var(--sign-yellow);
+  font-size: 1.1rem;
+  font-weight: 700;
+}
+
+.words { display: flex; flex: 1; flex-direction: column; gap: 0.5rem; min-width: 0; padding: 1rem; overflow-wrap: anywhere }
+.title { display: flex; align-items: baseline; justify-content: space-between; gap: 0.75rem }
+.title h2 { font-size: 1.15rem }
+.price { color: var(--primary-text); font-size: 1.2rem; font-weight: 700; white-space: nowrap }
+.description { flex: 1 }
+
+@media (width < 40rem) {
+  .board { gap: 0.75rem }
+  .dish { flex-direction: row }
+  .food { width: 5rem }
+  .place { inset: 0.5rem auto auto 0.5rem; font-size: 0.85rem }
+  .words { padding: 0.75rem }
+  .title h2, .price { font-size: 1rem }
+}
