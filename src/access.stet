@@ -1,6 +1,7 @@
 // Who may do what. Queries and mutations ask these functions, and don't test the user themselves.
 import calls
 import server/backend { Tx }
+import ./challenge { Challenge, Stage }
 import ./roles { Role }
 import ./state { State }
 
@@ -9,4 +10,53 @@ pub fn check_may_set_up(db: State, tx: Tx) {
   if db.is_open() {
     fail calls.invalid("The menu is already open. Only a vote can change it now.")
   }
+}
+
+pub type Action = move_tasting | withdraw | open_vote | vote | close
+
+// Says why someone may not do this, or none if they may. The first row that matches wins.
+table person_refusal(action: Action, is_proposer: Bool, role: Role) -> Str? {
+  _                           | _    | :owner  => none
+  :vote                       | _    | _       => none
+  :move_tasting or :open_vote | _    | :family => none
+  :move_tasting or :withdraw  | true | _       => none
+  :move_tasting               | _    | _       => "Only its proposer or the family can move a tasting."
+  :withdraw                   | _    | _       => "Only its proposer or the owner can withdraw a challenge."
+  :open_vote                  | _    | _       => "Only the family can open a vote."
+  :close                      | _    | _       => "Only the owner can close a vote."
+}
+
+// Says why it's the wrong time for this, or none if it isn't.
+table stage_refusal(action: Action, stage: Stage) -> Str? {
+  _               | :closed(_) => "The owner has already closed this vote."
+  :vote or :close | :proposed  => "Voting opens after the tasting."
+  :vote or :close | :voting    => none
+  _               | :proposed  => none
+  _               | :voting    => "The tasting has been held, and the vote is under way."
+}
+
+// The page offers just these, so it has no rules of its own.
+pub fn allowed_actions(saved: Challenge, user_id: Str, rank: Int) -> List<Action> {
+  Action.all.filter(action => {
+    person_refusal(action, saved.proposer_id == user_id, roles.with_rank(rank)) is none
+      and stage_refusal(action, saved.stage) is none
+  })
+}
+
+// The whole crew may see every challenge.
+pub fn challenge_to_read(db: State, id: Str) -> Challenge {
+  db.challenges.get(id)
+    else fail calls.not_found("That challenge isn't here. It may have been withdrawn.")
+}
+
+// Returns the challenge if the caller may do `action` to it now, and otherwise says why not.
+pub fn challenge_for(db: State, tx: Tx, id: Str, action: Action) -> Challenge {
+  saved = challenge_to_read(db, id)
+  is_proposer = saved.proposer_id == tx.user_id
+  if person_refusal(action, is_proposer, roles.with_rank(tx.role)) is some(reason) {
+    fail calls.forbidden(reason)
+  }
+
+  if stage_refusal(action, saved.stage) is some(reason) { fail calls.invalid(reason) }
+  saved
 }

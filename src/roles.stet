@@ -12,7 +12,8 @@ pub table Role.rank(self) -> Int {
 }
 
 pub fn with_rank(rank: Int) -> Role {
-  Role.all.filter(role => role.rank() <= rank).max_by(role => role.rank()) else :helper
+  if rank >= Role.owner.rank() { return :owner }
+  if rank >= Role.family.rank() { :family } else { :helper }
 }
 
 pub fn check_at_least(rank: Int, least: Role) {

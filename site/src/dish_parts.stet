@@ -13,14 +13,23 @@ pub view Thumbnail(picture: Picture) { <DishPicture picture={picture} class="thu
 pub view ListingFields(edit listing: Draft<Listing>) {
   <div class="price-and-description">
     <Field label="Price ($)" inputmode="decimal" value={edit @listing.price} required/>
-    <Field label="Description" placeholder="What customers will read" value={edit @listing.description}/>
+    <Field
+      label="Description"
+      placeholder="What customers will read"
+      value={edit @listing.description}
+    />
   </div>
   <fieldset>
     <legend>"Picture"</legend>
     <div class="pictures">
       for picture in Picture.all {
         <label title={picture.label}>
-          <input type="radio" aria-label={picture.label} value={picture.name} checked={edit @listing.picture}/>
+          <input
+            type="radio"
+            aria-label={picture.label}
+            value={picture.name}
+            checked={edit @listing.picture}
+          />
           <DishPicture picture={picture} class="choice"/>
         </label>
       }

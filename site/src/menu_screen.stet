@@ -11,7 +11,9 @@ view MenuScreen() at "/" in Shell {
   if @items.is_empty() {
     <div class="empty">
       <p>"The menu isn't up yet."</p>
-      if @me?.is_owner == true { <a class="button primary" href="/setup">"Set up the menu"</a> }
+      if @me?.is_owner == true {
+        <a class="button primary" href="/setup">"Set up the menu"</a>
+      }
     </div>
   }
   <ul class="board">

@@ -1,0 +1,131 @@
+// Proposing a challenge, and what can be done with one before its tasting.
+import calls { Edit }
+import time
+import server/backend { Tx }
+import ../share/singapore
+import ./access
+import ./challenge { Challenge, Pitch }
+import ./dish { Dish, DishName, Listing }
+import ./state { State }
+
+// Returns the challenge's id. If the challenge is refused, the dish isn't saved either.
+export mutation new_dish(
+  edit db: State,
+  edit tx: Tx,
+  incumbent_id: Text,
+  name: DishName,
+  listing: Listing,
+  pitch: Pitch,
+  tasting_on: time.Date,
+) -> Text {
+  if db.dish_named(name) is some((twin_id, twin)) {
+    check_challenger(db, twin_id)
+    fail calls.invalid(
+      "{twin.name} has been tried before. Propose it as a comeback.",
+      field: "name",
+    )
+  }
+
+  challenger_id = tx.new_id()
+  db.dishes.insert(challenger_id, Dish { name, listing })
+  propose(edit db, edit tx, Challenge {
+    challenger_id,
+    incumbent_id,
+    proposer_id: tx.user_id,
+    pitch,
+    tasting_on,
+  })
+}
+
+// Gives a dish that has lost another try, and returns the challenge's id.
+export mutation comeback(
+  edit db: State,
+  edit tx: Tx,
+  incumbent_id: Text,
+  challenger_id: Text,
+  pitch: Pitch,
+  tasting_on: time.Date,
+) -> Text {
+  propose(edit db, edit tx, Challenge {
+    challenger_id,
+    incumbent_id,
+    proposer_id: tx.user_id,
+    pitch,
+    tasting_on,
+  })
+}
+
+// Changes are made one at a time. So of two proposals at the same moment, the second sees the
+// first.
+fn propose(edit db: State, edit tx: Tx, proposal: Challenge) -> Text {
+  check_incumbent(db, proposal.incumbent_id, tx.now)
+  check_challenger(db, proposal.challenger_id)
+  check_tasting_day(proposal.tasting_on, tx.now)
+  id = tx.new_id()
+  db.challenges.insert(id, proposal)
+  id
+}
+
+fn check_incumbent(db: State, id: Str, now: Moment) {
+  // The rules would all hold if every proposal were refused, so this says exactly when one isn't.
+  claim succeeds
+    == (db.menu.get(id) is some(held)
+      and db.open_challenge_of(id) is none
+      and (if held.defended_at is some(defended_at) { now >= defended_at + 720h }))
+
+  name = db.dishes.get(id)?.name else fail calls.invalid("Choose the dish that it should replace.")
+  place = db.menu.get(id) else fail calls.invalid("{name} isn't on the menu now.")
+  if db.open_challenge_of(id) is some((_, open)) {
+    fail calls.invalid("{name} is already being challenged by {db.dish(open.challenger_id).name}.")
+  }
+
+  if place.safe_until(now) is some(until) {
+    fail calls.invalid(
+      "{name} survived a vote, and is safe until {singapore.deadline_text(until)}."
+    )
+  }
+}
+
+fn check_challenger(db: State, id: Str) {
+  claim succeeds == (db.dishes.has(id) and not db.menu.has(id) and db.open_challenge_of(id) is none)
+
+  name = db.dishes.get(id)?.name else fail calls.invalid("Choose a dish to bring back.")
+  if db.menu.has(id) { fail calls.invalid("{name} is already on the menu.") }
+  if db.open_challenge_of(id) is some((_, open)) {
+    fail calls.invalid("{name} is already challenging {db.dish(open.incumbent_id).name}.")
+  }
+}
+
+// An open challenge keeps others away from its dishes, so its tasting can't be far off.
+const max_days_to_tasting = 60
+
+fn check_tasting_day(day: time.Date, now: Moment) {
+  days_away = time.days_between(singapore.date(now), day)
+  if days_away < 0 {
+    fail calls.invalid("That day has already passed.", field: "tasting_on")
+  }
+
+  if days_away > max_days_to_tasting {
+    fail calls.invalid("Hold the tasting within {max_days_to_tasting} days.", field: "tasting_on")
+  }
+}
+
+export mutation move_tasting(
+  edit db: State,
+  edit tx: Tx,
+  id: Text,
+  day: Edit<time.Date>,
+) -> time.Date {
+  saved = access.challenge_for(db, tx, id, :move_tasting)
+  tasting_on = day.over(saved.tasting_on)
+  check_tasting_day(tasting_on, tx.now)
+  db.challenges.put(id, Challenge { ..saved, tasting_on })
+  tasting_on
+}
+
+// This leaves no mark on either dish. A new one is forgotten, which frees its name.
+export mutation withdraw(edit db: State, edit tx: Tx, id: Text) {
+  saved = access.challenge_for(db, tx, id, :withdraw)
+  db.challenges.remove(id)
+  db.remove_dish_if_unused(saved.challenger_id)
+}

@@ -1,0 +1,111 @@
+import calls { ExportCall }
+import tasks
+import server/scenarios { TestClient, anonymous, kill, start, stored_rows, wait }
+import ./account { joined }
+import ./main { play }
+import ./menu
+import ./people { invited }
+import ./setup { open_stall, plain_listing }
+
+// A scene starts on 1 March 2027, just after 5pm in Singapore.
+pub fn day(text: Str) -> time.Date { time.Date.parse(text) else panic("that isn't a date") }
+
+pub fn dish_id(name: Str) -> Text {
+  items = anonymous().send(Server.menu.items())
+  items.first_where(item => item.name == name)?.id else panic("there's no such dish")
+}
+
+pub fn proposal(name: Str, incumbent: Str, tasting_on: Str = "2027-04-10") -> ExportCall<Text> {
+  Server.proposals.new_dish(dish_id(incumbent), name, plain_listing, "", day(tasting_on))
+}
+
+// Returns what the person is told, or "" if the call works.
+pub fn refusal<T: Owned>(person: TestClient, call: ExportCall<T>) -> Text {
+  _ = person.send(call) catch e { return copy e.message }
+  ""
+}
+
+test "a dish that's on the menu or in a challenge can't be proposed, however it's spelled"
+    with scenarios {
+  play(() => {
+    (_, ann) = (open_stall(), joined("ann"))
+    expect refusal(ann, proposal("Mee Siam", "Laksa")) == ""
+    expect refusal(ann, proposal("Otah", "Laksa"))
+      == "Laksa is already being challenged by Mee Siam."
+    expect refusal(ann, proposal("MEE  siam", "Satay")) == "Mee Siam is already challenging Laksa."
+    expect refusal(ann, proposal("satay", "Satay")) == "Satay is already on the menu."
+    expect refusal(ann, proposal("Otah", "Satay")) == ""
+  })
+}
+
+test "of three people who propose with one dish at the same moment, one succeeds" with scenarios {
+  set_time_limit(2m)
+  pairs = each(
+    [("Otah", "Laksa"), ("Rojak", "Laksa"), ("Popiah", "Laksa")],
+    [("Otah", "Laksa"), ("otah", "Satay"), ("OTAH", "Chicken Rice")],
+  )
+  play(() => {
+    crew = [open_stall(), joined("ann"), joined("bo")]
+    racing = pairs.map(((name, incumbent)) => proposal(name, incumbent))
+    simulate(only: [], () => {
+      replies = tasks.map_index(crew.size, i => crew[i].post_call(racing[i]))
+      expect replies.count(reply => reply.status() == 200) == 1
+      expect replies.count(reply => reply.contains("is already")) == 2
+    })
+
+    expect stored_rows("challenges").size == 1 and stored_rows("dishes").size == 4
+  })
+}
+
+test "a tasting is from today to sixty days on, by Singapore's calendar" with scenarios {
+  play(() => {
+    owner = open_stall()
+    wait(7h)  // It's now 2 March there, and still 1 March in UTC.
+    expect refusal(owner, proposal("Otah", "Laksa", "2027-03-01")) == "That day has already passed."
+    expect refusal(owner, proposal("Otah", "Laksa", "2027-05-02"))
+      == "Hold the tasting within 60 days."
+    expect refusal(owner, proposal("Otah", "Laksa", "2027-03-02")) == ""
+    expect refusal(owner, proposal("Rojak", "Satay", "2027-05-01")) == ""
+  })
+}
+
+test "its proposer or the family can move a tasting, but not over another's change" with scenarios {
+  play(() => {
+    (_, ann, bo, (mei, _)) = (open_stall(), joined("ann"), joined("bo"), invited("mei", :family))
+    id = ann.send(proposal("Otah", "Laksa", "2027-03-05"))
+    expect refusal(bo, move(id, "2027-03-05", "2027-03-06"))
+      == "Only its proposer or the family can move a tasting."
+    expect refusal(ann, move(id, "2027-03-05", "2027-02-28")) == "That day has already passed."
+    expect refusal(ann, move(id, "2027-03-05", "2027-03-06")) == ""
+    expect mei.send(move(id, "2027-03-05", "2027-03-07")) fails e and e.code == "changed_elsewhere"
+    expect refusal(mei, move(id, "2027-03-06", "2027-03-07")) == ""
+  })
+}
+
+fn move(id: Str, from: Str, to: Str) -> ExportCall<time.Date> {
+  Server.proposals.move_tasting(id, Edit.of(day(from), day(to)))
+}
+
+test "its proposer or the owner can withdraw a challenge, which frees both dishes" with scenarios {
+  play(() => {
+    (owner, ann, (mei, _)) = (open_stall(), joined("ann"), invited("mei", :family))
+    for person in [copy ann, owner] {
+      withdrawal = Server.proposals.withdraw(ann.send(proposal("Otah", "Laksa")))
+      expect anonymous().send(withdrawal) fails e and e.kind is :signed_out
+      expect refusal(mei, withdrawal) == "Only its proposer or the owner can withdraw a challenge."
+      person.send(withdrawal)
+      expect refusal(person, withdrawal).ends_with("It may have been withdrawn.")
+    }
+  })
+}
+
+test "a proposal that's sent again after a restart is saved once" with scenarios {
+  play(() => {
+    same_call = open_stall().with_header("idempotency-key", "k1")
+    id = same_call.send(proposal("Otah", "Laksa"))
+    kill()
+    start([])
+    expect same_call.send(proposal("Otah", "Laksa")) == id
+    expect stored_rows("challenges").size == 1
+  })
+}
