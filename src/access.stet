@@ -1,7 +1,8 @@
 // Who may do what. Queries and mutations ask these functions, and don't test the user themselves.
 import calls
-import server/backend { Tx }
-import ./challenge { Challenge, Stage }
+import server/backend { Tx, User }
+import server/private_rows { Private }
+import ./challenge { Challenge, Side, Stage }
 import ./roles { Role }
 import ./state { State }
 
@@ -59,4 +60,11 @@ pub fn challenge_for(db: State, tx: Tx, id: Str, action: Action) -> Challenge {
 
   if stage_refusal(action, saved.stage) is some(reason) { fail calls.invalid(reason) }
   saved
+}
+
+// Returns none if the ballot is someone else's.
+pub fn own_vote(user: User, ballot: Private<Side>) -> Side? {
+  claim if result is not none { ballot.owner == user.id }
+
+  ballot.read(private_rows.read_as(user.id))
 }

@@ -1,9 +1,11 @@
 // What the server saves, and the rules that it follows. Rows are held in memory, and each change is
 // synced to a log on disk before the reply is sent.
 import server/members
+import server/private_rows { Private }
 import server/saved_state
 import server/store
-import ./challenge { Challenge, ChallengeIndexes }
+import ./ballot_rules
+import ./challenge { Challenge, ChallengeIndexes, Side }
 import ./challenge_rules
 import ./dish { Dish, DishIndexes }
 import ./menu_rules
@@ -20,6 +22,9 @@ pub type State {
   pub dishes: store.Table<Text, Dish, store.InMemory, DishIndexes> = store.Table(),  // by id
   pub menu: store.Table<Text, Place> = store.Table(),                                // by dish id
   pub challenges: store.Table<Text, Challenge, store.InMemory, ChallengeIndexes> = store.Table(),
+
+  // By challenge id and voter id. So the crew can be told who has voted, but not how.
+  pub ballots: store.Table<(Text, Text), Private<Side>> = store.Table(),
 }
 
 pub State is store.Tables
@@ -74,7 +79,7 @@ pub State is saved_state.Stored {
   // nothing is saved. state.tests breaks each of them on purpose.
   fn rules(before: State, after: State, edit tx: saved_state.Tx) {
     // A new table won't compile until it's listed here. Give it a rule, or write `name: _`.
-    State { names, dishes: _, menu: _, challenges: _ } = after
+    State { names, dishes: _, menu: _, challenges: _, ballots: _ } = after
 
     only_own_name = names.all_changes(before.names, (member_id, _, _) => member_id == tx.user_id)
     tx.guard_rule(
@@ -103,6 +108,13 @@ pub State is saved_state.Stored {
     tx.guard_rule(
       "a challenge moves in order",
       challenge_rules.move_in_order(before, after, tx.user_id, tx.role, tx.now),
+    )
+
+    tx.guard_rule("a ballot is its voter's own", ballot_rules.are_own(before, after, tx.user_id))
+    tx.guard_rule("a ballot is cast during its vote", ballot_rules.are_in_time(before, after))
+    tx.guard_rule(
+      "a result is the count of its ballots",
+      ballot_rules.decide_verdicts(before, after),
     )
   }
 }

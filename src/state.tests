@@ -56,7 +56,10 @@ fn keep_laksa(edit db: State) {
 // Returns the name of the first rule that the edit breaks, or "". Anyone but "family" and "owner"
 // is a helper.
 fn broken_by(user_id: Str, make_edit: fn(edit State)) -> Text {
-  before = sample_state()
+  broken_from(sample_state(), user_id, make_edit)
+}
+
+fn broken_from(before: State, user_id: Str, make_edit: fn(edit State)) -> Text {
   role = Role.from_name(user_id) else :helper
   var after = copy before, tx = saved_state.fake_tx(user_id, now, role.rank())
   make_edit(edit after)
@@ -68,11 +71,20 @@ fn broken_by_proposal(challenger_id: Str, incumbent_id: Str, user_id: Str = "ann
   broken_by(user_id, db => db.challenges.insert("new", by_ann(challenger_id, incumbent_id)))
 }
 
+// Casts the ballots that `stage` says there were, and closes the vote.
 fn broken_by_close(stage: Stage, user_id: Str = "owner", change_menu: fn(edit State)) -> Text {
-  broken_by(user_id, db => {
+  :closed(verdict) = stage else panic("that isn't a result")
+  var before = sample_state()
+  for i in 0..verdict.tally.challenger { vote(edit before, "voting", "for {i}", :challenger) }
+  for i in 0..verdict.tally.incumbent { vote(edit before, "voting", "against {i}", :incumbent) }
+  broken_from(before, user_id, db => {
     set_stage(edit db, "voting", stage)
     change_menu(edit db)
   })
+}
+
+fn vote(edit db: State, id: Text, voter_id: Text, side: Side) {
+  db.ballots.put((id, voter_id), Private(voter_id, side))
 }
 
 test "only the family can set someone else's name" {
@@ -159,4 +171,22 @@ test "a result is never removed or reopened" {
   rule = "a challenge moves in order"
   expect broken_by("owner", db => db.challenges.remove("closed")) == rule
   expect broken_by("owner", db => set_stage(edit db, "closed", :voting)) == rule
+}
+
+test "a ballot is its voter's own, and is cast during its vote" {
+  expect broken_by("ann", db => vote(edit db, "voting", "ann", :challenger)) == ""
+  expect broken_by("owner", db => vote(edit db, "voting", "ann", :challenger))
+    == "a ballot is its voter's own"
+  id = each("proposed", "closed", "missing")
+  expect broken_by("ann", db => vote(edit db, id, "ann", :challenger))
+    == "a ballot is cast during its vote"
+}
+
+test "a result is the count of its ballots" {
+  broken = broken_by("owner", db => {
+    set_stage(edit db, "voting", closed(1, 0))
+    swap_laksa(edit db)
+  })
+
+  expect broken == "a result is the count of its ballots"
 }

@@ -1,0 +1,32 @@
+// How ballots are cast and counted. `State.rules` holds every change to these.
+import server/private_rows
+import ./challenge { Side }
+import ./state { State }
+
+// A ballot's key has its voter's id, so nobody has two in one vote.
+pub fn are_own(before: State, after: State, user_id: Str) -> Bool {
+  after.ballots.all_changes(before.ballots, ((_, voter_id), _, ballot) => {
+    voter_id == user_id and ballot?.owner == user_id
+  })
+}
+
+pub fn are_in_time(before: State, after: State) -> Bool {
+  after.ballots.all_changes(before.ballots, ((challenge_id, _), _, _) => {
+    after.challenges.get(challenge_id) is some(challenge) and challenge.stage is :voting
+  })
+}
+
+pub fn decide_verdicts(before: State, after: State) -> Bool {
+  after.challenges.all_changes(before.challenges, (id, _, changed) => {
+    challenge = changed else return true
+    :closed(verdict) = challenge.stage else return true
+    verdict.tally.challenger == recount(before, id, :challenger)
+      and verdict.tally.incumbent == recount(before, id, :incumbent)
+  })
+}
+
+// This is kept apart from the count that closes a vote, so that each checks the other.
+fn recount(db: State, challenge_id: Str, side: Side) -> Int {
+  cast = db.ballots.all().under(challenge_id).values()
+  cast.count(ballot => ballot.read(private_rows.read_as(ballot.owner)) == side)
+}

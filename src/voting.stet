@@ -1,0 +1,54 @@
+// Opening a vote after its tasting, voting in it, and closing it.
+import calls
+import server/backend { Tx, User }
+import server/private_rows { Private }
+import ../share/singapore
+import ./access
+import ./challenge { Challenge, Side, Tally, Verdict }
+import ./place { Place }
+import ./state { State }
+
+// Says that the tasting has been held. If that was ahead of plan, its date becomes today's.
+export mutation open_vote(edit db: State, edit tx: Tx, id: Text) {
+  saved = access.challenge_for(db, tx, id, :open_vote)
+  tasting_on = min(saved.tasting_on, singapore.date(tx.now))
+  db.challenges.put(id, Challenge { ..saved, tasting_on, stage: :voting })
+}
+
+// A second ballot replaces the voter's first.
+export mutation cast(edit db: State, edit tx: Tx, id: Text, side: Side) {
+  _ = access.challenge_for(db, tx, id, :vote)
+  db.ballots.put((id, tx.user_id), Private(tx.user_id, side))
+}
+
+export query my_vote(user: User, db: State, id: Text) -> Side? {
+  access.own_vote(user, try db.ballots.get((id, user.id)))
+}
+
+// This takes no `Seen`, since ballots that came after the owner last looked should count too.
+export mutation close(edit db: State, edit tx: Tx, id: Text) {
+  saved = access.challenge_for(db, tx, id, :close)
+  tally = Tally {
+    challenger: votes_for(db, id, :challenger),
+    incumbent: votes_for(db, id, :incumbent),
+  }
+
+  if tally.challenger == 0 and tally.incumbent == 0 { fail calls.invalid("Nobody has voted yet.") }
+
+  held = db.menu.get(saved.incumbent_id) else panic("only its own vote takes a dish off the menu")
+  match tally.winner() {
+    :challenger => {
+      db.menu.remove(saved.incumbent_id)
+      db.menu.insert(saved.challenger_id, Place { number: held.number, since: tx.now })
+    }
+    :incumbent => db.menu.put(saved.incumbent_id, Place { ..held, defended_at: tx.now })
+  }
+
+  db.challenges.put(id, Challenge { ..saved, stage: :closed(Verdict { tally, closed_at: tx.now }) })
+}
+
+// This opens everyone's ballots, so main.stet's claim lets only `close` reach it.
+fn votes_for(db: State, challenge_id: Str, side: Side) -> Int {
+  ballots = db.ballots.all().under(challenge_id).values()
+  ballots.count(ballot => ballot.read(private_rows.read_as(ballot.owner)) == side)
+}

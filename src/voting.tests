@@ -1,0 +1,134 @@
+import tasks
+import server/scenarios { TestClient, anonymous, kill, start, wait }
+import ./account { joined, signed_in }
+import ./main { play }
+import ./people { invited }
+import ./proposals { day, dish_id, proposal, refusal }
+import ./setup { menu_lines, open_stall }
+
+// Proposes a dish and opens its vote. Returns the challenge's id.
+pub fn tasted(owner: TestClient, name: Str, incumbent: Str) -> Text {
+  id = owner.send(proposal(name, incumbent))
+  owner.send(Server.voting.open_vote(id))
+  id
+}
+
+// Has the first of the crew vote for `sides`, and closes the vote. The owner comes first.
+pub fn decide(crew: [TestClient], id: Str, sides: [Side]) {
+  for i, side in sides { crew[i].send(Server.voting.cast(id, side)) }
+  crew[0].send(Server.voting.close(id))
+}
+
+test "a challenger with more votes takes the incumbent's number, and gets no rest" with scenarios {
+  play(() => {
+    crew = [open_stall(), joined("ann"), joined("bo")]
+    late_proposal = proposal("Rojak", "Laksa")
+    decide(crew, tasted(crew[0], "Otah", "Laksa"), [:incumbent, :challenger, :challenger])
+    expect menu_lines() == ["1 Chicken Rice", "2 Otah", "3 Satay"]
+    expect refusal(crew[1], late_proposal) == "Laksa isn't on the menu now."
+    expect refusal(crew[1], proposal("Rojak", "Otah")) == ""
+  })
+}
+
+test "a tie or a win keeps the incumbent safe for thirty days, through a restart" with scenarios {
+  anns_side = each(Side.challenger, Side.incumbent)
+  play(() => {
+    crew = [open_stall(), joined("ann")]
+    decide(crew, tasted(crew[0], "Otah", "Laksa"), [:incumbent, anns_side])
+    kill()
+    start([])
+    expect menu_lines() == ["1 Chicken Rice", "2 Laksa", "3 Satay"]
+    wait(720h - 1m)
+    expect refusal(signed_in("owner"), proposal("Rojak", "Laksa"))
+      == "Laksa survived a vote, and is safe until 31 Mar 2027, 5:01pm."
+    wait(1m)
+    expect refusal(signed_in("ann"), proposal("Rojak", "Laksa")) == ""
+  })
+}
+
+test "someone who votes again changes their vote, and doesn't add one" with scenarios {
+  play(() => {
+    owner = open_stall()
+    id = tasted(owner, "Otah", "Laksa")
+    for _ in 0..3 { owner.send(Server.voting.cast(id, :incumbent)) }
+    decide([owner], id, [:challenger])
+    expect menu_lines()[1] == "2 Otah"
+  })
+}
+
+test "each step of a vote is refused to the wrong person, and at the wrong time" with scenarios {
+  play(() => {
+    (owner, ann, (mei, _)) = (open_stall(), joined("ann"), invited("mei", :family))
+    id = ann.send(proposal("Otah", "Laksa"))
+    (opening, vote) = (Server.voting.open_vote(id), Server.voting.cast(id, :challenger))
+    (closing, withdrawal) = (Server.voting.close(id), Server.proposals.withdraw(id))
+    expect refusal(ann, vote) == "Voting opens after the tasting."
+    expect refusal(owner, closing) == "Voting opens after the tasting."
+    expect refusal(ann, opening) == "Only the family can open a vote."
+
+    mei.send(opening)
+    expect refusal(owner, withdrawal) == "The tasting has been held, and the vote is under way."
+    expect refusal(owner, closing) == "Nobody has voted yet."
+    expect anonymous().send(vote) fails e and e.kind is :signed_out
+    ann.send(vote)
+    for person in [ann, mei] {
+      expect refusal(person, closing) == "Only the owner can close a vote."
+    }
+
+    owner.send(closing)
+    for call in [opening, vote, closing, withdrawal] {
+      expect refusal(owner, call) == "The owner has already closed this vote."
+    }
+  })
+}
+
+test "a dish that lost can come back, in one challenge at a time" with scenarios {
+  play(() => {
+    owner = open_stall()
+    laksa = dish_id("Laksa")
+    decide([copy owner], tasted(owner, "Otah", "Laksa"), [:challenger])
+    expect refusal(owner, proposal("laksa", "Satay"))
+      == "Laksa has been tried before. Propose it as a comeback."
+
+    against_otah = Server.proposals.comeback(dish_id("Otah"), laksa, "", day("2027-03-01"))
+    owner.send(Server.proposals.withdraw(owner.send(against_otah)))
+    id = owner.send(Server.proposals.comeback(dish_id("Satay"), laksa, "", day("2027-03-01")))
+    expect refusal(owner, against_otah) == "Laksa is already challenging Satay."
+    owner.send(Server.voting.open_vote(id))
+    decide([owner], id, [:challenger])
+    expect menu_lines() == ["1 Chicken Rice", "2 Otah", "3 Laksa"]
+  })
+}
+
+test "a ballot that races the close is either counted or refused" with scenarios {
+  set_time_limit(2m)
+  play(() => {
+    (owner, ann) = (open_stall(), joined("ann"))
+    id = tasted(owner, "Otah", "Laksa")
+    owner.send(Server.voting.cast(id, :challenger))
+    racing = [
+      ann.new_call(Server.voting.cast(id, :incumbent)),
+      owner.new_call(Server.voting.close(id)),
+    ]
+    simulate(only: [], () => {
+      replies = tasks.map_index(2, i => racing[i].send())
+      was_counted = replies[0].status() == 200
+      expect was_counted or replies[0].contains("already closed")
+      expect menu_lines()[1] == (if was_counted { "2 Laksa" } else { "2 Otah" })
+    })
+  })
+}
+
+test "a close is saved whole and once, even if the server crashes or its disk fails"
+    with scenarios {
+  set_time_limit(2m)
+  play(() => {
+    owner = open_stall()
+    id = tasted(owner, "Otah", "Laksa")
+    owner.send(Server.voting.cast(id, :challenger))
+    same_call = owner.with_header("idempotency-key", "close")
+    _ = simulate(() => same_call.post_call(Server.voting.close(id)))
+    same_call.send(Server.voting.close(id))
+    expect menu_lines() == ["1 Chicken Rice", "2 Otah", "3 Satay"]
+  })
+}
