@@ -27,6 +27,6 @@ pub fn decide_verdicts(before: State, after: State) -> Bool {
 
 // This is kept apart from the count that closes a vote, so that each checks the other.
 fn recount(db: State, challenge_id: Str, side: Side) -> Int {
-  cast = db.ballots.all().under(challenge_id).values()
+  cast = db.ballots_in(challenge_id)
   cast.count(ballot => ballot.read(private_rows.read_as(ballot.owner)) == side)
 }

@@ -1,6 +1,11 @@
 // How the menu and its dishes may change. `State.rules` holds every change to these.
 import ./place { Place }
+import ./roles { Role }
 import ./state { State }
+
+pub fn is_opened_by_owner(before: State, after: State, rank: Int) -> Bool {
+  before.is_open() or not after.is_open() or rank >= Role.owner.rank()
+}
 
 pub fn keeps_size(before: State, after: State) -> Bool {
   not before.is_open() or after.menu.size() == before.menu.size()

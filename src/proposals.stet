@@ -69,7 +69,8 @@ fn propose(edit db: State, edit tx: Tx, proposal: Challenge) -> Text {
 fn check_incumbent(db: State, id: Str, now: Moment) {
   // The rules would all hold if every proposal were refused, so this says exactly when one isn't.
   claim succeeds
-    == (db.menu.get(id) is some(held)
+    == (db.dishes.has(id)
+      and db.menu.get(id) is some(held)
       and db.open_challenge_of(id) is none
       and (if held.defended_at is some(defended_at) { now >= defended_at + 720h }))
 

@@ -30,7 +30,12 @@ pub type State {
 pub State is store.Tables
 
 // The menu is empty until the owner opens it, with all of its first dishes at once.
-pub fn State.is_open(self) -> Bool { @menu.size() > 0 }
+pub fn State.is_open(self) -> Bool {
+  // The rules and the mutations both call this, so only this claim would notice a slip in it.
+  claim result == (@menu.size() != 0)
+
+  @menu.size() > 0
+}
 
 // This is for an id that another row holds. The rules keep such a dish from being removed.
 pub fn State.dish(self, id: Str) -> Dish {
@@ -45,6 +50,10 @@ pub fn State.dish_named(self, name: Str) -> (Text, Dish)? {
 // Returns the challenge with its id.
 pub fn State.open_challenge_of(self, dish_id: Str) -> (Text, Challenge)? {
   @challenges.find(it => it.open, dish_id)
+}
+
+pub fn State.ballots_in(self, challenge_id: Str) -> List<Private<Side>> {
+  @ballots.all().under(challenge_id).values()
 }
 
 pub fn State.is_in_use(self, dish_id: Str) -> Bool {
@@ -87,34 +96,61 @@ pub State is saved_state.Stored {
       only_own_name or tx.role >= Role.family.rank(),
     )
 
-    is_opened_by_owner = before.is_open() or not after.is_open() or tx.role >= Role.owner.rank()
-    tx.guard_rule("only the owner opens the menu", is_opened_by_owner)
-    tx.guard_rule("the menu never changes size", menu_rules.keeps_size(before, after))
-    tx.guard_rule("only a vote changes the menu", menu_rules.changes_only_by_vote(before, after))
-    tx.guard_rule("the winner has the place", menu_rules.follows_verdicts(before, after, tx.now))
-    tx.guard_rule("a dish is never renamed", menu_rules.keeps_names(before, after))
-    tx.guard_rule("a dish with a record is kept", menu_rules.keeps_dishes_in_use(before, after))
+    // The rest are also proved of every mutation, including any that's added later.
+    opening = menu_rules.is_opened_by_owner(before, after, tx.role)
+    kept_opening = tx.keeps_rule("only the owner opens the menu", opening)
+    proved require kept_opening
 
-    tx.guard_rule(
-      "a proposal is fair",
-      challenge_rules.are_proposed_fairly(before, after, tx.user_id),
-    )
-    tx.guard_rule(
-      "a survivor rests thirty days",
-      challenge_rules.let_survivors_rest(before, after, tx.now),
-    )
-    tx.guard_rule("a dish is in one open challenge", challenge_rules.share_no_dish(before, after))
-    tx.guard_rule("a challenge keeps its dishes", challenge_rules.keep_their_dishes(before, after))
-    tx.guard_rule(
-      "a challenge moves in order",
-      challenge_rules.move_in_order(before, after, tx.user_id, tx.role, tx.now),
-    )
+    same_size = menu_rules.keeps_size(before, after)
+    kept_same_size = tx.keeps_rule("the menu never changes size", same_size)
+    proved require kept_same_size
 
-    tx.guard_rule("a ballot is its voter's own", ballot_rules.are_own(before, after, tx.user_id))
-    tx.guard_rule("a ballot is cast during its vote", ballot_rules.are_in_time(before, after))
-    tx.guard_rule(
-      "a result is the count of its ballots",
-      ballot_rules.decide_verdicts(before, after),
-    )
+    only_by_vote = menu_rules.changes_only_by_vote(before, after)
+    kept_only_by_vote = tx.keeps_rule("only a vote changes the menu", only_by_vote)
+    proved require kept_only_by_vote
+
+    winner_placed = menu_rules.follows_verdicts(before, after, tx.now)
+    kept_winner_placed = tx.keeps_rule("the winner has the place", winner_placed)
+    proved require kept_winner_placed
+
+    same_names = menu_rules.keeps_names(before, after)
+    kept_same_names = tx.keeps_rule("a dish is never renamed", same_names)
+    proved require kept_same_names
+
+    records = menu_rules.keeps_dishes_in_use(before, after)
+    kept_records = tx.keeps_rule("a dish with a record is kept", records)
+    proved require kept_records
+
+    fair_proposals = challenge_rules.are_proposed_fairly(before, after, tx.user_id)
+    kept_fair_proposals = tx.keeps_rule("a proposal is fair", fair_proposals)
+    proved require kept_fair_proposals
+
+    rest = challenge_rules.let_survivors_rest(before, after, tx.now)
+    kept_rest = tx.keeps_rule("a survivor rests thirty days", rest)
+    proved require kept_rest
+
+    one_at_a_time = challenge_rules.share_no_dish(before, after)
+    kept_one_at_a_time = tx.keeps_rule("a dish is in one open challenge", one_at_a_time)
+    proved require kept_one_at_a_time
+
+    same_dishes = challenge_rules.keep_their_dishes(before, after)
+    kept_same_dishes = tx.keeps_rule("a challenge keeps its dishes", same_dishes)
+    proved require kept_same_dishes
+
+    in_order = challenge_rules.move_in_order(before, after, tx.user_id, tx.role, tx.now)
+    kept_in_order = tx.keeps_rule("a challenge moves in order", in_order)
+    proved require kept_in_order
+
+    own_ballots = ballot_rules.are_own(before, after, tx.user_id)
+    kept_own_ballots = tx.keeps_rule("a ballot is its voter's own", own_ballots)
+    proved require kept_own_ballots
+
+    in_time = ballot_rules.are_in_time(before, after)
+    kept_in_time = tx.keeps_rule("a ballot is cast during its vote", in_time)
+    proved require kept_in_time
+
+    true_count = ballot_rules.decide_verdicts(before, after)
+    kept_true_count = tx.keeps_rule("a result is the count of its ballots", true_count)
+    proved require kept_true_count
   }
 }

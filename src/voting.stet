@@ -35,20 +35,26 @@ export mutation close(edit db: State, edit tx: Tx, id: Text) {
 
   if tally.challenger == 0 and tally.incumbent == 0 { fail calls.invalid("Nobody has voted yet.") }
 
-  held = db.menu.get(saved.incumbent_id) else panic("only its own vote takes a dish off the menu")
-  match tally.winner() {
-    :challenger => {
-      db.menu.remove(saved.incumbent_id)
-      db.menu.insert(saved.challenger_id, Place { number: held.number, since: tx.now })
-    }
-    :incumbent => db.menu.put(saved.incumbent_id, Place { ..held, defended_at: tx.now })
-  }
-
+  place_winner(edit db, saved, tally.winner(), tx.now)
   db.challenges.put(id, Challenge { ..saved, stage: :closed(Verdict { tally, closed_at: tx.now }) })
+}
+
+fn place_winner(edit db: State, decided: Challenge, winner: Side, now: Moment) {
+  // Only its own challenge moves a dish, so both are still where they were when it was proposed.
+  held = db.menu.get(decided.incumbent_id) else panic("an incumbent is on the menu")
+  if db.menu.has(decided.challenger_id) { panic("a challenger is off the menu") }
+
+  match winner {
+    :challenger => {
+      db.menu.remove(decided.incumbent_id)
+      db.menu.insert(decided.challenger_id, Place { number: held.number, since: now })
+    }
+    :incumbent => db.menu.put(decided.incumbent_id, Place { ..held, defended_at: now })
+  }
 }
 
 // This opens everyone's ballots, so main.stet's claim lets only `close` reach it.
 fn votes_for(db: State, challenge_id: Str, side: Side) -> Int {
-  ballots = db.ballots.all().under(challenge_id).values()
+  ballots = db.ballots_in(challenge_id)
   ballots.count(ballot => ballot.read(private_rows.read_as(ballot.owner)) == side)
 }
