@@ -1,15 +1,60 @@
-// The public menu.
-import server/backend { User }
+// The public menu, and how each dish stands.
+import time
+import server/backend { Now, User }
+import ../share/singapore
 import ./dish { Listing }
 import ./state { State }
 
-pub data MenuItem { key id: Text, number: Int, name: Text, listing: Listing }
+// The other dish in an open challenge.
+pub data Rival { challenge_id: Text, name: Text }
 
-export query items(_user: User?, db: State) -> List<MenuItem> by anyone {
-  found = db.menu.all().to_list().map(((id, place)) => {
-    saved = db.dish(id)
-    MenuItem { id, number: place.number, name: saved.name, listing: saved.listing }
+pub type Standing = open_to_challenge | safe_until(Moment) | challenged(Rival) | challenging(Rival) | off_menu
+
+// `number` and `since` are none for a dish that's off the menu. `defenses` counts all of its spells
+// on it.
+pub data DishCard {
+  key id: Text,
+  name: Text,
+  listing: Listing,
+  number: Int?,
+  since: time.Date?,
+  defenses: Int,
+  standing: Standing,
+}
+
+export query items(_user: User?, db: State, now: Now) -> List<DishCard> by anyone {
+  cards = db.menu.all().keys().map(id => card_of(db, id, now))
+  cards.sorted_by(card => card.number else 0)
+}
+
+pub fn card_of(db: State, id: Str, now: Moment) -> DishCard {
+  (saved, place) = (db.dish(id), db.menu.get(id))
+  DishCard {
+    id,
+    name: saved.name,
+    listing: saved.listing,
+    number: place?.number,
+    since: place.map(held => singapore.date(held.since)),
+    defenses: count_defenses(db, id),
+    standing: standing_of(db, id, now),
+  }
+}
+
+fn count_defenses(db: State, id: Str) -> Int {
+  db.challenges.all_with_key(it => it.closed, id).values().count(past => {
+    past.incumbent_id == id and past.stage is :closed(verdict) and verdict.tally.winner() is :incumbent
   })
+}
 
-  found.sorted_by(item => item.number)
+fn standing_of(db: State, id: Str, now: Moment) -> Standing {
+  if db.open_challenge_of(id) is some((challenge_id, open)) {
+    if open.incumbent_id == id {
+      return :challenged(Rival { challenge_id, name: db.dish(open.challenger_id).name })
+    }
+
+    return :challenging(Rival { challenge_id, name: db.dish(open.incumbent_id).name })
+  }
+
+  place = db.menu.get(id) else return :off_menu
+  if place.safe_until(now) is some(until) { :safe_until(until) } else { :open_to_challenge }
 }

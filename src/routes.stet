@@ -6,6 +6,7 @@ import ./account_mail
 import ./menu
 import ./people
 import ./proposals
+import ./records
 import ./reset
 import ./setup
 import ./state { database }
@@ -24,6 +25,7 @@ pub fn add(edit router: backend.Router) {
   menu.add_routes(edit router)
   people.add_routes(edit router)
   proposals.add_routes(edit router)
+  records.add_routes(edit router)
   reset.add_routes(edit router)
   setup.add_routes(edit router)
   voting.add_routes(edit router)

@@ -4,8 +4,10 @@ import calls { CallError }
 import site
 import ./layout { Layout }
 import ./account_screen
+import ./dish_screen
 import ./menu_screen
 import ./people_screen
+import ./records_screen
 import ./reset_screens
 import ./setup_screen
 import ./sign_in { SignInForm }

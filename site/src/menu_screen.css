@@ -38,7 +38,11 @@
 .title { display: flex; align-items: baseline; justify-content: space-between; gap: 0.75rem }
 .title h2 { font-size: 1.15rem }
 .price { color: var(--primary-text); font-size: 1.2rem; font-weight: 700; white-space: nowrap }
+.title a { color: inherit; font-weight: inherit; text-decoration: none }
+.title a:hover { text-decoration: underline }
 .description { flex: 1 }
+
+.record { display: grid; gap: 0.35rem; padding-top: 0.75rem; border-top: 1px dashed var(--border); font-size: 0.85rem }
 
 @media (width < 40rem) {
   .board { gap: 0.75rem }

@@ -1,8 +1,9 @@
 // The public menu.
 import ../../src/account
-import ../../src/menu { MenuItem }
+import ../../src/menu { DishCard }
 import ./dish_parts { DishPicture }
 import ./layout { Shell }
+import ./record_parts { Defenses, StandingLine }
 
 view MenuScreen() at "/" in Shell {
   live items = await Server.menu.items()
@@ -21,18 +22,19 @@ view MenuScreen() at "/" in Shell {
   </ul>
 }
 
-view MenuCard(item: MenuItem) {
+view MenuCard(item: DishCard) {
   <li class="dish">
     <div class="plate">
-      <span class="place">{item.number}</span>
+      if item.number is some(number) { <span class="place">{number}</span> }
       <DishPicture picture={item.listing.picture} class="food"/>
     </div>
     <div class="words">
       <div class="title">
-        <h2>{item.name}</h2>
+        <h2><a href="/dishes/{item.id}">{item.name}</a></h2>
         <span class="price">"${item.listing.price}"</span>
       </div>
       <p class="description muted">{item.listing.description}</p>
+      <div class="record"><Defenses count={item.defenses}/><StandingLine standing={item.standing}/></div>
     </div>
   </li>
 }

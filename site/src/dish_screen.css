@@ -1,0 +1,10 @@
+.profile { display: flex; flex-wrap: wrap; align-items: center; gap: 1.5rem }
+.profile > div { flex: 999 1 16rem; overflow-wrap: anywhere }
+
+.portrait {
+  flex: 1 1 16rem;
+  height: 12rem;
+  padding: 1rem;
+  border-radius: var(--radius);
+  background: var(--counter);
+}

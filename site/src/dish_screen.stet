@@ -1,0 +1,34 @@
+// One dish, with its record.
+import ../../share/singapore
+import ../../src/menu { DishCard }
+import ../../src/records
+import ./dish_parts { DishPicture }
+import ./layout { Shell }
+import ./record_parts { ResultList, StandingLine }
+
+view DishScreen(id: Text) at "/dishes/{id}" in Shell {
+  live record = await Server.records.of_dish(id)
+  live card = @record.card
+
+  <title>{@card.name}</title>
+  <div class="profile">
+    <DishPicture picture={@card.listing.picture} class="portrait"/>
+    <div class="stack">
+      <hgroup><h1>{@card.name}</h1><p>{@card.listing.description}</p></hgroup>
+      <StandingLine standing={@card.standing}/>
+    </div>
+  </div>
+  <Figures card={@card}/>
+  <section><h2>"Its record"</h2><ResultList results={@record.results}/></section>
+}
+
+view Figures(card: DishCard) {
+  <dl class="stats">
+    <div><dt>"Defenses"</dt><dd>{card.defenses}</dd></div>
+    <div><dt>"Price"</dt><dd>"${card.listing.price}"</dd></div>
+    if card.number is some(number) and card.since is some(since) {
+      <div><dt>"Menu number"</dt><dd>{number}</dd></div>
+      <div><dt>"On the menu since"</dt><dd>{singapore.date_text(since)}</dd></div>
+    }
+  </dl>
+}

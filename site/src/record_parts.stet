@@ -1,0 +1,50 @@
+// How a dish's standing and a vote's result are put into words.
+import icons { Icon }
+import ../../share/singapore
+import ../../src/menu { Standing }
+import ../../src/records { VoteResult }
+
+pub view StandingLine(standing: Standing) {
+  match standing {
+    :open_to_challenge => <span class="standing muted"><Icon name={icons.lock_open}/>"Can be challenged now"</span>
+    :safe_until(until) => <span class="standing success"><Icon name={icons.shield_check}/>"Safe until {singapore.deadline_text(until)}"</span>
+    :challenged(rival) => <span class="standing warning"><Icon name={icons.flame}/>"Challenged by {rival.name}"</span>
+    :challenging(rival) => <span class="standing warning"><Icon name={icons.flame}/>"Challenging {rival.name}"</span>
+    :off_menu => <span class="standing muted"><Icon name={icons.archive}/>"Off the menu"</span>
+  }
+}
+
+pub view Defenses(count: Int) {
+  <span class="defenses" class.muted={count == 0}>
+    <Icon name={icons.trophy}/>
+    if count == 0 { "No defenses yet" } else { {count.with_noun("defense", "defenses")} }
+  </span>
+}
+
+pub fn headline(outcome: VoteResult) -> Text {
+  (challenger, incumbent) = (outcome.challenger, outcome.incumbent)
+  if outcome.winner is :challenger { return "{challenger} replaced {incumbent}" }
+  is_tie = outcome.tally.challenger == outcome.tally.incumbent
+  "{incumbent} held off {challenger}{if is_tie { " on a tie" } else { "" }}"
+}
+
+// The winner's votes come first, as its name does in the headline.
+fn score(outcome: VoteResult) -> Text {
+  tally = outcome.tally
+  "{max(tally.challenger, tally.incumbent)}–{min(tally.challenger, tally.incumbent)}"
+}
+
+pub view ResultList(results: List<VoteResult>) {
+  if results.is_empty() { <p class="empty">"There are no results yet."</p> }
+  <ul class="list results">
+    for outcome in results {
+      <li>
+        <span class="score" class.upset={outcome.winner is :challenger}>{score(outcome)}</span>
+        <div>
+          <strong>{headline(outcome)}</strong>
+          <small>{singapore.date_text(singapore.date(outcome.closed_at))}</small>
+        </div>
+      </li>
+    }
+  </ul>
+}

@@ -1,0 +1,57 @@
+// The public record of every dish and every closed vote. It names no person.
+import calls
+import server/backend { Now, User }
+import ./challenge { Challenge, Side, Tally }
+import ./menu { DishCard }
+import ./state { State }
+
+pub data VoteResult {
+  key challenge_id: Text,
+  challenger: Text,
+  incumbent: Text,
+  tally: Tally,
+  winner: Side,
+  closed_at: Moment,
+}
+
+pub data DishRecord { card: DishCard, results: List<VoteResult> }
+
+export query all_dishes(_user: User?, db: State, now: Now) -> List<DishCard> by anyone {
+  // The owner's list of first dishes isn't public until the menu is open.
+  if not db.is_open() { return [] }
+  db.dishes.all().keys().map(id => menu.card_of(db, id, now))
+}
+
+export query of_dish(_user: User?, db: State, now: Now, id: Text) -> DishRecord by anyone {
+  if not db.is_in_use(id) { fail calls.not_found("The stall has no such dish.") }
+  DishRecord {
+    card: menu.card_of(db, id, now),
+    results: results_of(db, db.challenges.all_with_key(it => it.closed, id).to_list()),
+  }
+}
+
+const recent_count = 10
+
+export query recent_results(_user: User?, db: State) -> List<VoteResult> by anyone {
+  var results = results_of(db, db.challenges.all().to_list())
+  results.truncate(recent_count)
+  results
+}
+
+// Leaves out the challenges that are open, and puts the last to be closed first.
+fn results_of(db: State, rows: [(Text, Challenge)]) -> List<VoteResult> {
+  results = rows.filter_map(((id, saved)) => result_of(db, id, saved))
+  results.sorted_by(it => it.closed_at).reversed()
+}
+
+pub fn result_of(db: State, challenge_id: Str, saved: Challenge) -> VoteResult? {
+  :closed(verdict) = saved.stage else return none
+  VoteResult {
+    challenge_id,
+    challenger: db.dish(saved.challenger_id).name,
+    incumbent: db.dish(saved.incumbent_id).name,
+    tally: verdict.tally,
+    winner: verdict.tally.winner(),
+    closed_at: verdict.closed_at,
+  }
+}
