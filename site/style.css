@@ -11,6 +11,9 @@
   --counter: light-dark(#fff3d9, #352a1f);
 }
 
+/* Text that someone typed keeps its line breaks, and never widens the page. */
+.typed { white-space: pre-line; overflow-wrap: anywhere }
+
 .sign-in { width: 100%; max-width: 24rem; margin-inline: auto }
 .sign-in + a { text-align: center }
 .signed-out { visibility: hidden }

@@ -115,13 +115,13 @@ export mutation move_tasting(
   edit db: State,
   edit tx: Tx,
   id: Text,
-  day: Edit<time.Date>,
+  tasting_on: Edit<time.Date>,
 ) -> time.Date {
   saved = access.challenge_for(db, tx, id, :move_tasting)
-  tasting_on = day.over(saved.tasting_on)
-  check_tasting_day(tasting_on, tx.now)
-  db.challenges.put(id, Challenge { ..saved, tasting_on })
-  tasting_on
+  day = tasting_on.over(saved.tasting_on)
+  check_tasting_day(day, tx.now)
+  db.challenges.put(id, Challenge { ..saved, tasting_on: day })
+  day
 }
 
 // This leaves no mark on either dish. A new one is forgotten, which frees its name.

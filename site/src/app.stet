@@ -4,6 +4,8 @@ import calls { CallError }
 import site
 import ./layout { Layout }
 import ./account_screen
+import ./challenge_screen
+import ./challenges_screen
 import ./dish_screen
 import ./menu_screen
 import ./people_screen

@@ -1,5 +1,6 @@
 // One dish, with its record.
 import ../../share/singapore
+import ../../src/account
 import ../../src/menu { DishCard }
 import ../../src/records
 import ./dish_parts { DishPicture }
@@ -8,6 +9,7 @@ import ./record_parts { ResultList, StandingLine }
 
 view DishScreen(id: Text) at "/dishes/{id}" in Shell {
   live record = await Server.records.of_dish(id)
+  live me = await Server.account.me()
   live card = @record.card
 
   <title>{@card.name}</title>
@@ -19,7 +21,7 @@ view DishScreen(id: Text) at "/dishes/{id}" in Shell {
     </div>
   </div>
   <Figures card={@card}/>
-  <section><h2>"Its record"</h2><ResultList results={@record.results}/></section>
+  <section><h2>"Its record"</h2><ResultList results={@record.results} has_links={@me is not none}/></section>
 }
 
 view Figures(card: DishCard) {

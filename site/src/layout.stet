@@ -33,6 +33,7 @@ pub view Shell(children: view()) in Layout {
       <a class="brand" href="/"><Icon name={icons.soup}/>"One On, One Off"</a>
       <nav>
         <NavLink section=""><Icon name={icons.utensils}/>"Menu"</NavLink>
+        if @me is not none { <NavLink section="challenges"><Icon name={icons.flame}/>"Challenges"</NavLink> }
         <NavLink section="dishes"><Icon name={icons.trophy}/>"Records"</NavLink>
         if @me?.is_family == true {
           <NavLink section="people"><Icon name={icons.users}/>"Crew"</NavLink>

@@ -11,3 +11,4 @@
 }
 
 .upset { background: var(--sign-red); color: var(--sign-yellow) }
+.results a { color: inherit; font-weight: inherit }

@@ -34,14 +34,17 @@ fn score(outcome: VoteResult) -> Text {
   "{max(tally.challenger, tally.incumbent)}–{min(tally.challenger, tally.incumbent)}"
 }
 
-pub view ResultList(results: List<VoteResult>) {
+// Only the crew can follow a link to a challenge.
+pub view ResultList(results: List<VoteResult>, has_links: Bool) {
   if results.is_empty() { <p class="empty">"There are no results yet."</p> }
   <ul class="list results">
     for outcome in results {
       <li>
         <span class="score" class.upset={outcome.winner is :challenger}>{score(outcome)}</span>
         <div>
-          <strong>{headline(outcome)}</strong>
+          <strong>
+            if has_links { <a href="/challenges/{outcome.challenge_id}">{headline(outcome)}</a> } else { {headline(outcome)} }
+          </strong>
           <small>{singapore.date_text(singapore.date(outcome.closed_at))}</small>
         </div>
       </li>

@@ -1,0 +1,67 @@
+import test_tabs { css, open_tab }
+import server/scenarios { becomes_true, wait }
+import ./account { joined }
+import ./main { play }
+import ./people { invited }
+import ./proposals { proposal }
+import ./setup { open_stall }
+import ./voting { decide, tasted }
+
+test "open challenges are listed by their tasting's day, and only for the crew"
+    with scenarios, test_tabs {
+  play(() => {
+    (owner, ann) = (open_stall(), joined("ann"))
+    expect ann.open_tab("/challenges").is_visible("No dish is being challenged right now.")
+    decide([copy owner], tasted(owner, "Prata", "Satay"), [:challenger])
+    _ = ann.send(proposal("Otah", "Chicken Rice", "2027-03-09"))
+    _ = owner.send(proposal("Rojak", "Prata", "2027-03-02"))
+    _ = ann.send(proposal("Popiah", "Laksa", "2027-03-01"))
+    wait(7h)
+
+    tab = ann.open_tab("/challenges")
+    expect tab.texts(css(".open .name"))
+      == ["Popiah", "Laksa", "Rojak", "Prata", "Otah", "Chicken Rice"]
+    expect tab.texts(css(".open .badge"))
+      == ["Tasting overdue", "Tasting today", "Tasting in 7 days"]
+    expect tab.texts(css(".open small"))
+      == ["Proposed by ann", "Proposed by Owner", "Proposed by ann"]
+    expect tab.texts(css(".results strong")) == ["Prata replaced Satay"]
+    expect open_tab("/challenges", browser: "visitor").is_visible("Crew sign-in")
+  })
+}
+
+test "before the tasting, each person is offered just what they may do" with scenarios, test_tabs {
+  play(() => {
+    (owner, ann, bo, (mei, _)) =
+      (open_stall(), joined("ann"), joined("bo"), invited("mei", :family))
+    address = "/challenges/{ann.send(proposal("Otah", "Laksa"))}"
+    buttons = css("main button")
+    expect bo.open_tab(address).texts(buttons).is_empty()
+    expect ann.open_tab(address).texts(buttons) == ["Move the tasting", "Withdraw"]
+    expect mei.open_tab(address).texts(buttons) == ["We've tasted both", "Move the tasting"]
+    expect owner.open_tab(address).texts(buttons)
+      == ["We've tasted both", "Move the tasting", "Withdraw"]
+  })
+}
+
+test "a proposer moves a tasting and then withdraws, and another's screen follows"
+    with scenarios, test_tabs {
+  play(() => {
+    (owner, ann) = (open_stall(), joined("ann"))
+    address = "/challenges/{ann.send(proposal("Otah", "Laksa", "2027-03-05"))}"
+    (tab, watching) = (ann.open_tab(address), owner.open_tab(address))
+    tab.click("Move the tasting")
+    tab.type("Tasting day", "2027-02-05")
+    tab.click("Save")
+    expect tab.is_visible("That day has already passed.")
+    tab.type("Tasting day", "2027-03-02")
+    tab.click("Save")
+    expect becomes_true(5s, () => watching.is_visible("Tasting on 2 Mar 2027"))
+    expect watching.is_visible("Tasting tomorrow")
+
+    tab.click("Withdraw")
+    tab.click("Withdraw it")
+    expect tab.address() == "/challenges" and tab.is_visible("There are no results yet.")
+    expect becomes_true(5s, () => watching.has_text(css("body"), "It may have been withdrawn."))
+  })
+}
