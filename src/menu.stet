@@ -8,7 +8,12 @@ import ./state { State }
 // The other dish in an open challenge.
 pub data Rival { challenge_id: Text, name: Text }
 
-pub type Standing = open_to_challenge | safe_until(Moment) | challenged(Rival) | challenging(Rival) | off_menu
+pub type Standing =
+  | open_to_challenge
+  | safe_until(Moment)
+  | challenged(Rival)
+  | challenging(Rival)
+  | off_menu
 
 // `number` and `since` are none for a dish that's off the menu. `defenses` counts all of its spells
 // on it.
@@ -42,7 +47,9 @@ pub fn card_of(db: State, id: Str, now: Moment) -> DishCard {
 
 fn count_defenses(db: State, id: Str) -> Int {
   db.challenges.all_with_key(it => it.closed, id).values().count(past => {
-    past.incumbent_id == id and past.stage is :closed(verdict) and verdict.tally.winner() is :incumbent
+    past.incumbent_id == id
+      and past.stage is :closed(verdict)
+      and verdict.tally.winner() is :incumbent
   })
 }
 

@@ -1,11 +1,13 @@
 import calls { ExportCall }
 import tasks
-import server/scenarios { TestClient, anonymous, kill, start, stored_rows, wait }
+import test_tabs { BrowserTab, css }
+import server/scenarios { TestClient, anonymous, becomes_true, kill, start, stored_rows, wait }
 import ./account { joined }
 import ./main { play }
 import ./menu
 import ./people { invited }
 import ./setup { open_stall, plain_listing }
+import ./voting { decide, tasted }
 
 // A scene starts on 1 March 2027, just after 5pm in Singapore.
 pub fn day(text: Str) -> time.Date { time.Date.parse(text) else panic("that isn't a date") }
@@ -107,5 +109,69 @@ test "a proposal that's sent again after a restart is saved once" with scenarios
     start([])
     expect same_call.send(proposal("Otah", "Laksa")) == id
     expect stored_rows("challenges").size == 1
+  })
+}
+
+// ## Through the page
+
+fn fill_in(tab: BrowserTab, name: Str) {
+  tab.type("Name", name)
+  tab.type("Price ($)", "3.5")
+}
+
+test "a helper challenges a dish from the menu, once, whatever the network does"
+    with scenarios, test_tabs {
+  play(() => {
+    (_, tab) = (open_stall(), joined("ann").open_tab("/"))
+    tab.click("Challenge Laksa")
+    fill_in(tab, "Otah")
+    tab.type("Why should it get on?", "Regulars keep asking.")
+    tab.set_network(each(:ok, :lost_request(1), :lost_reply(1)))
+    tab.click("Propose it")
+    wait(45s)
+    expect tab.texts(css(".corner .name, .corner strong")) == ["Otah", "$3.50", "Laksa", "$5.00"]
+    expect tab.is_visible("Regulars keep asking.") and tab.is_visible("Tasting on 2 Mar 2027")
+    tab.click("Menu")
+    expect tab.is_visible("Challenge Satay") and not tab.is_visible("Challenge Laksa")
+    expect stored_rows("challenges").size == 1
+  })
+}
+
+test "whoever is beaten to a dish is told, keeps their typing, and can pick another"
+    with scenarios, test_tabs {
+  play(() => {
+    (owner, tab) = (open_stall(), joined("ann").open_tab("/challenges"))
+    tab.click("Propose a dish")
+    fill_in(tab, "Otah")
+    tab.click("Propose it")
+    expect tab.is_visible("Choose the dish that it should replace.")
+
+    tab.click("Replace Laksa")
+    tab.set_network(:late_request(2s))
+    tab.click("Propose it")
+    _ = owner.send(proposal("Rojak", "Laksa"))
+    expect becomes_true(10s, () => tab.is_visible("Laksa is already being challenged by Rojak."))
+    tab.set_network(:ok)
+    wait(5s)
+    expect tab.is_disabled("Replace Laksa")
+    tab.click("Replace Satay")
+    tab.click("Propose it")
+    expect tab.is_visible("Otah vs Satay")
+  })
+}
+
+test "a comeback is offered only to dishes that are off the menu and free"
+    with scenarios, test_tabs {
+  play(() => {
+    owner = open_stall()
+    decide([copy owner], tasted(owner, "Otah", "Laksa"), [:challenger])
+    _ = owner.send(proposal("Rojak", "Satay"))
+    tab = owner.open_tab("/")
+    tab.click("Challenge Otah")
+    tab.click("A comeback")
+    expect tab.count(css("option")) == 2
+    tab.type("Dish to bring back", "Laksa")
+    tab.click("Propose it")
+    expect tab.is_visible("Laksa vs Otah")
   })
 }

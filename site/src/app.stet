@@ -9,6 +9,7 @@ import ./challenges_screen
 import ./dish_screen
 import ./menu_screen
 import ./people_screen
+import ./propose_screen
 import ./records_screen
 import ./reset_screens
 import ./setup_screen

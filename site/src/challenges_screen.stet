@@ -13,6 +13,7 @@ view ChallengesScreen() at "/challenges" in Shell {
   <title>"Challenges"</title>
   <header>
     <hgroup><h1>"Challenges"</h1><p>"Propose, taste, vote. A tie keeps the incumbent."</p></hgroup>
+    <a class="button primary" href="/challenges/new"><Icon name={icons.plus}/>"Propose a dish"</a>
   </header>
   if @open.is_empty() {
     <p class="empty"><Icon name={icons.chef_hat}/>"No dish is being challenged right now."</p>

@@ -5,7 +5,7 @@ import ../../src/menu { DishCard }
 import ../../src/records
 import ./dish_parts { DishPicture }
 import ./layout { Shell }
-import ./record_parts { ResultList, StandingLine }
+import ./record_parts { CrewLink, ResultList, StandingLine }
 
 view DishScreen(id: Text) at "/dishes/{id}" in Shell {
   live record = await Server.records.of_dish(id)
@@ -18,10 +18,13 @@ view DishScreen(id: Text) at "/dishes/{id}" in Shell {
     <div class="stack">
       <hgroup><h1>{@card.name}</h1><p>{@card.listing.description}</p></hgroup>
       <StandingLine standing={@card.standing}/>
+      if @me is not none { <div class="row"><CrewLink card={@card}/></div> }
     </div>
   </div>
   <Figures card={@card}/>
-  <section><h2>"Its record"</h2><ResultList results={@record.results} has_links={@me is not none}/></section>
+  <section>
+    <h2>"Its record"</h2><ResultList results={@record.results} has_links={@me is not none}/>
+  </section>
 }
 
 view Figures(card: DishCard) {

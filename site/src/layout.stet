@@ -32,11 +32,13 @@ pub view Shell(children: view()) in Layout {
     <header>
       <a class="brand" href="/"><Icon name={icons.soup}/>"One On, One Off"</a>
       <nav>
-        <NavLink section=""><Icon name={icons.utensils}/>"Menu"</NavLink>
-        if @me is not none { <NavLink section="challenges"><Icon name={icons.flame}/>"Challenges"</NavLink> }
-        <NavLink section="dishes"><Icon name={icons.trophy}/>"Records"</NavLink>
+        <NavLink href="/"><Icon name={icons.utensils}/>"Menu"</NavLink>
+        if @me is not none {
+          <NavLink href="/challenges"><Icon name={icons.flame}/>"Challenges"</NavLink>
+        }
+        <NavLink href="/dishes"><Icon name={icons.trophy}/>"Records"</NavLink>
         if @me?.is_family == true {
-          <NavLink section="people"><Icon name={icons.users}/>"Crew"</NavLink>
+          <NavLink href="/people"><Icon name={icons.users}/>"Crew"</NavLink>
         }
       </nav>
       <div class="row">
@@ -47,10 +49,10 @@ pub view Shell(children: view()) in Layout {
   </div>
 }
 
-view NavLink(section: Str, children: view()) {
-  live is_current = (router.segments().first() else "") == section
+view NavLink(href: Href, children: view()) {
+  live is_current = "/{router.segments().first() else ""}" == "{href}"
 
-  <a href="/{section}" aria-current={if @is_current { "page" }}>
+  <a href={href} aria-current={if @is_current { "page" }}>
     children()
   </a>
 }

@@ -42,7 +42,20 @@
 .title a:hover { text-decoration: underline }
 .description { flex: 1 }
 
-.record { display: grid; gap: 0.35rem; padding-top: 0.75rem; border-top: 1px dashed var(--border); font-size: 0.85rem }
+.record {
+  display: flex;
+  flex-wrap: wrap;
+  align-items: center;
+  gap: 0.5rem;
+  padding-top: 0.75rem;
+  border-top: 1px dashed var(--border);
+}
+
+.facts { display: grid; flex: 1 1 11rem; gap: 0.35rem; font-size: 0.85rem }
+
+@media print {
+  .record :global(.button) { display: none }
+}
 
 @media (width < 40rem) {
   .board { gap: 0.75rem }

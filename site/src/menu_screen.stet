@@ -3,7 +3,7 @@ import ../../src/account
 import ../../src/menu { DishCard }
 import ./dish_parts { DishPicture }
 import ./layout { Shell }
-import ./record_parts { Defenses, StandingLine }
+import ./record_parts { CrewLink, Defenses, StandingLine }
 
 view MenuScreen() at "/" in Shell {
   live items = await Server.menu.items()
@@ -18,11 +18,11 @@ view MenuScreen() at "/" in Shell {
     </div>
   }
   <ul class="board">
-    for item in @items { <MenuCard item={item}/> }
+    for item in @items { <MenuCard item={item} is_crew={@me is not none}/> }
   </ul>
 }
 
-view MenuCard(item: DishCard) {
+view MenuCard(item: DishCard, is_crew: Bool) {
   <li class="dish">
     <div class="plate">
       if item.number is some(number) { <span class="place">{number}</span> }
@@ -34,7 +34,11 @@ view MenuCard(item: DishCard) {
         <span class="price">"${item.listing.price}"</span>
       </div>
       <p class="description muted">{item.listing.description}</p>
-      <div class="record"><Defenses count={item.defenses}/><StandingLine standing={item.standing}/></div>
+      <div class="record">
+        <div class="facts">
+          <Defenses count={item.defenses}/><StandingLine standing={item.standing}/>
+        </div> if is_crew { <CrewLink card={item}/> }
+      </div>
     </div>
   </li>
 }

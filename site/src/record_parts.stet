@@ -1,16 +1,44 @@
 // How a dish's standing and a vote's result are put into words.
 import icons { Icon }
 import ../../share/singapore
-import ../../src/menu { Standing }
+import ../../src/menu { DishCard, Standing }
 import ../../src/records { VoteResult }
 
 pub view StandingLine(standing: Standing) {
   match standing {
-    :open_to_challenge => <span class="standing muted"><Icon name={icons.lock_open}/>"Can be challenged now"</span>
-    :safe_until(until) => <span class="standing success"><Icon name={icons.shield_check}/>"Safe until {singapore.deadline_text(until)}"</span>
-    :challenged(rival) => <span class="standing warning"><Icon name={icons.flame}/>"Challenged by {rival.name}"</span>
-    :challenging(rival) => <span class="standing warning"><Icon name={icons.flame}/>"Challenging {rival.name}"</span>
+    :open_to_challenge => <span class="standing muted">
+      <Icon name={icons.lock_open}/>"Can be challenged now"
+    </span>
+    :safe_until(until) => <span class="standing success">
+      <Icon name={icons.shield_check}/>"Safe until {singapore.deadline_text(until)}"
+    </span>
+    :challenged(rival) => <span class="standing warning">
+      <Icon name={icons.flame}/>"Challenged by {rival.name}"
+    </span>
+    :challenging(rival) => <span class="standing warning">
+      <Icon name={icons.flame}/>"Challenging {rival.name}"
+    </span>
     :off_menu => <span class="standing muted"><Icon name={icons.archive}/>"Off the menu"</span>
+  }
+}
+
+// Leads one of the crew to what they can do about a dish, if there's anything.
+pub view CrewLink(card: DishCard) {
+  match card.standing {
+    :open_to_challenge => <a
+      class="button small"
+      href="/challenges/new?against={card.id}"
+      aria-label="Challenge {card.name}"
+    >
+      "Challenge"
+    </a>
+    :challenged(rival) | :challenging(rival) => <a
+      class="button small"
+      href="/challenges/{rival.challenge_id}"
+    >
+      "See the vote"
+    </a>
+    else => {}
   }
 }
 
@@ -43,7 +71,11 @@ pub view ResultList(results: List<VoteResult>, has_links: Bool) {
         <span class="score" class.upset={outcome.winner is :challenger}>{score(outcome)}</span>
         <div>
           <strong>
-            if has_links { <a href="/challenges/{outcome.challenge_id}">{headline(outcome)}</a> } else { {headline(outcome)} }
+            if has_links {
+              <a href="/challenges/{outcome.challenge_id}">{headline(outcome)}</a>
+            } else {
+              {headline(outcome)}
+            }
           </strong>
           <small>{singapore.date_text(singapore.date(outcome.closed_at))}</small>
         </div>

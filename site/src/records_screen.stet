@@ -1,6 +1,6 @@
 // Every dish that the stall has sold or tried.
-import extra/data_table
 import fields
+import extra/data_table
 import ../../src/menu { DishCard }
 import ../../src/records
 import ./dish_parts { Thumbnail }
@@ -29,7 +29,8 @@ view RecordsScreen() at "/dishes" in Shell {
     data_table.column("number", "Menu no.", numeric: true, searchable: false),
     data_table.column("defenses", "Defenses", numeric: true, searchable: false),
   ]
-  live table = data_table.table(rows_for(@cards), row => row.name, @columns, default_sort: "-defenses")
+  live table =
+    data_table.table(rows_for(@cards), row => row.name, @columns, default_sort: "-defenses")
 
   <title>"Records"</title>
   <header>

@@ -31,7 +31,9 @@ pub view TastingPanel(challenge: ChallengeCard) {
       </div>
     }
   </div>
-  if @is_moving { <MoveDialog challenge={challenge} on.close={@is_moving = false}/> }
+  if @is_moving {
+    <MoveDialog challenge={challenge} on.close={@is_moving = false}/>
+  }
 }
 
 action open_vote(id: Text) {
@@ -47,7 +49,12 @@ action withdraw(id: Text) {
   skip if running
 
   detail = "It won't count for or against either dish."
-  if await dialog.confirm("Withdraw this challenge?", detail: detail, accept: "Withdraw it", is_destructive: true) {
+  if await dialog.confirm(
+    "Withdraw this challenge?",
+    detail: detail,
+    accept: "Withdraw it",
+    is_destructive: true,
+  ) {
     await Server.proposals.withdraw(id)
     router.replace("/challenges")
     toasts.show("The challenge has been withdrawn.")

@@ -1,0 +1,15 @@
+.incumbents { display: grid; gap: 0.5rem }
+
+.incumbents label {
+  display: flex;
+  align-items: center;
+  gap: 0.75rem;
+  padding: 0.6rem 0.75rem;
+  border: 1px solid var(--border);
+  border-radius: var(--radius);
+  background: var(--card);
+}
+
+.incumbents label:has(:checked) { border-color: var(--primary); background: var(--counter) }
+.incumbents label:has(:disabled) { border-style: dashed; opacity: 1 }
+.words { display: grid; gap: 0.15rem; overflow-wrap: anywhere }
