@@ -32,6 +32,10 @@ export query one(user: User, db: State, now: Now, id: Text) -> ChallengeCard {
   card_of(db, user, id, access.challenge_to_read(db, id), now)
 }
 
+export query count_awaiting_my_vote(user: User, db: State) -> Int {
+  open_rows(db).count(((id, saved)) => saved.stage is :voting and not db.ballots.has((id, user.id)))
+}
+
 // Every open challenge has one dish that's on the menu.
 fn open_rows(db: State) -> List<(Text, Challenge)> {
   db.menu.all().keys().filter_map(dish_id => db.open_challenge_of(dish_id))

@@ -4,9 +4,10 @@ import server/backend { Tx, User }
 import server/private_rows { Private }
 import ../share/singapore
 import ./access
+import ./account
 import ./challenge { Challenge, Side, Tally, Verdict }
 import ./place { Place }
-import ./state { State }
+import ./state { database, State }
 
 // Says that the tasting has been held. If that was ahead of plan, its date becomes today's.
 export mutation open_vote(edit db: State, edit tx: Tx, id: Text) {
@@ -23,6 +24,17 @@ export mutation cast(edit db: State, edit tx: Tx, id: Text, side: Side) {
 
 export query my_vote(user: User, db: State, id: Text) -> Side? {
   access.own_vote(user, try db.ballots.get((id, user.id)))
+}
+
+pub data Voter { key id: Text, name: Text, has_voted: Bool }
+
+// Lists everyone who can sign in to vote, and anyone who voted before they left.
+export query voters(_user: User, id: Text) -> List<Voter> {
+  database.members().list().items.filter_map(member => {
+    has_voted = database.state().ballots.has((id, member.id))
+    if not has_voted and (member.invited or member.disabled) { return none }
+    some(Voter { id: member.id, name: account.name_of(database.state(), member.id), has_voted })
+  })
 }
 
 // This takes no `Seen`, since ballots that came after the owner last looked should count too.

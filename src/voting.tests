@@ -1,5 +1,6 @@
 import tasks
-import server/scenarios { TestClient, anonymous, kill, start, wait }
+import test_tabs { css }
+import server/scenarios { TestClient, anonymous, becomes_true, kill, start, wait }
 import ./account { joined, signed_in }
 import ./main { play }
 import ./people { invited }
@@ -130,5 +131,64 @@ test "a close is saved whole and once, even if the server crashes or its disk fa
     _ = simulate(() => same_call.post_call(Server.voting.close(id)))
     same_call.send(Server.voting.close(id))
     expect menu_lines() == ["1 Chicken Rice", "2 Otah", "3 Satay"]
+  })
+}
+
+test "a vote doesn't wait for someone who has left or never joined, but keeps their ballot"
+    with scenarios {
+  play(() => {
+    (owner, (ann, ann_id), (bo, bo_id)) = (open_stall(), invited("ann"), invited("bo"))
+    owner.send(Server.people.invite("cy", "cy@example.com", :helper))
+    id = tasted(owner, "Otah", "Laksa")
+    ann.send(Server.voting.cast(id, :challenger))
+    for leaver in [ann_id, bo_id] { owner.send(Server.people.set_disabled(leaver, true)) }
+    expect bo.send(Server.voting.cast(id, :incumbent)) fails e and e.kind is :signed_out
+    listed = owner.send(Server.voting.voters(id))
+    expect listed.map(voter => "{voter.name} {voter.has_voted}") == ["Owner false", "ann true"]
+    owner.send(Server.voting.close(id))
+    expect menu_lines()[1] == "2 Otah"
+  })
+}
+
+// ## Through the page
+
+test "the crew taste and vote, and everyone sees the result as the owner closes"
+    with scenarios, test_tabs {
+  play(() => {
+    (owner, ann, bo, _) = (open_stall(), joined("ann"), joined("bo"), joined("cy"))
+    id = ann.send(proposal("Otah", "Laksa"))
+    (office, tab) = (owner.open_tab("/challenges/{id}"), ann.open_tab("/challenges/{id}"))
+    office.click("We've tasted both")
+    office.click("Open the vote")
+    expect office.is_disabled("Close the vote")
+    wait(5s)
+    expect tab.is_visible("Needs your vote") and tab.texts(css(".waiting")) == ["1"]
+    tab.click("Vote for Laksa")
+    tab.click("Vote for Otah")
+    expect tab.texts(css("[aria-pressed=true]")) == ["Otah"] and tab.count(css(".waiting")) == 0
+    expect not tab.is_visible("Close the vote")
+
+    bo.send(Server.voting.cast(id, :challenger))
+    office.click("Vote for Laksa")
+    expect office.is_visible("3 of 4 voted") and office.texts(css(".awaited .voter")) == ["cy"]
+    office.click("Close the vote")
+    expect office.is_visible("Still to vote: cy. The result is final.")
+    office.click("Close and count")
+    expect becomes_true(5s, () => tab.is_visible("Otah replaced Laksa"))
+    expect tab.texts(css(".bar strong, .bar span")) == ["Otah", "2 votes", "Laksa", "1 vote"]
+    expect tab.attribute(css(".winner .fill"), "style") == "width: 66%;"
+    expect tab.texts(css(".voter")) == ["Owner", "ann", "bo"]
+  })
+}
+
+test "someone whose ballot arrives after the close is told so" with scenarios, test_tabs {
+  play(() => {
+    owner = open_stall()
+    id = tasted(owner, "Otah", "Laksa")
+    tab = joined("ann").open_tab("/challenges/{id}")
+    tab.set_network(:late_request(2s))
+    tab.click("Vote for Otah")
+    decide([owner], id, [:incumbent])
+    expect becomes_true(10s, () => tab.is_visible("The owner has already closed this vote."))
   })
 }

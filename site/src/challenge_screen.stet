@@ -1,11 +1,16 @@
 // One challenge, from its proposal to its result.
 import ../../src/challenges
+import ../../src/voting
 import ./layout { Shell }
 import ./matchup { Matchup, ProgressBadge }
+import ./result_panel { ResultPanel }
 import ./tasting_panel { TastingPanel }
+import ./vote_panel { VotePanel }
 
 view ChallengeScreen(id: Text) at "/challenges/{id}" in Shell {
   live challenge = await Server.challenges.one(id)
+  live my_vote = await Server.voting.my_vote(id)
+  live voters = await Server.voting.voters(id)
   live title = "{@challenge.challenger.name} vs {@challenge.incumbent.name}"
 
   <title>{@title}</title>
@@ -15,5 +20,9 @@ view ChallengeScreen(id: Text) at "/challenges/{id}" in Shell {
   </header>
   <Matchup challenge={@challenge} is_detailed={true}/>
   if not @challenge.pitch.is_blank() { <blockquote class="typed">{@challenge.pitch}</blockquote> }
-  if @challenge.progress is :awaiting_tasting(_) { <TastingPanel challenge={@challenge}/> }
+  match @challenge.progress {
+    :awaiting_tasting(_) => <TastingPanel challenge={@challenge}/>
+    :voting(_) => <VotePanel card={@challenge} my_vote={@my_vote} voters={@voters}/>
+    :decided(outcome) => <ResultPanel outcome={outcome} voters={@voters}/>
+  }
 }

@@ -6,6 +6,7 @@ import widgets/dialog
 import widgets/menus
 import widgets/toasts
 import ../../src/account { Me }
+import ../../src/challenges
 import ./sign_in { SignInAgain }
 
 // Goes around every screen, and holds up even if the server can't be reached.
@@ -34,7 +35,7 @@ pub view Shell(children: view()) in Layout {
       <nav>
         <NavLink href="/"><Icon name={icons.utensils}/>"Menu"</NavLink>
         if @me is not none {
-          <NavLink href="/challenges"><Icon name={icons.flame}/>"Challenges"</NavLink>
+          <ChallengesLink/>
         }
         <NavLink href="/dishes"><Icon name={icons.trophy}/>"Records"</NavLink>
         if @me?.is_family == true {
@@ -55,6 +56,18 @@ view NavLink(href: Href, children: view()) {
   <a href={href} aria-current={if @is_current { "page" }}>
     children()
   </a>
+}
+
+view ChallengesLink() {
+  live waiting = Server.challenges.count_awaiting_my_vote()
+
+  <NavLink href="/challenges">
+    <Icon name={icons.flame}/>
+    "Challenges"
+    if @waiting is some(count) and count > 0 {
+      <span class="waiting" title="Waiting for your vote">{count}</span>
+    }
+  </NavLink>
 }
 
 view AccountMenu(me: Me) {

@@ -1,0 +1,41 @@
+// A challenge once its vote is closed.
+import ../../share/singapore
+import ../../src/records { VoteResult }
+import ../../src/voting { Voter }
+import ./record_parts { headline }
+import ./vote_panel { VoterList }
+
+pub view ResultPanel(outcome: VoteResult, voters: List<Voter>) {
+  live tally = outcome.tally
+  live total = @tally.challenger + @tally.incumbent
+
+  <div class="card stack">
+    <hgroup>
+      <h2>{headline(outcome)}</h2>
+      <p>"Closed on {singapore.date_text(singapore.date(outcome.closed_at))}"</p>
+    </hgroup>
+    <Bar
+      name={outcome.challenger}
+      votes={@tally.challenger}
+      total={@total}
+      has_won={outcome.winner is :challenger}
+    />
+    <Bar
+      name={outcome.incumbent}
+      votes={@tally.incumbent}
+      total={@total}
+      has_won={outcome.winner is :incumbent}
+    />
+    <h3>"Who voted"</h3>
+    <VoterList voters={voters.filter(voter => voter.has_voted)}/>
+  </div>
+}
+
+// `total` isn't 0, since a vote can't be closed without a ballot.
+view Bar(name: Text, votes: Int, total: Int, has_won: Bool) {
+  <div class="bar" class.winner={has_won}>
+    <strong>{name}</strong>
+    <span>{votes.with_noun("vote", "votes")}</span>
+    <div class="track"><div class="fill" style.width="{votes * 100 / total}%"></div></div>
+  </div>
+}

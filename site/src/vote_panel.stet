@@ -1,0 +1,75 @@
+// A challenge while its vote is open.
+import avatar { Avatar }
+import icons { Icon }
+import widgets/dialog
+import ../../src/challenge { Side }
+import ../../src/challenges { ChallengeCard }
+import ../../src/voting { Voter }
+
+pub view VotePanel(card: ChallengeCard, my_vote: Side?, voters: List<Voter>) {
+  live absent = voters.filter(voter => not voter.has_voted).map(voter => copy voter.name)
+  live turnout = voters.size - @absent.size
+
+  <div class="card stack">
+    <hgroup>
+      <h2>"Which should be on the menu?"</h2>
+      <p>"Nobody is shown your choice, and you can change it until the owner closes the vote."</p>
+    </hgroup>
+    <div class="ballot">
+      <Choice id={card.id} side={:challenger} name={card.challenger.name} my_vote={my_vote}/>
+      <Choice id={card.id} side={:incumbent} name={card.incumbent.name} my_vote={my_vote}/>
+    </div>
+    <h3>"{@turnout} of {voters.size} voted"</h3>
+    <VoterList voters={voters}/>
+    if card.allowed.has(:close) {
+      <button class="primary" disabled={@turnout == 0} on.click={close_vote(card.id, @absent)}>
+        "Close the vote"
+      </button>
+    }
+  </div>
+}
+
+// This is marked only once the server has the ballot, so nobody thinks that a lost one counted.
+view Choice(id: Text, side: Side, name: Text, my_vote: Side?) {
+  <button
+    aria-label="Vote for {name}"
+    aria-pressed={my_vote == side}
+    on.click={await Server.voting.cast(id, side)}
+  >
+    <Icon name={if my_vote == side { icons.circle_check_big } else { icons.circle }}/>
+    {name}
+  </button>
+}
+
+pub view VoterList(voters: List<Voter>) {
+  <ul class="voters">
+    for voter in voters {
+      <li class={if voter.has_voted { "voted" } else { "awaited" }}>
+        <Avatar name={voter.name}/>
+        <span class="voter">{voter.name}</span>
+        <Icon name={if voter.has_voted { icons.check } else { icons.hourglass }} class="mark"/>
+        <span class="sr-only">
+          if voter.has_voted { "has voted" } else { "hasn't voted" }
+        </span>
+      </li>
+    }
+  </ul>
+}
+
+action close_vote(id: Text, absent: List<Text>) {
+  skip if running
+
+  turnout = if absent.is_empty() {
+    "Everyone has voted."
+  } else {
+    "Still to vote: {absent.join(", ")}."
+  }
+
+  if await dialog.confirm(
+    "Close the vote?",
+    detail: "{turnout} The result is final.",
+    accept: "Close and count",
+  ) {
+    await Server.voting.close(id)
+  }
+}
