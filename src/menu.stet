@@ -1,8 +1,9 @@
 // The public menu, and how each dish stands.
+import calls { Edit }
 import time
-import server/backend { Now, User }
+import server/backend { Now, Staff, User }
 import ../share/singapore
-import ./dish { Listing }
+import ./dish { Dish, Listing }
 import ./state { State }
 
 // The other dish in an open challenge.
@@ -30,6 +31,18 @@ pub data DishCard {
 export query items(_user: User?, db: State, now: Now) -> List<DishCard> by anyone {
   cards = db.menu.all().keys().map(id => card_of(db, id, now))
   cards.sorted_by(card => card.number else 0)
+}
+
+export mutation update_listing(
+  _: Staff,
+  edit db: State,
+  id: Text,
+  change: Edit<Listing>,
+) -> Listing {
+  saved = db.dishes.get(id) else fail calls.not_found("The stall has no such dish.")
+  listing = change.over(saved.listing)
+  db.dishes.put(id, Dish { ..saved, listing })
+  listing
 }
 
 pub fn card_of(db: State, id: Str, now: Moment) -> DishCard {

@@ -10,6 +10,7 @@ import ./proposals
 import ./records
 import ./reset
 import ./setup
+import ./signboard
 import ./state { database }
 import ./voting
 
@@ -30,6 +31,7 @@ pub fn add(edit router: backend.Router) {
   records.add_routes(edit router)
   reset.add_routes(edit router)
   setup.add_routes(edit router)
+  signboard.add_routes(edit router)
   voting.add_routes(edit router)
   backend.add_sign_out(edit router, database)
   router.background(() => account_mail.send_links(database))

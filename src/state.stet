@@ -11,12 +11,18 @@ import ./dish { Dish, DishIndexes }
 import ./menu_rules
 import ./place { Place }
 import ./roles { Role }
+import ./signboard { Signboard }
 
 // A form shows the message that follows each `where`.
 pub type UserName = Text
   where not it.is_blank() and it.char_count() <= 100, "Enter a name of up to 100 characters."
 
+// The signboard is sent whole to visitors, so anything private about the stall goes beside it.
+pub data Stall { signboard: Signboard = Signboard {} }
+
 pub type State {
+  pub stall: Stall = Stall {},
+
   // By user id. Show these to others, and not email addresses.
   pub names: store.Table<Text, UserName> = store.Table(),
   pub dishes: store.Table<Text, Dish, store.InMemory, DishIndexes> = store.Table(),  // by id
@@ -88,13 +94,16 @@ pub State is saved_state.Stored {
   // nothing is saved. state.tests breaks each of them on purpose.
   fn rules(before: State, after: State, edit tx: saved_state.Tx) {
     // A new table won't compile until it's listed here. Give it a rule, or write `name: _`.
-    State { names, dishes: _, menu: _, challenges: _, ballots: _ } = after
+    State { stall: _, names, dishes: _, menu: _, challenges: _, ballots: _ } = after
 
     only_own_name = names.all_changes(before.names, (member_id, _, _) => member_id == tx.user_id)
     tx.guard_rule(
       "only the family can set someone else's name",
       only_own_name or tx.role >= Role.family.rank(),
     )
+
+    may_edit_sign = after.stall.signboard == before.stall.signboard or tx.role >= Role.owner.rank()
+    tx.guard_rule("only the owner edits the signboard", may_edit_sign)
 
     // The rest are also proved of every mutation, including any that's added later.
     opening = menu_rules.is_opened_by_owner(before, after, tx.role)

@@ -93,6 +93,12 @@ test "only the family can set someone else's name" {
     == "only the family can set someone else's name"
 }
 
+test "only the owner edits the signboard" {
+  expect broken_by("owner", db => { db.stall.signboard.name = "Ah Seng's" }) == ""
+  expect broken_by("family", db => { db.stall.signboard.name = "Mei's" })
+    == "only the owner edits the signboard"
+}
+
 test "only the owner opens the menu" {
   (before, role) = (State {}, each(Role.helper, Role.family, Role.owner))
   var after = copy before, tx = saved_state.fake_tx("ann", now, role.rank())

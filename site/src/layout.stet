@@ -84,3 +84,10 @@ view AccountMenu(me: Me) {
 // An input and its label. If what's typed is refused, Stet puts the reason after the label, inside
 // the div.
 pub view Field(label: Str, ...input) {<div><label>{label} <input .../></label></div>}
+
+pub view SaveOrCancel(on.cancel) {
+  <footer>
+    <button class="primary">"Save"</button>
+    <button type="button" on.click={on.cancel()}>"Cancel"</button>
+  </footer>
+}

@@ -53,6 +53,8 @@
 
 .facts { display: grid; flex: 1 1 11rem; gap: 0.35rem; font-size: 0.85rem }
 
+.house-rule { text-align: center; text-wrap: balance }
+
 @media print {
   .record :global(.button) { display: none }
 }

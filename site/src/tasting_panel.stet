@@ -7,7 +7,7 @@ import ../../share/singapore
 import ../../src/challenges { ChallengeCard }
 import ../../src/proposals
 import ../../src/voting
-import ./layout { Field }
+import ./layout { Field, SaveOrCancel }
 
 pub view TastingPanel(challenge: ChallengeCard) {
   var is_moving = false
@@ -75,10 +75,7 @@ view MoveDialog(challenge: ChallengeCard, on.close) {
     >
       <h2>"A new day for the tasting"</h2>
       <Field label="Tasting day" type="date" value={edit @draft} required/>
-      <footer>
-        <button class="primary">"Save"</button>
-        <button type="button" on.click={on.close()}>"Cancel"</button>
-      </footer>
+      <SaveOrCancel on.cancel={on.close()}/>
     </form>
   </dialog.Dialog>
 }
