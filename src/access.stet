@@ -3,6 +3,7 @@ import calls
 import server/backend { Tx, User }
 import server/private_rows { Private }
 import ./challenge { Challenge, Side, Stage }
+import ./notes { Note }
 import ./roles { Role }
 import ./state { State }
 
@@ -68,3 +69,5 @@ pub fn own_vote(user: User, ballot: Private<Side>) -> Side? {
 
   ballot.read(private_rows.read_as(user.id))
 }
+
+pub fn is_author(note: Note, user_id: Str) -> Bool { note.author_id == user_id }

@@ -128,5 +128,6 @@ export mutation move_tasting(
 export mutation withdraw(edit db: State, edit tx: Tx, id: Text) {
   saved = access.challenge_for(db, tx, id, :withdraw)
   db.challenges.remove(id)
+  for key in db.notes.all().under(id).keys() { db.notes.remove(key) }
   db.remove_dish_if_unused(saved.challenger_id)
 }

@@ -5,6 +5,7 @@ import ./account
 import ./account_mail
 import ./challenges
 import ./menu
+import ./notes
 import ./people
 import ./proposals
 import ./records
@@ -26,6 +27,7 @@ pub fn add(edit router: backend.Router) {
   account.add_routes(edit router)
   challenges.add_routes(edit router)
   menu.add_routes(edit router)
+  notes.add_routes(edit router)
   people.add_routes(edit router)
   proposals.add_routes(edit router)
   records.add_routes(edit router)

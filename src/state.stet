@@ -9,6 +9,7 @@ import ./challenge { Challenge, ChallengeIndexes, Side }
 import ./challenge_rules
 import ./dish { Dish, DishIndexes }
 import ./menu_rules
+import ./notes { Note }
 import ./place { Place }
 import ./roles { Role }
 import ./signboard { Signboard }
@@ -31,6 +32,7 @@ pub type State {
 
   // By challenge id and voter id. So the crew can be told who has voted, but not how.
   pub ballots: store.Table<(Text, Text), Private<Side>> = store.Table(),
+  pub notes: store.Table<(Text, Text), Note> = store.Table(),  // by challenge id and note id
 }
 
 pub State is store.Tables
@@ -94,7 +96,7 @@ pub State is saved_state.Stored {
   // nothing is saved. state.tests breaks each of them on purpose.
   fn rules(before: State, after: State, edit tx: saved_state.Tx) {
     // A new table won't compile until it's listed here. Give it a rule, or write `name: _`.
-    State { stall: _, names, dishes: _, menu: _, challenges: _, ballots: _ } = after
+    State { stall: _, names, dishes: _, menu: _, challenges: _, ballots: _, notes: _ } = after
 
     only_own_name = names.all_changes(before.names, (member_id, _, _) => member_id == tx.user_id)
     tx.guard_rule(
@@ -104,6 +106,10 @@ pub State is saved_state.Stored {
 
     may_edit_sign = after.stall.signboard == before.stall.signboard or tx.role >= Role.owner.rank()
     tx.guard_rule("only the owner edits the signboard", may_edit_sign)
+
+    own_notes =
+      after.notes.all_new_values(before.notes, note => note.author_id, id => id == tx.user_id)
+    tx.guard_rule("nobody signs a note with another's name", own_notes)
 
     // The rest are also proved of every mutation, including any that's added later.
     opening = menu_rules.is_opened_by_owner(before, after, tx.role)

@@ -99,6 +99,13 @@ test "only the owner edits the signboard" {
     == "only the owner edits the signboard"
 }
 
+test "nobody signs a note with another's name" {
+  note = Note { author_id: "ann", text: "Shiok!", written_at: now }
+  expect broken_by("ann", db => db.notes.put(("voting", "1"), note)) == ""
+  expect broken_by("owner", db => db.notes.put(("voting", "1"), note))
+    == "nobody signs a note with another's name"
+}
+
 test "only the owner opens the menu" {
   (before, role) = (State {}, each(Role.helper, Role.family, Role.owner))
   var after = copy before, tx = saved_state.fake_tx("ann", now, role.rank())

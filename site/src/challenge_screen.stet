@@ -1,8 +1,10 @@
 // One challenge, from its proposal to its result.
 import ../../src/challenges
+import ../../src/notes
 import ../../src/voting
 import ./layout { Shell }
 import ./matchup { Matchup, ProgressBadge }
+import ./notes_panel { NotesPanel }
 import ./result_panel { ResultPanel }
 import ./tasting_panel { TastingPanel }
 import ./vote_panel { VotePanel }
@@ -11,6 +13,7 @@ view ChallengeScreen(id: Text) at "/challenges/{id}" in Shell {
   live challenge = await Server.challenges.one(id)
   live my_vote = await Server.voting.my_vote(id)
   live voters = await Server.voting.voters(id)
+  live written = await Server.notes.list(id)
   live title = "{@challenge.challenger.name} vs {@challenge.incumbent.name}"
 
   <title>{@title}</title>
@@ -20,9 +23,12 @@ view ChallengeScreen(id: Text) at "/challenges/{id}" in Shell {
   </header>
   <Matchup challenge={@challenge} is_detailed={true}/>
   if not @challenge.pitch.is_blank() { <blockquote class="typed">{@challenge.pitch}</blockquote> }
-  match @challenge.progress {
-    :awaiting_tasting(_) => <TastingPanel challenge={@challenge}/>
-    :voting(_) => <VotePanel card={@challenge} my_vote={@my_vote} voters={@voters}/>
-    :decided(outcome) => <ResultPanel outcome={outcome} voters={@voters}/>
-  }
+  <div class="columns">
+    match @challenge.progress {
+      :awaiting_tasting(_) => <TastingPanel challenge={@challenge}/>
+      :voting(_) => <VotePanel card={@challenge} my_vote={@my_vote} voters={@voters}/>
+      :decided(outcome) => <ResultPanel outcome={outcome} voters={@voters}/>
+    }
+    <NotesPanel challenge_id={id} written={@written}/>
+  </div>
 }

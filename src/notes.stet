@@ -1,0 +1,37 @@
+// What the crew have to say about a challenge. Unlike a ballot, a note is signed.
+import calls
+import server/backend { Tx, User }
+import ./access
+import ./account
+import ./state { State }
+
+pub type NoteText = Text
+  where not it.is_blank() and it.char_count() <= 500, "Write a note of up to 500 characters."
+
+pub data Note { author_id: Text, text: NoteText, written_at: Moment }
+
+pub data SignedNote { key id: Text, author: Text, text: Text, written_at: Moment, is_mine: Bool }
+
+// The oldest comes first.
+export query list(user: User, db: State, challenge_id: Text) -> List<SignedNote> {
+  db.notes.all().under(challenge_id).to_list().map(((key, note)) => SignedNote {
+    id: key.1,
+    author: account.name_of(db, note.author_id),
+    text: note.text,
+    written_at: note.written_at,
+    is_mine: access.is_author(note, user.id),
+  })
+}
+
+export mutation add(edit db: State, edit tx: Tx, challenge_id: Text, text: NoteText) {
+  _ = access.challenge_to_read(db, challenge_id)
+  id = tx.new_id()
+  db.notes.insert((challenge_id, id), Note { author_id: tx.user_id, text, written_at: tx.now })
+}
+
+// A note is never edited, so its id is enough to say what the person saw.
+export mutation remove(edit db: State, edit tx: Tx, challenge_id: Text, id: Text) {
+  note = db.notes.get((challenge_id, id)) else return
+  if not access.is_author(note, tx.user_id) { fail calls.forbidden("That isn't your note.") }
+  db.notes.remove((challenge_id, id))
+}
