@@ -15,7 +15,8 @@
 .typed { white-space: pre-line; overflow-wrap: anywhere }
 
 .sign-in { width: 100%; max-width: 24rem; margin-inline: auto }
-.sign-in + a { text-align: center }
+.sign-in + a { display: block; width: fit-content; margin-inline: auto }
+.sign-in > img { margin-inline: auto }
 .signed-out { visibility: hidden }
 .sign-in-again { width: 26rem; border: 0; background: none; box-shadow: none }
 .sign-in-again[open] { display: grid; gap: 1rem }

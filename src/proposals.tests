@@ -130,7 +130,7 @@ test "a helper challenges a dish from the menu, once, whatever the network does"
     tab.click("Propose it")
     wait(45s)
     expect tab.texts(css(".corner .name, .corner strong")) == ["Otah", "$3.50", "Laksa", "$5.00"]
-    expect tab.is_visible("Regulars keep asking.") and tab.is_visible("Tasting on 2 Mar 2027")
+    expect tab.is_visible("“Regulars keep asking.”") and tab.is_visible("Tasting on 2 Mar 2027")
     tab.click("Menu")
     expect tab.is_visible("Challenge Satay") and not tab.is_visible("Challenge Laksa")
     expect stored_rows("challenges").size == 1

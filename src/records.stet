@@ -16,10 +16,12 @@ pub data VoteResult {
 
 pub data DishRecord { card: DishCard, results: List<VoteResult> }
 
+// Those on the menu come first, in its order.
 export query all_dishes(_user: User?, db: State, now: Now) -> List<DishCard> by anyone {
   // The owner's list of first dishes isn't public until the menu is open.
   if not db.is_open() { return [] }
-  db.dishes.all().keys().map(id => menu.card_of(db, id, now))
+  cards = db.dishes.all().keys().map(id => menu.card_of(db, id, now))
+  cards.sorted_by(card => (card.number is none, card.number else 0))
 }
 
 export query of_dish(_user: User?, db: State, now: Now, id: Text) -> DishRecord by anyone {

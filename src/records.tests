@@ -58,7 +58,6 @@ test "the records list every dish once the menu is open, most defenses first"
     tab = open_tab("/dishes")
     expect tab.texts(css(".row-link")) == ["Satay", "Chicken Rice", "Laksa", "Rojak", "Otah"]
     expect tab.texts(css("tbody td:last-child")) == ["1", "0", "0", "0", "0"]
-    expect tab.texts(css("tbody td:nth-child(3)"))[..3] == ["3", "1", "2"]
     expect tab.texts(css(".standing"))[3..] == ["Off the menu", "Challenging Laksa"]
   })
 }

@@ -22,7 +22,9 @@ view ChallengeScreen(id: Text) at "/challenges/{id}" in Shell {
     <ProgressBadge progress={@challenge.progress}/>
   </header>
   <Matchup challenge={@challenge} is_detailed={true}/>
-  if not @challenge.pitch.is_blank() { <blockquote class="typed">{@challenge.pitch}</blockquote> }
+  if not @challenge.pitch.is_blank() {
+    <blockquote class="typed">"“{@challenge.pitch.trim()}”"</blockquote>
+  }
   <div class="columns">
     match @challenge.progress {
       :awaiting_tasting(_) => <TastingPanel challenge={@challenge}/>

@@ -8,3 +8,5 @@
   border-radius: var(--radius);
   background: var(--counter);
 }
+
+.stats dd { font-size: clamp(1.25rem, 3vw, 1.75rem) }

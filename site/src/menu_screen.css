@@ -36,11 +36,11 @@
 
 .words { display: flex; flex: 1; flex-direction: column; gap: 0.5rem; min-width: 0; padding: 1rem; overflow-wrap: anywhere }
 .title { display: flex; align-items: baseline; justify-content: space-between; gap: 0.75rem }
-.title h2 { font-size: 1.15rem }
+.title h2 { margin: 0; font-size: 1.15rem }
 .price { color: var(--primary-text); font-size: 1.2rem; font-weight: 700; white-space: nowrap }
 .title a { color: inherit; font-weight: inherit; text-decoration: none }
 .title a:hover { text-decoration: underline }
-.description { flex: 1 }
+.description { flex: 1; margin: 0 }
 
 .record {
   display: flex;
@@ -53,7 +53,7 @@
 
 .facts { display: grid; flex: 1 1 11rem; gap: 0.35rem; font-size: 0.85rem }
 
-.house-rule { text-align: center; text-wrap: balance }
+.house-rule { margin: 1.5rem auto 0; text-align: center; text-wrap: balance }
 
 @media print {
   .record :global(.button) { display: none }

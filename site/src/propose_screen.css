@@ -1,3 +1,9 @@
+.proposal { display: grid; align-items: start; gap: 1.5rem; margin-top: 1.5rem }
+
+@media (width >= 56rem) {
+  .proposal { grid-template-columns: 2fr 3fr }
+}
+
 .incumbents { display: grid; gap: 0.5rem }
 
 .incumbents label {

@@ -28,14 +28,14 @@ view ProposeScreen(edit against: Text = "") at "/challenges/new" in Shell {
     <h1>"Propose a dish"</h1>
     <p>"It needs more votes than the dish that it replaces. Good luck, {@name}!"</p>
   </hgroup>
-  <div class="columns">
+  <div class="proposal">
     <div class="stack">
-      <h2>"One off"</h2>
+      <h2>"One off: which dish should go?"</h2>
       <IncumbentPicker cards={@on_menu} chosen={edit @against}/>
     </div>
-    <div class="stack wide">
-      <h2>"One on"</h2>
-      <div class="card">
+    <div class="stack">
+      <h2>"One on: what takes its place?"</h2>
+      <div class="card stack">
         <tabs.Tabs
           id="kind"
           aria-label="Kind of challenger"

@@ -35,8 +35,9 @@ pub view CrewLink(card: DishCard) {
     :challenged(rival) | :challenging(rival) => <a
       class="button small"
       href="/challenges/{rival.challenge_id}"
+      aria-label="Details of {card.name}'s challenge"
     >
-      "See the vote"
+      "Details"
     </a>
     else => {}
   }

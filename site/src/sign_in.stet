@@ -1,6 +1,7 @@
 // Signing in, which loads the page afresh, at the same address.
 import router
 import ../../src/account
+import ./dish_parts { DishPicture }
 import ./layout { Field, Layout }
 
 // A visitor is refused the query, and gets the sign-in form in this screen's place.
@@ -14,6 +15,7 @@ view SignInScreen() at "/sign-in" in Layout {
 
 pub view SignInForm() {
   <div class="card stack sign-in">
+    <DishPicture picture={:curry}/>
     <hgroup>
       <h1>"Crew sign-in"</h1>
       <p>"For the stall's family and helpers. If you're new, ask the family to invite you."</p>
