@@ -1,4 +1,5 @@
 // Signing in, and a user's own account. People join by invitation, in people.stet.
+import calls { Edit }
 import server/backend { Password, Session, User }
 import ./roles { Role }
 import ./state { database, State }
@@ -21,6 +22,12 @@ export query me(user: User?, db: State) -> Me? by anyone {
 
 export query name(user: User, db: State) -> UserName {
   db.names.get(user.id) else panic("every account is saved with a name")
+}
+
+export mutation rename(user: User, edit db: State, change: Edit<UserName>) -> UserName {
+  new_name = change.over(name(user, db))
+  db.names.put(user.id, new_name)
+  new_name
 }
 
 export mutation sign_in(edit session: Session, email: Text, password: Password) by anyone {

@@ -1,5 +1,5 @@
 // Scenes get their users from `joined` and `signed_in`, and from people.tests.
-import test_tabs { BrowserTab, open_tab }
+import test_tabs { BrowserTab, css, open_tab }
 import server/scenarios { Checkpoint, TestClient, anonymous, as_user, becomes_true, last_as_reply }
 import ./main { play }
 import ./people { invited }
@@ -50,5 +50,20 @@ test "a stranger can't make an account" with scenarios {
     expect anonymous().send(Server.people.invite("bo", "bo@example.com", :helper)) fails e
       and e.kind is :signed_out
     expect anonymous().send(Server.account.sign_in("bo@example.com", "a-password")) fails _
+  })
+}
+
+test "the owner gives their name, and later signs out" with scenarios, test_tabs {
+  play(() => {
+    tab = open_tab("/sign-in")
+    sign_in_by_form(tab, "owner", "a-password")
+    expect tab.address() == "/"
+    tab.visit("/account")
+    tab.type("What the crew call you", "Ah Seng")
+    tab.click("Save name")
+    expect tab.has_text(css(".shell > header"), "Ah Seng")
+    tab.click(css(".shell > header button"))
+    tab.click("Sign out")
+    expect tab.is_visible("Crew sign-in")
   })
 }

@@ -76,7 +76,7 @@ view AccountMenu(me: Me) {
       <Avatar name={me.name}/>
       <span class="wide-only">{me.name}</span>
     }
-    <menus.MenuLink href="/account">"Password"</menus.MenuLink>
+    <menus.MenuLink href="/account">"Name and password"</menus.MenuLink>
     <menus.MenuItem on.click={Server.sign_out("/")}>"Sign out"</menus.MenuItem>
   </menus.Menu>
 }
