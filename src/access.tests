@@ -1,28 +1,144 @@
 import server/access_test { Customer }
-import server/scenarios { anonymous }
+import server/scenarios { TestClient, anonymous }
 import server/two_worlds
 import ./account { joined, signed_in }
 import ./main { play }
 import ./people { invited }
+import ./proposals { day, dish_id }
+import ./setup { open_stall, plain_listing }
+import ./voting { decide, tasted }
+import ./challenges
 
-// This fails if a user can see or change what's another's, or use what's only for staff. It finds
-// each export by itself, so keep it when you replace the example. If the app is meant to share
-// something, list that here.
-test "each route keeps users apart" with scenarios {
+// This finds each export by itself. The crew all work on the same data, so what it tests is that
+// each role, and anyone who has left, is refused whatever isn't listed for them below.
+test "each role is kept to its own routes" with scenarios {
   set_time_limit(5m)
-  access_test.run(play, set_up_users, [
-    :shared("/_calls/reset/*"),
-    :shared("/_calls/menu/*"),
+  access_test.run(play_with_menu, set_up_crew, [
+    :shared("/*"),
+    :shared_reply("/_calls/menu/items"),  // The menu and the records are public.
+    :shared_reply("/_calls/records/*"),
   ])
 }
 
-// The test above lets a `:shared` route send anything. This one plays a scene twice, changing only
-// a secret, and fails if any route then sends an outsider something different. Copy it for each
-// thing that your app hides, such as a private title or a bid.
+// What a role may use comes after `except`, so that a route that's added later is refused too.
+const not_for_visitors = """
+  /_calls/* except /_calls/menu/items /_calls/records/* /_calls/signboard/get /_calls/account/me
+  /_calls/account/sign_in /_calls/reset/* /_calls/session /_calls/sign_out
+  """
+
+const not_for_family = """
+  /_calls/setup/* /_calls/signboard/* /_calls/voting/close /_calls/people/*
+  except /_calls/signboard/get /_calls/people/list /_calls/people/invite /_calls/people/withdraw
+  /_calls/people/set_disabled
+  """
+
+fn play_with_menu(scene: fn()) {
+  play(() => {
+    _ = open_stall(names: access_test.names.flat_map(name => [1, 2, 3, 4].map(n => "{name} {n}")))
+    scene()
+  })
+}
+
+// This is called for each of two helpers, on one server.
+fn set_up_crew(name: Str) -> Customer {
+  (helper, signed_out, owner) = (joined(name), joined("old-{name}"), signed_in("owner"))
+  expect signed_out.post("/_calls/sign_out", "").status() == 204
+  ((family, _), (leaver, leaver_id)) =
+    (invited("aunt-{name}", :family), invited("left-{name}", :family))
+  owner.send(Server.people.set_disabled(leaver_id, true))
+  add_challenge_at_each_stage(owner, helper, name)
+  Customer {
+    people: [helper],
+    staff: [owner, copy family],
+    staff_only: [
+      "/_calls/people/*", "/_calls/setup/*", "/_calls/signboard/update",
+      "/_calls/menu/update_listing", "/_calls/voting/open_vote", "/_calls/voting/close",
+    ],
+    refused: [(signed_out, not_for_visitors), (leaver, not_for_visitors), (family, not_for_family)],
+  }
+}
+
+fn add_challenge_at_each_stage(owner: TestClient, helper: TestClient, name: Str) {
+  loser = dish_id("{name} 1")
+  decide([copy owner], tasted(owner, "{name} otah", "{name} 1"), [:challenger])
+  id = tasted(owner, "{name} rojak", "{name} 2")
+  helper.send(Server.voting.cast(id, :challenger))
+  helper.send(Server.notes.add(id, "{name} likes it"))
+  _ = helper.send(Server.proposals.comeback(dish_id("{name} 3"), loser, name, day("2027-03-09")))
+}
+
+// ## Secrets
+// Each of these plays a scene twice, changing only a secret, and fails if any route then sends an
+// outsider something different.
+
+test "while a vote is open, not even the owner can tell how someone voted" with scenarios {
+  set_time_limit(5m)
+  two_worlds.run(
+    play,
+    worlds => {
+      (owner, ann, bo) = (open_stall(), joined("ann"), joined("bo"))
+      id = tasted(owner, "Otah", "Laksa")
+      _ = worlds.secretly_either(
+        owner: ann,
+        outsiders: [owner, bo, anonymous()],
+        () => ann.post_call(Server.voting.cast(id, :challenger)),
+        () => ann.post_call(Server.voting.cast(id, :incumbent)),
+      )
+    },
+    except: ["POST /_calls/voting/close"],  // That's meant to tell the score.
+  )
+}
+
+test "once a vote is closed, nothing but its score says who voted which way" with scenarios {
+  set_time_limit(5m)
+  two_worlds.run(play, worlds => {
+    (owner, ann, bo) = (open_stall(), joined("ann"), joined("bo"))
+    id = tasted(owner, "Otah", "Laksa")
+    _ = worlds.secretly_either(
+      owner: ann,
+      outsiders: [copy owner, anonymous()],
+      () => disagree(ann, bo, id),
+      () => disagree(bo, ann, id),
+    )
+    owner.send(Server.voting.close(id))
+  })
+}
+
+fn disagree(in_favor: TestClient, against: TestClient, id: Str) -> scenarios.Reply {
+  in_favor.send(Server.voting.cast(id, :challenger))
+  against.post_call(Server.voting.cast(id, :incumbent))
+}
+
+test "a visitor can't tell who proposed a dish, or what was said of it" with scenarios {
+  set_time_limit(5m)
+  is_decided = each(false, true)
+  two_worlds.run(play, worlds => {
+    (owner, ann) = (open_stall(), joined("ann"))
+    _ = worlds.secretly_either(
+      owner: ann,
+      outsiders: [anonymous()],
+      () => propose_saying(ann, "It's cheap."),
+      () => propose_saying(owner, "It's quick."),
+    )
+    if is_decided {
+      id = copy owner.send(Server.challenges.all_open())[0].id
+      owner.send(Server.voting.open_vote(id))
+      decide([owner, ann], id, [:challenger, :incumbent])
+    }
+  })
+}
+
+fn propose_saying(person: TestClient, words: Str) -> scenarios.Reply {
+  id = person.send(
+    Server.proposals.new_dish(dish_id("Laksa"), "Otah", plain_listing, words, day("2027-03-09"))
+  )
+  person.post_call(Server.notes.add(id, words))
+}
+
 test "only the family can tell what a helper's email address is" with scenarios {
   set_time_limit(5m)
   two_worlds.run(play, worlds => {
-    (owner, (bo, _)) = (signed_in("owner"), invited("bo"))
+    (owner, bo) = (open_stall(), joined("bo"))
     _ = worlds.secretly_either(
       owner: owner,
       outsiders: [bo, anonymous()],
@@ -30,30 +146,4 @@ test "only the family can tell what a helper's email address is" with scenarios 
       () => owner.post_call(Server.people.invite("Ann", "amy@example.com", :helper)),
     )
   })
-}
-
-// List what a lower role may use after `except`, so that a route that's added later is refused too.
-const only_for_owners = """
-  /_calls/people/* except /_calls/people/list /_calls/people/invite /_calls/people/withdraw
-  /_calls/people/set_disabled
-  """
-
-// This is called for each of two users, on one server. If the test can't make an export work, it
-// prints a line to add here, and a release waits for that.
-fn set_up_users(name: Str) -> Customer {
-  (user, signed_out, owner) = (joined(name), joined("old-{name}"), signed_in("owner"))
-  expect signed_out.post("/_calls/sign_out", "").status() == 204
-  ((clerk, _), (leaver, leaver_id)) =
-    (invited("clerk-{name}", :family), invited("left-{name}", :family))
-  Customer {
-    people: [user],
-    staff: [copy owner, copy clerk],  // They may see every user's data.
-    staff_only: ["/_calls/people/*", "/_calls/setup/*"],
-    refused: [
-      (signed_out, "/_calls/account/name"),
-      (copy clerk, only_for_owners),
-      (clerk, "/_calls/setup/*"),
-    ],
-    leavers: [(leaver, owner.new_call(Server.people.set_disabled(leaver_id, true)))],
-  }
 }

@@ -7,10 +7,10 @@ import ./menu
 
 pub const plain_listing = Listing { price: 5.00 }
 
-// Opens a menu of Chicken Rice, Laksa and Satay, and returns the owner.
-pub fn open_stall() -> TestClient {
+// Opens the menu, and returns the owner.
+pub fn open_stall(names: List<Text> = ["Chicken Rice", "Laksa", "Satay"]) -> TestClient {
   owner = signed_in("owner")
-  for name in ["Chicken Rice", "Laksa", "Satay"] {
+  for name in names {
     owner.send(Server.setup.add(name, plain_listing))
   }
 
