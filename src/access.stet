@@ -53,6 +53,12 @@ pub fn challenge_to_read(db: State, id: Str) -> Challenge {
 
 // Returns the challenge if the caller may do `action` to it now, and otherwise says why not.
 pub fn challenge_for(db: State, tx: Tx, id: Str, action: Action) -> Challenge {
+  // The rules would all hold if every call were refused. So this claims that nobody on the crew is
+  // turned away from an open vote, nor the owner from closing one.
+  spec is_voting = db.challenges.get(id) is some(found) and found.stage is :voting
+  claim if action is :vote { succeeds == is_voting }
+  claim if action is :close { succeeds == (is_voting and tx.role >= Role.owner.rank()) }
+
   saved = challenge_to_read(db, id)
   is_proposer = saved.proposer_id == tx.user_id
   if person_refusal(action, is_proposer, roles.with_rank(tx.role)) is some(reason) {

@@ -67,6 +67,12 @@ fn count_defenses(db: State, id: Str) -> Int {
 }
 
 fn standing_of(db: State, id: Str, now: Moment) -> Standing {
+  // The menu never invites a challenge that the server would refuse, or hides one that it wouldn't.
+  claim (result is :open_to_challenge)
+    == (db.menu.get(id) is some(held)
+      and db.open_challenge_of(id) is none
+      and (if held.defended_at is some(defended_at) { now >= defended_at + 720h }))
+
   if db.open_challenge_of(id) is some((challenge_id, open)) {
     if open.incumbent_id == id {
       return :challenged(Rival { challenge_id, name: db.dish(open.challenger_id).name })

@@ -10,9 +10,7 @@ pub const plain_listing = Listing { price: 5.00 }
 // Opens the menu, and returns the owner.
 pub fn open_stall(names: List<Text> = ["Chicken Rice", "Laksa", "Satay"]) -> TestClient {
   owner = signed_in("owner")
-  for name in names {
-    owner.send(Server.setup.add(name, plain_listing))
-  }
+  for name in names { owner.send(Server.setup.add(name, plain_listing)) }
 
   owner.send(Server.setup.open_menu(Seen.of(listed_for(owner))))
   owner
