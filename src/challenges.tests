@@ -36,11 +36,12 @@ test "before the tasting, each person is offered just what they may do" with sce
       (open_stall(), joined("ann"), joined("bo"), invited("mei", :family))
     address = "/challenges/{ann.send(proposal("Otah", "Laksa"))}"
     buttons = css("main button")
-    expect bo.open_tab(address).texts(buttons).is_empty()
-    expect ann.open_tab(address).texts(buttons) == ["Move the tasting", "Withdraw"]
-    expect mei.open_tab(address).texts(buttons) == ["We've tasted both", "Move the tasting"]
+    expect bo.open_tab(address).texts(buttons) == ["Add note"]
+    expect ann.open_tab(address).texts(buttons) == ["Move the tasting", "Withdraw", "Add note"]
+    expect mei.open_tab(address).texts(buttons)
+      == ["We've tasted both", "Move the tasting", "Add note"]
     expect owner.open_tab(address).texts(buttons)
-      == ["We've tasted both", "Move the tasting", "Withdraw"]
+      == ["We've tasted both", "Move the tasting", "Withdraw", "Add note"]
   })
 }
 
