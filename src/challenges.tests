@@ -66,3 +66,34 @@ test "a proposer moves a tasting and then withdraws, and another's screen follow
     expect becomes_true(5s, () => watching.has_text(css("body"), "It may have been withdrawn."))
   })
 }
+
+test "a person is reminded of just the open votes that they haven't voted in"
+    with scenarios, test_tabs {
+  play(() => {
+    (owner, ann) = (open_stall(), joined("ann"))
+    owner.send(Server.voting.cast(tasted(owner, "Otah", "Chicken Rice"), :challenger))
+    ann.send(Server.voting.cast(tasted(owner, "Rojak", "Laksa"), :incumbent))
+    _ = ann.send(proposal("Popiah", "Satay", "2027-03-02"))
+    tab = ann.open_tab("/challenges")
+    expect tab.texts(css(".open .badge")) == ["Needs your vote", "You've voted", "Tasting tomorrow"]
+    expect tab.texts(css(".waiting")) == ["1"]
+  })
+}
+
+test "the latest ten results are listed, and each leads to its challenge"
+    with scenarios, test_tabs {
+  play(() => {
+    crew = [open_stall(names: ["Dish 0"])]
+    for n in 1..=10 {
+      decide(crew, tasted(crew[0], "Dish {n}", "Dish {n - 1}"), [:challenger])
+    }
+
+    decide(crew, tasted(crew[0], "Otah", "Dish 10"), [:incumbent])
+    tab = crew[0].open_tab("/challenges")
+    listed = tab.texts(css(".results strong"))
+    expect listed.size == 10 and listed[9] == "Dish 2 replaced Dish 1"
+    expect listed[0] == "Dish 10 held off Otah" and tab.texts(css(".score"))[0] == "1–0"
+    tab.click("Dish 10 held off Otah")
+    expect tab.texts(css(".winner strong, .winner span")) == ["Dish 10", "1 vote"]
+  })
+}
