@@ -18,6 +18,7 @@ export mutation new_dish(
   pitch: Pitch,
   tasting_on: time.Date,
 ) -> Text {
+  if not db.is_open() { fail calls.invalid("The menu isn't up yet.") }
   if db.dish_named(name) is some((twin_id, twin)) {
     check_challenger(db, twin_id)
     fail calls.invalid(

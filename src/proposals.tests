@@ -2,7 +2,7 @@ import calls { ExportCall }
 import tasks
 import test_tabs { BrowserTab, css }
 import server/scenarios { TestClient, anonymous, becomes_true, kill, start, stored_rows, wait }
-import ./account { joined }
+import ./account { joined, signed_in }
 import ./main { play }
 import ./menu
 import ./people { invited }
@@ -37,6 +37,14 @@ test "a dish that's on the menu or in a challenge can't be proposed, however it'
     expect refusal(ann, proposal("MEE  siam", "Satay")) == "Mee Siam is already challenging Laksa."
     expect refusal(ann, proposal("satay", "Satay")) == "Satay is already on the menu."
     expect refusal(ann, proposal("Otah", "Satay")) == ""
+  })
+}
+
+test "nothing can be proposed until the menu is open" with scenarios {
+  play(() => {
+    signed_in("owner").send(Server.setup.add("Laksa", plain_listing))
+    call = Server.proposals.new_dish("", "Laksa", plain_listing, "", day("2027-03-02"))
+    expect refusal(joined("ann"), call) == "The menu isn't up yet."
   })
 }
 
