@@ -33,3 +33,12 @@ Each kind of person may also do all that's listed above them.
 
 - Nobody joins without an invitation, since every account is a vote.
 - Dates and times are Singapore's, wherever the reader is.
+- Until the menu is open, only an owner sees the list of first dishes. It needs at least one, and they're numbered in the order that they were added.
+- Two names are the same dish's if they differ only in case, spaces or hyphens.
+- A price is from $0.01 to $999.99.
+- A tasting is planned for a day from today to 60 days on. The family can open the vote before or after that day, and nothing happens by itself when it passes.
+- A withdrawn challenge leaves no record and gives no rest. Its notes go with it, and so does its challenger, if that was new.
+- A dish's defenses are the votes that it has survived as the incumbent, over all of its spells on the menu.
+- A ballot still counts if its voter is disabled before the close.
+- Tasting notes are signed, can be written at any stage, and can be deleted only by their author.
+- The Challenges screen lists the latest ten results. A dish's own screen has all of its results.
