@@ -2,9 +2,9 @@
 
 A hawker stall's menu has room for only a handful of dishes. In this web app, anyone who works there can propose a dish and name the one that it should replace. After a tasting everyone votes, and the owner closes the vote. Customers see the menu, each dish's record of defenses, and when it can next be challenged. NOTES.md has the rules, and who may do what.
 
-    ADMIN_EMAIL=you@example.com ADMIN_PASSWORD=a-long-password stet run --watch
+    ADMIN_EMAIL=you@example.com ADMIN_PASSWORD=a-long-password stet run
 
-Open http://127.0.0.1:8081 and sign in with those, as the owner. Set up the menu, and invite everyone else from Crew. With no mail settings, each invitation's link is printed in the terminal. The server also starts with no settings, but then has no owner. This and the tests need Node 22.15 or later.
+Open http://127.0.0.1:8080 and sign in with those, as the owner. Set up the menu, and invite everyone else from Crew. With no mail settings, each invitation's link is printed in the terminal. The server also starts with no settings, but then has no owner. This and the tests need Node 22.15 or later.
 
 ## What's proved
 `stet prove --thorough` shows that no mutation can break these. They're also checked before each change is saved.
@@ -21,7 +21,7 @@ These rest on one fact that's checked at every close, and not proved: that the i
 It's also proved that the checks on a proposal's two dishes, and on who may vote or close, refuse nothing that the rules in NOTES.md allow. That the proposal or ballot is then saved as it was sent is only tested. The compiler checks that a ballot is opened only for its voter, or to be counted as a change is saved.
 
 ## What's only tested
-`stet test --thorough --scripts` covers the rest: all that the screens show, including the count of defenses; people acting at the same moment, lost replies, crashes and restarts; which routes each role may call; and that no reply gives away a ballot or tells a visitor who said what. Generated seasons are compared with a plain model.
+`stet test --thorough --scripts` covers the rest: all that the screens show, including the count of defenses; people acting at the same moment, lost replies, crashes and restarts; which routes each role may call; and that no reply gives away a ballot or tells a visitor who said what, though the ballot tests skip three mutations that they find no arguments for. Generated seasons are compared with a plain model.
 
 Ballots are private, but not anonymous. The crew see who voted and the final score, so a lopsided score gives votes away. Whoever can read the server's disk can read the ballots.
 
