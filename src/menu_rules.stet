@@ -1,4 +1,5 @@
 // How the menu and its dishes may change. `State.rules` holds every change to these.
+import ./dish
 import ./place { Place }
 import ./roles { Role }
 import ./state { State }
@@ -39,6 +40,16 @@ pub fn keeps_names(before: State, after: State) -> Bool {
   after.dishes.all_changes(before.dishes, (_, old_dish, new_dish) => {
     old_dish is none or new_dish is none or old_dish?.name == new_dish?.name
   })
+}
+
+pub fn adds_no_twin(before: State, after: State) -> Bool {
+  after.dishes.all_new_values(
+    before.dishes,
+    saved => saved.name,
+    name => {
+      dish.is_readable(name) and after.dishes.count_by(it => it.name, dish.name_key(name)) <= 1
+    },
+  )
 }
 
 pub fn keeps_dishes_in_use(before: State, after: State) -> Bool {

@@ -19,6 +19,7 @@ export mutation new_dish(
   tasting_on: time.Date,
 ) -> Text {
   if not db.is_open() { fail calls.invalid("The menu isn't up yet.") }
+  dish.check_readable(name)
   if db.dish_named(name) is some((twin_id, twin)) {
     check_challenger(db, twin_id)
     fail calls.invalid(

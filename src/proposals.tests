@@ -40,6 +40,32 @@ test "a dish that's on the menu or in a challenge can't be proposed, however it'
   })
 }
 
+test "an odd space, an odd hyphen or an unseen character doesn't make a new dish" with scenarios {
+  play(() => {
+    owner = open_stall()
+    for gap in ["\u{a0}", "\t", "\u{2011}"] {
+      expect refusal(owner, proposal("Chicken{gap}Rice", "Satay"))
+        == "Chicken Rice is already on the menu."
+    }
+
+    expect refusal(owner, proposal("Lak\u{200b}sa", "Satay")) == "Laksa is already on the menu."
+    expect refusal(owner, proposal("Otah", "Laksa")) == ""
+    expect refusal(owner, proposal("O\u{200b}tah", "Satay")) == "Otah is already challenging Laksa."
+    expect stored_rows("dishes").size == 4
+  })
+}
+
+test "a name that shows nothing, or shows its letters backward, is refused" with scenarios {
+  play(() => {
+    owner = open_stall()
+    for name in ["\u{200b}", "\u{3164}", " - ", "\u{202e}askaL"] {
+      expect owner.send(proposal(name, "Satay")) fails e
+        and e.message == "Enter a name that can be read."
+        and e.field == "name"
+    }
+  })
+}
+
 test "nothing can be proposed until the menu is open" with scenarios {
   play(() => {
     signed_in("owner").send(Server.setup.add("Laksa", plain_listing))

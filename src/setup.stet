@@ -23,6 +23,7 @@ fn first_dishes(db: State) -> List<FirstDish> {
 
 export mutation add(_: Staff, edit db: State, edit tx: Tx, name: DishName, listing: Listing) {
   access.check_may_set_up(db, tx)
+  dish.check_readable(name)
   if db.dish_named(name) is some((_, twin)) {
     fail calls.invalid("{twin.name} is already on your list.", field: "name")
   }

@@ -49,6 +49,18 @@ test "the menu doesn't open empty, or with dishes that the owner hasn't seen" wi
   })
 }
 
+test "the first dishes need names that can be read, and told apart" with scenarios {
+  play(() => {
+    owner = signed_in("owner")
+    owner.send(Server.setup.add("Chicken Rice", plain_listing))
+    expect owner.send(Server.setup.add("Chicken\u{a0}Rice", plain_listing)) fails e
+      and e.message == "Chicken Rice is already on your list."
+    expect owner.send(Server.setup.add("\u{200b}", plain_listing)) fails e
+      and e.message == "Enter a name that can be read."
+    expect listed_for(owner).size == 1
+  })
+}
+
 test "only the owner sets up the menu" with scenarios {
   play(() => {
     (owner, (mei, _)) = (signed_in("owner"), invited("mei", :family))

@@ -52,7 +52,7 @@ pub fn State.dish(self, id: Str) -> Dish {
 
 // Returns the dish with its id.
 pub fn State.dish_named(self, name: Str) -> (Text, Dish)? {
-  @dishes.find(it => it.name, dish.name_key(name))
+  copy @dishes.all_with_key(it => it.name, dish.name_key(name)).to_list().first()
 }
 
 // Returns the challenge with its id.
@@ -131,6 +131,10 @@ pub State is saved_state.Stored {
     same_names = menu_rules.keeps_names(before, after)
     kept_same_names = tx.keeps_rule("a dish is never renamed", same_names)
     proved require kept_same_names
+
+    no_twin = menu_rules.adds_no_twin(before, after)
+    kept_no_twin = tx.keeps_rule("a new dish has a name of its own", no_twin)
+    proved require kept_no_twin
 
     records = menu_rules.keeps_dishes_in_use(before, after)
     kept_records = tx.keeps_rule("a dish with a record is kept", records)

@@ -2,7 +2,7 @@
 // would notice if a rule were weakened or removed.
 import time
 import ./challenge { Stage, Tally, Verdict }
-import ./dish { Listing }
+import ./dish { DishName, Listing }
 
 const now = Moment.epoch() + 1000h
 
@@ -143,6 +143,26 @@ test "a dish is never renamed, nor removed once it has a record" {
 
   id = each("chendol", "otah", "prata")
   expect broken_by("owner", db => db.dishes.remove(id)) == "a dish with a record is kept"
+}
+
+test "a new dish has a name of its own, which can be read" {
+  expect broken_by("ann", db => propose_new(edit db, "Mee Siam")) == ""
+  name = each("laksa", "LAK\u{200b}SA", "o-tah", "Prata", "\u{200b}")
+  expect broken_by("ann", db => propose_new(edit db, name)) == "a new dish has a name of its own"
+}
+
+fn propose_new(edit db: State, name: DishName) {
+  db.dishes.insert("new", Dish { name, listing: Listing { price: 5.00 } })
+  db.challenges.insert("new", by_ann("new", "chendol"))
+}
+
+test "twins that an earlier release let in can still be found and edited" {
+  var before = sample_state()
+  before.dishes.insert("twin", Dish { name: "lak\u{200b}sa", listing: Listing { price: 5.00 } })
+  expect before.dish_named("Laksa") is some(("laksa", _))
+  expect broken_from(before, "family", db => {
+    _ = db.dishes.update("twin", it => { it.listing.price = 6.00 })
+  }) == ""
 }
 
 test "a proposal sets a dish that's off the menu against one that's on it, in one's own name" {
