@@ -22,6 +22,9 @@ The brief leaves these open. Each says what the app does until the owner decides
 9. A challenge that has been tasted can't be withdrawn.
 10. No two dishes have the same name, and no dish is renamed, since that would change the menu with no vote.
 11. Nobody is shown another person's ballot, and nobody is shown the score before the close, not even an owner.
+12. A vote that nobody has voted in stays open.
+13. Only the family or an owner change a dish's price, description or picture.
+14. A tasting note is in its author's name and is never edited. Only its author removes it, unless its challenge is withdrawn.
 
 ## Other rules
 Each kind of person may also do all that's listed above them.
@@ -43,5 +46,5 @@ Each kind of person may also do all that's listed above them.
 - A withdrawn challenge leaves no record and gives no rest. Its notes go with it, and so does its challenger, if that was new.
 - A dish's defenses are the votes that it has survived as the incumbent, over all of its spells on the menu.
 - A ballot still counts if its voter is disabled before the close.
-- Tasting notes are signed, can be written at any stage, and can be deleted only by their author.
+- Tasting notes can be written at any stage.
 - The Challenges screen lists the latest ten results. A dish's own screen has all of its results.

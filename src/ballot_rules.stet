@@ -25,6 +25,14 @@ pub fn decide_verdicts(before: State, after: State) -> Bool {
   })
 }
 
+// So no dish earns thirty days from a 0–0 tie.
+pub fn are_needed_to_close(before: State, after: State) -> Bool {
+  after.challenges.all_changes(before.challenges, (id, _, changed) => {
+    challenge = changed else return true
+    challenge.stage is not :closed(_) or before.ballots.count_under(id) > 0
+  })
+}
+
 // This is kept apart from the count that closes a vote, so that each checks the other.
 fn recount(db: State, challenge_id: Str, side: Side) -> Int {
   cast = db.ballots_in(challenge_id)

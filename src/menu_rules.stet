@@ -52,6 +52,13 @@ pub fn adds_no_twin(before: State, after: State) -> Bool {
   )
 }
 
+// A listing is a dish's price, description and picture.
+pub fn are_listed_by_family(before: State, after: State, rank: Int) -> Bool {
+  rank >= Role.family.rank() or after.dishes.all_changes(before.dishes, (_, old_dish, new_dish) => {
+    old_dish is none or new_dish is none or old_dish?.listing == new_dish?.listing
+  })
+}
+
 pub fn keeps_dishes_in_use(before: State, after: State) -> Bool {
   after.dishes.all_changes(
     before.dishes,

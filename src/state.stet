@@ -9,6 +9,7 @@ import ./challenge { Challenge, ChallengeIndexes, Side }
 import ./challenge_rules
 import ./dish { Dish, DishIndexes }
 import ./menu_rules
+import ./note_rules
 import ./notes { Note }
 import ./place { Place }
 import ./roles { Role }
@@ -93,25 +94,29 @@ pub State is saved_state.Stored {
   staff_role = Role.family.rank()  // The lowest rank for an export that takes `Staff`.
 
   // This runs after every change, whichever mutation, job or sign-up made it. If a rule is broken,
-  // nothing is saved. state.tests breaks each of them on purpose.
+  // nothing is saved. Each is also proved of every mutation, including any that's added later, and
+  // state.tests breaks each on purpose.
   fn rules(before: State, after: State, edit tx: saved_state.Tx) {
     // A new table won't compile until it's listed here. Give it a rule, or write `name: _`.
     State { stall: _, names, dishes: _, menu: _, challenges: _, ballots: _, notes: _ } = after
 
     only_own_name = names.all_changes(before.names, (member_id, _, _) => member_id == tx.user_id)
-    tx.guard_rule(
-      "only the family can set someone else's name",
-      only_own_name or tx.role >= Role.family.rank(),
-    )
+    may_name = only_own_name or tx.role >= Role.family.rank()
+    kept_may_name = tx.keeps_rule("only the family can set someone else's name", may_name)
+    proved require kept_may_name
 
     may_edit_sign = after.stall.signboard == before.stall.signboard or tx.role >= Role.owner.rank()
-    tx.guard_rule("only the owner edits the signboard", may_edit_sign)
+    kept_may_edit_sign = tx.keeps_rule("only the owner edits the signboard", may_edit_sign)
+    proved require kept_may_edit_sign
 
-    own_notes =
-      after.notes.all_new_values(before.notes, note => note.author_id, id => id == tx.user_id)
-    tx.guard_rule("nobody signs a note with another's name", own_notes)
+    own_notes = note_rules.are_signed_truly(before, after, tx.user_id)
+    kept_own_notes = tx.keeps_rule("nobody signs a note with another's name", own_notes)
+    proved require kept_own_notes
 
-    // The rest are also proved of every mutation, including any that's added later.
+    by_author = note_rules.are_removed_by_author(before, after, tx.user_id)
+    kept_by_author = tx.keeps_rule("only its author removes a note", by_author)
+    proved require kept_by_author
+
     opening = menu_rules.is_opened_by_owner(before, after, tx.role)
     kept_opening = tx.keeps_rule("only the owner opens the menu", opening)
     proved require kept_opening
@@ -135,6 +140,10 @@ pub State is saved_state.Stored {
     no_twin = menu_rules.adds_no_twin(before, after)
     kept_no_twin = tx.keeps_rule("a new dish has a name of its own", no_twin)
     proved require kept_no_twin
+
+    listings = menu_rules.are_listed_by_family(before, after, tx.role)
+    kept_listings = tx.keeps_rule("only the family edit a listing", listings)
+    proved require kept_listings
 
     records = menu_rules.keeps_dishes_in_use(before, after)
     kept_records = tx.keeps_rule("a dish with a record is kept", records)
@@ -171,5 +180,9 @@ pub State is saved_state.Stored {
     true_count = ballot_rules.decide_verdicts(before, after)
     kept_true_count = tx.keeps_rule("a result is the count of its ballots", true_count)
     proved require kept_true_count
+
+    some_ballot = ballot_rules.are_needed_to_close(before, after)
+    kept_some_ballot = tx.keeps_rule("a vote with no ballots stays open", some_ballot)
+    proved require kept_some_ballot
   }
 }

@@ -106,6 +106,45 @@ test "nobody signs a note with another's name" {
     == "nobody signs a note with another's name"
 }
 
+// Bo has written a note on Ann's proposal.
+fn with_note() -> State {
+  var db = sample_state()
+  db.notes.insert(("proposed", "1"), Note { author_id: "bo", text: "Too sweet.", written_at: now })
+  db
+}
+
+test "nobody changes the words of a note" {
+  broken = broken_from(with_note(), each("bo", "owner"), db => {
+    _ = db.notes.update(("proposed", "1"), it => { it.text = "Shiok!" })
+  })
+
+  expect broken == "nobody signs a note with another's name"
+}
+
+test "only its author removes a note, unless its challenge is withdrawn" {
+  expect broken_from(with_note(), "bo", db => db.notes.remove(("proposed", "1"))) == ""
+  expect broken_from(with_note(), "ann", db => {
+    db.challenges.remove("proposed")
+    db.notes.remove(("proposed", "1"))
+  }) == ""
+
+  user_id = each("ann", "family", "owner")
+  expect broken_from(with_note(), user_id, db => db.notes.remove(("proposed", "1")))
+    == "only its author removes a note"
+}
+
+test "only the family change a dish's price, description or picture, even one's own proposal's" {
+  listing = each(
+    Listing { price: 5.01 },
+    Listing { price: 5.00, description: "Stale." },
+    Listing { price: 5.00, picture: :fish },
+  )
+  name = each("laksa", "otah", "prata")
+  expect broken_by(each("family", "owner"), db => db.dishes.put(name, Dish { name, listing })) == ""
+  expect broken_by("ann", db => db.dishes.put(name, Dish { name, listing }))
+    == "only the family edit a listing"
+}
+
 test "only the owner opens the menu" {
   (before, role) = (State {}, each(Role.helper, Role.family, Role.owner))
   var after = copy before, tx = saved_state.fake_tx("ann", now, role.rank())
@@ -222,4 +261,10 @@ test "a result is the count of its ballots" {
   })
 
   expect broken == "a result is the count of its ballots"
+}
+
+test "a vote with no ballots stays open" {
+  expect broken_by_close(closed(0, 0), keep_laksa) == "a vote with no ballots stays open"
+  expect broken_by_close(closed(0, 1), keep_laksa) == ""
+  expect broken_by_close(closed(1, 0), swap_laksa) == ""
 }
