@@ -16,13 +16,13 @@ The brief leaves these open. Each says what the app does until the owner decides
 3. A challenger wins only with more votes than the incumbent. A tie keeps the incumbent.
 4. A dish that survives can't be challenged for thirty days.
 5. A dish is in only one open challenge, on either side, even when two people propose at the same moment.
-6. A challenge sets a dish that's off the menu against one that's on it, in the name of whoever proposed it. Its dishes never change.
+6. A challenge sets a dish that's off the menu against one that's on it, in the name of whoever proposed it. Its dishes never change, and stay on and off the menu until it ends.
 7. Nobody votes before the tasting or after the close. Everyone has one vote, which only they can cast or change.
 8. Only an owner closes a vote. The result is the count of its ballots, and is never changed or removed.
 9. A challenge that has been tasted can't be withdrawn.
 10. No two dishes have the same name, and no dish is renamed, since that would change the menu with no vote.
 11. Nobody is shown another person's ballot, and nobody is shown the score before the close, not even an owner.
-12. A vote that nobody has voted in stays open.
+12. A vote that nobody has voted in stays open. An owner can always close any other.
 13. Only the family or an owner change a dish's price, description or picture.
 14. A tasting note is in its author's name and is never edited. Only its author removes it, unless its challenge is withdrawn.
 

@@ -14,6 +14,7 @@ import ./notes { Note }
 import ./place { Place }
 import ./roles { Role }
 import ./signboard { Signboard }
+import ./validity
 
 // A form shows the message that follows each `where`.
 pub type UserName = Text
@@ -58,7 +59,21 @@ pub fn State.dish_named(self, name: Str) -> (Text, Dish)? {
 
 // Returns the challenge with its id.
 pub fn State.open_challenge_of(self, dish_id: Str) -> (Text, Challenge)? {
+  // Rules and claims call this too, so this says what it finds without the index.
+  claim if result is some((id, open)) {
+    @challenges.row(id) == open and is_open_with(open, dish_id)
+  } else {
+    every id: Text {
+      if @challenges.row(id) is some(other) { not is_open_with(other, dish_id) }
+    }
+  }
+
   @challenges.find(it => it.open, dish_id)
+}
+
+spec fn is_open_with(saved: Challenge, dish_id: Str) -> Bool {
+  saved.stage is not :closed(_)
+    and (saved.challenger_id == dish_id or saved.incumbent_id == dish_id)
 }
 
 pub fn State.ballots_in(self, challenge_id: Str) -> List<Private<Side>> {
@@ -184,5 +199,19 @@ pub State is saved_state.Stored {
     some_ballot = ballot_rules.are_needed_to_close(before, after)
     kept_some_ballot = tx.keeps_rule("a vote with no ballots stays open", some_ballot)
     proved require kept_some_ballot
+
+    // Every mutation keeps the rows valid. Only tests, which break rules on purpose, skip proofs.
+    if not tx.skips_proof {
+      proved require if validity.is_valid(before) { validity.is_valid(after) }
+    }
+  }
+
+  // A release starts as if by a change from an empty State, and is refused if this is false.
+  fn invariants(before: State, after: State, edit checks: saved_state.Checks) {
+    starts_valid = before.challenges.size() > 0 or validity.has_valid_rows(after)
+    checks.guard_rule("the open challenges fit the menu, and share no dish", starts_valid)
+    proved require if validity.is_valid(before) and starts_valid and checks.have_passed() {
+      validity.is_valid(after)
+    }
   }
 }

@@ -222,6 +222,24 @@ test "a dish is in one open challenge, on either side" {
   expect broken_by_proposal(each("otah", "popiah"), "chendol") == rule
 }
 
+test "a release doesn't start on open challenges that don't fit the menu, or share a dish" {
+  var db = sample_state()
+  expect validity.has_valid_rows(db)
+  db.challenges.insert("new", by_ann("prata", "chendol"))
+  expect validity.has_valid_rows(db)
+
+  db.challenges.put(
+    "new",
+    each(
+      by_ann("prata", "pizza"),
+      by_ann("rojak", "chendol"),
+      by_ann("prata", "laksa"),
+      by_ann("otah", "chendol"),
+    ),
+  )
+  expect not validity.has_valid_rows(db)
+}
+
 test "a challenge keeps its dishes" {
   changed = each(by_ann("otah", "rojak"), by_ann("prata", "satay"))
   expect broken_by("ann", db => db.challenges.put("proposed", changed))

@@ -7,7 +7,9 @@ import ./access
 import ./account
 import ./challenge { Challenge, Side, Tally, Verdict }
 import ./place { Place }
+import ./roles { Role }
 import ./state { database, State }
+import ./validity
 
 // Says that the tasting has been held. If that was ahead of plan, its date becomes today's.
 export mutation open_vote(edit db: State, edit tx: Tx, id: Text) {
@@ -39,6 +41,12 @@ export query voters(_user: User, id: Text) -> List<Voter> {
 
 // This takes no `Seen`, since ballots that came after the owner last looked should count too.
 export mutation close(edit db: State, edit tx: Tx, id: Text) {
+  // So no vote is ever stuck open.
+  spec is_voting = old db.challenges.get(id) is some(found) and found.stage is :voting
+  claim if validity.is_valid(old db) {
+    succeeds == (is_voting and tx.role >= Role.owner.rank() and old db.ballots.count_under(id) > 0)
+  }
+
   saved = access.challenge_for(db, tx, id, :close)
   tally = Tally {
     challenger: votes_for(db, id, :challenger),
@@ -52,9 +60,9 @@ export mutation close(edit db: State, edit tx: Tx, id: Text) {
 }
 
 fn place_winner(edit db: State, decided: Challenge, winner: Side, now: Moment) {
-  // Only its own challenge moves a dish, so both are still where they were when it was proposed.
-  held = db.menu.get(decided.incumbent_id) else panic("an incumbent is on the menu")
-  if db.menu.has(decided.challenger_id) { panic("a challenger is off the menu") }
+  // `close` is proved never to be refused here. A panic would be left out of that proof.
+  held = db.menu.get(decided.incumbent_id) else fail calls.refusal(:failed)
+  if db.menu.has(decided.challenger_id) { fail calls.refusal(:failed) }
 
   match winner {
     :challenger => {

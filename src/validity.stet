@@ -1,0 +1,49 @@
+// What's true of the saved rows at all times. `State.invariants` tests it when a new release
+// starts, and every mutation is proved to keep it true.
+import ./challenge { Challenge }
+import ./state { State }
+
+// This is in terms of the rows alone, so it doesn't depend on an index.
+pub spec fn is_valid(db: State) -> Bool { rivals_are_in_place(db) and challenges_are_apart(db) }
+
+pub proof fn new_state_is_valid() { claim is_valid(State {}) }
+
+// In an open challenge, the incumbent is on the menu and the challenger is off it.
+spec fn rivals_are_in_place(db: State) -> Bool {
+  every id: Text {
+    if db.challenges.row(id) is some(open) and open.stage is not :closed(_) {
+      db.menu.has(open.incumbent_id) and not db.menu.has(open.challenger_id)
+    }
+  }
+}
+
+// No two open challenges share a dish. A challenger in one can't be the incumbent in the other,
+// since it would have to be both on the menu and off it.
+spec fn challenges_are_apart(db: State) -> Bool {
+  every id: Text {
+    every other_id: Text {
+      if id != other_id
+          and db.challenges.row(id) is some(one)
+          and db.challenges.row(other_id) is some(other)
+          and one.stage is not :closed(_)
+          and other.stage is not :closed(_) {
+        one.challenger_id != other.challenger_id and one.incumbent_id != other.incumbent_id
+      }
+    }
+  }
+}
+
+// This reads every challenge, so it's only for a start.
+pub fn has_valid_rows(db: State) -> Bool {
+  claim if result { is_valid(db) }
+
+  open = db.challenges.all().to_list().filter(((_, saved)) => saved.is_open())
+  open.all(((_, one)) => db.menu.has(one.incumbent_id) and not db.menu.has(one.challenger_id))
+    and open.all(
+      ((id, one)) => open.all(((other_id, other)) => id == other_id or are_apart(one, other))
+    )
+}
+
+fn are_apart(one: Challenge, other: Challenge) -> Bool {
+  one.challenger_id != other.challenger_id and one.incumbent_id != other.incumbent_id
+}
