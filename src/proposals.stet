@@ -6,7 +6,26 @@ import ../share/singapore
 import ./access
 import ./challenge { Challenge, Pitch }
 import ./dish { Dish, DishName, Listing }
+import ./roles { Role }
 import ./state { State }
+import ./validity
+
+// The rules would all hold if every proposal were refused, so the claims below use these to say
+// exactly when one isn't.
+spec fn can_be_challenged(db: State, id: Str, now: Moment) -> Bool {
+  db.dishes.has(id)
+    and db.menu.get(id) is some(held)
+    and db.open_challenge_of(id) is none
+    and (if held.defended_at is some(defended_at) { now >= defended_at + 720h })
+}
+
+spec fn can_challenge(db: State, id: Str) -> Bool {
+  db.dishes.has(id) and not db.menu.has(id) and db.open_challenge_of(id) is none
+}
+
+spec fn is_tasting_day(day: time.Date, now: Moment) -> Bool {
+  0 <= time.days_between(singapore.date(now), day) <= 60
+}
 
 // Returns the challenge's id. If the challenge is refused, the dish isn't saved either.
 export mutation new_dish(
@@ -18,6 +37,26 @@ export mutation new_dish(
   pitch: Pitch,
   tasting_on: time.Date,
 ) -> Text {
+  spec is_new = dish.is_readable(name) and old db.dish_named(name) is none
+  claim if validity.is_valid(old db) {
+    succeeds
+      == (is_new
+        and can_be_challenged(old db, incumbent_id, tx.now)
+        and is_tasting_day(tasting_on, tx.now))
+  }
+
+  claim if succeeds {
+    db.challenges.get(result) is some(saved)
+      and saved == Challenge {
+        challenger_id: saved.challenger_id,
+        incumbent_id,
+        proposer_id: tx.user_id,
+        pitch,
+        tasting_on,
+      }
+      and db.dishes.get(saved.challenger_id) == Dish { name, listing }
+  }
+
   if not db.is_open() { fail calls.invalid("The menu isn't up yet.") }
   dish.check_readable(name)
   if db.dish_named(name) is some((twin_id, twin)) {
@@ -48,6 +87,15 @@ export mutation comeback(
   pitch: Pitch,
   tasting_on: time.Date,
 ) -> Text {
+  claim succeeds
+    == (can_challenge(old db, challenger_id)
+      and can_be_challenged(old db, incumbent_id, tx.now)
+      and is_tasting_day(tasting_on, tx.now))
+  claim if succeeds {
+    db.challenges.get(result)
+      == Challenge { challenger_id, incumbent_id, proposer_id: tx.user_id, pitch, tasting_on }
+  }
+
   propose(edit db, edit tx, Challenge {
     challenger_id,
     incumbent_id,
@@ -69,12 +117,7 @@ fn propose(edit db: State, edit tx: Tx, proposal: Challenge) -> Text {
 }
 
 fn check_incumbent(db: State, id: Str, now: Moment) {
-  // The rules would all hold if every proposal were refused, so this says exactly when one isn't.
-  claim succeeds
-    == (db.dishes.has(id)
-      and db.menu.get(id) is some(held)
-      and db.open_challenge_of(id) is none
-      and (if held.defended_at is some(defended_at) { now >= defended_at + 720h }))
+  claim succeeds == can_be_challenged(db, id, now)
 
   name = db.dishes.get(id)?.name else fail calls.invalid("Choose the dish that it should replace.")
   place = db.menu.get(id) else fail calls.invalid("{name} isn't on the menu now.")
@@ -90,7 +133,7 @@ fn check_incumbent(db: State, id: Str, now: Moment) {
 }
 
 fn check_challenger(db: State, id: Str) {
-  claim succeeds == (db.dishes.has(id) and not db.menu.has(id) and db.open_challenge_of(id) is none)
+  claim succeeds == can_challenge(db, id)
 
   name = db.dishes.get(id)?.name else fail calls.invalid("Choose a dish to bring back.")
   if db.menu.has(id) { fail calls.invalid("{name} is already on the menu.") }
@@ -128,6 +171,12 @@ export mutation move_tasting(
 
 // This leaves no mark on either dish. A new one is forgotten, which frees its name.
 export mutation withdraw(edit db: State, edit tx: Tx, id: Text) {
+  claim succeeds
+    == (old db.challenges.get(id) is some(found)
+      and found.stage is :proposed
+      and (found.proposer_id == tx.user_id or tx.role >= Role.owner.rank()))
+  claim if succeeds { not db.challenges.has(id) }
+
   saved = access.challenge_for(db, tx, id, :withdraw)
   db.challenges.remove(id)
   for key in db.notes.all().under(id).keys() { db.notes.remove(key) }

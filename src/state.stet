@@ -77,6 +77,16 @@ spec fn is_open_with(saved: Challenge, dish_id: Str) -> Bool {
 }
 
 pub fn State.ballots_in(self, challenge_id: Str) -> List<Private<Side>> {
+  // The count and its recount both call this, so only these claims would notice a slip in it.
+  claim result.size == @ballots.count_under(challenge_id)
+  claim every voter_id: Text {
+    if @ballots.row((challenge_id, voter_id)) is some(ballot) { result.has(ballot) }
+  }
+
+  claim every ballot in result {
+    any key, row in @ballots.contents() { key.0 == challenge_id and row == ballot }
+  }
+
   @ballots.all().under(challenge_id).values()
 }
 
@@ -208,8 +218,8 @@ pub State is saved_state.Stored {
 
   // A release starts as if by a change from an empty State, and is refused if this is false.
   fn invariants(before: State, after: State, edit checks: saved_state.Checks) {
-    starts_valid = before.challenges.size() > 0 or validity.has_valid_rows(after)
-    checks.guard_rule("the open challenges fit the menu, and share no dish", starts_valid)
+    starts_valid = before.dishes.size() > 0 or validity.has_valid_rows(after)
+    checks.guard_rule("the dishes, the menu and the challenges agree", starts_valid)
     proved require if validity.is_valid(before) and starts_valid and checks.have_passed() {
       validity.is_valid(after)
     }

@@ -145,12 +145,20 @@ test "only the family change a dish's price, description or picture, even one's 
     == "only the family edit a listing"
 }
 
+// The owner has listed laksa, and hasn't opened the menu.
+fn before_opening() -> State {
+  var db = State {}
+  db.dishes.insert("laksa", Dish { name: "laksa", listing: Listing { price: 5.00 } })
+  db
+}
+
 test "only the owner opens the menu" {
-  (before, role) = (State {}, each(Role.helper, Role.family, Role.owner))
-  var after = copy before, tx = saved_state.fake_tx("ann", now, role.rank())
-  after.menu.insert("laksa", place_at(1))
-  saved_state.run_rules(before, after, edit tx)
-  expect (tx.broken_rule is none) == (role is :owner)
+  expect broken_from(before_opening(), "owner", db => db.menu.insert("laksa", place_at(1))) == ""
+  expect broken_from(
+    before_opening(),
+    each("ann", "family"),
+    db => db.menu.insert("laksa", place_at(1)),
+  ) == "only the owner opens the menu"
 }
 
 test "the menu never changes size" {
@@ -228,16 +236,25 @@ test "a release doesn't start on open challenges that don't fit the menu, or sha
   db.challenges.insert("new", by_ann("prata", "chendol"))
   expect validity.has_valid_rows(db)
 
+  db.dishes.insert("kaya", Dish { name: "kaya", listing: Listing { price: 5.00 } })
   db.challenges.put(
     "new",
     each(
-      by_ann("prata", "pizza"),
+      by_ann("prata", "kaya"),
       by_ann("rojak", "chendol"),
       by_ann("prata", "laksa"),
       by_ann("otah", "chendol"),
     ),
   )
   expect not validity.has_valid_rows(db)
+}
+
+test "a release doesn't start if a dish on the menu or in a challenge is missing" {
+  var db = sample_state()
+  db.dishes.remove(each("chendol", "otah", "prata"))
+  expect not validity.has_valid_rows(db)
+  expect broken_from(State {}, "owner", first => first.menu.insert("laksa", place_at(1)))
+    == "the dishes, the menu and the challenges agree"
 }
 
 test "a challenge keeps its dishes" {

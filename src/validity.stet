@@ -4,9 +4,24 @@ import ./challenge { Challenge }
 import ./state { State }
 
 // This is in terms of the rows alone, so it doesn't depend on an index.
-pub spec fn is_valid(db: State) -> Bool { rivals_are_in_place(db) and challenges_are_apart(db) }
+pub spec fn is_valid(db: State) -> Bool {
+  menu_has_dishes(db) and challenges_have_dishes(db) and rivals_are_in_place(db) and challenges_are_apart(db)
+}
 
 pub proof fn new_state_is_valid() { claim is_valid(State {}) }
+
+// By this and the next, `State.dish` finds each dish that another row names.
+spec fn menu_has_dishes(db: State) -> Bool {
+  every id: Text { if db.menu.has(id) { db.dishes.has(id) } }
+}
+
+spec fn challenges_have_dishes(db: State) -> Bool {
+  every id: Text {
+    if db.challenges.row(id) is some(saved) {
+      db.dishes.has(saved.challenger_id) and db.dishes.has(saved.incumbent_id)
+    }
+  }
+}
 
 // In an open challenge, the incumbent is on the menu and the challenger is off it.
 spec fn rivals_are_in_place(db: State) -> Bool {
@@ -37,8 +52,11 @@ spec fn challenges_are_apart(db: State) -> Bool {
 pub fn has_valid_rows(db: State) -> Bool {
   claim if result { is_valid(db) }
 
-  open = db.challenges.all().to_list().filter(((_, saved)) => saved.is_open())
-  open.all(((_, one)) => db.menu.has(one.incumbent_id) and not db.menu.has(one.challenger_id))
+  rows = db.challenges.all().to_list()
+  open = rows.filter(((_, saved)) => saved.is_open())
+  db.menu.all().keys().all(id => db.dishes.has(id))
+    and rows.all(((_, one)) => db.dishes.has(one.challenger_id) and db.dishes.has(one.incumbent_id))
+    and open.all(((_, one)) => db.menu.has(one.incumbent_id) and not db.menu.has(one.challenger_id))
     and open.all(
       ((id, one)) => open.all(((other_id, other)) => id == other_id or are_apart(one, other))
     )

@@ -13,6 +13,12 @@ import ./validity
 
 // Says that the tasting has been held. If that was ahead of plan, its date becomes today's.
 export mutation open_vote(edit db: State, edit tx: Tx, id: Text) {
+  spec is_proposed = old db.challenges.get(id) is some(found) and found.stage is :proposed
+  claim succeeds == (is_proposed and tx.role >= Role.family.rank())
+  claim if succeeds {
+    db.challenges.get(id) is some(opened) and opened.stage is :voting
+  }
+
   saved = access.challenge_for(db, tx, id, :open_vote)
   tasting_on = min(saved.tasting_on, singapore.date(tx.now))
   db.challenges.put(id, Challenge { ..saved, tasting_on, stage: :voting })
@@ -20,6 +26,11 @@ export mutation open_vote(edit db: State, edit tx: Tx, id: Text) {
 
 // A second ballot replaces the voter's first.
 export mutation cast(edit db: State, edit tx: Tx, id: Text, side: Side) {
+  claim succeeds == (old db.challenges.get(id) is some(found) and found.stage is :voting)
+  claim if succeeds {
+    db.ballots.get((id, tx.user_id)) == Private(tx.user_id, side)
+  }
+
   _ = access.challenge_for(db, tx, id, :vote)
   db.ballots.put((id, tx.user_id), Private(tx.user_id, side))
 }
