@@ -1,3 +1,4 @@
+import calls { Edit }
 import server/access_test { Customer }
 import server/scenarios { TestClient, anonymous }
 import server/two_worlds
@@ -8,6 +9,7 @@ import ./proposals { day, dish_id }
 import ./setup { open_stall, plain_listing }
 import ./voting { decide, tasted }
 import ./challenges
+import ./records
 
 // This finds each export by itself. The crew all work on the same data, so what it tests is that
 // each role, and anyone who has left, is refused whatever isn't listed for them below.
@@ -71,28 +73,68 @@ fn add_challenge_at_each_stage(owner: TestClient, helper: TestClient, name: Str)
 // Each of these plays a scene twice, changing only a secret, and fails if any route then sends an
 // outsider something different.
 
+// two_worlds makes up an outsider's writes by varying one that has worked, so it needs to see each
+// of the fussier mutations work. This has `setup.remove` do so, and leaves Chicken Rice as a loser.
+fn stall_with_loser() -> TestClient {
+  owner = signed_in("owner")
+  owner.send(Server.setup.add("Kaya", plain_listing))
+  for first in owner.send(Server.setup.dishes()) else [] {
+    owner.send(Server.setup.remove(first.id))
+  }
+
+  _ = open_stall()
+  decide([copy owner], tasted(owner, "Rojak", "Chicken Rice"), [:challenger])
+  owner
+}
+
+// Each outsider sends the rest of those mutations, and then tries them on the challenge `id`.
+fn send_fussy_calls(outsiders: [TestClient], id: Str) {
+  cards = anonymous().send(Server.records.all_dishes())
+  loser = cards.first_where(card => card.name == "Chicken Rice")?.id else panic("it isn't listed")
+  (satay, planned) = (dish_id("Satay"), day("2027-03-01"))
+  delay = Edit.of(planned, day("2027-03-02"))
+  for outsider in outsiders {
+    for call in [
+      Server.proposals.new_dish(satay, "Kaya", plain_listing, "", planned),
+      Server.proposals.comeback(satay, loser, "", planned),
+    ] {
+      own_id = outsider.send(call) catch _ { continue }
+      _ = outsider.send(Server.proposals.move_tasting(own_id, delay))
+      outsider.send(Server.proposals.withdraw(own_id))
+    }
+
+    _ = outsider.post_call(Server.proposals.move_tasting(id, delay))
+    for card in cards {
+      _ = outsider.post_call(Server.proposals.comeback(card.id, card.id, "", planned))
+      _ = outsider.post_call(Server.setup.remove(card.id))
+    }
+  }
+}
+
 test "while a vote is open, not even the owner can tell how someone voted" with scenarios {
   set_time_limit(5m)
   two_worlds.run(
     play,
     worlds => {
-      (owner, ann, bo) = (open_stall(), joined("ann"), joined("bo"))
-      id = tasted(owner, "Otah", "Laksa")
+      (owner, ann, bo) = (stall_with_loser(), joined("ann"), joined("bo"))
+      (id, outsiders) = (tasted(owner, "Otah", "Laksa"), [owner, copy bo, anonymous()])
       _ = worlds.secretly_either(
         owner: ann,
-        outsiders: [owner, bo, anonymous()],
+        outsiders,
         () => ann.post_call(Server.voting.cast(id, :challenger)),
         () => ann.post_call(Server.voting.cast(id, :incumbent)),
       )
+      send_fussy_calls(outsiders, id)
+      _ = bo.post_call(Server.voting.close(id))
     },
-    except: ["POST /_calls/voting/close"],  // That's meant to tell the score.
+    except: ["POST /_calls/voting/close"],  // That's meant to tell the score, if an owner calls it.
   )
 }
 
 test "once a vote is closed, nothing but its score says who voted which way" with scenarios {
   set_time_limit(5m)
   two_worlds.run(play, worlds => {
-    (owner, ann, bo) = (open_stall(), joined("ann"), joined("bo"))
+    (owner, ann, bo) = (stall_with_loser(), joined("ann"), joined("bo"))
     id = tasted(owner, "Otah", "Laksa")
     _ = worlds.secretly_either(
       owner: ann,
@@ -101,6 +143,7 @@ test "once a vote is closed, nothing but its score says who voted which way" wit
       () => disagree(bo, ann, id),
     )
     owner.send(Server.voting.close(id))
+    send_fussy_calls([owner, anonymous()], id)
   })
 }
 
@@ -138,12 +181,13 @@ fn propose_saying(person: TestClient, words: Str) -> scenarios.Reply {
 test "only the family can tell what a helper's email address is" with scenarios {
   set_time_limit(5m)
   two_worlds.run(play, worlds => {
-    (owner, bo) = (open_stall(), joined("bo"))
+    (owner, bo) = (stall_with_loser(), joined("bo"))
     _ = worlds.secretly_either(
       owner: owner,
       outsiders: [bo, anonymous()],
       () => owner.post_call(Server.people.invite("Ann", "ann@example.com", :helper)),
       () => owner.post_call(Server.people.invite("Ann", "amy@example.com", :helper)),
     )
+    send_fussy_calls([bo, anonymous()], tasted(owner, "Otah", "Laksa"))
   })
 }
