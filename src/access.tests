@@ -1,15 +1,17 @@
-import calls { Edit }
+import calls { Edit, Seen }
 import server/access_test { Customer }
 import server/scenarios { TestClient, anonymous }
 import server/two_worlds
 import ./account { joined, signed_in }
+import ./dish { Listing }
 import ./main { play }
 import ./people { invited }
 import ./proposals { day, dish_id }
-import ./setup { open_stall, plain_listing }
+import ./setup { FirstDish, open_stall, plain_listing }
 import ./voting { decide, tasted }
 import ./challenges
 import ./records
+import ./menu
 
 // This finds each export by itself. The crew all work on the same data, so what it tests is that
 // each role, and anyone who has left, is refused whatever isn't listed for them below.
@@ -190,4 +192,33 @@ test "only the family can tell what a helper's email address is" with scenarios 
     )
     send_fussy_calls([bo, anonymous()], tasted(owner, "Otah", "Laksa"))
   })
+}
+
+test "until the menu is open, only an owner can tell what's on the list for it" with scenarios {
+  set_time_limit(5m)
+  two_worlds.run(
+    play,
+    worlds => {
+      (owner, ann, (mei, _)) = (signed_in("owner"), joined("ann"), invited("mei", :family))
+      outsiders = [ann, mei, anonymous()]
+      _ = worlds.secretly_either(
+        owner: owner,
+        outsiders,
+        () => owner.post_call(Server.setup.add("Laksa", plain_listing)),
+        () => owner.post_call(Server.setup.add("Satay", Listing { price: 8.00 })),
+      )
+
+      // Someone who was an owner, and is no longer, may still have a dish's id.
+      (id, planned) = (copy (owner.send(Server.setup.dishes()) else [])[0].id, day("2027-03-09"))
+      guess = [FirstDish { id, name: "Laksa", listing: plain_listing }]
+      for outsider in outsiders {
+        _ = outsider.post_call(Server.proposals.comeback(id, id, "", planned))
+        _ = outsider.post_call(Server.proposals.new_dish(id, "Laksa", plain_listing, "", planned))
+        _ = outsider.post_call(Server.setup.open_menu(Seen.of(guess)))
+        _ = outsider.post_call(Server.menu.update_listing(id, Edit.of(plain_listing, plain_listing)))
+      }
+    },
+    // No proposal works yet, so two_worlds has none to vary. It still compares those in the scene.
+    except: ["POST /_calls/proposals/comeback", "POST /_calls/proposals/new_dish"],
+  )
 }

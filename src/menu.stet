@@ -39,7 +39,9 @@ export mutation update_listing(
   id: Text,
   change: Edit<Listing>,
 ) -> Listing {
-  saved = db.dishes.get(id) else fail calls.not_found("The stall has no such dish.")
+  // This leaves out the owner's list of first dishes, which is private until the menu is open.
+  if not db.is_in_use(id) { fail calls.not_found("The stall has no such dish.") }
+  saved = db.dish(id)
   listing = change.over(saved.listing)
   db.dishes.put(id, Dish { ..saved, listing })
   listing

@@ -57,7 +57,7 @@ export mutation new_dish(
       and db.dishes.get(saved.challenger_id) == Dish { name, listing }
   }
 
-  if not db.is_open() { fail calls.invalid("The menu isn't up yet.") }
+  check_menu_is_open(db)
   dish.check_readable(name)
   if db.dish_named(name) is some((twin_id, twin)) {
     check_challenger(db, twin_id)
@@ -96,6 +96,7 @@ export mutation comeback(
       == Challenge { challenger_id, incumbent_id, proposer_id: tx.user_id, pitch, tasting_on }
   }
 
+  check_menu_is_open(db)
   propose(edit db, edit tx, Challenge {
     challenger_id,
     incumbent_id,
@@ -103,6 +104,11 @@ export mutation comeback(
     pitch,
     tasting_on,
   })
+}
+
+// This comes before any refusal that names a dish, since the owner's first list is private.
+fn check_menu_is_open(db: State) {
+  if not db.is_open() { fail calls.invalid("The menu isn't up yet.") }
 }
 
 // Changes are made one at a time. So of two proposals at the same moment, the second sees the

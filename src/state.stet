@@ -142,6 +142,9 @@ pub State is saved_state.Stored {
     kept_by_author = tx.keeps_rule("only its author removes a note", by_author)
     proved require kept_by_author
 
+    first_list = menu_rules.is_set_up_by_owner(before, after, tx.role)
+    tx.guard_rule("only the owner lists the first dishes", first_list)  // This is proved below.
+
     opening = menu_rules.is_opened_by_owner(before, after, tx.role)
     kept_opening = tx.keeps_rule("only the owner opens the menu", opening)
     proved require kept_opening
@@ -213,6 +216,7 @@ pub State is saved_state.Stored {
     // Every mutation keeps the rows valid. Only tests, which break rules on purpose, skip proofs.
     if not tx.skips_proof {
       proved require if validity.is_valid(before) { validity.is_valid(after) }
+      proved require if validity.is_valid(before) { first_list }
     }
   }
 

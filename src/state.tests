@@ -152,6 +152,16 @@ fn before_opening() -> State {
   db
 }
 
+test "only the owner lists the first dishes" {
+  (name, listing) = (each("laksa", "satay"), Listing { price: 8.00 })
+  expect broken_from(before_opening(), "owner", db => db.dishes.put(name, Dish { name, listing }))
+    == ""
+  rule = "only the owner lists the first dishes"
+  expect broken_from(before_opening(), "family", db => db.dishes.put(name, Dish { name, listing }))
+    == rule
+  expect broken_from(before_opening(), "family", db => db.dishes.remove("laksa")) == rule
+}
+
 test "only the owner opens the menu" {
   expect broken_from(before_opening(), "owner", db => db.menu.insert("laksa", place_at(1))) == ""
   expect broken_from(
@@ -255,6 +265,13 @@ test "a release doesn't start if a dish on the menu or in a challenge is missing
   expect not validity.has_valid_rows(db)
   expect broken_from(State {}, "owner", first => first.menu.insert("laksa", place_at(1)))
     == "the dishes, the menu and the challenges agree"
+}
+
+test "a release doesn't start on a result from before the menu was open" {
+  var db = before_opening()
+  expect validity.has_valid_rows(db)
+  db.challenges.insert("closed", Challenge { ..by_ann("laksa", "laksa"), stage: closed(0, 1) })
+  expect not validity.has_valid_rows(db)
 }
 
 test "a challenge keeps its dishes" {

@@ -5,7 +5,7 @@ import ./state { State }
 
 // This is in terms of the rows alone, so it doesn't depend on an index.
 pub spec fn is_valid(db: State) -> Bool {
-  menu_has_dishes(db) and challenges_have_dishes(db) and rivals_are_in_place(db) and challenges_are_apart(db)
+  menu_has_dishes(db) and challenges_have_dishes(db) and challenges_follow_opening(db) and rivals_are_in_place(db) and challenges_are_apart(db)
 }
 
 pub proof fn new_state_is_valid() { claim is_valid(State {}) }
@@ -22,6 +22,8 @@ spec fn challenges_have_dishes(db: State) -> Bool {
     }
   }
 }
+
+spec fn challenges_follow_opening(db: State) -> Bool { db.challenges.size() == 0 or db.menu.size() > 0 }
 
 // In an open challenge, the incumbent is on the menu and the challenger is off it.
 spec fn rivals_are_in_place(db: State) -> Bool {
@@ -54,7 +56,8 @@ pub fn has_valid_rows(db: State) -> Bool {
 
   rows = db.challenges.all().to_list()
   open = rows.filter(((_, saved)) => saved.is_open())
-  db.menu.all().keys().all(id => db.dishes.has(id))
+  (db.challenges.size() == 0 or db.is_open())
+    and db.menu.all().keys().all(id => db.dishes.has(id))
     and rows.all(((_, one)) => db.dishes.has(one.challenger_id) and db.dishes.has(one.incumbent_id))
     and open.all(((_, one)) => db.menu.has(one.incumbent_id) and not db.menu.has(one.challenger_id))
     and open.all(
