@@ -215,7 +215,9 @@ test "until the menu is open, only an owner can tell what's on the list for it" 
         _ = outsider.post_call(Server.proposals.comeback(id, id, "", planned))
         _ = outsider.post_call(Server.proposals.new_dish(id, "Laksa", plain_listing, "", planned))
         _ = outsider.post_call(Server.setup.open_menu(Seen.of(guess)))
-        _ = outsider.post_call(Server.menu.update_listing(id, Edit.of(plain_listing, plain_listing)))
+        _ = outsider.post_call(
+          Server.menu.update_listing(id, Edit.of(plain_listing, plain_listing))
+        )
       }
     },
     // No proposal works yet, so two_worlds has none to vary. It still compares those in the scene.

@@ -9,7 +9,9 @@ pub fn is_opened_by_owner(before: State, after: State, rank: Int) -> Bool {
 }
 
 pub fn is_set_up_by_owner(before: State, after: State, rank: Int) -> Bool {
-  before.is_open() or rank >= Role.owner.rank() or after.dishes.all_changes(before.dishes, (_, _, _) => false)
+  before.is_open()
+    or rank >= Role.owner.rank()
+    or after.dishes.all_changes(before.dishes, (_, _, _) => false)
 }
 
 pub fn keeps_size(before: State, after: State) -> Bool {

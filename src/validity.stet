@@ -5,14 +5,20 @@ import ./state { State }
 
 // This is in terms of the rows alone, so it doesn't depend on an index.
 pub spec fn is_valid(db: State) -> Bool {
-  menu_has_dishes(db) and challenges_have_dishes(db) and challenges_follow_opening(db) and rivals_are_in_place(db) and challenges_are_apart(db)
+  menu_has_dishes(db)
+    and challenges_have_dishes(db)
+    and challenges_follow_opening(db)
+    and rivals_are_in_place(db)
+    and challenges_are_apart(db)
 }
 
 pub proof fn new_state_is_valid() { claim is_valid(State {}) }
 
 // By this and the next, `State.dish` finds each dish that another row names.
 spec fn menu_has_dishes(db: State) -> Bool {
-  every id: Text { if db.menu.has(id) { db.dishes.has(id) } }
+  every id: Text {
+    if db.menu.has(id) { db.dishes.has(id) }
+  }
 }
 
 spec fn challenges_have_dishes(db: State) -> Bool {
@@ -23,7 +29,9 @@ spec fn challenges_have_dishes(db: State) -> Bool {
   }
 }
 
-spec fn challenges_follow_opening(db: State) -> Bool { db.challenges.size() == 0 or db.menu.size() > 0 }
+spec fn challenges_follow_opening(db: State) -> Bool {
+  db.challenges.size() == 0 or db.menu.size() > 0
+}
 
 // In an open challenge, the incumbent is on the menu and the challenger is off it.
 spec fn rivals_are_in_place(db: State) -> Bool {

@@ -59,12 +59,11 @@ export mutation close(edit db: State, edit tx: Tx, id: Text) {
   }
 
   saved = access.challenge_for(db, tx, id, :close)
+  if db.ballots.count_under(id) == 0 { fail calls.invalid("Nobody has voted yet.") }
   tally = Tally {
     challenger: votes_for(db, id, :challenger),
     incumbent: votes_for(db, id, :incumbent),
   }
-
-  if tally.challenger == 0 and tally.incumbent == 0 { fail calls.invalid("Nobody has voted yet.") }
 
   place_winner(edit db, saved, tally.winner(), tx.now)
   db.challenges.put(id, Challenge { ..saved, stage: :closed(Verdict { tally, closed_at: tx.now }) })
