@@ -1,89 +1,413 @@
-// Plays generated seasons against the server and against a plain model, which must agree on what's
-// refused and on what the public sees.
-import server/scenarios { TestClient, anonymous, wait }
+// Plays generated seasons against the server and against a plain model. After each step they must
+// agree on what was refused, and on the menu, the records, the scores and each person's ballots.
+import calls { CallErrorKind, Edit, ExportCall }
+import time
+import server/scenarios { TestClient, anonymous, kill, start, wait }
+import ../share/singapore
 import ./account { joined, signed_in }
 import ./challenge { Side }
+import ./dish { Listing, Price }
 import ./main { play }
+import ./menu { DishCard }
+import ./people { invited }
 import ./proposals { day }
+import ./records { VoteResult }
 import ./setup { open_stall, plain_listing }
-import ./voting { decide }
 
-// With few dishes, steps often collide.
-type Number = Int where 0 <= it <= 4
+// Mei is family, and Ann and Bo are helpers.
+type Person = owner | mei | ann | bo
 
-// Sixteen days never lands on the very end of a rest, which state.tests covers.
-type Step = propose(Number, Number) | withdraw | vote(Side, Side) | skip_16_days
+// With few dishes, steps often collide. The first three start on the menu.
+type Number = Int where 0 <= it <= 5
 
-data Model {
-  on_menu: List<Int> = [0, 1],
-  open: List<(Int, Int, Text)> = [],  // the challenger, the incumbent and the challenge's id
-  defenses: List<Int> = [0, 0, 0, 0, 0],
-  safe_before: List<Int> = [0, 0, 0, 0, 0],
-  today: Int = 0,
+// Counts back from the latest challenge, whether that's open, closed or withdrawn.
+type Pick = Int where 0 <= it <= 2
+
+table Pause     | days: Int {
+  one_day       | 1
+  fortnight     | 14
+  almost_thirty | 29
 }
 
-test "the server agrees with a plain model over a season" (steps: [Step; 24]) with scenarios {
+type Step =
+  | propose(Person, challenger: Number, incumbent: Number)
+  | withdraw(Person, Pick)
+  | open_vote(Person, Pick)
+  | cast(Person, Pick, Side)
+  | close(Person, Pick)
+  | set_price(Person, Number, Price)
+  | pause(Pause)
+  | restart
+  | disable_or_enable_bo
+
+// Any step is likely to be refused. So each turn also moves some challenge on, by steps that work.
+data Turn { step: Step, voter: Person, side: Side, dish: Number }
+
+test "the server agrees with a plain model over a season" (turns: [Turn; 24]) with scenarios {
   set_time_limit(5m)
   play(() => {
-    var crew = [open_stall(names: ["0", "1"]), joined("ann")], model = Model {}
-    for step in steps {
-      match step {
-        :propose(challenger, incumbent) => model.propose(crew[1], challenger, incumbent)
-        :withdraw => if model.open.pop() is some((_, _, id)) {
-          crew[1].send(Server.proposals.withdraw(id))
-        }
-        :vote(first, second) => model.vote(crew, first, second)
-        :skip_16_days => {
-          wait(24h * 16, jumps: 2)
-          model.today += 16
-          crew = [signed_in("owner"), signed_in("ann")]
-        }
-      }
-
-      model.check_menu()
+    var season = Season.begin()
+    for turn in turns {
+      for step in season.model.steps_forward(turn) + [turn.step] { season.take_step(step) }
+      season.compare()
     }
   })
 }
 
-fn Model.can_be_challenged(self, dish: Int) -> Bool {
-  @on_menu.has(dish) and @today >= @safe_before[dish] and not @open.any(it => it.1 == dish)
+test "the server agrees with the model over a season that has every turn of fortune"
+    with scenarios {
+  steps: List<Step> = [
+    // Two votes are open together, and Ann changes her mind after a restart.
+    :propose(:ann, 3, 0), :propose(:bo, 4, 1), :open_vote(:mei, 1), :close(:owner, 1),
+    :open_vote(:owner, 0), :cast(:ann, 1, :incumbent), :cast(:bo, 1, :challenger),
+    :cast(:bo, 0, :challenger), :cast(:mei, 0, :incumbent), :restart, :cast(:ann, 1, :challenger),
+    :cast(:mei, 1, :incumbent), :disable_or_enable_bo, :cast(:bo, 1, :incumbent),
+    :set_price(:mei, 3, 7.50), :close(:mei, 0), :close(:owner, 0), :pause(:one_day),
+    :close(:owner, 1), :cast(:ann, 1, :incumbent),
+    // Dish 1 rests until the day, and then falls to dish 0, which has just lost its own place.
+    :pause(:fortnight), :pause(:fortnight), :propose(:ann, 0, 1), :pause(:one_day),
+    :propose(:ann, 0, 1), :open_vote(:mei, 0), :cast(:owner, 0, :challenger), :close(:owner, 0),
+    // It comes straight back, with its defense and no rest. A withdrawn dish is forgotten.
+    :propose(:mei, 1, 3), :open_vote(:mei, 0), :cast(:mei, 0, :challenger), :close(:owner, 0),
+    :propose(:ann, 5, 1), :withdraw(:mei, 0), :withdraw(:ann, 0), :open_vote(:mei, 0),
+  ]
+
+  play(() => {
+    var season = Season.begin()
+    for step in steps {
+      season.take_step(step)
+      season.compare()
+    }
+
+    expect season.model.on_menu == [1, 0, 2]
+    expect season.model.results_of(none) == [
+      "1 v 3: 1-0 challenger",
+      "0 v 1: 1-0 challenger",
+      "3 v 0: 2-1 challenger",
+      "4 v 1: 1-1 incumbent",
+    ]
+  })
 }
 
-fn Model.propose(edit self, person: TestClient, challenger: Int, incumbent: Int) {
-  tasting_on = day("2027-03-02").plus_days(@today) else panic("that's within range")
-  against = id_of(incumbent) else "missing"
-  call = if id_of(challenger) is some(known) {
-    Server.proposals.comeback(against, known, "", tasting_on)
+// A generated season is too short to fill the list of the latest ten.
+test "the server agrees with the model after twelve results" with scenarios {
+  play(() => {
+    var season = Season.begin()
+    for _ in 0..6 {
+      for proposal in [Step.propose(:ann, 3, 0), :propose(:bo, 0, 3)] {
+        for step in [
+          proposal,
+          :open_vote(:mei, 0),
+          :cast(:ann, 0, :challenger),
+          :close(:owner, 0),
+        ] {
+          season.take_step(step)
+        }
+      }
+    }
+
+    expect season.model.decided.size == 12
+    season.compare()
+  })
+}
+
+// ## The model
+// It's written from NOTES.md, and calls none of the server's code. Its time is in whole days.
+
+type Phase = proposed | voting | closed | withdrawn
+
+data Contest {
+  challenger: Int,
+  incumbent: Int,
+  proposer: Person,
+  phase: Phase = :proposed,
+  ballots: Map<Person, Side> = Map(),
+}
+
+fn Contest.is_open(self) -> Bool { @phase is :proposed | :voting }
+fn Contest.has_dish(self, dish: Int) -> Bool { @challenger == dish or @incumbent == dish }
+fn Contest.votes(self, side: Side) -> Int { @ballots.count((_, chosen) => chosen == side) }
+fn Contest.is_upset(self) -> Bool { @votes(:challenger) > @votes(:incumbent) }
+
+data Model {
+  on_menu: List<Int> = [0, 1, 2],
+  contests: List<Contest> = [],
+  decided: List<Contest> = [],      // in the order that they were closed
+  prices: Map<Int, Price> = Map(),  // if they've been changed
+  since: List<Int> = [0, 0, 0, 0, 0, 0],
+  safe_before: List<Int> = [0, 0, 0, 0, 0, 0],
+  today: Int = 0,
+  is_bo_disabled: Bool = false,
+}
+
+// Returns why the step is refused, or else takes it.
+fn Model.apply(edit self, step: Step) -> CallErrorKind? {
+  if actor(step) == :bo and @is_bo_disabled { return :signed_out }
+  match step {
+    :propose(proposer, challenger, incumbent) => {
+      if @on_menu.has(challenger) or @open_contest(challenger) is not none { return :invalid }
+      if not @can_be_challenged(incumbent) { return :invalid }
+      if not @is_known(challenger) { _ = @prices.swap_remove(challenger) }
+      @contests.push(Contest { challenger, incumbent, proposer })
+    }
+    :withdraw(person, pick) => {
+      at = @find(pick) else return :not_found
+      if person != :owner and person != @contests[at].proposer { return :forbidden }
+      if @contests[at].phase != :proposed { return :invalid }
+      @contests[at].phase = :withdrawn
+    }
+    :open_vote(person, pick) => {
+      at = @find(pick) else return :not_found
+      if person is :ann | :bo { return :forbidden }
+      if @contests[at].phase != :proposed { return :invalid }
+      @contests[at].phase = :voting
+    }
+    :cast(person, pick, side) => {
+      at = @find(pick) else return :not_found
+      if @contests[at].phase != :voting { return :invalid }
+      @contests[at].ballots[person] = side
+    }
+    :close(person, pick) => {
+      at = @find(pick) else return :not_found
+      if person != :owner { return :forbidden }
+      if @contests[at].phase != :voting or @contests[at].ballots.size == 0 { return :invalid }
+      @contests[at].phase = :closed
+      @decide(copy @contests[at])
+    }
+    :set_price(person, dish, price) => {
+      if person is :ann | :bo { return :forbidden }
+      if not @is_known(dish) { return :not_found }
+      @prices[dish] = price
+    }
+    :pause(pause) => @today += pause.days
+    :restart => {}
+    :disable_or_enable_bo => @is_bo_disabled = not @is_bo_disabled
+  }
+
+  none
+}
+
+fn Model.decide(edit self, take contest: Contest) {
+  if contest.is_upset() {
+    @on_menu =
+      @on_menu.map(dish => if dish == contest.incumbent { contest.challenger } else { dish })
+    @since[contest.challenger] = @today
+  } else {
+    @safe_before[contest.incumbent] = @today + 30
+  }
+
+  @decided.push(contest)
+}
+
+fn actor(step: Step) -> Person {
+  match step {
+    :propose(person, _, _) | :withdraw(person, _) | :open_vote(person, _) => person
+    :cast(person, _, _) | :close(person, _) | :set_price(person, _, _) => person
+    :pause(_) | :restart | :disable_or_enable_bo => :owner
+  }
+}
+
+fn Model.find(self, pick: Int) -> Int? {
+  at = @contests.size - 1 - pick
+  if at >= 0 and @contests[at].phase != :withdrawn { at } else { none }
+}
+
+fn Model.open_contest(self, dish: Int) -> Contest? {
+  copy @contests.first_where(it => it.is_open() and it.has_dish(dish))
+}
+
+fn Model.can_be_challenged(self, dish: Int) -> Bool {
+  @on_menu.has(dish) and @today >= @safe_before[dish] and @open_contest(dish) is none
+}
+
+fn Model.is_known(self, dish: Int) -> Bool {
+  dish < 3 or @contests.any(it => it.phase != :withdrawn and it.has_dish(dish))
+}
+
+fn Model.standing(self, dish: Int) -> Text {
+  if @open_contest(dish) is some(it) {
+    return if it.incumbent == dish {
+      "challenged by {it.challenger}"
+    } else {
+      "challenging {it.incumbent}"
+    }
+  }
+
+  if not @on_menu.has(dish) { return "off the menu" }
+  if @can_be_challenged(dish) { "open" } else { "safe until {date_of(@safe_before[dish])}" }
+}
+
+fn Model.card(self, dish: Int) -> Text {
+  place = if @on_menu.find(dish) is some(at) {
+    "number {at + 1} since {date_of(@since[dish])}"
+  } else {
+    ""
+  }
+
+  defenses = @decided.count(it => it.incumbent == dish and not it.is_upset())
+  "{dish}, ${@prices.get(dish) else 5.00}, {defenses} defenses, {@standing(dish)}, {place}"
+}
+
+// The latest comes first. With no dish, it lists them all.
+fn Model.results_of(self, dish: Int?) -> List<Text> {
+  @decided.reversed().filter(it => dish is not some(wanted) or it.has_dish(wanted)).map(it => {
+    winner = if it.is_upset() { "challenger" } else { "incumbent" }
+    "{it.challenger} v {it.incumbent}: {it.votes(:challenger)}-{it.votes(:incumbent)} {winner}"
+  })
+}
+
+fn date_of(days: Int) -> time.Date {
+  day("2027-03-01").plus_days(days) else panic("that's in range")
+}
+
+// Returns steps that propose a dish, or take one of the latest challenges a stage further.
+fn Model.steps_forward(self, turn: Turn) -> List<Step> {
+  pick = turn.dish % 2
+  at = @find(pick) else return [@some_proposal(turn)]
+  contest = @contests[at]
+  vote = Step.cast(turn.voter, pick, turn.side)
+  match contest.phase {
+    :proposed => [:open_vote(:mei, pick), vote]
+    :voting if turn.dish < 2 => [vote]
+    :voting => [vote, :close(:owner, pick)]
+    :closed | :withdrawn => [@some_proposal(turn)]
+  }
+}
+
+fn Model.some_proposal(self, turn: Turn) -> Step {
+  dishes = [0, 1, 2, 3, 4, 5].map(n => Number.of((n + turn.dish) % 6) else panic("it's under 6"))
+  challenger = dishes.first_where(it => not @on_menu.has(it) and @open_contest(it) is none)
+  incumbent = dishes.first_where(it => @can_be_challenged(it))
+  match (challenger, incumbent) {
+    (some(one), some(other)) => :propose(turn.voter, one, other)
+    else => :pause(:fortnight)
+  }
+}
+
+// ## The server
+
+data Season { crew: List<TestClient>, bo_id: Text, ids: List<Text> = [], model: Model = Model {} }
+
+fn Season.begin() -> Season {
+  (owner, (mei, _), (bo, bo_id)) =
+    (open_stall(names: ["0", "1", "2"]), invited("mei", :family), invited("bo"))
+  Season { crew: [owner, mei, joined("ann"), bo], bo_id }
+}
+
+fn Season.take_step(edit self, step: Step) {
+  refusal = @send(step)
+  expect refusal == @model.apply(step)
+  if step is :pause(_) | :disable_or_enable_bo {
+    for person in @able() { @crew[Int(person)] = signed_in(person.name) }
+  }
+}
+
+fn Season.able(self) -> List<Person> {
+  Person.all.filter(it => it != :bo or not @model.is_bo_disabled)
+}
+
+// Returns why the server refused the step, if it did.
+fn Season.send(edit self, step: Step) -> CallErrorKind? {
+  client = copy @crew[Int(actor(step))]
+  {
+    match step {
+      :propose(_, challenger, incumbent) => @ids.push(client.send(@proposal(challenger, incumbent)))
+      :withdraw(_, pick) => client.send(Server.proposals.withdraw(@id_of(pick)))
+      :open_vote(_, pick) => client.send(Server.voting.open_vote(@id_of(pick)))
+      :cast(_, pick, side) => client.send(Server.voting.cast(@id_of(pick), side))
+      :close(_, pick) => client.send(Server.voting.close(@id_of(pick)))
+      :set_price(_, dish, price) => {
+        card = card_named(dish)
+        change = Edit.of(card?.listing else plain_listing, Listing { price })
+        _ = client.send(Server.menu.update_listing(card?.id else "missing", change))
+      }
+      :pause(pause) => wait(24h * pause.days, jumps: 2)
+      :restart => {
+        kill()
+        start([])
+      }
+      :disable_or_enable_bo =>
+        client.send(Server.people.set_disabled(@bo_id, not @model.is_bo_disabled))
+    }
+  } catch e {
+    return e.kind
+  }
+
+  none
+}
+
+fn Season.id_of(self, pick: Int) -> Text { @ids.get(@ids.size - 1 - pick) else "missing" }
+
+fn Season.proposal(self, challenger: Int, incumbent: Int) -> ExportCall<Text> {
+  (against, tasting_on) = (card_named(incumbent)?.id else "missing", date_of(@model.today + 1))
+  if card_named(challenger) is some(known) {
+    Server.proposals.comeback(against, known.id, "", tasting_on)
   } else {
     Server.proposals.new_dish(against, "{challenger}", plain_listing, "", tasting_on)
   }
+}
 
-  is_free = not @on_menu.has(challenger) and not @open.any(it => it.0 == challenger)
-  if is_free and @can_be_challenged(incumbent) {
-    @open.push((challenger, incumbent, person.send(call)))
-  } else {
-    expect person.send(call) fails e and e.kind is :invalid
+fn card_named(dish: Int) -> DishCard? {
+  copy anonymous().send(Server.records.all_dishes()).first_where(card => card.name == "{dish}")
+}
+
+fn Season.compare(self) {
+  (visitor, model) = (anonymous(), @model)
+  expect visitor.send(Server.menu.items()).map(card_text) == model.on_menu.map(it => model.card(it))
+  cards = visitor.send(Server.records.all_dishes())
+  known = [0, 1, 2, 3, 4, 5].filter(dish => model.is_known(dish))
+  expect cards.map(card_text).sorted() == known.map(dish => model.card(dish))
+  for card in cards {
+    record = visitor.send(Server.records.of_dish(card.id))
+    expect record.results.map(result_text) == model.results_of(card.name.to_int())
+  }
+
+  results = model.results_of(none)
+  expect visitor.send(Server.records.recent_results()).map(result_text)
+    == results[..min(10, results.size)]
+  @compare_votes()
+}
+
+fn Season.compare_votes(self) {
+  open = @crew[0].send(Server.challenges.all_open())
+  expect open.size == @model.contests.count(it => it.is_open())
+  for at, contest in @model.contests {
+    if not contest.is_open() { continue }
+    card = open.first_where(it => it.id == @ids[at]) else panic("an open challenge isn't listed")
+    expect (card.progress is :voting(_)) == (contest.phase is :voting)
+    expect card.proposer.lower_ascii() == contest.proposer.name
+    voters = @crew[0].send(Server.voting.voters(card.id)).filter(it => it.has_voted)
+    expect voters.map(it => it.name.lower_ascii()).sorted()
+      == contest.ballots.keys().map(it => Text(it.name)).sorted()
+    for person in @able() {
+      expect @crew[Int(person)].send(Server.voting.my_vote(card.id)) == contest.ballots.get(person)
+    }
+  }
+
+  for person in @able() {
+    awaited = @model.contests.count(it => it.phase is :voting and not it.ballots.has(person))
+    expect @crew[Int(person)].send(Server.challenges.count_awaiting_my_vote()) == awaited
   }
 }
 
-fn Model.vote(edit self, crew: [TestClient], first: Side, second: Side) {
-  (challenger, incumbent, id) = @open.pop() else return
-  crew[0].send(Server.voting.open_vote(id))
-  decide(crew, id, [first, second])
-  if first is :challenger and second is :challenger {
-    @on_menu = @on_menu.map(dish => if dish == incumbent { challenger } else { dish })
-  } else {
-    @defenses[incumbent] += 1
-    @safe_before[incumbent] = @today + 30
+fn card_text(card: DishCard) -> Text {
+  standing: Text = match card.standing {
+    :open_to_challenge => "open"
+    :safe_until(until) => "safe until {singapore.date(until)}"
+    :challenged(rival) => "challenged by {rival.name}"
+    :challenging(rival) => "challenging {rival.name}"
+    :off_menu => "off the menu"
   }
+
+  place = if (card.number, card.since) is (some(number), some(since)) {
+    "number {number} since {since}"
+  } else {
+    ""
+  }
+
+  "{card.name}, ${card.listing.price}, {card.defenses} defenses, {standing}, {place}"
 }
 
-fn Model.check_menu(self) {
-  cards = anonymous().send(Server.menu.items())
-  expect cards.map(card => "{card.name} {card.defenses} {card.standing is :open_to_challenge}")
-    == @on_menu.map(dish => "{dish} {@defenses[dish]} {@can_be_challenged(dish)}")
-}
-
-fn id_of(dish: Int) -> Text? {
-  anonymous().send(Server.records.all_dishes()).first_where(card => card.name == "{dish}")?.id
+fn result_text(it: VoteResult) -> Text {
+  "{it.challenger} v {it.incumbent}: {it.tally.challenger}-{it.tally.incumbent} {it.winner.name}"
 }
