@@ -79,6 +79,7 @@ test "of three people who propose with one dish at the same moment, one succeeds
   pairs = each(
     [("Otah", "Laksa"), ("Rojak", "Laksa"), ("Popiah", "Laksa")],
     [("Otah", "Laksa"), ("otah", "Satay"), ("OTAH", "Chicken Rice")],
+    [("Mee Siam", "Laksa"), ("Mee\u{a0}Siam", "Satay"), ("Mee\u{2011}Siam", "Chicken Rice")],
   )
   play(() => {
     crew = [open_stall(), joined("ann"), joined("bo")]

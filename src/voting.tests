@@ -6,6 +6,8 @@ import ./main { play }
 import ./people { invited }
 import ./proposals { day, dish_id, proposal, refusal }
 import ./setup { menu_lines, open_stall }
+import ./challenges
+import ./menu
 
 // Proposes a dish and opens its vote. Returns the challenge's id.
 pub fn tasted(owner: TestClient, name: Str, incumbent: Str) -> Text {
@@ -116,6 +118,47 @@ test "a ballot that races the close is either counted or refused" with scenarios
       was_counted = replies[0].status() == 200
       expect was_counted or replies[0].contains("already closed")
       expect menu_lines()[1] == (if was_counted { "2 Laksa" } else { "2 Otah" })
+    })
+  })
+}
+
+test "a withdrawal that races the tasting either comes first or is refused" with scenarios {
+  set_time_limit(2m)
+  play(() => {
+    (owner, ann) = (open_stall(), joined("ann"))
+    id = ann.send(proposal("Otah", "Laksa"))
+    racing = [
+      ann.new_call(Server.proposals.withdraw(id)),
+      owner.new_call(Server.voting.open_vote(id)),
+    ]
+    simulate(only: [], () => {
+      replies = tasks.map_index(2, i => racing[i].send())
+      was_withdrawn = replies[0].status() == 200
+      expect (replies[0].status(), replies[1].status())
+        == if was_withdrawn { (200, 404) } else { (400, 200) }
+      expect owner.send(Server.challenges.all_open()).size == if was_withdrawn { 0 } else { 1 }
+    })
+  })
+}
+
+test "two owners who close together give one result, and a proposal can't slip in before the rest"
+    with scenarios {
+  set_time_limit(2m)
+  play(() => {
+    (owner, (mei, _), ann) = (open_stall(), invited("mei", :owner), joined("ann"))
+    id = tasted(owner, "Otah", "Laksa")
+    ann.send(Server.voting.cast(id, :incumbent))
+    racing = [
+      owner.new_call(Server.voting.close(id)),
+      mei.new_call(Server.voting.close(id)),
+      ann.new_call(proposal("Rojak", "Laksa")),
+    ]
+    simulate(only: [], () => {
+      replies = tasks.map_index(3, i => racing[i].send())
+      expect replies[..2].count(reply => reply.status() == 200) == 1
+      expect replies[..2].count(reply => reply.contains("already closed")) == 1
+      expect replies[2].contains("already being challenged") or replies[2].contains("is safe until")
+      expect anonymous().send(Server.menu.items())[1].defenses == 1
     })
   })
 }
