@@ -193,6 +193,16 @@ test "the winner has the place, and a tie keeps the incumbent" {
   expect broken_by_close(closed(2, 2), _ => {}) == rule
 }
 
+test "a winner takes the loser's number, and gets no rest" {
+  place = each(Place { number: 5, since: now }, Place { number: 1, since: now, defended_at: now })
+  broken = broken_by_close(closed(2, 1), db => {
+    db.menu.remove("laksa")
+    db.menu.insert("popiah", copy place)
+  })
+
+  expect broken == "the winner has the place"
+}
+
 test "a dish is never renamed, nor removed once it has a record" {
   expect broken_by("owner", db => {
     _ = db.dishes.update("laksa", it => { it.name = "Pizza" })
@@ -275,7 +285,11 @@ test "a release doesn't start on a result from before the menu was open" {
 }
 
 test "a challenge keeps its dishes" {
-  changed = each(by_ann("otah", "rojak"), by_ann("prata", "satay"))
+  changed = each(by_ann("otah", "rojak"), by_ann("prata", "satay"), Challenge {
+    ..by_ann("otah", "satay"),
+    proposer_id: "bo",
+  })
+
   expect broken_by("ann", db => db.challenges.put("proposed", changed))
     == "a challenge keeps its dishes"
 }
@@ -291,6 +305,20 @@ test "each step of a challenge is taken in order, by someone who may" {
   expect broken_by_close(closed(2, 1), user_id: "family", swap_laksa) == rule
 }
 
+test "a challenge doesn't skip its tasting, nor is its close backdated" {
+  rule = "a challenge moves in order"
+  hurried = Challenge { ..by_ann("prata", "chendol"), stage: :voting }
+  expect broken_by("ann", db => db.challenges.insert("new", hurried)) == rule
+  backdated = Verdict { tally: Tally { challenger: 0, incumbent: 1 }, closed_at: now - 1ms }
+  expect broken_by_close(:closed(backdated), keep_laksa) == rule
+}
+
+test "only its proposer or the family move a tasting" {
+  moved = Challenge { ..by_ann("otah", "satay"), tasting_on: time.date(now + 24h) }
+  expect broken_by(each("ann", "family"), db => db.challenges.put("proposed", moved)) == ""
+  expect broken_by("bo", db => db.challenges.put("proposed", moved)) == "a challenge moves in order"
+}
+
 test "a result is never removed or reopened" {
   rule = "a challenge moves in order"
   expect broken_by("owner", db => db.challenges.remove("closed")) == rule
@@ -304,6 +332,37 @@ test "a ballot is its voter's own, and is cast during its vote" {
   id = each("proposed", "closed", "missing")
   expect broken_by("ann", db => vote(edit db, id, "ann", :challenger))
     == "a ballot is cast during its vote"
+}
+
+test "nobody takes a ballot out, or puts in a second under another's id" {
+  var before = sample_state()
+  vote(edit before, "voting", "ann", :challenger)
+  rule = "a ballot is its voter's own"
+  expect broken_from(before, each("ann", "owner"), db => db.ballots.remove(("voting", "ann")))
+    == rule
+  expect broken_from(
+    before,
+    "ann",
+    db => db.ballots.put(("voting", "bo"), Private("ann", Side.challenger)),
+  ) == rule
+  expect broken_from(
+    before,
+    "ann",
+    db => db.ballots.put(("voting", "ann"), Private("bo", Side.challenger)),
+  ) == rule
+}
+
+test "a result counts the incumbent's ballots, and none from another vote" {
+  var before = sample_state()
+  vote(edit before, "voting", "ann", :incumbent)
+  vote(edit before, "closed", "bo", :incumbent)
+  count = each(0, 1, 2)
+  broken = broken_from(before, "owner", db => {
+    set_stage(edit db, "voting", closed(0, count))
+    keep_laksa(edit db)
+  })
+
+  expect broken == if count == 1 { "" } else { "a result is the count of its ballots" }
 }
 
 test "a result is the count of its ballots" {
