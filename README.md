@@ -7,26 +7,43 @@ A hawker stall's menu has room for only a handful of dishes. In this web app, an
 Open http://127.0.0.1:8080 and sign in with those, as the owner. Set up the menu, and invite everyone else from Crew. With no mail settings, each invitation's link is printed in the terminal. The server also starts with no settings, but then has no owner. This and the tests need Node 22.15 or later.
 
 ## What's proved
-`stet prove --thorough` shows that no mutation can break these. They're also checked before each change is saved.
-- Once the owner has opened the menu, it never changes size, and changes only as a vote is closed.
+`stet prove --thorough` shows all of this. It takes the word of Stet's store for how rows are kept and found, and says nothing of a call that panics.
+
+**No mutation can break these,** and they're also checked before each change is saved.
+- Only an owner lists the first dishes and opens the menu. It then never changes size, and changes only as a vote is closed.
 - A challenger takes the incumbent's place only with more votes, so a tie keeps the incumbent.
-- A dish that survives can't be challenged for thirty days.
-- No proposal puts a dish in a second open challenge, on either side. The index that finds a dish's challenges is only tested, and so is telling that two spellings are the same dish.
+- A dish that survives can't be challenged for thirty days, by the server's clock.
+- No proposal puts a dish in a second open challenge, on either side.
+- A dish is never renamed, and a new one never has another's name. Telling that two spellings are the same name, or that a name shows nothing, is only tested.
 - An account has one ballot in a vote, which only it can cast or change, and only between the tasting and the close.
-- Only an owner closes a vote, its score is the count of its ballots, and its result is never changed or removed. Finding a vote's ballots is only tested.
-- A challenge can't be withdrawn after its tasting, and a dish is never renamed.
+- Only an owner closes a vote, and not while it has no ballots. Its score is the count of its ballots, and its result is never changed or removed.
+- A challenge can't be withdrawn after its tasting.
+- Only the family or an owner change a dish's price, description or picture, and only an owner the signboard.
+- A note is in its author's name and is never edited. Only its author removes it, unless its challenge is withdrawn.
 
-These rest on one fact that's checked at every close, and not proved: that the incumbent is still on the menu, and the challenger still off it.
+**The saved rows always agree.** In an open challenge the incumbent is on the menu and the challenger is off it, no two open challenges share a dish, and every dish that the menu or a challenge names exists. Every mutation is proved to keep that true. Rows that another release saved are checked as the server starts, and it won't start if they fail.
 
-It's also proved that the checks on a proposal's two dishes, and on who may vote or close, refuse nothing that the rules in NOTES.md allow. That the proposal or ballot is then saved as it was sent is only tested. The compiler checks that a ballot is opened only for its voter, or to be counted as a change is saved.
+**What the rules allow isn't refused.**
+- An owner can close any vote that has a ballot, so no vote gets stuck.
+- A proposal or a ballot is accepted exactly when NOTES.md allows it, and is saved as it was sent. Working out today's date in Singapore is only tested, and so is finding a dish by its name.
+- The family can open any proposal's vote, and until then its proposer or an owner can withdraw it.
+- The menu says that a dish can be challenged exactly when it's free and has no rest left.
+
+**How someone voted makes no difference to anyone else's reply,** even a refusal. That covers the queries for the menu, the records, the challenges, the notes and one's own ballot, and the mutations that propose, move, withdraw, open, vote, close, and add or remove a note. src/privacy.stet lists them, and a new export isn't covered until it's added there. The proof doesn't cover what a mutation saves, such as the final score, or how long a reply takes. The compiler also checks that no other code opens a ballot than a voter's own query, the close and its recount, though it wouldn't notice two ballots being compared.
 
 ## What's only tested
-`stet test --thorough --scripts` covers the rest: all that the screens show, including the count of defenses; people acting at the same moment, lost replies, crashes and restarts; which routes each role may call; and that no reply gives away a ballot or tells a visitor who said what, though the ballot tests skip three mutations that they find no arguments for. Generated seasons are compared with a plain model.
+`stet test --thorough --scripts` covers the rest.
+- All that the screens show, including the count of defenses, the scores and the order of results.
+- That a withdrawn challenge leaves no notes or new dish behind, and that the first dishes are numbered in order.
+- Signing in, invitations, and which routes each role may call.
+- People acting at the same moment, in a dozen or two orders for each race. Also lost replies, crashes and restarts.
+- That no other route gives away a ballot, including the list of who has voted. Nor does any tell a visitor who said what, a helper someone's email address, or anyone but an owner the list of first dishes.
+- Generated seasons, which are compared with a plain model after every turn. They have an owner, one of the family and two helpers, who change their ballots and hold several votes open through pauses and restarts.
 
 Ballots are private, but not anonymous. The crew see who voted and the final score, so a lopsided score gives votes away. Whoever can read the server's disk can read the ballots.
 
 ## The code
-- src/ is the server. Start at state.stet and the three `_rules.stet` files. access.stet says who may do what.
+- src/ is the server. Start at state.stet, the four `_rules.stet` files and validity.stet. access.stet says who may do what.
 - site/ is the page, which starts in site/src/app.stet. share/ has what both sides use.
 - After a change to a saved type, run `stet accept` and commit saved/.
 

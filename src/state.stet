@@ -224,6 +224,8 @@ pub State is saved_state.Stored {
   fn invariants(before: State, after: State, edit checks: saved_state.Checks) {
     starts_valid = before.dishes.size() > 0 or validity.has_valid_rows(after)
     checks.guard_rule("the dishes, the menu and the challenges agree", starts_valid)
+
+    // `have_passed` implies `starts_valid`, but the prover doesn't find that by itself.
     proved require if validity.is_valid(before) and starts_valid and checks.have_passed() {
       validity.is_valid(after)
     }
