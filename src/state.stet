@@ -62,10 +62,10 @@ pub fn State.open_challenge_of(self, dish_id: Str) -> (Text, Challenge)? {
   // Rules and claims call this too, so this says what it finds without the index.
   claim if result is some((id, open)) {
     @challenges.row(id) == open and is_open_with(open, dish_id)
-  } else {
-    every id: Text {
-      if @challenges.row(id) is some(other) { not is_open_with(other, dish_id) }
-    }
+  }
+
+  claim every id: Text {
+    if @challenges.row(id) is some(saved) and is_open_with(saved, dish_id) { result?.0 == id }
   }
 
   @challenges.find(it => it.open, dish_id)
