@@ -27,16 +27,16 @@ Open http://127.0.0.1:8080 and sign in with those, as the owner. Set up the menu
 - An owner can close any vote that has a ballot, so no vote gets stuck.
 - A proposal or a ballot is accepted exactly when NOTES.md allows it, and is saved as it was sent. Working out today's date in Singapore is only tested, and so is finding a dish by its name.
 - The family can open any proposal's vote, and until then its proposer or an owner can withdraw it.
-- The menu says that a dish can be challenged exactly when it's free and has no rest left.
+- A dish's standing is "can be challenged" exactly when it's on the menu, free and has no rest left. Showing that is only tested.
 
-**How someone voted makes no difference to anyone else's reply,** even a refusal. That covers the queries for the menu, the records, the challenges, the notes and one's own ballot, and the mutations that propose, move, withdraw, open, vote, close, and add or remove a note. src/privacy.stet lists them, and a new export isn't covered until it's added there. The proof doesn't cover what a mutation saves, such as the final score, or how long a reply takes. The compiler also checks that no other code opens a ballot than a voter's own query, the close and its recount, though it wouldn't notice two ballots being compared.
+**How someone voted makes no difference to anyone else's reply,** even a refusal. That covers the queries for the menu, the records, the challenges, the notes and one's own ballot, and the mutations that propose, move, withdraw, open, vote, close, and add or remove a note. src/privacy.stet lists them, and a new export isn't covered until it's added there. The proof doesn't cover what a mutation saves, such as the final score, or how long a reply takes. The compiler also checks that a ballot is opened only for its voter, or by the close and its recount, though it wouldn't notice two ballots being compared.
 
 ## What's only tested
 `stet test --thorough --scripts` covers the rest.
 - All that the screens show, including the count of defenses, the scores and the order of results.
 - That a withdrawn challenge leaves no notes or new dish behind, and that the first dishes are numbered in order.
 - Signing in, invitations, and which routes each role may call.
-- People acting at the same moment, in a dozen or two orders for each race. Also lost replies, crashes and restarts.
+- People acting at the same moment, though a race is tried in as few as ten orders. Also lost replies, crashes and restarts.
 - That no other route gives away a ballot, including the list of who has voted. Nor does any tell a visitor who said what, a helper someone's email address, or anyone but an owner the list of first dishes.
 - Generated seasons, which are compared with a plain model after every turn. They have an owner, one of the family and two helpers, who change their ballots and hold several votes open through pauses and restarts.
 
