@@ -24,7 +24,7 @@ Open http://127.0.0.1:8080 and sign in with those, as the owner. Set up the menu
 **The saved rows always agree.** In an open challenge the incumbent is on the menu and the challenger is off it, no two open challenges share a dish, and every dish that the menu or a challenge names exists. Every mutation is proved to keep that true. Rows that another release saved are checked as the server starts, and it won't start if they fail.
 
 **What the rules allow isn't refused.**
-- An owner can close any vote that has a ballot, so no vote gets stuck.
+- An owner can close any vote that has a ballot, so no vote gets stuck. None of this app's code can panic in a close.
 - A proposal or a ballot is accepted exactly when NOTES.md allows it, and is saved as it was sent. Working out today's date in Singapore is only tested, and so is finding a dish by its name.
 - The family can open any proposal's vote, and until then its proposer or an owner can withdraw it.
 - A dish's standing is "can be challenged" exactly when it's on the menu, free and has no rest left. Showing that is only tested.

@@ -52,7 +52,12 @@ export query voters(_user: User, id: Text) -> List<Voter> {
 
 // This takes no `Seen`, since ballots that came after the owner last looked should count too.
 export mutation close(edit db: State, edit tx: Tx, id: Text) {
-  // So no vote is ever stuck open.
+  // So no vote is ever stuck open. The exceptions are the store's checks on itself.
+  claim never panics except [
+    store.panic_key_has_wrong_type,
+    store.panic_too_many_rows,
+    store.panic_missing_row,
+  ]
   spec is_voting = old db.challenges.get(id) is some(found) and found.stage is :voting
   claim if validity.is_valid(old db) {
     succeeds == (is_voting and tx.role >= Role.owner.rank() and old db.ballots.count_under(id) > 0)
@@ -70,7 +75,7 @@ export mutation close(edit db: State, edit tx: Tx, id: Text) {
 }
 
 fn place_winner(edit db: State, decided: Challenge, winner: Side, now: Moment) {
-  // `close` is proved never to be refused here. A panic would be left out of that proof.
+  // `close` is proved never to be refused here, since the saved rows are valid.
   held = db.menu.get(decided.incumbent_id) else fail calls.refusal(:failed)
   if db.menu.has(decided.challenger_id) { fail calls.refusal(:failed) }
 
