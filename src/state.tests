@@ -244,6 +244,15 @@ test "a survivor rests for thirty days, to the millisecond" {
   expect broken_by_proposal("prata", "chendol") == ""
 }
 
+test "a survivor can't be challenged by the change that closes its vote" {
+  broken = broken_by_close(closed(1, 1), db => {
+    keep_laksa(edit db)
+    db.challenges.insert("new", Challenge { ..by_ann("prata", "laksa"), proposer_id: "owner" })
+  })
+
+  expect broken == "a survivor rests thirty days"
+}
+
 test "a dish is in one open challenge, on either side" {
   rule = "a dish is in one open challenge"
   expect broken_by_proposal("prata", each("laksa", "satay")) == rule
