@@ -388,3 +388,73 @@ test "a vote with no ballots stays open" {
   expect broken_by_close(closed(0, 1), keep_laksa) == ""
   expect broken_by_close(closed(1, 0), swap_laksa) == ""
 }
+
+// ## Several steps in one change
+// No mutation takes two steps yet, but the rules are meant to cover any that's added.
+
+type Move = close | withdraw | open_vote | vote | propose(challenger_id: Text, incumbent_id: Text)
+
+fn all_moves() -> List<Move> {
+  var moves: List<Move> = [:close, :withdraw, :open_vote, :vote]
+  for challenger_id in ["prata", "otah", "popiah", "laksa"] {
+    for incumbent_id in ["laksa", "satay", "rojak", "chendol", "popiah"] {
+      moves.push(:propose(challenger_id, incumbent_id))
+    }
+  }
+
+  moves
+}
+
+// `anns_side` is that of the only ballot so far, and so decides the vote.
+fn make_move(edit db: State, move: Move, anns_side: Side) {
+  match move {
+    :close if anns_side is :challenger => {
+      set_stage(edit db, "voting", closed(1, 0))
+      db.menu.remove("laksa")
+      db.menu.put("popiah", Place { number: 1, since: now })
+    }
+    :close => {
+      set_stage(edit db, "voting", closed(0, 1))
+      keep_laksa(edit db)
+    }
+    :withdraw => db.challenges.remove("proposed")
+    :open_vote => set_stage(edit db, "proposed", :voting)
+    :vote => vote(edit db, "voting", "owner", :incumbent)
+    :propose(challenger_id, incumbent_id) => db.challenges.put(
+      "{challenger_id} v {incumbent_id}",
+      Challenge { ..by_ann(challenger_id, incumbent_id), proposer_id: "owner" },
+    )
+  }
+}
+
+test "no two steps that the rules let through together do what the brief forbids" {
+  anns_side = each(Side.challenger, Side.incumbent)
+  var before = sample_state(), allowed = 0
+  vote(edit before, "voting", "ann", anns_side)
+  for first in all_moves() {
+    for second in all_moves() {
+      var after = copy before
+      for move in [first, second] { make_move(edit after, move, anns_side) }
+      if broken_from(before, "owner", db => { db = copy after }) != "" { continue }
+      allowed += 1
+      expect_no_harm(after)
+    }
+  }
+
+  expect allowed > 20
+}
+
+fn expect_no_harm(db: State) {
+  expect db.menu.size() == 4
+  var in_challenges = Set<Text>()
+  for saved in db.challenges.all().values() {
+    if saved.stage is :closed(_) { continue }
+    expect in_challenges.add(saved.challenger_id) and in_challenges.add(saved.incumbent_id)
+    expect db.menu.has(saved.incumbent_id) and not db.menu.has(saved.challenger_id)
+    expect db.menu.get(saved.incumbent_id)?.defended_at is not some(at) or now - at >= 24h * 30
+  }
+
+  if db.challenges.get("voting")?.stage is some(:closed(verdict)) {
+    expect verdict.tally.challenger + verdict.tally.incumbent == db.ballots.count_under("voting")
+  }
+}
