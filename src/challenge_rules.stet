@@ -21,9 +21,10 @@ pub fn are_proposed_fairly(before: State, after: State, user_id: Str) -> Bool {
 }
 
 // This has its own thirty days, so that a slip in `Place.safe_until` can't change the rule too.
+// It reads the menu as the change leaves it, since that may have just closed the dish's vote.
 pub fn let_survivors_rest(before: State, after: State, now: Moment) -> Bool {
   all_proposals(before, after, challenge => {
-    defended_at = before.menu.get(challenge.incumbent_id)?.defended_at else return true
+    defended_at = after.menu.get(challenge.incumbent_id)?.defended_at else return true
     now >= defended_at + 720h
   })
 }
