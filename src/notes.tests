@@ -4,6 +4,7 @@ import ./account { joined }
 import ./main { play }
 import ./proposals { proposal, refusal }
 import ./setup { open_stall }
+import ./voting { tasted }
 
 test "a challenge shows its own notes in order, and only an author can delete one"
     with scenarios, test_tabs {
@@ -36,5 +37,23 @@ test "a withdrawn challenge takes its notes with it, and gets no more" with scen
     owner.send(Server.proposals.withdraw(id))
     expect owner.send(Server.notes.add(id, "Too late.")) fails e and e.kind is :not_found
     expect stored_rows("notes").size == 1 and owner.send(Server.notes.list(other)).size == 1
+  })
+}
+
+test "one helper can't bury a vote under notes" with scenarios {
+  play(() => {
+    (owner, ann) = (open_stall(), joined("ann"))
+    id = tasted(owner, "Otah", "Laksa")
+    for _ in 0..50 { ann.send(Server.notes.add(id, "Too spicy.")) }
+    expect refusal(ann, Server.notes.add(id, "Too spicy."))
+      == "You have 50 notes on this challenge. Delete one to add another."
+
+    // That takes nothing from anyone else, or from her notes on another challenge.
+    owner.send(Server.notes.add(id, "Shiok!"))
+    ann.send(Server.notes.add(tasted(owner, "Rojak", "Satay"), "Too sweet."))
+    written = ann.send(Server.notes.list(id))
+    expect written.size == 51
+    ann.send(Server.notes.remove(id, written[0].id))
+    expect refusal(ann, Server.notes.add(id, "Just right.")) == ""
   })
 }
