@@ -1,4 +1,5 @@
 // How tasting notes may come and go. `State.rules` holds every change to these.
+import ./notes
 import ./state { State }
 
 // Nor is a note ever edited, so nobody's words can be changed under their name.
@@ -14,5 +15,12 @@ pub fn are_removed_by_author(before: State, after: State, user_id: Str) -> Bool 
   after.notes.all_changes(before.notes, ((challenge_id, _), old_note, new_note) => {
     is_withdrawn = before.challenges.has(challenge_id) and not after.challenges.has(challenge_id)
     new_note is not none or old_note?.author_id == user_id or is_withdrawn
+  })
+}
+
+pub fn are_few(before: State, after: State) -> Bool {
+  after.notes.all_changes(before.notes, ((challenge_id, _), _, new_note) => {
+    note = new_note else return true
+    after.notes.count_by(it => it.author, (challenge_id, note.author_id)) <= notes.max_per_author
   })
 }

@@ -1,6 +1,7 @@
 // What the crew have to say about a challenge. Unlike a ballot, a note is signed.
 import calls
 import server/backend { Tx, User }
+import server/store
 import ./access
 import ./account
 import ./state { State }
@@ -9,6 +10,16 @@ pub type NoteText = Text
   where not it.is_blank() and it.char_count() <= 500, "Write a note of up to 500 characters."
 
 pub data Note { author_id: Text, text: NoteText, written_at: Moment }
+
+// This finds notes by their challenge's id and their author's.
+pub data NoteIndexes { author: store.Index<(Text, Text)> }
+
+pub NoteIndexes is store.Indexes<(Text, Text), Note> {
+  fn add_keys(edit self, key: (Text, Text), note: Note) { @author.add((key.0, note.author_id)) }
+}
+
+// A vote's screen waits for all of its notes, so someone who could write any number could stop it.
+pub const max_per_author = 50
 
 pub data SignedNote { key id: Text, author: Text, text: Text, written_at: Moment, is_mine: Bool }
 

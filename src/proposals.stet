@@ -185,6 +185,6 @@ export mutation withdraw(edit db: State, edit tx: Tx, id: Text) {
 
   saved = access.challenge_for(db, tx, id, :withdraw)
   db.challenges.remove(id)
-  for key in db.notes.all().under(id).keys() { db.notes.remove(key) }
+  _ = db.notes.remove_range(:under(id))
   db.remove_dish_if_unused(saved.challenger_id)
 }

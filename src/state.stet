@@ -10,7 +10,7 @@ import ./challenge_rules
 import ./dish { Dish, DishIndexes }
 import ./menu_rules
 import ./note_rules
-import ./notes { Note }
+import ./notes { Note, NoteIndexes }
 import ./place { Place }
 import ./roles { Role }
 import ./signboard { Signboard }
@@ -34,7 +34,9 @@ pub type State {
 
   // By challenge id and voter id. So the crew can be told who has voted, but not how.
   pub ballots: store.Table<(Text, Text), Private<Side>> = store.Table(),
-  pub notes: store.Table<(Text, Text), Note> = store.Table(),  // by challenge id and note id
+
+  // By challenge id and note id.
+  pub notes: store.Table<(Text, Text), Note, store.InMemory, NoteIndexes> = store.Table(),
 }
 
 pub State is store.Tables
@@ -141,6 +143,10 @@ pub State is saved_state.Stored {
     by_author = note_rules.are_removed_by_author(before, after, tx.user_id)
     kept_by_author = tx.keeps_rule("only its author removes a note", by_author)
     proved require kept_by_author
+
+    few_notes = note_rules.are_few(before, after)
+    kept_few_notes = tx.keeps_rule("nobody buries a challenge under notes", few_notes)
+    proved require kept_few_notes
 
     first_list = menu_rules.is_set_up_by_owner(before, after, tx.role)
     tx.guard_rule("only the owner lists the first dishes", first_list)  // This is proved below.

@@ -133,6 +133,15 @@ test "only its author removes a note, unless its challenge is withdrawn" {
     == "only its author removes a note"
 }
 
+test "nobody has over fifty notes on a challenge, though one who already has can delete them" {
+  (written, note) = (each(49, 50, 60), Note { author_id: "bo", text: "Shiok!", written_at: now })
+  var before = sample_state()
+  for n in 0..written { before.notes.insert(("voting", "{n}"), note) }
+  expect broken_from(before, "bo", db => db.notes.insert(("voting", "new"), note))
+    == if written < 50 { "" } else { "nobody buries a challenge under notes" }
+  expect broken_from(before, "bo", db => db.notes.remove(("voting", "0"))) == ""
+}
+
 test "only the family change a dish's price, description or picture, even one's own proposal's" {
   listing = each(
     Listing { price: 5.01 },
