@@ -46,5 +46,5 @@ Each kind of person may also do all that's listed above them.
 - A withdrawn challenge leaves no record and gives no rest. Its notes go with it, and so does its challenger, if that was new.
 - A dish's defenses are the votes that it has survived as the incumbent, over all of its spells on the menu.
 - A ballot still counts if its voter is disabled before the close.
-- Tasting notes can be written at any stage.
+- Tasting notes can be written at any stage. Each person may have fifty on a challenge.
 - The Challenges screen lists the latest ten results. A dish's own screen has all of its results.

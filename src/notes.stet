@@ -36,6 +36,12 @@ export query list(user: User, db: State, challenge_id: Text) -> List<SignedNote>
 
 export mutation add(edit db: State, edit tx: Tx, challenge_id: Text, text: NoteText) {
   _ = access.challenge_to_read(db, challenge_id)
+  if db.notes.count_by(it => it.author, (challenge_id, tx.user_id)) >= max_per_author {
+    fail calls.invalid(
+      "You have {max_per_author} notes on this challenge. Delete one to add another."
+    )
+  }
+
   id = tx.new_id()
   db.notes.insert((challenge_id, id), Note { author_id: tx.user_id, text, written_at: tx.now })
 }
