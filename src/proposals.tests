@@ -66,6 +66,18 @@ test "a name that shows nothing, or shows its letters backward, is refused" with
   })
 }
 
+test "a name that's drawn like another dish's doesn't make a new dish" with scenarios {
+  (name, reason) = each(
+    ("Ah Ma\u{2019}s Curry", "Ah Ma's Curry is already on the menu."),
+    ("\u{2067}a\u{200f}s\u{200f}k\u{200f}a\u{200f}L\u{2069}", "Enter a name that can be read."),
+    ("L\u{430}ksa", "Don't mix English letters with ones that look like them, such as Russian."),
+  )
+  play(() => {
+    owner = open_stall(names: ["Ah Ma's Curry", "Laksa", "Satay"])
+    expect refusal(owner, proposal(name, "Satay")) == reason
+  })
+}
+
 test "nothing can be proposed until the menu is open" with scenarios {
   play(() => {
     signed_in("owner").send(Server.setup.add("Laksa", plain_listing))
