@@ -36,3 +36,54 @@ test "no space, hyphen or unseen character makes a new name, wherever it's put" 
     }
   }
 }
+
+const apostrophes = "'`\u{b4}\u{2b9}\u{2bb}\u{2bc}\u{2018}\u{2019}\u{201b}\u{2032}\u{ff07}"
+const quotes = "\"\u{ab}\u{bb}\u{201c}\u{201d}\u{201e}\u{2033}\u{300c}\u{300d}\u{ff02}"
+
+test "no apostrophe or quotation mark makes a new name, whichever keyboard typed it" {
+  for c in (apostrophes + quotes).chars {
+    expect name_key("Ah Ma{c}s {c}Curry{c}") == name_key("Ah Ma's Curry")
+  }
+}
+
+const direction_marks = "\u{61c}\u{200e}\u{200f}\u{202a}\u{202b}\u{202c}\u{202d}\u{202e}"
+const direction_isolates = "\u{2066}\u{2067}\u{2068}\u{2069}"
+
+test "a name is drawn in the order that it's stored, so none has a direction mark" {
+  for c in (direction_marks + direction_isolates).chars {
+    for at in 0..=5 { expect not is_readable("{"Laksa"[..at]}{c}{"Laksa"[at..]}") }
+  }
+}
+
+test "no letter of an alphabet that looks like the English one can stand in for one of those" {
+  (first, last) = each(
+    (0x391, 0x3c9),      // Greek
+    (0x400, 0x481),      // Cyrillic
+    (0x531, 0x586),      // Armenian
+    (0x13a0, 0x13f4),    // Cherokee
+    (0x2c80, 0x2cb1),    // Coptic
+    (0xa4d0, 0xa4f7),    // Lisu
+    (0x1d6a8, 0x1d6c0),  // Greek in bold
+  )
+  for code in first..=last {
+    c = Char.of(code) else panic("that's a character")
+    if unicode.is_letter(c) {
+      expect not is_readable("L{c}ksa") and not is_readable("Ｓｅｔ {c}")
+    }
+  }
+}
+
+test "a name may be in any language, and may have English beside one of Asia's" {
+  expect is_readable(
+    each(
+      "Борщ",
+      "Γύρος",
+      "海南鸡饭 Rice",
+      "வடை Vadai",
+      "ناسي Nasi",
+      "ต้มยำ Soup",
+      "김치 Rice",
+      "Phở 🍜",
+    )
+  )
+}
