@@ -7,7 +7,7 @@ The brief leaves these open. Each says what the app does until the owner decides
 - **When do the thirty days end?** Thirty times 24 hours after the vote is closed, so the app shows a time with the date.
 - **Does a challenger that wins get thirty days too?** No. The brief gives them to "a dish that survives", so a newcomer can be challenged at once, and its win isn't a defense.
 - **May a dish that lost try again?** Yes, at any time, and it keeps its record.
-- **Is a name with a look-alike letter from another alphabet the same dish's?** No. "Laksa" with a Cyrillic "а" counts as a new dish, as a misspelling would. The owner can withdraw such a proposal.
+- **How alike may two names look?** A name can't mix English letters with an alphabet that looks like them. But "Iaksa" with a capital i is a different name from "laksa", and so is a "Корі" that's all Cyrillic from "Kopi". Someone could use that to put a dish in two challenges, and only the crew's eyes would stop it. The alternative is for an owner to approve each new name.
 - **What of twins that were saved before odd spaces and hyphens were noticed?** They stay separate dishes, each with its own record, since no dish is renamed and no result is changed. That's the one exception to rule 10.
 
 ## Rules that always hold
@@ -39,8 +39,8 @@ Each kind of person may also do all that's listed above them.
 - Nobody joins without an invitation, since every account is a vote.
 - Dates and times are Singapore's, wherever the reader is.
 - Until the menu is open, only an owner sees the list of first dishes. It needs at least one, and they're numbered in the order that they were added.
-- Two names are the same dish's if they differ only in case, spaces or hyphens of any kind, characters that can't be seen, or the form of a letter, such as a Chinese keyboard's wide "Ｌ". Accents count.
-- A name is refused if it has nothing but spaces, hyphens and unseen characters, or has the character that draws letters backward (U+202E).
+- Two names are the same dish's if they differ only in case, spaces, hyphens, apostrophes or quotation marks of any kind, characters that can't be seen, or the form of a letter, such as a Chinese keyboard's wide "Ｌ". Accents count.
+- A name is refused if it has nothing but those spaces, marks and unseen characters, or has a character that changes the direction of text. Nor may it mix English letters with Cyrillic, Greek, Armenian, Cherokee, Coptic or Lisu ones, which look like them.
 - A price is from $0.01 to $999.99.
 - A tasting is planned for a day from today to 60 days on. The family can open the vote before or after that day, and nothing happens by itself when it passes.
 - A withdrawn challenge leaves no record and gives no rest. Its notes go with it, and so does its challenger, if that was new.
