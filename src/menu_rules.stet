@@ -1,5 +1,5 @@
 // How the menu and its dishes may change. `State.rules` holds every change to these.
-import ./dish
+import ./naming
 import ./place { Place }
 import ./roles { Role }
 import ./state { State }
@@ -53,7 +53,7 @@ pub fn adds_no_twin(before: State, after: State) -> Bool {
     before.dishes,
     saved => saved.name,
     name => {
-      dish.is_readable(name) and after.dishes.count_by(it => it.name, dish.name_key(name)) <= 1
+      naming.is_readable(name) and after.dishes.count_by(it => it.name, naming.name_key(name)) <= 1
     },
   )
 }

@@ -6,6 +6,7 @@ import ../share/singapore
 import ./access
 import ./challenge { Challenge, Pitch }
 import ./dish { Dish, DishName, Listing }
+import ./naming
 import ./roles { Role }
 import ./state { State }
 import ./validity
@@ -37,7 +38,7 @@ export mutation new_dish(
   pitch: Pitch,
   tasting_on: time.Date,
 ) -> Text {
-  spec is_new = dish.is_readable(name) and old db.dish_named(name) is none
+  spec is_new = naming.is_readable(name) and old db.dish_named(name) is none
   claim if validity.is_valid(old db) {
     succeeds
       == (is_new
@@ -58,7 +59,7 @@ export mutation new_dish(
   }
 
   check_menu_is_open(db)
-  dish.check_readable(name)
+  naming.check_readable(name)
   if db.dish_named(name) is some((twin_id, twin)) {
     check_challenger(db, twin_id)
     fail calls.invalid(

@@ -3,6 +3,7 @@ import calls { Seen }
 import server/backend { Staff, Tx }
 import ./access
 import ./dish { Dish, DishName, Listing }
+import ./naming
 import ./place { Place }
 import ./roles
 import ./state { State }
@@ -23,7 +24,7 @@ fn first_dishes(db: State) -> List<FirstDish> {
 
 export mutation add(_: Staff, edit db: State, edit tx: Tx, name: DishName, listing: Listing) {
   access.check_may_set_up(db, tx)
-  dish.check_readable(name)
+  naming.check_readable(name)
   if db.dish_named(name) is some((_, twin)) {
     fail calls.invalid("{twin.name} is already on your list.", field: "name")
   }

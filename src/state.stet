@@ -9,6 +9,7 @@ import ./challenge { Challenge, ChallengeIndexes, Side }
 import ./challenge_rules
 import ./dish { Dish, DishIndexes }
 import ./menu_rules
+import ./naming
 import ./note_rules
 import ./notes { Note, NoteIndexes }
 import ./place { Place }
@@ -56,7 +57,7 @@ pub fn State.dish(self, id: Str) -> Dish {
 
 // Returns the dish with its id.
 pub fn State.dish_named(self, name: Str) -> (Text, Dish)? {
-  copy @dishes.all_with_key(it => it.name, dish.name_key(name)).to_list().first()
+  copy @dishes.all_with_key(it => it.name, naming.name_key(name)).to_list().first()
 }
 
 // Returns the challenge with its id.
