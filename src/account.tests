@@ -3,6 +3,7 @@ import test_tabs { BrowserTab, css, open_tab }
 import server/scenarios { Checkpoint, TestClient, anonymous, as_user, becomes_true, last_as_reply }
 import ./main { play }
 import ./people { invited }
+import ./proposals { refusal }
 
 // `Server.FILE.NAME(…)` makes the call that the page would. A client's `send` sends it and returns
 // the result, or fails as it would on the page. `post_call` returns the whole reply.
@@ -65,5 +66,23 @@ test "the owner gives their name, and later signs out" with scenarios, test_tabs
     tab.click(css(".shell > header button"))
     tab.click("Sign out")
     expect tab.is_visible("Crew sign-in")
+  })
+}
+
+test "nobody can take another's name, even one who has left, or a name that shows nothing"
+    with scenarios {
+  taken = "Someone else on the crew has that name."
+  (name, reason) = each(
+    (UserName("Owner"), taken),
+    ("ow\u{200b}ner ", taken),
+    ("Bo", taken),
+    ("\u{3164}", "Enter a name that can be read."),
+  )
+  play(() => {
+    (owner, ann, (_, bo_id)) = (signed_in("owner"), joined("ann"), invited("bo"))
+    owner.send(Server.people.set_disabled(bo_id, true))
+    expect refusal(ann, Server.account.rename(Edit.of("ann", name))) == reason
+    expect refusal(owner, Server.people.invite(name, "cy@example.com", :helper)) == reason
+    expect refusal(ann, Server.account.rename(Edit.of("ann", "Ann"))) == ""
   })
 }
