@@ -9,6 +9,7 @@ import ./challenge { Challenge, ChallengeIndexes, Side }
 import ./challenge_rules
 import ./dish { Dish, DishIndexes }
 import ./menu_rules
+import ./name_rules
 import ./naming
 import ./note_rules
 import ./notes { Note, NoteIndexes }
@@ -21,6 +22,13 @@ import ./validity
 pub type UserName = Text
   where not it.is_blank() and it.char_count() <= 100, "Enter a name of up to 100 characters."
 
+pub data NameIndexes { key: store.Index<Text> }
+
+// This isn't a unique index, since the server has to start on namesakes from an earlier release.
+pub NameIndexes is store.Indexes<Text, UserName> {
+  fn add_keys(edit self, _id: Text, name: UserName) { @key.add(naming.name_key(name)) }
+}
+
 // The signboard is sent whole to visitors, so anything private about the stall goes beside it.
 pub data Stall { signboard: Signboard = Signboard {} }
 
@@ -28,7 +36,7 @@ pub type State {
   pub stall: Stall = Stall {},
 
   // By user id. Show these to others, and not email addresses.
-  pub names: store.Table<Text, UserName> = store.Table(),
+  pub names: store.Table<Text, UserName, store.InMemory, NameIndexes> = store.Table(),
   pub dishes: store.Table<Text, Dish, store.InMemory, DishIndexes> = store.Table(),  // by id
   pub menu: store.Table<Text, Place> = store.Table(),                                // by dish id
   pub challenges: store.Table<Text, Challenge, store.InMemory, ChallengeIndexes> = store.Table(),
@@ -132,6 +140,10 @@ pub State is saved_state.Stored {
     may_name = only_own_name or tx.role >= Role.family.rank()
     kept_may_name = tx.keeps_rule("only the family can set someone else's name", may_name)
     proved require kept_may_name
+
+    own_names = name_rules.tell_people_apart(before, after)
+    kept_own_names = tx.keeps_rule("a person has a name of their own", own_names)
+    proved require kept_own_names
 
     may_edit_sign = after.stall.signboard == before.stall.signboard or tx.role >= Role.owner.rank()
     kept_may_edit_sign = tx.keeps_rule("only the owner edits the signboard", may_edit_sign)

@@ -93,6 +93,17 @@ test "only the family can set someone else's name" {
     == "only the family can set someone else's name"
 }
 
+test "a person has a name of their own, though namesakes from an earlier release can stay" {
+  var before = sample_state()
+  for id in ["bo", "other bo"] { before.names.insert(id, "Bo") }
+  before.names.insert("ann", "Ann")
+  expect broken_from(before, "ann", db => db.names.put("ann", "ANN")) == ""
+  expect broken_from(before, "bo", db => db.names.put("bo", "Bo Tan")) == ""
+  (id, name) = (each("bo", "cy"), each(UserName("Ann"), "a\u{200b}nn", "\u{410}nn", "\u{3164}"))
+  expect broken_from(before, "owner", db => db.names.put(id, name))
+    == "a person has a name of their own"
+}
+
 test "only the owner edits the signboard" {
   expect broken_by("owner", db => { db.stall.signboard.name = "Ah Seng's" }) == ""
   expect broken_by("family", db => { db.stall.signboard.name = "Mei's" })
