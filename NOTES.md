@@ -25,6 +25,7 @@ The brief leaves these open. Each says what the app does until the owner decides
 12. A vote that nobody has voted in stays open. An owner can always close any other.
 13. Only the family or an owner change a dish's price, description or picture.
 14. A tasting note is in its author's name and is never edited. Only its author removes it, unless its challenge is withdrawn.
+15. Nobody takes a name that someone else has, or one that shows nothing.
 
 ## Other rules
 Each kind of person may also do all that's listed above them.
@@ -39,8 +40,9 @@ Each kind of person may also do all that's listed above them.
 - Nobody joins without an invitation, since every account is a vote.
 - Dates and times are Singapore's, wherever the reader is.
 - Until the menu is open, only an owner sees the list of first dishes. It needs at least one, and they're numbered in the order that they were added.
-- Two names are the same dish's if they differ only in case, spaces, hyphens, apostrophes or quotation marks of any kind, characters that can't be seen, or the form of a letter, such as a Chinese keyboard's wide "Ｌ". Accents count.
+- Two names, of dishes or of people, are the same if they differ only in case, spaces, hyphens, apostrophes or quotation marks of any kind, characters that can't be seen, or the form of a letter, such as a Chinese keyboard's wide "Ｌ". Accents count.
 - A name is refused if it has nothing but those spaces, marks and unseen characters, or has a character that changes the direction of text. Nor may it mix English letters with Cyrillic, Greek, Armenian, Cherokee, Coptic or Lisu ones, which look like them.
+- Someone who is disabled or only invited keeps their name, so withdraw a mistyped invitation before sending another. An owner that ADMIN_EMAIL adds is "Owner", or if that's taken, "Owner 2" and so on.
 - A price is from $0.01 to $999.99.
 - A tasting is planned for a day from today to 60 days on. The family can open the vote before or after that day, and nothing happens by itself when it passes.
 - A withdrawn challenge leaves no record and gives no rest. Its notes go with it, and so does its challenger, if that was new.

@@ -1,12 +1,22 @@
 // Signing in, and a user's own account. People join by invitation, in people.stet.
 import calls { Edit }
 import server/backend { Password, Session, User }
+import ./naming
 import ./roles { Role }
 import ./state { database, State }
 
 pub type UserName = state.UserName
 
 pub fn name_of(db: State, user_id: Str) -> Text { db.names.get(user_id) else "" }
+
+// Someone who has left keeps their name, since it's still on their notes and proposals.
+pub fn set_name(edit db: State, user_id: Text, new_name: UserName) {
+  naming.check_readable(new_name)
+  db.names.put(user_id, new_name)
+  if db.count_named(new_name) > 1 {
+    fail calls.invalid("Someone else on the crew has that name.", field: "name")
+  }
+}
 
 pub data Me { name: Text, is_family: Bool, is_owner: Bool }
 
@@ -26,7 +36,7 @@ export query name(user: User, db: State) -> UserName {
 
 export mutation rename(user: User, edit db: State, change: Edit<UserName>) -> UserName {
   new_name = change.over(name(user, db))
-  db.names.put(user.id, new_name)
+  set_name(edit db, user.id, new_name)
   new_name
 }
 

@@ -1,4 +1,5 @@
 // Scenes get their users from `joined` and `signed_in`, and from people.tests.
+import tasks
 import test_tabs { BrowserTab, css, open_tab }
 import server/scenarios { Checkpoint, TestClient, anonymous, as_user, becomes_true, last_as_reply }
 import ./main { play }
@@ -84,5 +85,28 @@ test "nobody can take another's name, even one who has left, or a name that show
     expect refusal(ann, Server.account.rename(Edit.of("ann", name))) == reason
     expect refusal(owner, Server.people.invite(name, "cy@example.com", :helper)) == reason
     expect refusal(ann, Server.account.rename(Edit.of("ann", "Ann"))) == ""
+  })
+}
+
+test "of two people who take one name at the same moment, one gets it" with scenarios {
+  set_time_limit(2m)
+  play(() => {
+    racing = [
+      joined("ann").new_call(Server.account.rename(Edit.of("ann", "Mei"))),
+      joined("bo").new_call(Server.account.rename(Edit.of("bo", "mei"))),
+    ]
+    simulate(only: [], () => {
+      replies = tasks.map_index(2, i => racing[i].send())
+      expect replies.map(reply => reply.status()).sorted() == [200, 400]
+    })
+  })
+}
+
+test "someone who picks a name that's taken is told so" with scenarios, test_tabs {
+  play(() => {
+    tab = joined("ann").open_tab("/account")
+    tab.type("What the crew call you", "Owner")
+    tab.click("Save name")
+    expect tab.is_visible("Name: Someone else on the crew has that name.")
   })
 }

@@ -23,8 +23,18 @@ pub fn add_first_owner() {
     "ADMIN_PASSWORD",
     database,
     Role.owner.rank(),
-    (draft, owner) => { draft.state.names.insert(owner.id, "Owner") },
+    (draft, owner) => { name_added_owner(edit draft.state, owner.id) },
   )
+}
+
+fn name_added_owner(edit db: State, id: Text) {
+  var name: UserName = "Owner", number = 1
+  while db.count_named(name) > 0 {
+    number += 1
+    name = "Owner {number}"
+  }
+
+  account.set_name(edit db, id, name) catch _ { panic("that name is free, and can be read") }
 }
 
 pub data Person {
@@ -67,7 +77,7 @@ Invitation is backend.Change {
     if @role is not :helper { roles.check_at_least(staff.role, :owner) }
     member = password_reset.invite(edit tx, @email, members.as_staff(staff), database)
     members.set_role(edit tx, member.id, @role.rank(), members.as_staff(staff), database)
-    db.names.put(member.id, @name)
+    account.set_name(edit db, member.id, @name)
   }
 }
 

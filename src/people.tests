@@ -1,5 +1,5 @@
 import test_tabs { open_tab }
-import server/scenarios { TestClient, anonymous, checkpoint }
+import server/scenarios { TestClient, anonymous, checkpoint, start }
 import ./account { mailed_code, signed_in }
 import ./main { play }
 import ./people
@@ -58,5 +58,25 @@ test "an owner can disable another, even the first, but not themselves" with sce
     ann.send(Server.people.set_disabled(id_of(ann, "owner"), true))
     expect first.send(Server.people.list()) fails e and e.kind is :signed_out
     expect ann.send(Server.people.set_disabled(ann_id, true)) fails e and e.kind is :forbidden
+  })
+}
+
+test "someone who hasn't accepted can be invited again under the same name" with scenarios {
+  play(() => {
+    owner = signed_in("owner")
+    for _ in 0..2 {
+      owner.send(Server.people.invite("Ann", "ann@example.com", :helper))
+    }
+
+    expect owner.send(Server.people.list()).map(it => copy it.name) == ["Owner", "Ann"]
+  })
+}
+
+test "a new ADMIN_EMAIL adds an owner, whichever names have been taken" with scenarios {
+  play(() => {
+    signed_in("owner").send(Server.people.invite("owner 2", "ann@example.com", :helper))
+    start(["ADMIN_EMAIL=heir@example.com"])
+    expect signed_in("heir").send(Server.account.me())
+      == account.Me { name: "Owner 3", is_family: true, is_owner: true }
   })
 }

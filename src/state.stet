@@ -58,6 +58,10 @@ pub fn State.is_open(self) -> Bool {
   @menu.size() > 0
 }
 
+pub fn State.count_named(self, name: Str) -> Int {
+  @names.count_by(it => it.key, naming.name_key(name))
+}
+
 // This is for an id that another row holds. The rules keep such a dish from being removed.
 pub fn State.dish(self, id: Str) -> Dish {
   @dishes.get(id) else panic("a dish that's in use is kept")
