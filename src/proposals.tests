@@ -222,3 +222,13 @@ test "a comeback is offered only to dishes that are off the menu and free"
     expect tab.is_visible("Laksa vs Otah")
   })
 }
+
+test "a look at the comebacks doesn't wipe a new dish that's half typed" with scenarios, test_tabs {
+  play(() => {
+    tab = open_stall().open_tab("/challenges/new")
+    fill_in(tab, "Otah")
+    tab.click("A comeback")
+    tab.click("A new dish")
+    expect (tab.value("Name"), tab.value("Price ($)")) == ("Otah", "3.5")
+  })
+}
