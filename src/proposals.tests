@@ -232,3 +232,54 @@ test "a look at the comebacks doesn't wipe a new dish that's half typed" with sc
     expect (tab.value("Name"), tab.value("Price ($)")) == ("Otah", "3.5")
   })
 }
+
+// What can happen while a proposal is being typed, short of sending it or leaving the screen.
+type Distraction = switch_tabs | arrow_key | pick_incumbent | rival_proposal | outage
+
+test "whatever happens meanwhile, each form keeps what was typed" (distractions: [Distraction; 4])
+    with scenarios, test_tabs {
+  set_time_limit(2m)
+  play(() => {
+    owner = open_stall()
+    decide([copy owner], tasted(owner, "Prata", "Laksa"), [:challenger])
+    tab = owner.open_tab("/challenges/new")
+    fill_in(tab, "Otah")
+    tab.type("Description", "Fish cake.")
+    tab.click("Skewers")
+    type_challenge(tab, "It's quick.", "2027-03-05")
+    tab.click("A comeback")
+    tab.type("Dish to bring back", "Laksa")
+    type_challenge(tab, "It's missed.", "2027-03-06")
+    chosen = tab.value("Dish to bring back")
+
+    for distraction in distractions {
+      match distraction {
+        :switch_tabs => tab.click(css("[role=tab][aria-selected=false]"))
+        :arrow_key => tab.press_in(css("[role=tab][aria-selected=true]"), "arrowright")
+        :pick_incumbent => tab.click("Replace Prata")
+        :rival_proposal => { _ = owner.post_call(proposal("Rojak", "Satay")) }
+        :outage => tab.set_network(:offline)
+      }
+
+      wait(5s)
+      tab.set_network(:ok)
+    }
+
+    tab.click("A new dish")
+    expect ["Name", "Price ($)", "Description"].map(label => tab.value(label))
+      == ["Otah", "3.5", "Fish cake."]
+    expect tab.is_checked("Skewers") and typed_challenge(tab) == ("It's quick.", "2027-03-05")
+    tab.click("A comeback")
+    expect tab.value("Dish to bring back") == chosen
+    expect typed_challenge(tab) == ("It's missed.", "2027-03-06")
+  })
+}
+
+fn type_challenge(tab: BrowserTab, pitch: Str, tasting_on: Str) {
+  tab.type("Why should it get on?", pitch)
+  tab.type("Tasting day", tasting_on)
+}
+
+fn typed_challenge(tab: BrowserTab) -> (Text, Text) {
+  (tab.value("Why should it get on?"), tab.value("Tasting day"))
+}
