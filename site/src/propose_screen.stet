@@ -46,13 +46,14 @@ view ProposeScreen(edit against: Text = "") at "/challenges/new" in Shell {
           view label(choice) { {choice.label} }
         </tabs.Tabs>
         <tabs.Panel id="kind">
-          match @kind {
-            :new_dish => <NewDishForm against={@against}/>
-            :comeback => <ComebackForm
+          // The other form is only hidden, so that it keeps what was typed in it.
+          <div hidden={@kind is not :new_dish}><NewDishForm against={@against}/></div>
+          <div hidden={@kind is not :comeback}>
+            <ComebackForm
               against={@against}
               cards={@dishes.filter(card => card.standing is :off_menu)}
             />
-          }
+          </div>
         </tabs.Panel>
       </div>
     </div>
