@@ -29,7 +29,7 @@ Open http://127.0.0.1:8080 and sign in with those, as the owner. Set up the menu
 - An owner can close any vote that has a ballot, so no vote gets stuck. None of this app's code can panic in a close.
 - A proposal or a ballot is accepted exactly when NOTES.md allows it, and is saved as it was sent. Working out today's date in Singapore is only tested, and so is finding a dish by its name.
 - The family can open any proposal's vote, and until then its proposer or an owner can withdraw it.
-- A dish's standing is "can be challenged" exactly when it's on the menu, free and has no rest left. Showing that is only tested.
+- A dish's standing is "can be challenged" exactly when it's on the menu, free and has no rest left. While it rests, its date is when the thirty days end. Showing those is only tested.
 
 **How someone voted makes no difference to anyone else's reply,** even a refusal. That covers the queries for the menu, the records, the challenges, the notes and one's own ballot, and the mutations that propose, move, withdraw, open, vote, close, and add or remove a note. src/privacy.stet lists them, and a new export isn't covered until it's added there. The proof doesn't cover what a mutation saves, such as the final score, or how long a reply takes. The compiler also checks that a ballot is opened only for its voter, or by the close and its recount, though it wouldn't notice two ballots being compared.
 

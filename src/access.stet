@@ -71,7 +71,7 @@ pub fn challenge_for(db: State, tx: Tx, id: Str, action: Action) -> Challenge {
 
 // Returns none if the ballot is someone else's.
 pub fn own_vote(user: User, ballot: Private<Side>) -> Side? {
-  claim if result is not none { ballot.owner == user.id }
+  claim (result is not none) == (ballot.owner == user.id)
 
   ballot.read(private_rows.read_as(user.id))
 }

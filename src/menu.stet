@@ -75,6 +75,13 @@ fn standing_of(db: State, id: Str, now: Moment) -> Standing {
       and db.open_challenge_of(id) is none
       and (if held.defended_at is some(defended_at) { now >= defended_at + 720h }))
 
+  // A resting dish's date is the first moment at which a challenge would be accepted.
+  claim if db.open_challenge_of(id) is none
+      and db.menu.get(id)?.defended_at is some(defended_at)
+      and now < defended_at + 720h {
+    result == :safe_until(defended_at + 720h)
+  }
+
   if db.open_challenge_of(id) is some((challenge_id, open)) {
     if open.incumbent_id == id {
       return :challenged(Rival { challenge_id, name: db.dish(open.challenger_id).name })

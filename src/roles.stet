@@ -11,6 +11,10 @@ pub table Role.rank(self) -> Int {
   :owner  => 5
 }
 
+// The rules compare ranks, so they'd all still be proved if a helper had the family's. The numbers
+// themselves are in the saved accounts, where a new one starts at 0.
+claim Role.helper.rank() == 0 < Role.family.rank() < Role.owner.rank()
+
 pub fn with_rank(rank: Int) -> Role {
   if rank >= Role.owner.rank() { return :owner }
   if rank >= Role.family.rank() { :family } else { :helper }
