@@ -3,12 +3,14 @@
 ## Open questions
 The brief leaves these open. Each says what the app does until the owner decides otherwise.
 
+- **May the family change who votes while a vote is open?** Yes, and so one of them can decide it. They can invite addresses of their own as helpers, and vote with each. They can also disable a helper who hasn't voted, whom the owner is then not told about, and enable one whom an owner has disabled. The owner sees who has voted, but can't strike out a ballot or call off the vote. The alternative is that only an owner invites, disables and enables, or that the voters are fixed at the tasting.
+- **May a result give away how people voted?** Yes. The crew see the score and who voted, so a 1–0 or a 4–0 shows every ballot, though voters are told "Nobody is shown your choice". An owner can bring that about by closing after one ballot. That's the one exception to rule 11. The alternative is to show only the winner.
 - **Does a vote have to wait for everyone?** No, since one helper who is away would hold it up for good. The owner is told who hasn't voted, and may close it anyway. A vote that nobody has voted in can't be closed, so no dish earns thirty days from a 0–0 tie.
 - **When do the thirty days end?** Thirty times 24 hours after the vote is closed, so the app shows a time with the date.
 - **Does a challenger that wins get thirty days too?** No. The brief gives them to "a dish that survives", so a newcomer can be challenged at once, and its win isn't a defense.
 - **May a dish that lost try again?** Yes, at any time, and it keeps its record.
 - **How alike may two names look?** A name can't mix English letters with an alphabet that looks like them. But "Iaksa" with a capital i is a different name from "laksa", and so is a "Корі" that's all Cyrillic from "Kopi". Someone could use that to put a dish in two challenges, and only the crew's eyes would stop it. The alternative is for an owner to approve each new name.
-- **What of twins that were saved before odd spaces and hyphens were noticed?** They stay separate dishes, each with its own record, since no dish is renamed and no result is changed. That's the one exception to rule 10.
+- **What of twins that an earlier release let in?** They stay separate dishes, each with its own record, since no dish is renamed and no result is changed. So both can be on the menu, or in open challenges, at once. That's the one exception to rule 10. The alternative is to let an owner rename or merge them. People who already share a name keep it until one of them changes it.
 
 ## Rules that always hold
 1. Once the owner has opened the menu, it never changes size.
@@ -48,5 +50,6 @@ Each kind of person may also do all that's listed above them.
 - A withdrawn challenge leaves no record and gives no rest. Its notes go with it, and so does its challenger, if that was new.
 - A dish's defenses are the votes that it has survived as the incumbent, over all of its spells on the menu.
 - A ballot still counts if its voter is disabled before the close.
+- A note, a reason or the signboard may be nothing but unseen characters, and then shows as blank.
 - Tasting notes can be written at any stage. Each person may have fifty on a challenge.
 - The Challenges screen lists the latest ten results. A dish's own screen has all of its results.

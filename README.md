@@ -14,7 +14,7 @@ Open http://127.0.0.1:8080 and sign in with those, as the owner. Set up the menu
 - A challenger takes the incumbent's place only with more votes, so a tie keeps the incumbent.
 - A dish that survives can't be challenged for thirty days, by the server's clock.
 - No proposal puts a dish in a second open challenge, on either side.
-- A dish is never renamed, and a new one never has another's name. Telling that two spellings are the same name, or that a name shows nothing, is only tested.
+- A dish is never renamed, and a new one never has another's name. Telling that two spellings are the same name, or that a name can't be read, is only tested, and some different names still look alike (NOTES.md).
 - An account has one ballot in a vote, which only it can cast or change, and only between the tasting and the close.
 - Only an owner closes a vote, and not while it has no ballots. Its score is the count of its ballots, and its result is never changed or removed.
 - A challenge can't be withdrawn after its tasting.
@@ -23,11 +23,11 @@ Open http://127.0.0.1:8080 and sign in with those, as the owner. Set up the menu
 - Nobody takes another person's name. People's names are compared as dishes' are, which is only tested.
 - Nobody adds a note to a challenge on which they already have fifty.
 
-**The saved rows always agree.** In an open challenge the incumbent is on the menu and the challenger is off it, no two open challenges share a dish, and every dish that the menu or a challenge names exists. Every mutation is proved to keep that true. Rows that another release saved are checked as the server starts, and it won't start if they fail.
+**The saved rows always agree.** In an open challenge the incumbent is on the menu and the challenger is off it, no two open challenges share a dish, and every dish that the menu or a challenge names exists. Every mutation is proved to keep that true. Rows that another release saved are checked as the server starts, and it won't start if they fail. That sound rows pass is only tested.
 
 **What the rules allow isn't refused.**
 - An owner can close any vote that has a ballot, so no vote gets stuck. None of this app's code can panic in a close.
-- A proposal or a ballot is accepted exactly when NOTES.md allows it, and is saved as it was sent. Working out today's date in Singapore is only tested, and so is finding a dish by its name.
+- A proposal or a ballot is accepted exactly when NOTES.md allows it, and is saved as it was sent. Working out today's date in Singapore is only tested, and so are finding a dish by its name and telling whether a name can be read.
 - The family can open any proposal's vote, and until then its proposer or an owner can withdraw it.
 - A dish's standing is "can be challenged" exactly when it's on the menu, free and has no rest left. While it rests, its date is when the thirty days end. Showing those is only tested.
 
@@ -37,7 +37,8 @@ Open http://127.0.0.1:8080 and sign in with those, as the owner. Set up the menu
 `stet test --thorough --scripts` covers the rest.
 - All that the screens show, including the count of defenses, the scores and the order of results.
 - That a withdrawn challenge leaves no notes or new dish behind, and that the first dishes are numbered in order.
-- Signing in, invitations, and which routes each role may call.
+- Signing in, invitations, and which routes each role may call. The proofs count accounts, and can't tell if one person has two.
+- That a tasting is moved to the day that was asked for, and that a note or a name that's allowed is saved.
 - People acting at the same moment, though a race is tried in as few as ten orders. Also lost replies, crashes and restarts.
 - That no other route gives away a ballot, including the list of who has voted. Nor does any tell a visitor who said what, a helper someone's email address, or anyone but an owner the list of first dishes.
 - Generated seasons, which are compared with a plain model after every turn. They have an owner, one of the family and two helpers, who change their ballots and hold several votes open through pauses and restarts.
@@ -45,7 +46,7 @@ Open http://127.0.0.1:8080 and sign in with those, as the owner. Set up the menu
 Ballots are private, but not anonymous. The crew see who voted and the final score, so a lopsided score gives votes away. Whoever can read the server's disk can read the ballots.
 
 ## The code
-- src/ is the server. Start at state.stet, the four `_rules.stet` files and validity.stet. access.stet says who may do what.
+- src/ is the server. Start at state.stet, the five `_rules.stet` files and validity.stet. access.stet says who may do what.
 - site/ is the page, which starts in site/src/app.stet. share/ has what both sides use.
 - After a change to a saved type, run `stet accept` and commit saved/.
 
