@@ -20,8 +20,8 @@ Open http://127.0.0.1:8080 and sign in with those, as the owner. Set up the menu
 - A challenge can't be withdrawn after its tasting.
 - Only the family or an owner change a dish's price, description or picture, and only an owner the signboard.
 - A note is in its author's name and is never edited. Only its author removes it, unless its challenge is withdrawn.
-- Nobody takes another person's name. People's names are compared as dishes' are, which is only tested.
-- Nobody adds a note to a challenge on which they already have fifty.
+- Nobody takes another person's name. Finding who has a name, in any spelling, is only tested.
+- Nobody adds a note to a challenge on which they already have fifty. Finding a person's notes to count them is only tested.
 
 **The saved rows always agree.** In an open challenge the incumbent is on the menu and the challenger is off it, no two open challenges share a dish, and every dish that the menu or a challenge names exists. Every mutation is proved to keep that true. Rows that another release saved are checked as the server starts, and it won't start if they fail. That sound rows pass is only tested.
 

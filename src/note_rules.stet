@@ -1,5 +1,4 @@
 // How tasting notes may come and go. `State.rules` holds every change to these.
-import ./notes
 import ./state { State }
 
 // Nor is a note ever edited, so nobody's words can be changed under their name.
@@ -18,9 +17,10 @@ pub fn are_removed_by_author(before: State, after: State, user_id: Str) -> Bool 
   })
 }
 
+// This has its own fifty, so that a slip in `notes.add`'s limit can't change the rule too.
 pub fn are_few(before: State, after: State) -> Bool {
   after.notes.all_changes(before.notes, ((challenge_id, _), _, new_note) => {
     note = new_note else return true
-    after.notes.count_by(it => it.author, (challenge_id, note.author_id)) <= notes.max_per_author
+    after.notes.count_by(it => it.author, (challenge_id, note.author_id)) <= 50
   })
 }

@@ -19,7 +19,7 @@ pub NoteIndexes is store.Indexes<(Text, Text), Note> {
 }
 
 // A vote's screen waits for all of its notes, so someone who could write any number could stop it.
-pub const max_per_author = 50
+const max_per_author = 50
 
 pub data SignedNote { key id: Text, author: Text, text: Text, written_at: Moment, is_mine: Bool }
 
