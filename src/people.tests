@@ -1,10 +1,13 @@
 import test_tabs { open_tab }
-import server/scenarios { TestClient, anonymous, checkpoint, start }
+import server/scenarios { TestClient, anonymous, checkpoint, consistently, start }
 import ./account { mailed_code, signed_in }
 import ./main { play }
 import ./people
+import ./proposals { refusal }
 import ./reset
 import ./roles { Role }
+import ./setup { open_stall }
+import ./voting { tasted }
 
 // Returns someone whom the owner has invited, and their account's id.
 pub fn invited(name: Str, role: Role = :helper) -> (TestClient, Text) {
@@ -78,5 +81,81 @@ test "a new ADMIN_EMAIL adds an owner, whichever names have been taken" with sce
     start(["ADMIN_EMAIL=heir@example.com"])
     expect signed_in("heir").send(Server.account.me())
       == account.Me { name: "Owner 3", is_family: true, is_owner: true }
+  })
+}
+
+// ## Only an owner decides who is on the crew
+
+const only_owner = "Only the owner can do that."
+
+// Mei is family, and Ann and Bo are helpers.
+data Crew { owner: TestClient, mei: TestClient, ann: TestClient, bo: TestClient }
+
+fn crew_of_four() -> Crew {
+  Crew {
+    owner: open_stall(names: ["Laksa", "Satay"]),
+    mei: invited("mei", :family).0,
+    ann: invited("ann").0,
+    bo: invited("bo").0,
+  }
+}
+
+// Opens the vote on Otah against Laksa, in which Ann votes for Laksa. Returns its id.
+fn Crew.begin_vote(self) -> Text {
+  id = tasted(@owner, "Otah", "Laksa")
+  @ann.send(Server.voting.cast(id, :incumbent))
+  id
+}
+
+test "the family can't invite an address of their own to vote with" with scenarios, test_tabs {
+  play(() => {
+    crew = crew_of_four()
+    (id, since) = (crew.begin_vote(), checkpoint())
+    inviting = Server.people.invite("Ghost", "ghost@example.com", :helper)
+    expect refusal(crew.mei, inviting) == only_owner
+    expect consistently(20s, () => since.outgoing_calls("MAIL").is_empty())
+    expect crew.owner.send(Server.people.list()).size == 4
+    expect crew.owner.open_tab("/challenges/{id}").is_visible("1 of 4 voted")
+
+    crew.owner.send(inviting)
+    anonymous().send(Server.reset.set_password(mailed_code("ghost", since), "a-password"))
+    expect signed_in("ghost").send(Server.account.name()) == "Ghost"
+  })
+}
+
+test "the family can't shut a voter out, or let in one whom the owner disabled"
+    with scenarios, test_tabs {
+  play(() => {
+    crew = crew_of_four()
+    (id, bo_id) = (crew.begin_vote(), id_of(crew.owner, "bo"))
+    expect refusal(crew.mei, Server.people.set_disabled(bo_id, true)) == only_owner
+    expect crew.bo.send(Server.account.name()) == "bo"
+    office = crew.owner.open_tab("/challenges/{id}")
+    office.click("Close the vote")
+    expect office.is_visible("Still to vote: Owner, mei, bo. The result is final.")
+
+    crew.owner.send(Server.people.set_disabled(bo_id, true))
+    expect refusal(crew.mei, Server.people.set_disabled(bo_id, false)) == only_owner
+    expect anonymous().send(Server.account.sign_in("bo@example.com", "a-password")) fails e
+      and e.kind is :forbidden
+
+    crew.owner.send(Server.people.set_disabled(bo_id, false))
+    bo = signed_in("bo")
+    bo.send(Server.voting.cast(id, :challenger))
+    expect bo.send(Server.voting.my_vote(id)) == :challenger
+  })
+}
+
+test "the family can't send an invitation again, or withdraw it" with scenarios {
+  play(() => {
+    (crew, since) = (crew_of_four(), checkpoint())
+    crew.owner.send(Server.people.invite("Cy", "cy@example.com", :helper))
+    code = mailed_code("cy", since)
+    expect refusal(crew.mei, Server.people.invite("Cyrus", "cy@example.com", :helper)) == only_owner
+    expect refusal(crew.mei, Server.people.withdraw(id_of(crew.owner, "cy"))) == only_owner
+    expect consistently(20s, () => since.outgoing_calls("MAIL").size == 1)
+
+    anonymous().send(Server.reset.set_password(code, "a-password"))
+    expect signed_in("cy").send(Server.account.name()) == "Cy"
   })
 }
