@@ -32,8 +32,7 @@ const not_for_visitors = """
 
 const not_for_family = """
   /_calls/setup/* /_calls/signboard/* /_calls/voting/close /_calls/people/*
-  except /_calls/signboard/get /_calls/people/list /_calls/people/invite /_calls/people/withdraw
-  /_calls/people/set_disabled
+  except /_calls/signboard/get /_calls/people/list
   """
 
 fn play_with_menu(scene: fn()) {

@@ -10,17 +10,29 @@ import server/compression
 import server/config
 import server/earlier_pages
 import server/http
+import server/members
 import server/private_rows
 import server/saved_state
 import ./access
 import ./people
 import ./privacy  // so that its claims are proved
+import ./roles { Role }
 import ./routes
 import ./state { database }
 import ./voting
 
 // A ballot is opened only for its voter, or to be counted as its vote is closed.
 claim never uses private_rows.read_as except [access.own_vote, voting.close, state.State.rules]
+
+// Every account is a vote. It takes a permission to invite someone, withdraw an invitation, disable
+// or enable anyone, or give a role. Only an owner is ever given one, and nobody joins without one.
+claim before members.as_staff(staff) { staff.role >= Role.owner.rank() }
+claim never uses members.allowed_by_app
+claim never uses members.as_self
+claim never uses members.add_account
+claim never uses members.sign_up
+claim never uses backend.sign_up
+claim never uses backend.sign_up_with_code
 
 fn main() {
   system.private_file_modes()  // so that this machine's other users can't read what it saves

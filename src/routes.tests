@@ -38,7 +38,7 @@ type Step =
   | set_price(Person, Number, Price)
   | pause(Pause)
   | restart
-  | disable_or_enable_bo
+  | disable_or_enable_bo(Person)
 
 // Any step is likely to be refused. So each turn also moves some challenge on, by steps that work.
 data Turn { step: Step, voter: Person, side: Side, dish: Number }
@@ -61,7 +61,8 @@ test "the server agrees with the model over a season that has every turn of fort
     :propose(:ann, 3, 0), :propose(:bo, 4, 1), :open_vote(:mei, 1), :close(:owner, 1),
     :open_vote(:owner, 0), :cast(:ann, 1, :incumbent), :cast(:bo, 1, :challenger),
     :cast(:bo, 0, :challenger), :cast(:mei, 0, :incumbent), :restart, :cast(:ann, 1, :challenger),
-    :cast(:mei, 1, :incumbent), :disable_or_enable_bo, :cast(:bo, 1, :incumbent),
+    :cast(:mei, 1, :incumbent), :disable_or_enable_bo(:mei), :disable_or_enable_bo(:owner),
+    :disable_or_enable_bo(:mei), :cast(:bo, 1, :incumbent),
     :set_price(:mei, 3, 7.50), :close(:mei, 0), :close(:owner, 0), :pause(:one_day),
     :close(:owner, 1), :cast(:ann, 1, :incumbent),
     // Dish 1 rests until the day, and then falls to dish 0, which has just lost its own place.
@@ -181,7 +182,10 @@ fn Model.apply(edit self, step: Step) -> CallErrorKind? {
     }
     :pause(pause) => @today += pause.days
     :restart => {}
-    :disable_or_enable_bo => @is_bo_disabled = not @is_bo_disabled
+    :disable_or_enable_bo(person) => {
+      if person != :owner { return :forbidden }
+      @is_bo_disabled = not @is_bo_disabled
+    }
   }
 
   none
@@ -203,7 +207,8 @@ fn actor(step: Step) -> Person {
   match step {
     :propose(person, _, _) | :withdraw(person, _) | :open_vote(person, _) => person
     :cast(person, _, _) | :close(person, _) | :set_price(person, _, _) => person
-    :pause(_) | :restart | :disable_or_enable_bo => :owner
+    :disable_or_enable_bo(person) => person
+    :pause(_) | :restart => :owner
   }
 }
 
@@ -297,7 +302,7 @@ fn Season.begin() -> Season {
 fn Season.take_step(edit self, step: Step) {
   refusal = @send(step)
   expect refusal == @model.apply(step)
-  if step is :pause(_) | :disable_or_enable_bo {
+  if step is :pause(_) | :disable_or_enable_bo(_) {
     for person in @able() { @crew[Int(person)] = signed_in(person.name) }
   }
 }
@@ -326,7 +331,7 @@ fn Season.send(edit self, step: Step) -> CallErrorKind? {
         kill()
         start([])
       }
-      :disable_or_enable_bo =>
+      :disable_or_enable_bo(_) =>
         client.send(Server.people.set_disabled(@bo_id, not @model.is_bo_disabled))
     }
   } catch e {

@@ -141,8 +141,8 @@ pub State is saved_state.Stored {
     State { stall: _, names, dishes: _, menu: _, challenges: _, ballots: _, notes: _ } = after
 
     only_own_name = names.all_changes(before.names, (member_id, _, _) => member_id == tx.user_id)
-    may_name = only_own_name or tx.role >= Role.family.rank()
-    kept_may_name = tx.keeps_rule("only the family can set someone else's name", may_name)
+    may_name = only_own_name or tx.role >= Role.owner.rank()
+    kept_may_name = tx.keeps_rule("only the owner can set someone else's name", may_name)
     proved require kept_may_name
 
     own_names = name_rules.tell_people_apart(before, after)

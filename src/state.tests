@@ -87,10 +87,10 @@ fn vote(edit db: State, id: Text, voter_id: Text, side: Side) {
   db.ballots.put((id, voter_id), Private(voter_id, side))
 }
 
-test "only the family can set someone else's name" {
-  expect broken_by(each("ann", "family"), db => db.names.put("ann", "Ann")) == ""
-  expect broken_by("bo", db => db.names.put("ann", "Ann"))
-    == "only the family can set someone else's name"
+test "only the owner can set someone else's name" {
+  expect broken_by(each("ann", "owner"), db => db.names.put("ann", "Ann")) == ""
+  expect broken_by(each("bo", "family"), db => db.names.put("ann", "Ann"))
+    == "only the owner can set someone else's name"
 }
 
 test "a person has a name of their own, though namesakes from an earlier release can stay" {
