@@ -3,7 +3,6 @@
 ## Open questions
 The brief leaves these open. Each says what the app does until the owner decides otherwise.
 
-- **May the family change who votes while a vote is open?** Yes, and so one of them can decide it. They can invite addresses of their own as helpers, and vote with each. They can also disable a helper who hasn't voted, whom the owner is then not told about, and enable one whom an owner has disabled. The owner sees who has voted, but can't strike out a ballot or call off the vote. The alternative is that only an owner invites, disables and enables, or that the voters are fixed at the tasting.
 - **May a result give away how people voted?** Yes. The crew see the score and who voted, so a 1–0 or a 4–0 shows every ballot, though voters are told "Nobody is shown your choice". An owner can bring that about by closing after one ballot. That's the one exception to rule 11. The alternative is to show only the winner.
 - **Does a vote have to wait for everyone?** No, since one helper who is away would hold it up for good. The owner is told who hasn't voted, and may close it anyway. A vote that nobody has voted in can't be closed, so no dish earns thirty days from a 0–0 tie.
 - **When do the thirty days end?** Thirty times 24 hours after the vote is closed, so the app shows a time with the date.
@@ -28,6 +27,7 @@ The brief leaves these open. Each says what the app does until the owner decides
 13. Only the family or an owner change a dish's price, description or picture.
 14. A tasting note is in its author's name and is never edited. Only its author removes it, unless its challenge is withdrawn.
 15. Nobody takes a name that someone else has, or one that shows nothing.
+16. Only an owner invites someone, sends an invitation again, withdraws one, or disables or enables anyone, whether or not a vote is open. An owner who is demoted loses that at once.
 
 ## Other rules
 Each kind of person may also do all that's listed above them.
@@ -36,10 +36,10 @@ Each kind of person may also do all that's listed above them.
 |-|-|
 | A visitor | See the menu, and every dish with its record, its scores and when it can be challenged. They see no person's name, pitch or note |
 | A helper | See the challenges and who has voted. Propose, vote and write tasting notes. Move the tasting of their own proposal, or withdraw it |
-| Family | Move any tasting, and say that it has been held, which opens the vote. Edit a dish's price, description and picture. Invite and disable helpers |
-| An owner | Set up and open the menu, edit the signboard, withdraw any proposal, close votes and give roles |
+| Family | Move any tasting, and say that it has been held, which opens the vote. Edit a dish's price, description and picture. See the crew's addresses and roles |
+| An owner | Set up and open the menu, edit the signboard, withdraw any proposal, close votes, give roles, and invite, disable and enable people |
 
-- Nobody joins without an invitation, since every account is a vote.
+- Nobody joins without an invitation, since every account is a vote. Invitations that the family sent under an earlier release still work, and the accounts that they made or disabled stay as they are.
 - Dates and times are Singapore's, wherever the reader is.
 - Until the menu is open, only an owner sees the list of first dishes. It needs at least one, and they're numbered in the order that they were added.
 - Two names, of dishes or of people, are the same if they differ only in case, spaces, hyphens, apostrophes or quotation marks of any kind, characters that can't be seen, or the form of a letter, such as a Chinese keyboard's wide "Ｌ". Accents count.

@@ -1,6 +1,7 @@
 // Who may do what. Queries and mutations ask these functions, and don't test the user themselves.
 import calls
-import server/backend { Tx, User }
+import server/backend { Staff, Tx, User }
+import server/members
 import server/private_rows { Private }
 import ./challenge { Challenge, Side, Stage }
 import ./notes { Note }
@@ -12,6 +13,14 @@ pub fn check_may_set_up(db: State, tx: Tx) {
   if db.is_open() {
     fail calls.invalid("The menu is already open. Only a vote can change it now.")
   }
+}
+
+// Every account is a vote, so each change to someone else's account needs this.
+pub fn permission_to_change_crew(staff: Staff) -> members.Permission {
+  claim succeeds == (staff.role >= Role.owner.rank())
+
+  roles.check_at_least(staff.role, :owner)
+  members.as_staff(staff)
 }
 
 pub type Action = move_tasting | withdraw | open_vote | vote | close

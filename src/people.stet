@@ -1,6 +1,5 @@
-// What the family and owners do to other people's accounts. Each can change those of a lower rank,
-// and owners can also demote or disable each other. Nobody can change their own, so an owner is
-// always left.
+// The crew's accounts, which the family can list and only an owner can change. Owners can demote or
+// disable each other, but not themselves, so an owner is always left.
 //
 // Nothing here sets a password or an address, since whoever can do that can sign in as anyone, and
 // read what's private to them. People choose their own passwords, by a link that's mailed to them.
@@ -8,6 +7,7 @@ import fields
 import server/backend { After, Staff, Tx }
 import server/members
 import server/password_reset
+import ./access
 import ./account
 import ./account { UserName }
 import ./account_mail
@@ -57,15 +57,20 @@ export query list(staff: Staff) -> List<Person> {
     role: roles.with_rank(member.role),
     is_invited: member.invited,
     is_disabled: member.disabled,
-    may_change: member.role < staff.role
-      or (member.role == staff.role and staff.role >= Role.owner.rank() and member.id != staff.id),
+    may_change: staff.role >= Role.owner.rank() and member.id != staff.id,
   })
 }
 
 // Adds a member, and mails them a link. Until they've used it, inviting them again sends a new one.
 // Checking the mail settings needs a port, which a transaction can't use. So this returns `After`,
 // and Invitation's `save` is the transaction.
-export mutation invite(_: Staff, name: UserName, email: Text, role: Role) -> After<Invitation, ()> {
+export mutation invite(
+  staff: Staff,
+  name: UserName,
+  email: Text,
+  role: Role,
+) -> After<Invitation, ()> {
+  _ = access.permission_to_change_crew(staff)  // so that this refusal comes before the mail's
   account_mail.check_can_send()
   After(Invitation { name, email, role })
 }
@@ -74,22 +79,21 @@ data Invitation { name: UserName, email: Text, role: Role }
 
 Invitation is backend.Change {
   fn save(self, staff: Staff, edit db: State, edit tx: Tx) {
-    if @role is not :helper { roles.check_at_least(staff.role, :owner) }
-    member = password_reset.invite(edit tx, @email, members.as_staff(staff), database)
-    members.set_role(edit tx, member.id, @role.rank(), members.as_staff(staff), database)
+    permission = access.permission_to_change_crew(staff)
+    member = password_reset.invite(edit tx, @email, permission, database)
+    members.set_role(edit tx, member.id, @role.rank(), permission, database)
     account.set_name(edit db, member.id, @name)
   }
 }
 
 // Removes someone who hasn't accepted, which ends their link and frees their address.
 export mutation withdraw(staff: Staff, edit db: State, edit tx: Tx, id: Text) {
-  members.withdraw_invitation(edit tx, id, members.as_staff(staff), database)
+  members.withdraw_invitation(edit tx, id, access.permission_to_change_crew(staff), database)
   db.names.remove(id)
 }
 
 export mutation set_role(staff: Staff, edit _db: State, edit tx: Tx, id: Text, role: Role) {
-  roles.check_at_least(staff.role, :owner)
-  members.set_role(edit tx, id, role.rank(), members.as_staff(staff), database)
+  members.set_role(edit tx, id, role.rank(), access.permission_to_change_crew(staff), database)
 }
 
 // For someone who has left. They're signed out and can't sign in, and their rows stay.
@@ -100,9 +104,10 @@ export mutation set_disabled(
   id: Text,
   is_disabled: Bool,
 ) {
+  permission = access.permission_to_change_crew(staff)
   if is_disabled {
-    members.disable(edit tx, id, members.as_staff(staff), database)
+    members.disable(edit tx, id, permission, database)
   } else {
-    members.enable(edit tx, id, members.as_staff(staff), database)
+    members.enable(edit tx, id, permission, database)
   }
 }

@@ -1,3 +1,4 @@
+import tasks
 import test_tabs { open_tab }
 import server/scenarios { TestClient, anonymous, checkpoint, consistently, start }
 import ./account { mailed_code, signed_in }
@@ -157,5 +158,38 @@ test "the family can't send an invitation again, or withdraw it" with scenarios 
 
     anonymous().send(Server.reset.set_password(code, "a-password"))
     expect signed_in("cy").send(Server.account.name()) == "Cy"
+  })
+}
+
+test "the family are told that only the owner invites, even if no mail can be sent" with scenarios {
+  play(() => {
+    (mei, _) = invited("mei", :family)
+    start(["SMTP="])
+    inviting = Server.people.invite("Cy", "cy@example.com", :helper)
+    expect refusal(mei, inviting) == only_owner
+    expect refusal(signed_in("owner"), inviting) == "This site can't send email yet."
+  })
+}
+
+test "of two owners who demote and disable each other at the same moment, only one succeeds"
+    with scenarios {
+  set_time_limit(2m)
+  play(() => {
+    (owner, (mei, mei_id)) = (signed_in("owner"), invited("mei", :owner))
+    racing = [
+      owner.new_call(Server.people.set_role(mei_id, :family)),
+      mei.new_call(Server.people.set_disabled(id_of(owner, "owner"), true)),
+    ]
+    simulate(only: [], () => {
+      replies = tasks.map_index(2, i => racing[i].send())
+      was_demoted = replies[0].status() == 200
+      expect (replies[1].status() == 200) != was_demoted
+      expect mei.send(Server.people.list()).map(it => (it.role, it.is_disabled))
+        == if was_demoted {
+          [(Role.owner, false), (:family, false)]
+        } else {
+          [(Role.owner, true), (:owner, false)]
+        }
+    })
   })
 }
