@@ -193,3 +193,54 @@ test "of two owners who demote and disable each other at the same moment, only o
     })
   })
 }
+
+test "whatever anyone else tries on whichever account, they're told who can, and nothing happens"
+    with scenarios {
+  role = each(Role.helper, Role.family)
+  play(() => {
+    (owner, (caller, _), since) = (signed_in("owner"), invited("ann", role), checkpoint())
+    for other in Role.all {
+      _ = invited("joined-{other.name}", other)
+      owner.send(Server.people.set_disabled(invited("left-{other.name}", other).1, true))
+      owner.send(Server.people.invite("new-{other.name}", "new-{other.name}@example.com", other))
+      _ = mailed_code("new-{other.name}", since)
+    }
+
+    (everyone, later) = (owner.send(Server.people.list()), checkpoint())
+    for (id, email) in everyone.map(it => (copy it.id, copy it.email))
+        + [("none", "x@example.com")] {
+      var attempts = [true, false].map(is_disabled => Server.people.set_disabled(id, is_disabled))
+      attempts.push(Server.people.withdraw(id))
+      for given in Role.all {
+        attempts.extend([
+          Server.people.invite("Cy", email, given),
+          Server.people.set_role(id, given),
+        ])
+      }
+
+      for attempt in attempts { expect refusal(caller, attempt) == only_owner }
+    }
+
+    expect consistently(20s, () => later.outgoing_calls("MAIL").is_empty())
+    expect owner.send(Server.people.list()) == everyone
+  })
+}
+
+test "a demoted owner's invitation either comes before the demotion or leaves nothing behind"
+    with scenarios {
+  set_time_limit(2m)
+  play(() => {
+    (owner, (mei, mei_id)) = (signed_in("owner"), invited("mei", :owner))
+    racing = [
+      owner.new_call(Server.people.set_role(mei_id, :family)),
+      mei.new_call(Server.people.invite("Cy", "cy@example.com", :helper)),
+    ]
+    simulate(only: [], () => {
+      replies = tasks.map_index(2, i => racing[i].send())
+      was_invited = replies[1].status() == 200
+      expect replies[0].status() == 200
+      expect was_invited or replies[1].text_at("message") == only_owner
+      expect owner.send(Server.people.list()).size == if was_invited { 3 } else { 2 }
+    })
+  })
+}
