@@ -40,6 +40,7 @@ Each kind of person may also do all that's listed above them.
 | An owner | Set up and open the menu, edit the signboard, withdraw any proposal, close votes, give roles, and invite, disable and enable people |
 
 - Nobody joins without an invitation, since every account is a vote. Invitations that the family sent under an earlier release still work, and the accounts that they made or disabled stay as they are.
+- An owner who is demoted while their call is under way is told "You don't have permission to do that", and not that only the owner can.
 - Dates and times are Singapore's, wherever the reader is.
 - Until the menu is open, only an owner sees the list of first dishes. It needs at least one, and they're numbered in the order that they were added.
 - Two names, of dishes or of people, are the same if they differ only in case, spaces, hyphens, apostrophes or quotation marks of any kind, characters that can't be seen, or the form of a letter, such as a Chinese keyboard's wide "Ｌ". Accents count.

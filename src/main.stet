@@ -53,7 +53,7 @@ fn main() {
         port,
         routes.config(),
         routes.identify,
-        backend.error_response,
+        routes.error_response,
         store: database.upkeep(),
         router => {
           routes.add(edit router)

@@ -239,8 +239,24 @@ test "a demoted owner's invitation either comes before the demotion or leaves no
       replies = tasks.map_index(2, i => racing[i].send())
       was_invited = replies[1].status() == 200
       expect replies[0].status() == 200
-      expect was_invited or replies[1].text_at("message") == only_owner
+
+      // The store refuses a call that's already under way, in words that the app can't change.
+      expect was_invited
+        or replies[1].text_at("message") == only_owner
+        or replies[1].text_at("code") == "right_ended"
       expect owner.send(Server.people.list()).size == if was_invited { 3 } else { 2 }
     })
+  })
+}
+
+test "a refusal for any other reason doesn't say that only the owner can" with scenarios {
+  play(() => {
+    (owner, (ann, ann_id)) = (signed_in("owner"), invited("ann"))
+    no_permission = "You don't have permission to do that."
+    expect refusal(ann, Server.people.list()) == no_permission
+    expect refusal(owner, Server.people.set_disabled(id_of(owner, "owner"), true)) == no_permission
+    from_another_site = owner.with_header("sec-fetch-site", "cross-site")
+    reply = from_another_site.post_call(Server.people.set_disabled(ann_id, true))
+    expect reply.status() == 403 and not reply.contains(only_owner)
   })
 }
