@@ -1,7 +1,8 @@
 import test_tabs { open_tab }
-import server/scenarios { anonymous, checkpoint }
-import ./account { joined, mailed_code, sign_in_by_form }
+import server/scenarios { anonymous, checkpoint, consistently, wait }
+import ./account { joined, mailed_code, sign_in_by_form, signed_in }
 import ./main { play }
+import ./people { invited }
 
 test "a mailed link replaces a forgotten password, and works once" with scenarios, test_tabs {
   play(() => {
@@ -19,5 +20,25 @@ test "a mailed link replaces a forgotten password, and works once" with scenario
     expect tab.is_visible("Your account")
     expect old_session.send(Server.account.name()) fails e and e.kind is :signed_out
     expect anonymous().send(Server.reset.set_password(code, "a-third-password")) fails _
+  })
+}
+
+test "asking for a link doesn't send an invitation again, or show who has one" with scenarios {
+  spelling = each("cy@example.com", "CY@Example.com", " cy@example.com\t", "\u{ff43}y@example.com")
+  play(() => {
+    ((mei, _), since) = (invited("mei", :family), checkpoint())
+    signed_in("owner").send(Server.people.invite("Cy", "cy@example.com", :helper))
+    code = mailed_code("cy", since)
+    wait(11m)  // Any sooner, and no second link would be sent anyway.
+
+    for caller in [mei, anonymous()] {
+      reply = caller.post_call(Server.reset.send_link(spelling))
+      for_stranger = caller.post_call(Server.reset.send_link("stranger@example.com"))
+      expect (reply.status(), reply.body) == (200, for_stranger.body)
+    }
+
+    expect consistently(20s, () => since.outgoing_calls("MAIL").size == 1)
+    anonymous().send(Server.reset.set_password(code, "a-password"))
+    expect signed_in("cy").send(Server.account.name()) == "Cy"
   })
 }
