@@ -3,6 +3,7 @@
 ## Open questions
 The brief leaves these open. Each says what the app does until the owner decides otherwise.
 
+- **May someone who has lost their invitation ask for it again themselves?** No. "Forgot your password?" used to mail it again and end the first link, for whoever typed the address, and only an owner may do that. It now sends nothing to an address that's only invited. It answers the same for every address, and tells everyone that only the owner can send an invitation again.
 - **May a result give away how people voted?** Yes. The crew see the score and who voted, so a 1–0 or a 4–0 shows every ballot, though voters are told "Nobody is shown your choice". An owner can bring that about by closing after one ballot. That's the one exception to rule 11. The alternative is to show only the winner.
 - **Does a vote have to wait for everyone?** No, since one helper who is away would hold it up for good. The owner is told who hasn't voted, and may close it anyway. A vote that nobody has voted in can't be closed, so no dish earns thirty days from a 0–0 tie.
 - **When do the thirty days end?** Thirty times 24 hours after the vote is closed, so the app shows a time with the date.

@@ -1,4 +1,4 @@
-import test_tabs { open_tab }
+import test_tabs { open_tab, role }
 import server/scenarios { anonymous, checkpoint, consistently, wait }
 import ./account { joined, mailed_code, sign_in_by_form, signed_in }
 import ./main { play }
@@ -10,6 +10,7 @@ test "a mailed link replaces a forgotten password, and works once" with scenario
     tab.click("Forgot your password?")
     tab.type("Email", "ann@example.com")
     tab.click("Send a link")
+    expect tab.has_text(role(:status), "only the owner can send your invitation again")
     code = mailed_code("ann", since)
 
     tab.visit("/reset#{code}")
