@@ -1,13 +1,18 @@
+import calls { Edit }
 import tasks
-import test_tabs { open_tab }
-import server/scenarios { TestClient, anonymous, checkpoint, consistently, start }
+import test_tabs { BrowserTab, css, open_tab }
+import server/scenarios {
+  TestClient, anonymous, checkpoint, becomes_true, consistently, start, start_build,
+}
 import ./account { mailed_code, signed_in }
 import ./main { play }
+import ./dish { Listing }
+import ./menu
 import ./people
-import ./proposals { refusal }
+import ./proposals { day, dish_id, proposal, refusal }
 import ./reset
 import ./roles { Role }
-import ./setup { open_stall }
+import ./setup { open_stall, plain_listing }
 import ./voting { tasted }
 
 // Returns someone whom the owner has invited, and their account's id.
@@ -259,4 +264,94 @@ test "a refusal for any other reason doesn't say that only the owner can" with s
     reply = from_another_site.post_call(Server.people.set_disabled(ann_id, true))
     expect reply.status() == 403 and not reply.contains(only_owner)
   })
+}
+
+test "what someone did as an owner stands once they're family, through a deploy" with scenarios {
+  play(() => {
+    crew = crew_of_four()
+    (mei_id, since) = (id_of(crew.owner, "mei"), checkpoint())
+
+    // This leaves the rows that the family could save under an earlier release.
+    crew.owner.send(Server.people.set_role(mei_id, :owner))
+    for name in ["cy", "di"] {
+      crew.mei.send(Server.people.invite(name, "{name}@example.com", :helper))
+    }
+
+    (cys_code, dis_code) = (mailed_code("cy", since), mailed_code("di", since))
+    crew.mei.send(Server.people.set_disabled(id_of(crew.owner, "bo"), true))
+    crew.owner.send(Server.people.set_role(mei_id, :family))
+    start_build(1, [])
+
+    anonymous().send(Server.reset.set_password(cys_code, "a-password"))
+    crew.owner.send(Server.people.withdraw(id_of(crew.owner, "di")))
+    expect anonymous().send(Server.reset.set_password(dis_code, "a-password")) fails e
+      and e.kind is :invalid
+    expect crew.owner.send(Server.people.list()).map(it => "{it.name} {it.is_disabled}")
+      == ["Owner false", "mei false", "ann false", "bo true", "cy false"]
+    expect signed_in("cy").send(Server.account.name()) == "cy"
+  })
+}
+
+// ## Through the page
+
+test "the family see the crew with no way to change it, and keep their other powers"
+    with scenarios, test_tabs {
+  play(() => {
+    crew = crew_of_four()
+    (tab, office) = (crew.mei.open_tab("/people"), crew.owner.open_tab("/people"))
+    expect tab.texts(css("th")) == ["Name", "Email", "Role"]
+    expect tab.texts(css("td:nth-child(2)"))
+      == ["ann", "bo", "mei", "owner"].map(name => "{name}@example.com")
+    expect tab.texts(css("td:nth-child(3)")) == ["helper", "helper", "family", "owner"]
+    expect tab.count(css("main form, td button")) == 0 and not tab.is_visible("Invite someone")
+    expect office.count(css("td button")) == 3 and office.is_visible("Invite someone")
+    expect office.has_text(css("main form"), "Family also run tastings and edit dishes. Owners")
+
+    id = crew.ann.send(proposal("Otah", "Laksa", tasting_on: "2027-03-09"))
+    _ = crew.mei.send(
+      Server.proposals.move_tasting(id, Edit.of(day("2027-03-09"), day("2027-03-10")))
+    )
+    crew.mei.send(Server.voting.open_vote(id))
+    dearer = Edit.of(plain_listing, Listing { price: 6.50 })
+    expect crew.mei.send(Server.menu.update_listing(dish_id("Satay"), dearer)).price == 6.50
+  })
+}
+
+test "a newcomer is told to ask the owner for an invitation" with scenarios, test_tabs {
+  play(() => {
+    expect open_tab("/sign-in").has_text(css("hgroup"), "ask the owner to invite you")
+  })
+}
+
+test "an owner who is demoted loses their powers on a screen that's already open"
+    with scenarios, test_tabs {
+  play(() => {
+    crew = crew_of_four()
+    (mei_id, ann_id) = (id_of(crew.owner, "mei"), id_of(crew.owner, "ann"))
+    crew.owner.send(Server.people.set_role(mei_id, :owner))
+    tab = crew.mei.open_tab("/people")
+    invite_by_form(tab, "cy")
+    expect tab.is_visible("cy@example.com")
+
+    // The demotion overtakes this invitation.
+    tab.set_network(:late_request(5s))
+    invite_by_form(tab, "di")
+    crew.owner.send(Server.people.set_role(mei_id, :family))
+    tab.set_network(:ok)
+    expect becomes_true(10s, () => tab.has_text(css("body"), only_owner))
+    expect becomes_true(10s, () => tab.count(css("main form, td button")) == 0)
+
+    expect refusal(crew.mei, Server.people.invite("di", "di@example.com", :helper)) == only_owner
+    expect refusal(crew.mei, Server.people.set_disabled(ann_id, true)) == only_owner
+    expect crew.owner.send(Server.people.list())
+        .filter(it => not it.is_disabled)
+        .map(it => copy it.name)
+      == ["Owner", "mei", "ann", "bo", "cy"]
+  })
+}
+
+fn invite_by_form(tab: BrowserTab, name: Str) {
+  tab.type("Their name", name)
+  tab.type("Their email", "{name}@example.com")
+  tab.click("Invite")
 }

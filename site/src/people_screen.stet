@@ -17,7 +17,7 @@ view PeopleScreen() at "/people" in Shell {
   <title>"The crew"</title>
   <hgroup><h1>"The crew"</h1><p>"Everyone who works at the stall has one vote."</p></hgroup>
   <PeopleTable everyone={@everyone} is_owner={@is_owner}/>
-  <section><h2>"Invite someone"</h2><InviteForm is_owner={@is_owner}/></section>
+  if @is_owner { <section><h2>"Invite someone"</h2><InviteForm/></section> }
 }
 
 view PeopleTable(everyone: List<Person>, is_owner: Bool) {
@@ -26,7 +26,7 @@ view PeopleTable(everyone: List<Person>, is_owner: Bool) {
     data_table.column("email", "Email"),
     data_table.column("role", "Role"),
     data_table.actions_column("Changes"),
-  ]
+  ].filter(column => is_owner or not column.is_actions)
   live table =
     data_table.table(everyone, person => person.id, @columns, default_sort: "name", is_paged: false)
 
@@ -35,7 +35,7 @@ view PeopleTable(everyone: List<Person>, is_owner: Bool) {
       match field {
         "name" => <span class="row"><Avatar name={person.name}/>{person.name}</span>
         "role" => <RoleCell person={person}/>
-        "actions" => if person.may_change { <PersonMenu person={person} is_owner={is_owner}/> }
+        "actions" => if person.may_change { <PersonMenu person={person}/> }
         else => "{@table.cell_text(person, field)}"
       }
     }
@@ -50,10 +50,10 @@ view RoleCell(person: Person) {
   </span>
 }
 
-view PersonMenu(person: Person, is_owner: Bool) {
+view PersonMenu(person: Person) {
   <menus.Menu aria-label="Change {person.email}" class="ghost icon">
     view label() { <Icon name={icons.ellipsis}/> }
-    for role in Role.all.filter(it => is_owner and it != person.role) key role {
+    for role in Role.all.filter(it => it != person.role) key role {
       <menus.MenuItem on.click={await Server.people.set_role(person.id, role)}>
         "Make {role.name}"
       </menus.MenuItem>
@@ -69,7 +69,7 @@ view PersonMenu(person: Person, is_owner: Bool) {
   </menus.Menu>
 }
 
-view InviteForm(is_owner: Bool) {
+view InviteForm() {
   <form
     class="card"
     on.submit={
@@ -84,18 +84,16 @@ view InviteForm(is_owner: Bool) {
       <label>
         "Their role"
         <select name="role">
-          for role in Role.all.filter(it => is_owner or it is :helper) key role {
+          for role in Role.all key role {
             <option value={role}>{role.name}</option>
           }
         </select>
       </label>
     </div>
-    if is_owner {
-      <p class="muted">
-        "Helpers propose and vote. Family also run tastings, edit dishes and invite helpers. "
-        "Owners also close votes, and can demote or disable any other owner, including you."
-      </p>
-    }
+    <p class="muted">
+      "Helpers propose and vote. Family also run tastings and edit dishes. Owners also close votes "
+      "and decide who is on the crew, and can demote or disable any other owner, including you."
+    </p>
     <footer><button class="primary">"Invite"</button></footer>
   </form>
 }

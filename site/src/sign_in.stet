@@ -18,7 +18,7 @@ pub view SignInForm() {
     <DishPicture picture={:curry}/>
     <hgroup>
       <h1>"Crew sign-in"</h1>
-      <p>"For the stall's family and helpers. If you're new, ask the family to invite you."</p>
+      <p>"For the stall's family and helpers. If you're new, ask the owner to invite you."</p>
     </hgroup>
     <form on.submit={await Server.account.sign_in(form)}>
       <Field label="Email" name="email" type="email" required autocomplete="username"/>
