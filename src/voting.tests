@@ -1,5 +1,5 @@
 import tasks
-import test_tabs { css }
+import test_tabs { css, open_tab }
 import server/scenarios { TestClient, anonymous, becomes_true, kill, start, wait }
 import ./account { joined, signed_in }
 import ./main { play }
@@ -233,5 +233,30 @@ test "someone whose ballot arrives after the close is told so" with scenarios, t
     tab.click("Vote for Otah")
     decide([owner], id, [:incumbent])
     expect becomes_true(10s, () => tab.is_visible("The owner has already closed this vote."))
+  })
+}
+
+const ballot_warning = "Your choice isn't shown, but the final score and who voted are, so a "
+  + "one-sided result gives it away. You can change it until the owner closes the vote."
+
+test "a lone voter is told beforehand that the result will give their ballot away"
+    with scenarios, test_tabs {
+  play(() => {
+    (owner, ann, bo) = (open_stall(names: ["Laksa", "Satay"]), joined("ann"), joined("bo"))
+    id = tasted(owner, "Otah", "Laksa")
+    tab = ann.open_tab("/challenges/{id}")
+    expect tab.is_visible(ballot_warning)
+    tab.click("Vote for Otah")
+    owner.send(Server.voting.close(id))
+
+    for person in [owner, bo] {
+      result = person.open_tab("/challenges/{id}")
+      expect result.texts(css(".bar strong, .bar span")) == ["Otah", "1 vote", "Laksa", "0 votes"]
+      expect result.texts(css(".voter")) == ["ann"]
+    }
+
+    visitor = open_tab("/dishes/{dish_id("Otah")}")
+    expect visitor.texts(css(".score")) == ["1–0"]
+    expect not visitor.screen().contains("ann") and not visitor.screen().contains("Owner")
   })
 }
