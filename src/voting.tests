@@ -5,6 +5,7 @@ import ./account { joined, signed_in }
 import ./main { play }
 import ./people { invited }
 import ./proposals { day, dish_id, proposal, refusal }
+import ./roles { Role }
 import ./setup { menu_lines, open_stall }
 import ./challenges
 import ./menu
@@ -258,5 +259,21 @@ test "a lone voter is told beforehand that the result will give their ballot awa
     visitor = open_tab("/dishes/{dish_id("Otah")}")
     expect visitor.texts(css(".score")) == ["1–0"]
     expect not visitor.screen().contains("ann") and not visitor.screen().contains("Owner")
+  })
+}
+
+test "wherever anyone can vote or change their vote, they first read what will be shown"
+    with scenarios, test_tabs {
+  (role, has_voted) = (each(Role.helper, :family, :owner), each(false, true))
+  play(() => {
+    (id, (voter, _)) = (tasted(open_stall(), "Otah", "Laksa"), invited("ann", role))
+    if has_voted { voter.send(Server.voting.cast(id, :incumbent)) }
+    tab = voter.open_tab("/")
+    for address in ["/", "/challenges", "/dishes/{dish_id("Laksa")}", "/challenges/{id}"] {
+      tab.visit(address)
+      (before_choices, choices) = tab.screen().cut_text("Vote for")
+      expect (choices is not none) == (address == "/challenges/{id}")
+      expect choices is none or before_choices.contains(ballot_warning)
+    }
   })
 }
