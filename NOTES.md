@@ -4,7 +4,6 @@
 The brief leaves these open. Each says what the app does until the owner decides otherwise.
 
 - **May someone who has lost their invitation ask for it again themselves?** No. "Forgot your password?" used to mail it again and end the first link, for whoever typed the address, and only an owner may do that. It now sends nothing to an address that's only invited. It answers the same for every address, and tells everyone that only the owner can send an invitation again.
-- **May a result give away how people voted?** Yes. The crew see the score and who voted, so a 1–0 or a 4–0 shows every ballot, though voters are told "Nobody is shown your choice". An owner can bring that about by closing after one ballot. That's the one exception to rule 11. The alternative is to show only the winner.
 - **Does a vote have to wait for everyone?** No, since one helper who is away would hold it up for good. The owner is told who hasn't voted, and may close it anyway. A vote that nobody has voted in can't be closed, so no dish earns thirty days from a 0–0 tie.
 - **When do the thirty days end?** Thirty times 24 hours after the vote is closed, so the app shows a time with the date.
 - **Does a challenger that wins get thirty days too?** No. The brief gives them to "a dish that survives", so a newcomer can be challenged at once, and its win isn't a defense.
@@ -23,7 +22,7 @@ The brief leaves these open. Each says what the app does until the owner decides
 8. Only an owner closes a vote. The result is the count of its ballots, and is never changed or removed.
 9. A challenge that has been tasted can't be withdrawn.
 10. No two dishes have the same name, and no dish is renamed, since that would change the menu with no vote.
-11. Nobody is shown another person's ballot, and nobody is shown the score before the close, not even an owner.
+11. Nobody is shown another person's ballot, and nobody is shown the score before the close, not even an owner. The final score is public and the crew see who voted, so a one-sided result gives ballots away. Voters are told that before they vote.
 12. A vote that nobody has voted in stays open. An owner can always close any other.
 13. Only the family or an owner change a dish's price, description or picture.
 14. A tasting note is in its author's name and is never edited. Only its author removes it, unless its challenge is withdrawn.

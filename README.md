@@ -43,7 +43,7 @@ Open http://127.0.0.1:8080 and sign in with those, as the owner. Set up the menu
 - That no other route gives away a ballot, including the list of who has voted. Nor does any tell a visitor who said what, a helper someone's email address, or anyone but an owner the list of first dishes.
 - Generated seasons, which are compared with a plain model after every turn. They have an owner, one of the family and two helpers, who change their ballots and hold several votes open through pauses and restarts.
 
-Ballots are private, but not anonymous. The crew see who voted and the final score, so a lopsided score gives votes away. Whoever can read the server's disk can read the ballots.
+Ballots are private, but not anonymous. The crew see who voted and the final score, so a one-sided result gives votes away, as the ballot tells them. Whoever can read the server's disk can read the ballots.
 
 ## The code
 - src/ is the server. Start at state.stet, the five `_rules.stet` files and validity.stet. access.stet says who may do what.

@@ -13,7 +13,10 @@ pub view VotePanel(card: ChallengeCard, my_vote: Side?, voters: List<Voter>) {
   <div class="card stack">
     <hgroup>
       <h2>"Which should be on the menu?"</h2>
-      <p>"Nobody is shown your choice, and you can change it until the owner closes the vote."</p>
+      <p>
+        "Your choice isn't shown, but the final score and who voted are, so a one-sided result "
+        "gives it away. You can change it until the owner closes the vote."
+      </p>
     </hgroup>
     <div class="ballot">
       <Choice id={card.id} side={:challenger} name={card.challenger.name} my_vote={my_vote}/>
