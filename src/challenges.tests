@@ -97,3 +97,14 @@ test "the latest ten results are listed, and each leads to its challenge"
     expect tab.texts(css(".winner strong, .winner span")) == ["Dish 10", "1 vote"]
   })
 }
+
+test "a challenge with a long name and no spaces fits a phone" with scenarios, test_tabs {
+  play(() => {
+    owner = open_stall(names: ["Hainanese Chicken Rice"])
+    id = owner.send(proposal("AhMasSpecialSambalStingrayWithRice", "Hainanese Chicken Rice"))
+    tab = owner.open_tab("/challenges/{id}")
+    tab.resize(390, 800)
+    expect tab.texts(css("h1")) == ["AhMasSpecialSambalStingrayWithRice vs Hainanese Chicken Rice"]
+    expect not tab.overflows_horizontally(css("html"))
+  })
+}
