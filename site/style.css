@@ -11,8 +11,11 @@
   --counter: light-dark(#fff3d9, #352a1f);
 }
 
-/* Text that someone typed keeps its line breaks, and never widens the page. */
-.typed { white-space: pre-line; overflow-wrap: anywhere }
+/* A name can be one long word, and almost any text can hold one. This keeps it from widening the page. */
+body { overflow-wrap: anywhere }
+
+/* Text that someone typed keeps its line breaks. */
+.typed { white-space: pre-line }
 
 .sign-in { width: 100%; max-width: 24rem; margin-inline: auto }
 .sign-in + a { display: block; width: fit-content; margin-inline: auto }

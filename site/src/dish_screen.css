@@ -1,5 +1,5 @@
 .profile { display: flex; flex-wrap: wrap; align-items: center; gap: 1.5rem }
-.profile > div { flex: 999 1 16rem; overflow-wrap: anywhere }
+.profile > div { flex: 999 1 16rem }
 
 .portrait {
   flex: 1 1 16rem;

@@ -18,4 +18,4 @@
 
 .incumbents label:has(:checked) { border-color: var(--primary); background: var(--counter) }
 .incumbents label:has(:disabled) { border-style: dashed; opacity: 1 }
-.words { display: grid; gap: 0.15rem; overflow-wrap: anywhere }
+.words { display: grid; gap: 0.15rem }

@@ -9,7 +9,6 @@
   background: var(--sign-red);
   color: white;
   text-align: center;
-  overflow-wrap: anywhere;
   print-color-adjust: exact;
 }
 

@@ -6,7 +6,6 @@
   font-size: 1rem;
   font-weight: 600;
   white-space: normal;
-  overflow-wrap: anywhere;
 }
 
 .ballot button[aria-pressed=true] { border: 2px solid var(--primary); background: var(--counter); color: var(--primary-text) }
