@@ -12,50 +12,83 @@ import ./people
 import ./voting
 
 // W is the widest English letter, and U+FDFD is about the widest character of all.
-test "no name makes a screen wider than a phone, or is cut off" with scenarios, test_tabs {
+test "no name makes a screen wider than a phone, and a dish's stays whole"
+    with scenarios, test_tabs {
   set_time_limit(5m)
   letter = each("W", "鱻", "\u{fdfd}")
-  play(() => {
-    (owner, ann) = (signed_in("owner"), joined("ann"))
-    (challenger, incumbent) = (letter.repeat(60), letter.repeat(59) + "M")
-    sign = Signboard { name: letter.repeat(60), location: letter.repeat(100) }
-    _ = owner.send(Server.signboard.update(Edit.of(Signboard {}, sign)))
-    _ = owner.send(Server.account.rename(Edit.of("Owner", letter.repeat(99) + "M")))
-    _ = ann.send(Server.account.rename(Edit.of("ann", letter.repeat(100))))
-    owner.send(Server.people.invite("Cy", "{"w".repeat(64)}@example.com", :helper))
-    office = phone(owner)
-    set_up_menu(office, incumbent)
-
-    id = ann.send(proposal(challenger, incumbent))
-    ann.send(Server.notes.add(id, letter.repeat(500)))
-    tour(office, id, [challenger, incumbent])
-    owner.send(Server.voting.open_vote(id))
-    ann.send(Server.voting.cast(id, :challenger))
-    tour(office, id, [challenger, incumbent])
-    expect office.texts(css(".ballot button")) == [challenger, incumbent]
-
-    office.click("Close the vote")
-    expect_fit(office)
-    office.click("Close and count")
-    tour(office, id, [challenger, incumbent])
-    office.visit("/dishes/{dish_id(challenger)}")
-    office.click("Edit")
-    expect_fit(office)
-
-    // The loser is now listed as a comeback, and the refusal names it.
-    tab = phone(ann)
-    tab.visit("/challenges/new?against={dish_id(challenger)}")
-    submit_dish(tab, incumbent, "Propose it")
-    expect tab.has_text(css("form"), "has been tried before")
-    expect_fit(tab)
-    tab.click("A comeback")
-    expect_fit(tab)
-
-    visitor = phone(anonymous())
-    expect visitor.texts(css(".dish h2")) == [challenger]
-    expect_fit(visitor)
-  })
+  play(() => visit_every_screen(letter, tab => expect_nothing_spills(tab)))
 }
+
+// A browser takes a run of joined emoji, or of Korean first consonants, for one letter.
+test "a name that can't be wrapped doesn't widen a screen, or push a choice or a price off it"
+    with scenarios, test_tabs {
+  set_time_limit(5m)
+  piece = each("🍜\u{200d}", "\u{1100}")
+  play(() => visit_every_screen(piece, tab => expect_usable(tab)))
+}
+
+// A dialog, or a box that clips or scrolls, can hide part of a name without widening the page.
+fn expect_nothing_spills(tab: BrowserTab) {
+  boxes = [
+    "html", "dialog", "main", "h1", "h2", "p", "li", "a", "main button", ".corner",
+    "div:has(> table)",
+  ]
+  spilling = boxes.filter(box => tab.count(css(box)) > 0 and tab.overflows_horizontally(css(box)))
+  expect (tab.address(), spilling) == (tab.address(), [])
+}
+
+fn expect_usable(tab: BrowserTab) {
+  expect not tab.overflows_horizontally(css("html"))
+  needed = css(".card button, .corner, .price, dialog button")
+  if tab.is_visible(needed) {
+    expect tab.bounding_boxes(needed).all(box => box.x >= 0.0 and box.x + box.width <= 390.0)
+  }
+}
+
+// Every name is as many of `piece` as are allowed.
+fn visit_every_screen(piece: Str, check: fn(BrowserTab)) {
+  (owner, ann) = (signed_in("owner"), joined("ann"))
+  (challenger, incumbent) = (repeated(piece, 60), repeated(piece, 59) + "M")
+  sign = Signboard { name: repeated(piece, 60), location: repeated(piece, 100) }
+  _ = owner.send(Server.signboard.update(Edit.of(Signboard {}, sign)))
+  _ = owner.send(Server.account.rename(Edit.of("Owner", repeated(piece, 99) + "M")))
+  _ = ann.send(Server.account.rename(Edit.of("ann", repeated(piece, 100))))
+  owner.send(Server.people.invite("Cy", "{"w".repeat(64)}@example.com", :helper))
+  office = phone(owner)
+  set_up_menu(office, incumbent, check)
+
+  id = ann.send(proposal(challenger, incumbent))
+  ann.send(Server.notes.add(id, repeated(piece, 500)))
+  tour(office, id, check)
+  owner.send(Server.voting.open_vote(id))
+  ann.send(Server.voting.cast(id, :challenger))
+  tour(office, id, check)
+  expect office.texts(css("h1")) == ["{challenger} vs {incumbent}"]
+  expect office.texts(css(".ballot button")) == [challenger, incumbent]
+
+  office.click("Close the vote")
+  check(office)
+  office.click("Close and count")
+  tour(office, id, check)
+  office.visit("/dishes/{dish_id(challenger)}")
+  office.click("Edit")
+  check(office)
+
+  // The loser is now listed as a comeback, and the refusal names it.
+  tab = phone(ann)
+  tab.visit("/challenges/new?against={dish_id(challenger)}")
+  submit_dish(tab, incumbent, "Propose it")
+  expect tab.has_text(css("form"), "has been tried before")
+  check(tab)
+  tab.click("A comeback")
+  check(tab)
+
+  visitor = phone(anonymous())
+  expect visitor.texts(css(".dish h2")) == [challenger]
+  check(visitor)
+}
+
+fn repeated(piece: Str, most_chars: Int) -> Text { piece.repeat(most_chars / piece.char_count()) }
 
 fn phone(person: TestClient) -> BrowserTab {
   tab = person.open_tab("/")
@@ -63,11 +96,11 @@ fn phone(person: TestClient) -> BrowserTab {
   tab
 }
 
-fn set_up_menu(office: BrowserTab, name: Str) {
+fn set_up_menu(office: BrowserTab, name: Str, check: fn(BrowserTab)) {
   office.visit("/setup")
   for _ in 0..2 { submit_dish(office, name, "Add dish") }
   expect office.has_text(css("form"), "is already on your list")
-  expect_fit(office)
+  check(office)
   office.click("Open the menu")
   office.click("Open it")
 }
@@ -79,20 +112,11 @@ fn submit_dish(tab: BrowserTab, name: Str, button: Str) {
 }
 
 // This ends on the challenge's screen.
-fn tour(tab: BrowserTab, challenge_id: Str, rivals: [Text]) {
+fn tour(tab: BrowserTab, challenge_id: Str, check: fn(BrowserTab)) {
   dishes = anonymous().send(Server.records.all_dishes()).map(card => "/dishes/{card.id}")
   others: List<Text> = ["/", "/challenges", "/challenges/new", "/dishes", "/people", "/account"]
   for address in dishes + others + ["/challenges/{challenge_id}"] {
     tab.visit(address)
-    expect_fit(tab)
+    check(tab)
   }
-
-  expect tab.texts(css("h1")) == [rivals.join(" vs ")]
-}
-
-// A dialog, or a box that clips or scrolls, can hide part of a name without widening the page.
-fn expect_fit(tab: BrowserTab) {
-  boxes = ["html", "dialog", "main", "h1", "h2", "p", "li", "a", "main button", "div:has(> table)"]
-  spilling = boxes.filter(box => tab.count(css(box)) > 0 and tab.overflows_horizontally(css(box)))
-  expect (tab.address(), spilling) == (tab.address(), [])
 }
