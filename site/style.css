@@ -14,6 +14,9 @@
 /* A name can be one long word, and almost any text can hold one. This keeps it from widening the page. */
 body { overflow-wrap: anywhere }
 
+/* A browser won't break what it takes for one letter, such as a run of joined emoji. */
+main { overflow-x: clip }
+
 /* Text that someone typed keeps its line breaks. */
 .typed { white-space: pre-line }
 

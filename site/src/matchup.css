@@ -7,7 +7,7 @@
   background: var(--counter);
 }
 
-.corner { display: flex; flex-direction: column; align-items: center; gap: 0.25rem; text-align: center }
+.corner { display: flex; flex-direction: column; align-items: center; gap: 0.25rem; min-width: 0; overflow-x: clip; text-align: center }
 .caption { color: var(--primary-text); font-size: 0.72rem; font-weight: 700; letter-spacing: 0.1em; text-transform: uppercase }
 .food { width: 7rem; max-width: 100%; height: auto }
 .name { color: inherit; font-family: var(--font-heading); font-weight: 700; line-height: 1.25; text-decoration: none }

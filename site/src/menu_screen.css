@@ -36,7 +36,7 @@
 
 .words { display: flex; flex: 1; flex-direction: column; gap: 0.5rem; min-width: 0; padding: 1rem }
 .title { display: flex; align-items: baseline; justify-content: space-between; gap: 0.75rem }
-.title h2 { margin: 0; font-size: 1.15rem }
+.title h2 { min-width: 0; margin: 0; overflow-x: clip; font-size: 1.15rem }
 .price { color: var(--primary-text); font-size: 1.2rem; font-weight: 700; white-space: nowrap }
 .title a { color: inherit; font-weight: inherit; text-decoration: none }
 .title a:hover { text-decoration: underline }

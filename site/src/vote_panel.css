@@ -2,7 +2,9 @@
 
 .ballot button {
   height: auto;
+  min-width: 0;
   min-height: 4rem;
+  overflow-x: clip;
   font-size: 1rem;
   font-weight: 600;
   white-space: normal;
