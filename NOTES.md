@@ -1,15 +1,9 @@
 # Notes
 
 ## Open questions
-The brief leaves these open. Each says what the app does until the owner decides otherwise.
+This says what the app does until the owner decides otherwise.
 
 - **May someone who has lost their invitation ask for it again themselves?** No. "Forgot your password?" used to mail it again and end the first link, for whoever typed the address, and only an owner may do that. It now sends nothing to an address that's only invited. It answers the same for every address, and tells everyone that only the owner can send an invitation again.
-- **Does a vote have to wait for everyone?** No, since one helper who is away would hold it up for good. The owner is told who hasn't voted, and may close it anyway. A vote that nobody has voted in can't be closed, so no dish earns thirty days from a 0–0 tie.
-- **When do the thirty days end?** Thirty times 24 hours after the vote is closed, so the app shows a time with the date.
-- **Does a challenger that wins get thirty days too?** No. The brief gives them to "a dish that survives", so a newcomer can be challenged at once, and its win isn't a defense.
-- **May a dish that lost try again?** Yes, at any time, and it keeps its record.
-- **How alike may two names look?** A name can't mix English letters with an alphabet that looks like them. But "Iaksa" with a capital i is a different name from "laksa", and so is a "Корі" that's all Cyrillic from "Kopi". Someone could use that to put a dish in two challenges, and only the crew's eyes would stop it. The alternative is for an owner to approve each new name.
-- **What of twins that an earlier release let in?** They stay separate dishes, each with its own record, since no dish is renamed and no result is changed. So both can be on the menu, or in open challenges, at once. That's the one exception to rule 10. The alternative is to let an owner rename or merge them. People who already share a name keep it until one of them changes it.
 
 ## Rules that always hold
 1. Once the owner has opened the menu, it never changes size.
@@ -52,6 +46,14 @@ Each kind of person may also do all that's listed above them.
 - A withdrawn challenge leaves no record and gives no rest. Its notes go with it, and so does its challenger, if that was new.
 - A dish's defenses are the votes that it has survived as the incumbent, over all of its spells on the menu.
 - A ballot still counts if its voter is disabled before the close.
-- A note, a reason or the signboard may be nothing but unseen characters, and then shows as blank.
-- Tasting notes can be written at any stage. Each person may have fifty on a challenge.
+- Tasting notes can be written at any stage.
 - The Challenges screen lists the latest ten results. A dish's own screen has all of its results.
+
+### Decided by the owner
+- A vote needn't wait for everyone. The owner is told who hasn't voted, and may close it anyway.
+- Thirty days is 720 hours from the close, so the app shows a time with the date.
+- A challenger that wins gets no rest, and its win isn't a defense. A dish that lost may try again at once, and keeps its record.
+- Some different names look alike, and no owner approves new ones. README.md gives that limit.
+- Twins that an earlier release saved stay separate dishes, each with its own record. So both can be on the menu, or in open challenges, at once, which is the one exception to rule 10.
+- A person may have fifty notes on a challenge, and needs a name of their own. People who already share a name keep it until one of them changes it.
+- A note, a reason or the signboard may be nothing but unseen characters, and then shows as blank.

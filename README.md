@@ -14,7 +14,7 @@ Open http://127.0.0.1:8080 and sign in with those, as the owner. Set up the menu
 - A challenger takes the incumbent's place only with more votes, so a tie keeps the incumbent.
 - A dish that survives can't be challenged for thirty days, by the server's clock.
 - No proposal puts a dish in a second open challenge, on either side.
-- A dish is never renamed, and a new one never has another's name. Telling that two spellings are the same name, or that a name can't be read, is only tested, and some different names still look alike (NOTES.md).
+- A dish is never renamed, and a new one never has another's name. Telling that two spellings are the same name, or that a name can't be read, is only tested.
 - An account has one ballot in a vote, which only it can cast or change, and only between the tasting and the close.
 - Only an owner closes a vote, and not while it has no ballots. Its score is the count of its ballots, and its result is never changed or removed.
 - A challenge can't be withdrawn after its tasting.
@@ -42,6 +42,8 @@ Open http://127.0.0.1:8080 and sign in with those, as the owner. Set up the menu
 - People acting at the same moment, though a race is tried in as few as ten orders. Also lost replies, crashes and restarts.
 - That no other route gives away a ballot, including the list of who has voted. Nor does any tell a visitor who said what, a helper someone's email address, or anyone but an owner the list of first dishes.
 - Generated seasons, which are compared with a plain model after every turn. They have an owner, one of the family and two helpers, who change their ballots and hold several votes open through pauses and restarts.
+
+Some different names look alike, such as "laksa" and "Iaksa" with a capital i, or "Kopi" and a "Корі" that's all Cyrillic. No owner approves a new name, so only the crew's eyes would stop someone from using that to put a dish in two challenges.
 
 Ballots are private, but not anonymous. The crew see who voted and the final score, so a one-sided result gives votes away, as the ballot tells them. Whoever can read the server's disk can read the ballots.
 
