@@ -20,8 +20,11 @@ Open http://127.0.0.1:8080 and sign in with those, as the owner. Set up the menu
 - A challenge can't be withdrawn after its tasting.
 - Only the family or an owner change a dish's price, description or picture, and only an owner the signboard.
 - A note is in its author's name and is never edited. Only its author removes it, unless its challenge is withdrawn.
+- Only an owner sets or removes someone else's name.
 - Nobody takes another person's name. Finding who has a name, in any spelling, is only tested.
 - Nobody adds a note to a challenge on which they already have fifty. Finding a person's notes to count them is only tested.
+
+**Only an owner is given permission to change the crew,** and an owner always is. Stet's accounts need that permission to invite someone, withdraw an invitation, disable, enable or give a role, so this covers any export that's added later. It goes by the caller's role as their request arrives. That a demotion also stops a call that's under way is only tested, and so is that "Forgot your password?" doesn't send an invitation again. ADMIN_EMAIL adds an owner without it.
 
 **The saved rows always agree.** In an open challenge the incumbent is on the menu and the challenger is off it, no two open challenges share a dish, and every dish that the menu or a challenge names exists. Every mutation is proved to keep that true. Rows that another release saved are checked as the server starts, and it won't start if they fail. That sound rows pass is only tested.
 
@@ -35,9 +38,10 @@ Open http://127.0.0.1:8080 and sign in with those, as the owner. Set up the menu
 
 ## What's only tested
 `stet test --thorough --scripts` covers the rest.
-- All that the screens show, including the count of defenses, the scores and the order of results.
+- All that the screens show, including the count of defenses, the scores, the order of results and what voters are told.
+- That the longest names fit a phone 390 pixels wide, in Chromium.
 - That a withdrawn challenge leaves no notes or new dish behind, and that the first dishes are numbered in order.
-- Signing in, invitations, and which routes each role may call. The proofs count accounts, and can't tell if one person has two.
+- Signing in, what an invitation does, that nobody joins without one, and which routes each role may call. The proofs count accounts, and can't tell if one person has two.
 - That a tasting is moved to the day that was asked for, and that a note or a name that's allowed is saved.
 - People acting at the same moment, though a race is tried in as few as ten orders. Also lost replies, crashes and restarts.
 - That no other route gives away a ballot, including the list of who has voted. Nor does any tell a visitor who said what, a helper someone's email address, or anyone but an owner the list of first dishes.

@@ -25,10 +25,12 @@ import ./voting
 claim never uses private_rows.read_as except [access.own_vote, voting.close, state.State.rules]
 
 // Every account is a vote. It takes a permission to invite someone, withdraw an invitation, disable
-// or enable anyone, or give a role. Only an owner is ever given one, and nobody joins without one.
+// or enable anyone, or give a role. Only an owner is ever given one.
 claim before members.as_staff(staff) { staff.role >= Role.owner.rank() }
 claim never uses members.allowed_by_app
 claim never uses members.as_self
+
+// These would let someone join with no invitation.
 claim never uses members.add_account
 claim never uses members.sign_up
 claim never uses backend.sign_up
