@@ -36,7 +36,9 @@
 
 .words { display: flex; flex: 1; flex-direction: column; gap: 0.5rem; min-width: 0; padding: 1rem }
 .title { display: flex; align-items: baseline; justify-content: space-between; gap: 0.75rem }
-.title h2 { min-width: 0; margin: 0; overflow-x: clip; font-size: 1.15rem }
+
+/* The padding keeps the clip away from the last letter and the focus ring. */
+.title h2 { min-width: 0; margin: 0 -0.25rem; padding-inline: 0.25rem; overflow-x: clip; font-size: 1.15rem }
 .price { color: var(--primary-text); font-size: 1.2rem; font-weight: 700; white-space: nowrap }
 .title a { color: inherit; font-weight: inherit; text-decoration: none }
 .title a:hover { text-decoration: underline }
