@@ -3,7 +3,7 @@
 ## Open questions
 This says what the app does until the owner decides otherwise.
 
-- **May someone who has lost their invitation ask for it again themselves?** No. "Forgot your password?" used to mail it again and end the first link, for whoever typed the address, and only an owner may do that. It now sends nothing to an address that's only invited. It answers the same for every address, and tells everyone that only the owner can send an invitation again.
+- **May someone who has lost their invitation ask for it again themselves?** No. "Forgot your password?" sends nothing to an address that's only invited. It answers the same for every address, and tells everyone that only the owner can send an invitation again. The alternative is to let it send a new link, but then anyone who types the address could end the first one.
 
 ## Rules that always hold
 1. Once the owner has opened the menu, it never changes size.
