@@ -46,11 +46,17 @@ table stage_refusal(action: Action, stage: Stage) -> Str? {
   _               | :voting    => "The tasting has been held, and the vote is under way."
 }
 
+// With no roll, as in a vote that was opened before there were any, everyone has a vote.
+pub fn has_a_vote(saved: Challenge, user_id: Str) -> Bool {
+  saved.roll is not some(roll) or roll.taster_ids.has(user_id)
+}
+
 // The page offers just these, so it has no rules of its own.
 pub fn allowed_actions(saved: Challenge, user_id: Str, rank: Int) -> List<Action> {
   Action.all.filter(action => {
     person_refusal(action, saved.proposer_id == user_id, roles.with_rank(rank)) is none
       and stage_refusal(action, saved.stage) is none
+      and (action is not :vote or has_a_vote(saved, user_id))
   })
 }
 
@@ -62,10 +68,11 @@ pub fn challenge_to_read(db: State, id: Str) -> Challenge {
 
 // Returns the challenge if the caller may do `action` to it now, and otherwise says why not.
 pub fn challenge_for(db: State, tx: Tx, id: Str, action: Action) -> Challenge {
-  // The rules would all hold if every call were refused. So this claims that nobody on the crew is
+  // The rules would all hold if every call were refused. So this claims that nobody on the roll is
   // turned away from an open vote, nor the owner from closing one.
   spec is_voting = db.challenges.get(id) is some(found) and found.stage is :voting
-  claim if action is :vote { succeeds == is_voting }
+  spec is_left_off = db.challenges.get(id)?.roll?.taster_ids.has(tx.user_id) == false
+  claim if action is :vote { succeeds == (is_voting and not is_left_off) }
   claim if action is :close { succeeds == (is_voting and tx.role >= Role.owner.rank()) }
 
   saved = challenge_to_read(db, id)
@@ -75,6 +82,10 @@ pub fn challenge_for(db: State, tx: Tx, id: Str, action: Action) -> Challenge {
   }
 
   if stage_refusal(action, saved.stage) is some(reason) { fail calls.invalid(reason) }
+  if action is :vote and not has_a_vote(saved, tx.user_id) {
+    fail calls.forbidden("You aren't on this vote's roll of tasters. The owner can add you.")
+  }
+
   saved
 }
 

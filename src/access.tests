@@ -6,9 +6,10 @@ import ./account { joined, signed_in }
 import ./dish { Listing }
 import ./main { play }
 import ./people { invited }
-import ./proposals { day, dish_id }
+import ./proposals { day, dish_id, proposal }
+import ./rolls { opening }
 import ./setup { FirstDish, open_stall, plain_listing }
-import ./voting { decide, tasted }
+import ./voting { decide, opening_for_all, tasted }
 import ./challenges
 import ./records
 import ./menu
@@ -49,7 +50,7 @@ fn set_up_crew(name: Str) -> Customer {
   ((family, _), (leaver, leaver_id)) =
     (invited("aunt-{name}", :family), invited("left-{name}", :family))
   owner.send(Server.people.set_disabled(leaver_id, true))
-  add_challenge_at_each_stage(owner, helper, name)
+  add_challenge_at_each_stage([copy owner, copy helper, copy family], name)
   Customer {
     people: [helper],
     staff: [owner, copy family],
@@ -61,10 +62,18 @@ fn set_up_crew(name: Str) -> Customer {
   }
 }
 
-fn add_challenge_at_each_stage(owner: TestClient, helper: TestClient, name: Str) {
-  loser = dish_id("{name} 1")
-  decide([copy owner], tasted(owner, "{name} otah", "{name} 1"), [:challenger])
-  id = tasted(owner, "{name} rojak", "{name} 2")
+// Both helpers have to send the same calls, so each roll has four. That's enough for either crew.
+fn add_challenge_at_each_stage(crew: [TestClient], name: Str) {
+  (owner, helper, loser) = (crew[0], crew[1], dish_id("{name} 1"))
+  (decided, id) = (
+    owner.send(proposal("{name} otah", "{name} 1")),
+    owner.send(proposal("{name} rojak", "{name} 2")),
+  )
+  for each_id in [decided, id] {
+    owner.send(opening(each_id, ["owner", name, "old-{name}", "aunt-{name}"]))
+  }
+
+  decide(crew, decided, [:challenger, :challenger, :challenger])
   helper.send(Server.voting.cast(id, :challenger))
   helper.send(Server.notes.add(id, "{name} likes it"))
   _ = helper.send(Server.proposals.comeback(dish_id("{name} 3"), loser, name, day("2027-03-09")))
@@ -166,7 +175,7 @@ test "a visitor can't tell who proposed a dish, or what was said of it" with sce
     )
     if is_decided {
       id = copy owner.send(Server.challenges.all_open())[0].id
-      owner.send(Server.voting.open_vote(id))
+      owner.send(opening_for_all(owner, id))
       decide([owner, ann], id, [:challenger, :incumbent])
     }
   })

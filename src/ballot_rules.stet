@@ -16,6 +16,13 @@ pub fn are_in_time(before: State, after: State) -> Bool {
   })
 }
 
+pub fn are_from_tasters(before: State, after: State) -> Bool {
+  after.ballots.all_changes(before.ballots, ((challenge_id, voter_id), _, _) => {
+    roll = after.challenges.get(challenge_id)?.roll else return true
+    roll.taster_ids.has(voter_id)
+  })
+}
+
 pub fn decide_verdicts(before: State, after: State) -> Bool {
   after.challenges.all_changes(before.challenges, (id, _, changed) => {
     challenge = changed else return true

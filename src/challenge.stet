@@ -20,7 +20,11 @@ pub data Verdict { tally: Tally, closed_at: Moment }
 
 pub type Stage = proposed | voting | closed(Verdict)
 
-// `tasting_on` is the day that's planned, until the tasting has been held.
+// Who tasted both dishes. `needed` is the number of ballots, which is fixed as the vote opens.
+pub data Roll { taster_ids: Set<Text>, needed: Int, opened_at: Moment }
+
+// `tasting_on` is the day that's planned, until the tasting has been held. A proposal has no `roll`
+// yet, and a vote that was opened before there were rolls never gets one.
 pub data Challenge {
   challenger_id: Text,
   incumbent_id: Text,
@@ -28,6 +32,7 @@ pub data Challenge {
   pitch: Pitch,
   tasting_on: time.Date,
   stage: Stage = :proposed,
+  roll: Roll? = none,
 }
 
 pub fn Challenge.is_open(self) -> Bool { @stage is not :closed(_) }

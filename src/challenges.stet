@@ -9,7 +9,10 @@ import ./menu { DishCard }
 import ./records { VoteResult }
 import ./state { State }
 
-pub type Progress = awaiting_tasting(days_away: Int) | voting(has_voted: Bool) | decided(VoteResult)
+// The reader's own part in an open vote.
+pub type Part = awaited | voted | off_roll
+
+pub type Progress = awaiting_tasting(days_away: Int) | voting(Part) | decided(VoteResult)
 
 pub data ChallengeCard {
   key id: Text,
@@ -33,7 +36,8 @@ export query one(user: User, db: State, now: Now, id: Text) -> ChallengeCard {
 }
 
 export query count_awaiting_my_vote(user: User, db: State) -> Int {
-  open_rows(db).count(((id, saved)) => saved.stage is :voting and not db.ballots.has((id, user.id)))
+  open_rows(db)
+    .count(((id, saved)) => saved.stage is :voting and part_of(db, user, id, saved) is :awaited)
 }
 
 // Every open challenge has one dish that's on the menu.
@@ -56,6 +60,11 @@ fn card_of(db: State, user: User, id: Text, saved: Challenge, now: Moment) -> Ch
 
 fn progress_of(db: State, user: User, id: Text, saved: Challenge, now: Moment) -> Progress {
   if records.result_of(db, id, saved) is some(outcome) { return :decided(outcome) }
-  if saved.stage is :voting { return :voting(db.ballots.has((id, user.id))) }
+  if saved.stage is :voting { return :voting(part_of(db, user, id, saved)) }
   :awaiting_tasting(time.days_between(singapore.date(now), saved.tasting_on))
+}
+
+fn part_of(db: State, user: User, id: Text, saved: Challenge) -> Part {
+  if not access.has_a_vote(saved, user.id) { return :off_roll }
+  if db.ballots.has((id, user.id)) { :voted } else { :awaited }
 }

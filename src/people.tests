@@ -13,7 +13,7 @@ import ./proposals { day, dish_id, proposal, refusal }
 import ./reset
 import ./roles { Role }
 import ./setup { open_stall, plain_listing }
-import ./voting { tasted }
+import ./voting { opening_for_all, tasted }
 
 // Returns someone whom the owner has invited, and their account's id.
 pub fn invited(name: Str, role: Role = :helper) -> (TestClient, Text) {
@@ -23,7 +23,7 @@ pub fn invited(name: Str, role: Role = :helper) -> (TestClient, Text) {
   (signed_in(name), id_of(owner, name))
 }
 
-fn id_of(staff: TestClient, name: Str) -> Text {
+pub fn id_of(staff: TestClient, name: Str) -> Text {
   everyone = staff.send(Server.people.list())
   copy (everyone.first_where(it => it.email == "{name}@example.com") else panic("not listed")).id
 }
@@ -311,7 +311,7 @@ test "the family see the crew with no way to change it, and keep their other pow
     _ = crew.mei.send(
       Server.proposals.move_tasting(id, Edit.of(day("2027-03-09"), day("2027-03-10")))
     )
-    crew.mei.send(Server.voting.open_vote(id))
+    crew.mei.send(opening_for_all(crew.owner, id))
     dearer = Edit.of(plain_listing, Listing { price: 6.50 })
     expect crew.mei.send(Server.menu.update_listing(dish_id("Satay"), dearer)).price == 6.50
   })

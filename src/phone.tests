@@ -9,7 +9,7 @@ import ./records
 import ./signboard { Signboard }
 import ./notes
 import ./people
-import ./voting
+import ./voting { opening_for_all }
 
 // W is the widest English letter, and U+FDFD is about the widest character of all.
 test "no name makes a screen wider than a phone, and a dish's stays whole"
@@ -60,7 +60,7 @@ fn visit_every_screen(piece: Str, check: fn(BrowserTab)) {
   id = ann.send(proposal(challenger, incumbent))
   ann.send(Server.notes.add(id, repeated(piece, 500)))
   tour(office, id, check)
-  owner.send(Server.voting.open_vote(id))
+  owner.send(opening_for_all(owner, id))
   ann.send(Server.voting.cast(id, :challenger))
   tour(office, id, check)
   expect office.texts(css("h1")) == ["{challenger} vs {incumbent}"]

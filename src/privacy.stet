@@ -78,7 +78,7 @@ pub fn no_proposal_tells(db: State, tx: Tx, call: ProposalCall, vote: OtherVote)
 pub type StepCall =
   | move_tasting(id: Text, day: Edit<time.Date>)
   | withdraw(id: Text)
-  | open_vote(id: Text)
+  | open_vote(id: Text, taster_ids: List<Text>)
   | cast(id: Text, side: Side)
   | close(id: Text)
 
@@ -93,8 +93,9 @@ pub fn no_step_tells(db: State, tx: Tx, call: StepCall, vote: OtherVote) -> Proo
     })
     :withdraw(id) =>
       writes_alike(db, other, tx, (it, change) => { proposals.withdraw(edit it, edit change, id) })
-    :open_vote(id) =>
-      writes_alike(db, other, tx, (it, change) => { voting.open_vote(edit it, edit change, id) })
+    :open_vote(id, taster_ids) => writes_alike(db, other, tx, (it, change) => {
+      voting.open_vote(edit it, edit change, id, taster_ids)
+    })
     :cast(id, side) =>
       writes_alike(db, other, tx, (it, change) => { voting.cast(edit it, edit change, id, side) })
     :close(id) =>

@@ -4,7 +4,7 @@ import ./account { joined, signed_in }
 import ./main { play }
 import ./proposals { day, dish_id, proposal }
 import ./setup { open_stall, plain_listing }
-import ./voting { decide, tasted }
+import ./voting { decide, opening_for_all, tasted }
 
 test "the menu shows each dish's defenses, and when it can next be challenged"
     with scenarios, test_tabs {
@@ -35,7 +35,7 @@ test "a dish keeps its record through a defeat and a comeback" with scenarios, t
     decide(crew, tasted(crew[0], "Otah", "Laksa"), [:challenger, :incumbent, :challenger])
     comeback =
       crew[1].send(Server.proposals.comeback(dish_id("Satay"), laksa, "", day("2027-04-01")))
-    crew[0].send(Server.voting.open_vote(comeback))
+    crew[0].send(opening_for_all(crew[0], comeback))
     wait(24h)
     decide(crew, comeback, [:challenger])
 

@@ -11,6 +11,7 @@ import ./people
 import ./proposals
 import ./records
 import ./reset
+import ./rolls
 import ./setup
 import ./signboard
 import ./state { database }
@@ -33,6 +34,7 @@ pub fn add(edit router: backend.Router) {
   proposals.add_routes(edit router)
   records.add_routes(edit router)
   reset.add_routes(edit router)
+  rolls.add_routes(edit router)
   setup.add_routes(edit router)
   signboard.add_routes(edit router)
   voting.add_routes(edit router)

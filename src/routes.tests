@@ -9,9 +9,10 @@ import ./challenge { Side }
 import ./dish { Listing, Price }
 import ./main { play }
 import ./menu { DishCard }
-import ./people { invited }
+import ./people { id_of, invited }
 import ./proposals { day }
 import ./records { VoteResult }
+import ./rolls
 import ./setup { open_stall, plain_listing }
 
 // Mei is family, and Ann and Bo are helpers.
@@ -29,10 +30,15 @@ table Pause     | days: Int {
   almost_thirty | 29
 }
 
+// Who is ticked as a vote opens. Someone may be named twice.
+type Roll = List<Person> where it.size <= 5
+
+const everyone: Roll = [:owner, :mei, :ann, :bo]
+
 type Step =
   | propose(Person, challenger: Number, incumbent: Number)
   | withdraw(Person, Pick)
-  | open_vote(Person, Pick)
+  | open_vote(Person, Pick, Roll)
   | cast(Person, Pick, Side)
   | close(Person, Pick)
   | set_price(Person, Number, Price)
@@ -41,7 +47,7 @@ type Step =
   | disable_or_enable_bo(Person)
 
 // Any step is likely to be refused. So each turn also moves some challenge on, by steps that work.
-data Turn { step: Step, voter: Person, side: Side, dish: Number }
+data Turn { step: Step, voter: Person, side: Side, dish: Number, absent: Person? }
 
 test "the server agrees with a plain model over a season" (turns: [Turn; 24]) with scenarios {
   set_time_limit(5m)
@@ -58,8 +64,8 @@ test "the server agrees with the model over a season that has every turn of fort
     with scenarios {
   steps: List<Step> = [
     // Two votes are open together, and Ann changes her mind after a restart.
-    :propose(:ann, 3, 0), :propose(:bo, 4, 1), :open_vote(:mei, 1), :close(:owner, 1),
-    :open_vote(:owner, 0), :cast(:ann, 1, :incumbent), :cast(:bo, 1, :challenger),
+    :propose(:ann, 3, 0), :propose(:bo, 4, 1), :open_vote(:mei, 1, everyone), :close(:owner, 1),
+    :open_vote(:owner, 0, everyone), :cast(:ann, 1, :incumbent), :cast(:bo, 1, :challenger),
     :cast(:bo, 0, :challenger), :cast(:mei, 0, :incumbent), :restart, :cast(:ann, 1, :challenger),
     :cast(:mei, 1, :incumbent), :disable_or_enable_bo(:mei), :disable_or_enable_bo(:owner),
     :disable_or_enable_bo(:mei), :cast(:bo, 1, :incumbent),
@@ -67,10 +73,13 @@ test "the server agrees with the model over a season that has every turn of fort
     :close(:owner, 1), :cast(:ann, 1, :incumbent),
     // Dish 1 rests until the day, and then falls to dish 0, which has just lost its own place.
     :pause(:fortnight), :pause(:fortnight), :propose(:ann, 0, 1), :pause(:one_day),
-    :propose(:ann, 0, 1), :open_vote(:mei, 0), :cast(:owner, 0, :challenger), :close(:owner, 0),
+    :propose(:ann, 0, 1), :open_vote(:mei, 0, everyone), :open_vote(:mei, 0, [:ann, :ann]),
+    :disable_or_enable_bo(:owner), :open_vote(:mei, 0, everyone),
+    :cast(:owner, 0, :challenger), :close(:owner, 0),
     // It comes straight back, with its defense and no rest. A withdrawn dish is forgotten.
-    :propose(:mei, 1, 3), :open_vote(:mei, 0), :cast(:mei, 0, :challenger), :close(:owner, 0),
-    :propose(:ann, 5, 1), :withdraw(:mei, 0), :withdraw(:ann, 0), :open_vote(:mei, 0),
+    :propose(:mei, 1, 3), :open_vote(:mei, 0, everyone), :cast(:mei, 0, :challenger),
+    :close(:owner, 0),
+    :propose(:ann, 5, 1), :withdraw(:mei, 0), :withdraw(:ann, 0), :open_vote(:mei, 0, everyone),
   ]
 
   play(() => {
@@ -98,7 +107,7 @@ test "the server agrees with the model after twelve results" with scenarios {
       for proposal in [Step.propose(:ann, 3, 0), :propose(:bo, 0, 3)] {
         for step in [
           proposal,
-          :open_vote(:mei, 0),
+          :open_vote(:mei, 0, everyone),
           :cast(:ann, 0, :challenger),
           :close(:owner, 0),
         ] {
@@ -122,6 +131,7 @@ data Contest {
   incumbent: Int,
   proposer: Person,
   phase: Phase = :proposed,
+  roll: Set<Person> = Set(),
   ballots: Map<Person, Side> = Map(),
 }
 
@@ -157,15 +167,19 @@ fn Model.apply(edit self, step: Step) -> CallErrorKind? {
       if @contests[at].phase != :proposed { return :invalid }
       @contests[at].phase = :withdrawn
     }
-    :open_vote(person, pick) => {
+    :open_vote(person, pick, ticked) => {
       at = @find(pick) else return :not_found
       if person is :ann | :bo { return :forbidden }
       if @contests[at].phase != :proposed { return :invalid }
+      roll = Set.of(ticked)
+      if ticked.any(it => not @crew().has(it)) or 2 * roll.size <= @crew().size { return :invalid }
       @contests[at].phase = :voting
+      @contests[at].roll = roll
     }
     :cast(person, pick, side) => {
       at = @find(pick) else return :not_found
       if @contests[at].phase != :voting { return :invalid }
+      if not @contests[at].roll.has(person) { return :forbidden }
       @contests[at].ballots[person] = side
     }
     :close(person, pick) => {
@@ -205,12 +219,14 @@ fn Model.decide(edit self, take contest: Contest) {
 
 fn actor(step: Step) -> Person {
   match step {
-    :propose(person, _, _) | :withdraw(person, _) | :open_vote(person, _) => person
+    :propose(person, _, _) | :withdraw(person, _) | :open_vote(person, _, _) => person
     :cast(person, _, _) | :close(person, _) | :set_price(person, _, _) => person
     :disable_or_enable_bo(person) => person
     :pause(_) | :restart => :owner
   }
 }
+
+fn Model.crew(self) -> List<Person> { Person.all.filter(it => it != :bo or not @is_bo_disabled) }
 
 fn Model.find(self, pick: Int) -> Int? {
   at = @contests.size - 1 - pick
@@ -272,11 +288,16 @@ fn Model.steps_forward(self, turn: Turn) -> List<Step> {
   contest = @contests[at]
   vote = Step.cast(turn.voter, pick, turn.side)
   match contest.phase {
-    :proposed => [:open_vote(:mei, pick), vote]
+    :proposed => [:open_vote(:mei, pick, @some_roll(turn)), vote]
     :voting if turn.dish < 2 => [vote]
     :voting => [vote, :close(:owner, pick)]
     :closed | :withdrawn => [@some_proposal(turn)]
   }
+}
+
+// This is the whole crew, or all but one of them.
+fn Model.some_roll(self, turn: Turn) -> Roll {
+  Roll.of(@crew().filter(it => it != turn.absent)) else panic("there are only four")
 }
 
 fn Model.some_proposal(self, turn: Turn) -> Step {
@@ -291,24 +312,25 @@ fn Model.some_proposal(self, turn: Turn) -> Step {
 
 // ## The server
 
-data Season { crew: List<TestClient>, bo_id: Text, ids: List<Text> = [], model: Model = Model {} }
+data Season {
+  crew: List<TestClient>,
+  crew_ids: List<Text>,
+  ids: List<Text> = [],
+  model: Model = Model {},
+}
 
 fn Season.begin() -> Season {
-  (owner, (mei, _), (bo, bo_id)) =
-    (open_stall(names: ["0", "1", "2"]), invited("mei", :family), invited("bo"))
-  Season { crew: [owner, mei, joined("ann"), bo], bo_id }
+  owner = open_stall(names: ["0", "1", "2"])
+  crew = [copy owner, invited("mei", :family).0, joined("ann"), joined("bo")]
+  Season { crew, crew_ids: Person.all.map(person => id_of(owner, person.name)) }
 }
 
 fn Season.take_step(edit self, step: Step) {
   refusal = @send(step)
   expect refusal == @model.apply(step)
   if step is :pause(_) | :disable_or_enable_bo(_) {
-    for person in @able() { @crew[Int(person)] = signed_in(person.name) }
+    for person in @model.crew() { @crew[Int(person)] = signed_in(person.name) }
   }
-}
-
-fn Season.able(self) -> List<Person> {
-  Person.all.filter(it => it != :bo or not @model.is_bo_disabled)
 }
 
 // Returns why the server refused the step, if it did.
@@ -318,7 +340,9 @@ fn Season.send(edit self, step: Step) -> CallErrorKind? {
     match step {
       :propose(_, challenger, incumbent) => @ids.push(client.send(@proposal(challenger, incumbent)))
       :withdraw(_, pick) => client.send(Server.proposals.withdraw(@id_of(pick)))
-      :open_vote(_, pick) => client.send(Server.voting.open_vote(@id_of(pick)))
+      :open_vote(_, pick, ticked) => client.send(
+        Server.voting.open_vote(@id_of(pick), ticked.map(it => copy @crew_ids[Int(it)]))
+      )
       :cast(_, pick, side) => client.send(Server.voting.cast(@id_of(pick), side))
       :close(_, pick) => client.send(Server.voting.close(@id_of(pick)))
       :set_price(_, dish, price) => {
@@ -331,8 +355,9 @@ fn Season.send(edit self, step: Step) -> CallErrorKind? {
         kill()
         start([])
       }
-      :disable_or_enable_bo(_) =>
-        client.send(Server.people.set_disabled(@bo_id, not @model.is_bo_disabled))
+      :disable_or_enable_bo(_) => client.send(
+        Server.people.set_disabled(@crew_ids[Int(Person.bo)], not @model.is_bo_disabled)
+      )
     }
   } catch e {
     return e.kind
@@ -381,18 +406,28 @@ fn Season.compare_votes(self) {
     card = open.first_where(it => it.id == @ids[at]) else panic("an open challenge isn't listed")
     expect (card.progress is :voting(_)) == (contest.phase is :voting)
     expect card.proposer.lower_ascii() == contest.proposer.name
-    voters = @crew[0].send(Server.voting.voters(card.id)).filter(it => it.has_voted)
-    expect voters.map(it => it.name.lower_ascii()).sorted()
-      == contest.ballots.keys().map(it => Text(it.name)).sorted()
-    for person in @able() {
+    if contest.phase is :voting { @compare_roll(card.id, contest) }
+    for person in @model.crew() {
       expect @crew[Int(person)].send(Server.voting.my_vote(card.id)) == contest.ballots.get(person)
     }
   }
 
-  for person in @able() {
-    awaited = @model.contests.count(it => it.phase is :voting and not it.ballots.has(person))
+  for person in @model.crew() {
+    awaited = @model.contests.count(
+      it => it.phase is :voting and it.roll.has(person) and not it.ballots.has(person)
+    )
     expect @crew[Int(person)].send(Server.challenges.count_awaiting_my_vote()) == awaited
   }
+}
+
+fn Season.compare_roll(self, id: Str, contest: Contest) {
+  voters = @crew[0].send(Server.voting.voters(id))
+  expect voters.map(it => "{it.name.lower_ascii()} {it.has_voted}")
+    == Person.all
+      .filter(it => contest.roll.has(it))
+      .map(it => "{it.name} {contest.ballots.has(it)}")
+  expect @crew[0].send(Server.rolls.left_off(id)).map(it => it.name.lower_ascii())
+    == @model.crew().filter(it => not contest.roll.has(it)).map(it => Text(it.name))
 }
 
 fn card_text(card: DishCard) -> Text {

@@ -15,6 +15,7 @@ import ./note_rules
 import ./notes { Note, NoteIndexes }
 import ./place { Place }
 import ./roles { Role }
+import ./roll_rules
 import ./signboard { Signboard }
 import ./validity
 
@@ -216,6 +217,14 @@ pub State is saved_state.Stored {
     kept_same_dishes = tx.keeps_rule("a challenge keeps its dishes", same_dishes)
     proved require kept_same_dishes
 
+    fair_rolls = roll_rules.are_drawn_fairly(before, after, tx.members, tx.now)
+    kept_fair_rolls = tx.keeps_rule("a vote opens with most of the crew on its roll", fair_rolls)
+    proved require kept_fair_rolls
+
+    same_rolls = roll_rules.are_kept(before, after)
+    kept_same_rolls = tx.keeps_rule("a vote keeps its roll", same_rolls)
+    proved require kept_same_rolls
+
     in_order = challenge_rules.move_in_order(before, after, tx.user_id, tx.role, tx.now)
     kept_in_order = tx.keeps_rule("a challenge moves in order", in_order)
     proved require kept_in_order
@@ -227,6 +236,10 @@ pub State is saved_state.Stored {
     in_time = ballot_rules.are_in_time(before, after)
     kept_in_time = tx.keeps_rule("a ballot is cast during its vote", in_time)
     proved require kept_in_time
+
+    by_tasters = ballot_rules.are_from_tasters(before, after)
+    kept_by_tasters = tx.keeps_rule("only those on the roll vote", by_tasters)
+    proved require kept_by_tasters
 
     true_count = ballot_rules.decide_verdicts(before, after)
     kept_true_count = tx.keeps_rule("a result is the count of its ballots", true_count)

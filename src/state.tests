@@ -1,7 +1,9 @@
 // These tests break each rule in `State.rules` on purpose. The mutations never do, so nothing else
 // would notice if a rule were weakened or removed.
+import sim
+import system
 import time
-import ./challenge { Stage, Tally, Verdict }
+import ./challenge { Roll, Stage, Tally, Verdict }
 import ./dish { DishName, Listing }
 
 const now = Moment.epoch() + 1000h
@@ -60,8 +62,15 @@ fn broken_by(user_id: Str, make_edit: fn(edit State)) -> Text {
 }
 
 fn broken_from(before: State, user_id: Str, make_edit: fn(edit State)) -> Text {
-  role = Role.from_name(user_id) else :helper
-  var after = copy before, tx = saved_state.fake_tx(user_id, now, role.rank())
+  broken_in(tx_of(user_id), before, make_edit)
+}
+
+fn tx_of(user_id: Str) -> saved_state.Tx {
+  saved_state.fake_tx(user_id, now, (Role.from_name(user_id) else :helper).rank())
+}
+
+fn broken_in(take tx: saved_state.Tx, before: State, make_edit: fn(edit State)) -> Text {
+  var after = copy before
   make_edit(edit after)
   saved_state.run_rules(before, after, edit tx)
   if tx.broken_rule is some(rule) { "{rule.text()}" } else { "" }
@@ -325,8 +334,8 @@ test "a challenge keeps its dishes" {
 
 test "each step of a challenge is taken in order, by someone who may" {
   rule = "a challenge moves in order"
-  expect broken_by("family", db => set_stage(edit db, "proposed", :voting)) == ""
-  expect broken_by("ann", db => set_stage(edit db, "proposed", :voting)) == rule
+  expect broken_by_opening([0, 1, 2], needed: 2) == ""
+  expect broken_by_opening([0, 1, 2], needed: 2, user_id: "ann") == rule
   expect broken_by(each("ann", "owner"), db => db.challenges.remove("proposed")) == ""
   expect broken_by("family", db => db.challenges.remove("proposed")) == rule
   expect broken_by("owner", db => db.challenges.remove("voting")) == rule
@@ -409,6 +418,93 @@ test "a vote with no ballots stays open" {
   expect broken_by_close(closed(1, 0), swap_laksa) == ""
 }
 
+// ## Rolls
+
+// Returns a change by this user, and six accounts' ids. The first four are the crew, the fifth is
+// only invited, and the sixth is disabled.
+fn with_crew(user_id: Str) -> (saved_state.Tx, List<Text>) {
+  sim.fast_hashes()
+  var tx = tx_of(user_id), ids = List<Text>()
+  with Fs, Disk, FileInfo, FileControl = system.FakeDisk.new() {
+    with saved_state.Store = database.open(store_options) {
+      password = members.hash_password("a-password", database)
+      for n in 0..6 {
+        hash = if n == 4 { members.no_password() } else { copy password }
+        ids.push(members.add_account(edit tx, "{n}@example.com", hash, database).id)
+      }
+
+      members.disable(edit tx, ids[5], members.allowed_by_app(), database)
+    }
+  }
+
+  (tx, ids)
+}
+
+// `tasters` are positions in `with_crew`'s list.
+fn broken_by_opening(
+  tasters: [Int],
+  needed: Int,
+  user_id: Str = "family",
+  at: Moment = now,
+) -> Text {
+  (tx, ids) = with_crew(user_id)
+  roll = Roll { taster_ids: Set.of(tasters.map(n => copy ids[n])), needed, opened_at: at }
+  broken_in(tx, sample_state(), db => open_with(edit db, roll))
+}
+
+fn open_with(edit db: State, roll: Roll) {
+  db.challenges.put("proposed", Challenge { ..by_ann("otah", "satay"), stage: :voting, roll })
+}
+
+test "a vote opens with most of the crew on its roll, and nobody else" {
+  rule = "a vote opens with most of the crew on its roll"
+  expect broken_by_opening([0, 1, 2, 3], needed: 3) == ""
+  expect broken_by_opening([0, 1], needed: 2) == rule
+  expect broken_by_opening([0, 1, 2, each(4, 5)], needed: 3) == rule
+  expect broken_by("family", db => set_stage(edit db, "proposed", :voting)) == rule
+}
+
+test "a roll says truly when its vote opened, and how many ballots it needs" {
+  rule = "a vote opens with most of the crew on its roll"
+  expect broken_by_opening([0, 1, 2, 3], needed: each(2, 4)) == rule
+  expect broken_by_opening([0, 1, 2], needed: 2, at: now - 1ms) == rule
+}
+
+fn roll_of(ids: [Text]) -> Roll {
+  Roll { taster_ids: Set.of(ids), needed: 2, opened_at: now - 168h }
+}
+
+fn set_roll(edit db: State, roll: Roll?) {
+  _ = db.challenges.update("voting", it => { it.roll = roll })
+}
+
+// Popiah's vote opened 168 hours ago with Ann, Bo and Cy on its roll.
+fn with_roll() -> State {
+  var db = sample_state()
+  set_roll(edit db, roll_of(["ann", "bo", "cy"]))
+  db
+}
+
+test "only those on the roll vote" {
+  expect broken_from(with_roll(), "ann", db => vote(edit db, "voting", "ann", :challenger)) == ""
+  user_id = each("di", "owner")
+  expect broken_from(with_roll(), user_id, db => vote(edit db, "voting", user_id, :challenger))
+    == "only those on the roll vote"
+}
+
+test "a vote keeps its roll, and one that has none never gets one" {
+  rule = "a vote keeps its roll"
+  roll = roll_of(["ann", "bo", "cy"])
+  changed: Roll? = each(
+    none,
+    some(roll_of(["ann", "bo"])),
+    some(Roll { ..roll, needed: 1 }),
+    some(Roll { ..roll, opened_at: now }),
+  )
+  expect broken_from(with_roll(), "owner", db => set_roll(edit db, changed)) == rule
+  expect broken_by("owner", db => set_roll(edit db, roll)) == rule
+}
+
 // ## Several steps in one change
 // No mutation takes two steps yet, but the rules are meant to cover any that's added.
 
@@ -426,7 +522,7 @@ fn all_moves() -> List<Move> {
 }
 
 // `anns_side` is that of the only ballot so far, and so decides the vote.
-fn make_move(edit db: State, move: Move, anns_side: Side) {
+fn make_move(edit db: State, move: Move, anns_side: Side, crew_ids: [Text]) {
   match move {
     :close if anns_side is :challenger => {
       set_stage(edit db, "voting", closed(1, 0))
@@ -438,7 +534,7 @@ fn make_move(edit db: State, move: Move, anns_side: Side) {
       keep_laksa(edit db)
     }
     :withdraw => db.challenges.remove("proposed")
-    :open_vote => set_stage(edit db, "proposed", :voting)
+    :open_vote => open_with(edit db, Roll { ..roll_of(crew_ids[..3]), opened_at: now })
     :vote => vote(edit db, "voting", "owner", :incumbent)
     :propose(challenger_id, incumbent_id) => db.challenges.put(
       "{challenger_id} v {incumbent_id}",
@@ -448,14 +544,14 @@ fn make_move(edit db: State, move: Move, anns_side: Side) {
 }
 
 test "no two steps that the rules let through together do what the brief forbids" {
-  anns_side = each(Side.challenger, Side.incumbent)
+  (anns_side, (tx, crew_ids)) = (each(Side.challenger, Side.incumbent), with_crew("owner"))
   var before = sample_state(), allowed = 0
   vote(edit before, "voting", "ann", anns_side)
   for first in all_moves() {
     for second in all_moves() {
       var after = copy before
-      for move in [first, second] { make_move(edit after, move, anns_side) }
-      if broken_from(before, "owner", db => { db = copy after }) != "" { continue }
+      for move in [first, second] { make_move(edit after, move, anns_side, crew_ids) }
+      if broken_in(copy tx, before, db => { db = copy after }) != "" { continue }
       allowed += 1
       expect_no_harm(after)
     }

@@ -6,27 +6,39 @@ import ../share/singapore
 import ./access
 import ./account
 import ./challenge { Challenge, Side, Tally, Verdict }
+import ./crew
 import ./place { Place }
 import ./roles { Role }
+import ./rolls
 import ./state { database, State }
 import ./validity
 
-// Says that the tasting has been held. If that was ahead of plan, its date becomes today's.
-export mutation open_vote(edit db: State, edit tx: Tx, id: Text) {
+// Says that the tasting has been held, and who was at it. If that was ahead of plan, its date
+// becomes today's.
+export mutation open_vote(edit db: State, edit tx: Tx, id: Text, taster_ids: List<Text>) {
   spec is_proposed = old db.challenges.get(id) is some(found) and found.stage is :proposed
-  claim succeeds == (is_proposed and tx.role >= Role.family.rank())
+  spec crew_ids = crew.ids(old tx.members)
+  spec is_most_of_crew =
+    taster_ids.all(it => crew_ids.has(it)) and 2 * Set.of(taster_ids).size > crew_ids.size
+  claim succeeds == (is_proposed and tx.role >= Role.family.rank() and is_most_of_crew)
   claim if succeeds {
-    db.challenges.get(id) is some(opened) and opened.stage is :voting
+    db.challenges.get(id) is some(opened)
+      and opened.stage is :voting
+      and opened.roll?.taster_ids == Set.of(taster_ids)
   }
 
   saved = access.challenge_for(db, tx, id, :open_vote)
+  roll = rolls.draw(tx, taster_ids)
   tasting_on = min(saved.tasting_on, singapore.date(tx.now))
-  db.challenges.put(id, Challenge { ..saved, tasting_on, stage: :voting })
+  db.challenges.put(id, Challenge { ..saved, tasting_on, stage: :voting, roll })
 }
 
 // A second ballot replaces the voter's first.
 export mutation cast(edit db: State, edit tx: Tx, id: Text, side: Side) {
-  claim succeeds == (old db.challenges.get(id) is some(found) and found.stage is :voting)
+  claim succeeds
+    == (old db.challenges.get(id) is some(found)
+      and found.stage is :voting
+      and (if found.roll is some(roll) { roll.taster_ids.has(tx.user_id) }))
   claim if succeeds {
     db.ballots.get((id, tx.user_id)) == Private(tx.user_id, side)
   }
@@ -41,11 +53,13 @@ export query my_vote(user: User, db: State, id: Text) -> Side? {
 
 pub data Voter { key id: Text, name: Text, has_voted: Bool }
 
-// Lists everyone who can sign in to vote, and anyone who voted before they left.
+// Lists the roll. With none, it's everyone who can sign in, and anyone who voted before they left.
 export query voters(_user: User, id: Text) -> List<Voter> {
+  roll = database.state().challenges.get(id)?.roll
+  able = roll?.taster_ids else crew.ids(database.members())
   database.members().list().items.filter_map(member => {
     has_voted = database.state().ballots.has((id, member.id))
-    if not has_voted and (member.invited or member.disabled) { return none }
+    if not has_voted and not able.has(member.id) { return none }
     some(Voter { id: member.id, name: account.name_of(database.state(), member.id), has_voted })
   })
 }

@@ -9,11 +9,18 @@ import ./roles { Role }
 import ./setup { menu_lines, open_stall }
 import ./challenges
 import ./menu
+import ./people
 
-// Proposes a dish and opens its vote. Returns the challenge's id.
+// The call that opens a vote with the whole crew on its roll.
+pub fn opening_for_all(owner: TestClient, id: Str) -> calls.ExportCall<()> {
+  able = owner.send(Server.people.list()).filter(it => not it.is_invited and not it.is_disabled)
+  Server.voting.open_vote(id, able.map(it => copy it.id))
+}
+
+// Proposes a dish and opens its vote to the whole crew. Returns the challenge's id.
 pub fn tasted(owner: TestClient, name: Str, incumbent: Str) -> Text {
   id = owner.send(proposal(name, incumbent))
-  owner.send(Server.voting.open_vote(id))
+  owner.send(opening_for_all(owner, id))
   id
 }
 
@@ -64,7 +71,7 @@ test "each step of a vote is refused to the wrong person, and at the wrong time"
   play(() => {
     (owner, ann, (mei, _)) = (open_stall(), joined("ann"), invited("mei", :family))
     id = ann.send(proposal("Otah", "Laksa"))
-    (opening, vote) = (Server.voting.open_vote(id), Server.voting.cast(id, :challenger))
+    (opening, vote) = (opening_for_all(owner, id), Server.voting.cast(id, :challenger))
     (closing, withdrawal) = (Server.voting.close(id), Server.proposals.withdraw(id))
     expect refusal(ann, vote) == "Voting opens after the tasting."
     expect refusal(owner, closing) == "Voting opens after the tasting."
@@ -98,7 +105,7 @@ test "a dish that lost can come back, in one challenge at a time" with scenarios
     owner.send(Server.proposals.withdraw(owner.send(against_otah)))
     id = owner.send(Server.proposals.comeback(dish_id("Satay"), laksa, "", day("2027-03-01")))
     expect refusal(owner, against_otah) == "Laksa is already challenging Satay."
-    owner.send(Server.voting.open_vote(id))
+    owner.send(opening_for_all(owner, id))
     decide([owner], id, [:challenger])
     expect menu_lines() == ["1 Chicken Rice", "2 Otah", "3 Laksa"]
   })
@@ -130,7 +137,7 @@ test "a withdrawal that races the tasting either comes first or is refused" with
     id = ann.send(proposal("Otah", "Laksa"))
     racing = [
       ann.new_call(Server.proposals.withdraw(id)),
-      owner.new_call(Server.voting.open_vote(id)),
+      owner.new_call(opening_for_all(owner, id)),
     ]
     simulate(only: [], () => {
       replies = tasks.map_index(2, i => racing[i].send())
@@ -178,8 +185,7 @@ test "a close is saved whole and once, even if the server crashes or its disk fa
   })
 }
 
-test "a vote doesn't wait for someone who has left or never joined, but keeps their ballot"
-    with scenarios {
+test "someone who leaves stays on the roll, and their ballot counts" with scenarios {
   play(() => {
     (owner, (ann, ann_id), (bo, bo_id)) = (open_stall(), invited("ann"), invited("bo"))
     owner.send(Server.people.invite("cy", "cy@example.com", :helper))
@@ -188,7 +194,8 @@ test "a vote doesn't wait for someone who has left or never joined, but keeps th
     for leaver in [ann_id, bo_id] { owner.send(Server.people.set_disabled(leaver, true)) }
     expect bo.send(Server.voting.cast(id, :incumbent)) fails e and e.kind is :signed_out
     listed = owner.send(Server.voting.voters(id))
-    expect listed.map(voter => "{voter.name} {voter.has_voted}") == ["Owner false", "ann true"]
+    expect listed.map(voter => "{voter.name} {voter.has_voted}")
+      == ["Owner false", "ann true", "bo false"]
     owner.send(Server.voting.close(id))
     expect menu_lines()[1] == "2 Otah"
   })
@@ -203,6 +210,7 @@ test "the crew taste and vote, and everyone sees the result as the owner closes"
     id = ann.send(proposal("Otah", "Laksa"))
     (office, tab) = (owner.open_tab("/challenges/{id}"), ann.open_tab("/challenges/{id}"))
     office.click("We've tasted both")
+    for name in ["Owner", "ann", "bo", "cy"] { office.click(name) }
     office.click("Open the vote")
     expect office.is_disabled("Close the vote")
     wait(5s)
@@ -227,9 +235,9 @@ test "the crew taste and vote, and everyone sees the result as the owner closes"
 
 test "someone whose ballot arrives after the close is told so" with scenarios, test_tabs {
   play(() => {
-    owner = open_stall()
+    (owner, ann) = (open_stall(), joined("ann"))
     id = tasted(owner, "Otah", "Laksa")
-    tab = joined("ann").open_tab("/challenges/{id}")
+    tab = ann.open_tab("/challenges/{id}")
     tab.set_network(:late_request(2s))
     tab.click("Vote for Otah")
     decide([owner], id, [:incumbent])
@@ -266,7 +274,8 @@ test "wherever anyone can vote or change their vote, they first read what will b
     with scenarios, test_tabs {
   (role, has_voted) = (each(Role.helper, :family, :owner), each(false, true))
   play(() => {
-    (id, (voter, _)) = (tasted(open_stall(), "Otah", "Laksa"), invited("ann", role))
+    (owner, (voter, _)) = (open_stall(), invited("ann", role))
+    id = tasted(owner, "Otah", "Laksa")
     if has_voted { voter.send(Server.voting.cast(id, :incumbent)) }
     tab = voter.open_tab("/")
     for address in ["/", "/challenges", "/dishes/{dish_id("Laksa")}", "/challenges/{id}"] {

@@ -1,6 +1,7 @@
 // One challenge, from its proposal to its result.
 import ../../src/challenges
 import ../../src/notes
+import ../../src/rolls
 import ../../src/voting
 import ./layout { Shell }
 import ./matchup { Matchup, ProgressBadge }
@@ -13,6 +14,7 @@ view ChallengeScreen(id: Text) at "/challenges/{id}" in Shell {
   live challenge = await Server.challenges.one(id)
   live my_vote = await Server.voting.my_vote(id)
   live voters = await Server.voting.voters(id)
+  live left_off = await Server.rolls.left_off(id)
   live written = await Server.notes.list(id)
   live title = "{@challenge.challenger.name} vs {@challenge.incumbent.name}"
 
@@ -27,7 +29,7 @@ view ChallengeScreen(id: Text) at "/challenges/{id}" in Shell {
   }
   <div class="columns">
     match @challenge.progress {
-      :awaiting_tasting(_) => <TastingPanel challenge={@challenge}/>
+      :awaiting_tasting(_) => <TastingPanel challenge={@challenge} crew={@left_off}/>
       :voting(_) => <VotePanel card={@challenge} my_vote={@my_vote} voters={@voters}/>
       :decided(outcome) => <ResultPanel outcome={outcome} voters={@voters}/>
     }

@@ -35,8 +35,9 @@ fn label(progress: Progress) -> Text {
     :awaiting_tasting(0) => "Tasting today"
     :awaiting_tasting(1) => "Tasting tomorrow"
     :awaiting_tasting(days) => "Tasting in {days} days"
-    :voting(false) => "Needs your vote"
-    :voting(true) => "You've voted"
+    :voting(:awaited) => "Needs your vote"
+    :voting(:voted) => "You've voted"
+    :voting(:off_roll) => "Being voted on"
     :decided(_) => "Closed"
   }
 }
@@ -44,8 +45,8 @@ fn label(progress: Progress) -> Text {
 fn tone(progress: Progress) -> Literal {
   match progress {
     :awaiting_tasting(days) if days <= 0 => "warning"
-    :voting(false) => "primary"
-    :voting(true) => "success"
+    :voting(:awaited) => "primary"
+    :voting(:voted) => "success"
     else => ""
   }
 }

@@ -15,7 +15,7 @@ view PeopleScreen() at "/people" in Shell {
   live is_owner = @me?.is_owner == true
 
   <title>"The crew"</title>
-  <hgroup><h1>"The crew"</h1><p>"Everyone who works at the stall has one vote."</p></hgroup>
+  <hgroup><h1>"The crew"</h1><p>"Whoever is on a tasting's roll has one vote in it."</p></hgroup>
   <PeopleTable everyone={@everyone} is_owner={@is_owner}/>
   if @is_owner { <section><h2>"Invite someone"</h2><InviteForm/></section> }
 }

@@ -6,21 +6,25 @@ import widgets/toasts
 import ../../share/singapore
 import ../../src/challenges { ChallengeCard }
 import ../../src/proposals
+import ../../src/rolls { Colleague }
 import ../../src/voting
 import ./layout { Field, SaveOrCancel }
 
-pub view TastingPanel(challenge: ChallengeCard) {
+pub view TastingPanel(challenge: ChallengeCard, crew: List<Colleague>) {
+  var is_opening = false
   var is_moving = false
 
   <div class="card stack">
     <hgroup>
       <h2>"Tasting on {singapore.date_text(challenge.tasting_on)}"</h2>
-      <p>"Once both dishes have been tasted, one of the family opens the vote."</p>
+      <p>
+        "Once both dishes have been tasted, one of the family ticks who tasted them and opens the vote."
+      </p>
     </hgroup>
     if not challenge.allowed.is_empty() {
       <div class="row">
         if challenge.allowed.has(:open_vote) {
-          <button class="primary" on.click={open_vote(challenge.id)}>"We've tasted both"</button>
+          <button class="primary" on.click={@is_opening = true}>"We've tasted both"</button>
         }
         if challenge.allowed.has(:move_tasting) {
           <button on.click={@is_moving = true}>"Move the tasting"</button>
@@ -31,18 +35,35 @@ pub view TastingPanel(challenge: ChallengeCard) {
       </div>
     }
   </div>
+  if @is_opening {
+    <RollDialog id={challenge.id} crew={crew} on.close={@is_opening = false}/>
+  }
   if @is_moving {
     <MoveDialog challenge={challenge} on.close={@is_moving = false}/>
   }
 }
 
-action open_vote(id: Text) {
-  skip if running
-
-  detail = "After this, the challenge can't be withdrawn."
-  if await dialog.confirm("Open the vote?", detail: detail, accept: "Open the vote") {
-    await Server.voting.open_vote(id)
-  }
+view RollDialog(id: Text, crew: List<Colleague>, on.close) {
+  <dialog.Dialog aria-label="Open the vote" on.close={on.close()}>
+    <form on.submit={await Server.voting.open_vote(id, form)}>
+      <hgroup>
+        <h2>"Who tasted both dishes?"</h2>
+        <p>
+          "Only they can vote, and they have to be more than half of the crew. "
+          "After this, the challenge can't be withdrawn."
+        </p>
+      </hgroup>
+      <div class="tasters" role="group" aria-label="The crew">
+        for person in crew {
+          <label><input type="checkbox" name="taster_ids" value={person.id}/>{person.name}</label>
+        }
+      </div>
+      <footer>
+        <button class="primary">"Open the vote"</button>
+        <button type="button" on.click={on.close()}>"Cancel"</button>
+      </footer>
+    </form>
+  </dialog.Dialog>
 }
 
 action withdraw(id: Text) {

@@ -11,17 +11,16 @@ pub view VotePanel(card: ChallengeCard, my_vote: Side?, voters: List<Voter>) {
   live turnout = voters.size - @absent.size
 
   <div class="card stack">
-    <hgroup>
-      <h2>"Which should be on the menu?"</h2>
-      <p>
-        "Your choice isn't shown, but the final score and who voted are, so a one-sided result "
-        "gives it away. You can change it until the owner closes the vote."
-      </p>
-    </hgroup>
-    <div class="ballot">
-      <Choice id={card.id} side={:challenger} name={card.challenger.name} my_vote={my_vote}/>
-      <Choice id={card.id} side={:incumbent} name={card.incumbent.name} my_vote={my_vote}/>
-    </div>
+    if card.allowed.has(:vote) {
+      <Ballot card={card} my_vote={my_vote}/>
+    } else {
+      <hgroup>
+        <h2>"The tasters are voting"</h2>
+        <p>
+          "You aren't on the roll, so you have no ballot. If you tasted both dishes, the owner can add you."
+        </p>
+      </hgroup>
+    }
     <h3>"{@turnout} of {voters.size} voted"</h3>
     <VoterList voters={voters}/>
     if card.allowed.has(:close) {
@@ -29,6 +28,20 @@ pub view VotePanel(card: ChallengeCard, my_vote: Side?, voters: List<Voter>) {
         "Close the vote"
       </button>
     }
+  </div>
+}
+
+view Ballot(card: ChallengeCard, my_vote: Side?) {
+  <hgroup>
+    <h2>"Which should be on the menu?"</h2>
+    <p>
+      "Your choice isn't shown, but the final score and who voted are, so a one-sided result "
+      "gives it away. You can change it until the owner closes the vote."
+    </p>
+  </hgroup>
+  <div class="ballot">
+    <Choice id={card.id} side={:challenger} name={card.challenger.name} my_vote={my_vote}/>
+    <Choice id={card.id} side={:incumbent} name={card.incumbent.name} my_vote={my_vote}/>
   </div>
 }
 

@@ -1,0 +1,40 @@
+// Who tasted both dishes, and so may vote.
+import calls
+import server/backend { Tx, User }
+import ./account
+import ./challenge { Roll }
+import ./crew
+import ./state { database }
+
+// Returns the roll for a vote that opens now. Someone who is named twice counts once.
+pub fn draw(tx: Tx, taster_ids: [Text]) -> Roll {
+  (tasters, crew_ids) = (Set.of(taster_ids), crew.ids(tx.members))
+  if not crew_ids.has_all(tasters) { fail not_on_crew() }
+  least = more_than_half(crew_ids.size)
+  if tasters.size < least {
+    are_needed = least.with_noun("taster is needed", "tasters are needed")
+    fail calls.invalid("{are_needed}, which is more than half of the crew.")
+  }
+
+  Roll { needed: more_than_half(tasters.size), taster_ids: tasters, opened_at: tx.now }
+}
+
+fn more_than_half(count: Size) -> Int { count / 2 + 1 }
+
+fn not_on_crew() -> calls.CallError {
+  calls.invalid("Only the crew can be on a roll, and not someone who's disabled or only invited.")
+}
+
+pub data Colleague { key id: Text, name: Text }
+
+// Lists the crew who aren't on a challenge's roll, which is all of them if it has none.
+export query left_off(_user: User, id: Text) -> List<Colleague> {
+  roll = database.state().challenges.get(id)?.roll
+  crew.ids(database.members())
+    .into_list()
+    .filter(member_id => roll?.taster_ids.has(member_id) != true)
+    .map(member_id => Colleague {
+      id: member_id,
+      name: account.name_of(database.state(), member_id),
+    })
+}
