@@ -23,7 +23,7 @@ pub fn permission_to_change_crew(staff: Staff) -> members.Permission {
   members.as_staff(staff)
 }
 
-pub type Action = move_tasting | withdraw | open_vote | vote | close
+pub type Action = move_tasting | withdraw | open_vote | add_taster | vote | close
 
 // Says why someone may not do this, or none if they may. The first row that matches wins.
 table person_refusal(action: Action, is_proposer: Bool, role: Role) -> Str? {
@@ -34,16 +34,17 @@ table person_refusal(action: Action, is_proposer: Bool, role: Role) -> Str? {
   :move_tasting               | _    | _       => "Only its proposer or the family can move a tasting."
   :withdraw                   | _    | _       => "Only its proposer or the owner can withdraw a challenge."
   :open_vote                  | _    | _       => "Only the family can open a vote."
+  :add_taster                 | _    | _       => "Only the owner can add someone to the roll."
   :close                      | _    | _       => "Only the owner can close a vote."
 }
 
 // Says why it's the wrong time for this, or none if it isn't.
 table stage_refusal(action: Action, stage: Stage) -> Str? {
-  _               | :closed(_) => "The owner has already closed this vote."
-  :vote or :close | :proposed  => "Voting opens after the tasting."
-  :vote or :close | :voting    => none
-  _               | :proposed  => none
-  _               | :voting    => "The tasting has been held, and the vote is under way."
+  _                                        | :closed(_) => "The owner has already closed this vote."
+  :move_tasting or :withdraw or :open_vote | :proposed  => none
+  :move_tasting or :withdraw or :open_vote | :voting    => "The tasting has been held, and the vote is under way."
+  _                                        | :proposed  => "Voting opens after the tasting."
+  _                                        | :voting    => none
 }
 
 // With no roll, as in a vote that was opened before there were any, everyone has a vote.
@@ -57,6 +58,7 @@ pub fn allowed_actions(saved: Challenge, user_id: Str, rank: Int) -> List<Action
     person_refusal(action, saved.proposer_id == user_id, roles.with_rank(rank)) is none
       and stage_refusal(action, saved.stage) is none
       and (action is not :vote or has_a_vote(saved, user_id))
+      and (action is not :add_taster or saved.roll is not none)
   })
 }
 

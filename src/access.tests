@@ -7,7 +7,7 @@ import ./dish { Listing }
 import ./main { play }
 import ./people { invited }
 import ./proposals { day, dish_id, proposal }
-import ./rolls { opening }
+import ./rolls { adding, opening }
 import ./setup { FirstDish, open_stall, plain_listing }
 import ./voting { decide, opening_for_all, tasted }
 import ./challenges
@@ -32,7 +32,7 @@ const not_for_visitors = """
   """
 
 const not_for_family = """
-  /_calls/setup/* /_calls/signboard/* /_calls/voting/close /_calls/people/*
+  /_calls/setup/* /_calls/signboard/* /_calls/voting/close /_calls/rolls/add /_calls/people/*
   except /_calls/signboard/get /_calls/people/list
   """
 
@@ -57,6 +57,7 @@ fn set_up_crew(name: Str) -> Customer {
     staff_only: [
       "/_calls/people/*", "/_calls/setup/*", "/_calls/signboard/update",
       "/_calls/menu/update_listing", "/_calls/voting/open_vote", "/_calls/voting/close",
+      "/_calls/rolls/add",
     ],
     refused: [(signed_out, not_for_visitors), (leaver, not_for_visitors), (family, not_for_family)],
   }
@@ -146,6 +147,7 @@ test "once a vote is closed, nothing but its score says who voted which way" wit
   two_worlds.run(play, worlds => {
     (owner, ann, bo) = (stall_with_loser(), joined("ann"), joined("bo"))
     id = tasted(owner, "Otah", "Laksa")
+    owner.send(adding(id, "ann"))  // so that two_worlds has seen this work
     _ = worlds.secretly_either(
       owner: ann,
       outsiders: [copy owner, anonymous()],
@@ -186,6 +188,23 @@ fn propose_saying(person: TestClient, words: Str) -> scenarios.Reply {
     Server.proposals.new_dish(dish_id("Laksa"), "Otah", plain_listing, words, day("2027-03-09"))
   )
   person.post_call(Server.notes.add(id, words))
+}
+
+test "a visitor can't tell who is on a roll" with scenarios {
+  set_time_limit(5m)
+  is_decided = each(false, true)
+  two_worlds.run(play, worlds => {
+    (owner, ann, _, _) = (open_stall(), joined("ann"), joined("bo"), joined("cy"))
+    id = ann.send(proposal("Otah", "Laksa"))
+    (with_bo, with_cy) = (opening(id, ["owner", "ann", "bo"]), opening(id, ["owner", "ann", "cy"]))
+    _ = worlds.secretly_either(
+      owner: owner,
+      outsiders: [anonymous()],
+      () => owner.post_call(with_bo),
+      () => owner.post_call(with_cy),
+    )
+    if is_decided { decide([owner, ann], id, [:challenger, :incumbent]) }
+  })
 }
 
 test "only the family can tell what a helper's email address is" with scenarios {

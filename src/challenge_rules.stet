@@ -55,9 +55,16 @@ pub fn move_in_order(before: State, after: State, user_id: Str, rank: Int, now: 
       (some(:proposed), some(:proposed)) => is_proposer or rank >= Role.family.rank()
       (some(:proposed), none) => is_proposer or rank >= Role.owner.rank()
       (some(:proposed), some(:voting)) => rank >= Role.family.rank()
+      (some(:voting), some(:voting)) =>
+        rank >= Role.owner.rank() and differ_only_in_roll(old_row, new_row)
       (some(:voting), some(:closed(verdict))) =>
         rank >= Role.owner.rank() and verdict.closed_at == now
       else => false
     }
   })
+}
+
+fn differ_only_in_roll(old_row: Challenge?, new_row: Challenge?) -> Bool {
+  (some(was), some(challenge)) = (old_row, new_row) else return false
+  challenge == Challenge { ..was, roll: challenge.roll }
 }

@@ -15,6 +15,7 @@ import ./menu
 import ./notes { NoteText }
 import ./proposals
 import ./records
+import ./rolls
 import ./state { State }
 import ./voting
 
@@ -79,6 +80,7 @@ pub type StepCall =
   | move_tasting(id: Text, day: Edit<time.Date>)
   | withdraw(id: Text)
   | open_vote(id: Text, taster_ids: List<Text>)
+  | add_taster(id: Text, taster_id: Text)
   | cast(id: Text, side: Side)
   | close(id: Text)
 
@@ -95,6 +97,9 @@ pub fn no_step_tells(db: State, tx: Tx, call: StepCall, vote: OtherVote) -> Proo
       writes_alike(db, other, tx, (it, change) => { proposals.withdraw(edit it, edit change, id) })
     :open_vote(id, taster_ids) => writes_alike(db, other, tx, (it, change) => {
       voting.open_vote(edit it, edit change, id, taster_ids)
+    })
+    :add_taster(id, taster_id) => writes_alike(db, other, tx, (it, change) => {
+      rolls.add(edit it, edit change, id, taster_id)
     })
     :cast(id, side) =>
       writes_alike(db, other, tx, (it, change) => { voting.cast(edit it, edit change, id, side) })

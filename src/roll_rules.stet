@@ -23,9 +23,17 @@ pub fn are_drawn_fairly(before: State, after: State, accounts: Members, now: Mom
   })
 }
 
-pub fn are_kept(before: State, after: State) -> Bool {
+// The number of ballots and the time of the opening never change, and nobody comes off.
+pub fn only_grow(before: State, after: State, accounts: Members) -> Bool {
   after.challenges.all_changes(before.challenges, (_, old_row, new_row) => {
     challenge = new_row else return true
-    opens_vote(old_row, challenge) or challenge.roll == old_row?.roll
+    if opens_vote(old_row, challenge) or challenge.roll == old_row?.roll { return true }
+    (some(was), some(roll)) = (old_row?.roll, challenge.roll) else return false
+    crew_ids = crew.ids(accounts)
+    challenge.stage is :voting
+      and roll.needed == was.needed
+      and roll.opened_at == was.opened_at
+      and roll.taster_ids.has_all(was.taster_ids)
+      and roll.taster_ids.all(id => was.taster_ids.has(id) or crew_ids.has(id))
   })
 }

@@ -1,10 +1,12 @@
 // Who tasted both dishes, and so may vote.
 import calls
 import server/backend { Tx, User }
+import ./access
 import ./account
-import ./challenge { Roll }
+import ./challenge { Challenge, Roll }
 import ./crew
-import ./state { database }
+import ./roles { Role }
+import ./state { database, State }
 
 // Returns the roll for a vote that opens now. Someone who is named twice counts once.
 pub fn draw(tx: Tx, taster_ids: [Text]) -> Roll {
@@ -23,6 +25,27 @@ fn more_than_half(count: Size) -> Int { count / 2 + 1 }
 
 fn not_on_crew() -> calls.CallError {
   calls.invalid("Only the crew can be on a roll, and not someone who's disabled or only invited.")
+}
+
+// This doesn't change how many ballots the vote needs.
+export mutation add(edit db: State, edit tx: Tx, id: Text, taster_id: Text) {
+  spec has_open_roll =
+    old db.challenges.get(id) is some(found) and found.stage is :voting and found.roll is not none
+  claim succeeds
+    == (has_open_roll and tx.role >= Role.owner.rank() and crew.ids(old tx.members).has(taster_id))
+  claim if succeeds {
+    db.challenges.get(id)?.roll is some(now_has)
+      and old db.challenges.get(id)?.roll is some(had)
+      and every someone: Text {
+        now_has.taster_ids.has(someone) == (someone == taster_id or had.taster_ids.has(someone))
+      }
+  }
+
+  saved = access.challenge_for(db, tx, id, :add_taster)
+  var roll =
+    saved.roll else fail calls.invalid("This vote has no roll, so everyone may vote in it.")
+  if not crew.ids(tx.members).has(taster_id) { fail not_on_crew() }
+  if roll.taster_ids.add(taster_id) { db.challenges.put(id, Challenge { ..saved, roll }) }
 }
 
 pub data Colleague { key id: Text, name: Text }

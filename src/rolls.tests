@@ -1,6 +1,7 @@
 import calls { ExportCall }
+import tasks
 import test_tabs { BrowserTab, css }
-import server/scenarios { TestClient }
+import server/scenarios { TestClient, becomes_true, wait }
 import ./account { joined, signed_in }
 import ./challenges
 import ./main { play }
@@ -30,6 +31,10 @@ pub fn crew_of_five() -> Five {
 pub fn opening(id: Str, names: [Str]) -> ExportCall<()> {
   owner = signed_in("owner")
   Server.voting.open_vote(id, names.map(name => id_of(owner, name)))
+}
+
+pub fn adding(id: Str, name: Str) -> ExportCall<()> {
+  Server.rolls.add(id, id_of(signed_in("owner"), name))
 }
 
 pub fn Five.tab(self, person: TestClient) -> BrowserTab { person.open_tab("/challenges/{@id}") }
@@ -116,5 +121,88 @@ test "someone who isn't on the roll can read and write notes, but has no ballot 
 
     five.cy.send(Server.notes.add(five.id, "It smelled good."))
     expect five.ann.send(Server.notes.list(five.id)).map(it => copy it.author) == ["cy"]
+  })
+}
+
+test "only an owner adds someone to the roll, who can then vote" with scenarios, test_tabs {
+  play(() => {
+    five = crew_of_five()
+    expect refusal(five.owner, adding(five.id, "cy")) == "Voting opens after the tasting."
+    five.mei.send(opening(five.id, ["mei", "ann", "bo"]))
+    for person in [five.mei, five.cy] {
+      expect refusal(person, adding(five.id, "cy")) == "Only the owner can add someone to the roll."
+      expect not five.tab(person).is_visible("Add to the roll")
+    }
+
+    (office, tab) = (five.tab(five.owner), five.tab(five.cy))
+    expect office.texts(css("option")) == ["Choose one of the crew", "Owner", "cy"]
+    office.type("Someone else who tasted both", "cy")
+    office.click("Add to the roll")
+    five.owner.send(adding(five.id, "cy"))
+    expect becomes_true(
+      5s,
+      () => tab.is_visible("0 of 4 voted") and tab.is_visible("Needs your vote"),
+    )
+    expect tab.texts(css(".waiting")) == ["1"]
+    wait(1s)
+    tab.click("Vote for Otah")
+    five.ann.send(Server.voting.cast(five.id, :challenger))
+    five.owner.send(Server.voting.close(five.id))
+    expect becomes_true(5s, () => tab.is_visible("Otah replaced Laksa"))
+    expect tab.texts(css(".bar span")) == ["2 votes", "0 votes"]
+    expect refusal(five.owner, adding(five.id, "owner"))
+      == "The owner has already closed this vote."
+  })
+}
+
+test "an owner can add themselves, but nobody from outside the crew" with scenarios, test_tabs {
+  play(() => {
+    five = crew_of_five()
+    five.mei.send(opening(five.id, ["mei", "ann", "bo"]))
+    five.owner.send(Server.people.invite("di", "di@example.com", :helper))
+    five.owner.send(Server.people.set_disabled(id_of(five.owner, "cy"), true))
+    for call in [
+      adding(five.id, "di"),
+      adding(five.id, "cy"),
+      Server.rolls.add(five.id, "nobody"),
+    ] {
+      expect refusal(five.owner, call) == only_crew
+    }
+
+    office = five.tab(five.owner)
+    office.type("Someone else who tasted both", "Owner")
+    office.click("Add to the roll")
+    expect office.is_visible("Vote for Otah") and not office.is_visible("Add to the roll")
+  })
+}
+
+test "of two people who open a vote at the same moment, one's roll stands" with scenarios {
+  set_time_limit(2m)
+  play(() => {
+    five = crew_of_five()
+    racing = [
+      five.mei.new_call(opening(five.id, ["mei", "ann", "bo"])),
+      five.owner.new_call(opening(five.id, ["owner", "bo", "cy"])),
+    ]
+    simulate(only: [], () => {
+      replies = tasks.map_index(2, i => racing[i].send())
+      winner = if replies[0].status() == 200 { 0 } else { 1 }
+      expect replies[winner].status() == 200 and replies[1 - winner].contains("under way")
+      expect five.ann.send(Server.voting.voters(five.id)).map(it => copy it.name)
+        == if winner == 0 { ["mei", "ann", "bo"] } else { ["Owner", "bo", "cy"] }
+    })
+  })
+}
+
+test "two tasters who are added at the same moment are both on the roll" with scenarios {
+  set_time_limit(2m)
+  play(() => {
+    five = crew_of_five()
+    five.mei.send(opening(five.id, ["mei", "ann", "bo"]))
+    racing = ["owner", "cy"].map(name => five.owner.new_call(adding(five.id, name)))
+    simulate(only: [], () => {
+      expect tasks.map_index(2, i => racing[i].send().status()) == [200, 200]
+      expect five.ann.send(Server.voting.voters(five.id)).size == 5
+    })
   })
 }

@@ -39,6 +39,7 @@ type Step =
   | propose(Person, challenger: Number, incumbent: Number)
   | withdraw(Person, Pick)
   | open_vote(Person, Pick, Roll)
+  | add_taster(Person, Pick, taster: Person)
   | cast(Person, Pick, Side)
   | close(Person, Pick)
   | set_price(Person, Number, Price)
@@ -176,6 +177,12 @@ fn Model.apply(edit self, step: Step) -> CallErrorKind? {
       @contests[at].phase = :voting
       @contests[at].roll = roll
     }
+    :add_taster(person, pick, taster) => {
+      at = @find(pick) else return :not_found
+      if person != :owner { return :forbidden }
+      if @contests[at].phase != :voting or not @crew().has(taster) { return :invalid }
+      @contests[at].roll.add(taster)
+    }
     :cast(person, pick, side) => {
       at = @find(pick) else return :not_found
       if @contests[at].phase != :voting { return :invalid }
@@ -221,7 +228,7 @@ fn actor(step: Step) -> Person {
   match step {
     :propose(person, _, _) | :withdraw(person, _) | :open_vote(person, _, _) => person
     :cast(person, _, _) | :close(person, _) | :set_price(person, _, _) => person
-    :disable_or_enable_bo(person) => person
+    :add_taster(person, _, _) | :disable_or_enable_bo(person) => person
     :pause(_) | :restart => :owner
   }
 }
@@ -289,7 +296,7 @@ fn Model.steps_forward(self, turn: Turn) -> List<Step> {
   vote = Step.cast(turn.voter, pick, turn.side)
   match contest.phase {
     :proposed => [:open_vote(:mei, pick, @some_roll(turn)), vote]
-    :voting if turn.dish < 2 => [vote]
+    :voting if turn.dish < 2 => [:add_taster(:owner, pick, turn.voter), vote]
     :voting => [vote, :close(:owner, pick)]
     :closed | :withdrawn => [@some_proposal(turn)]
   }
@@ -343,6 +350,8 @@ fn Season.send(edit self, step: Step) -> CallErrorKind? {
       :open_vote(_, pick, ticked) => client.send(
         Server.voting.open_vote(@id_of(pick), ticked.map(it => copy @crew_ids[Int(it)]))
       )
+      :add_taster(_, pick, taster) =>
+        client.send(Server.rolls.add(@id_of(pick), @crew_ids[Int(taster)]))
       :cast(_, pick, side) => client.send(Server.voting.cast(@id_of(pick), side))
       :close(_, pick) => client.send(Server.voting.close(@id_of(pick)))
       :set_price(_, dish, price) => {

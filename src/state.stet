@@ -221,9 +221,9 @@ pub State is saved_state.Stored {
     kept_fair_rolls = tx.keeps_rule("a vote opens with most of the crew on its roll", fair_rolls)
     proved require kept_fair_rolls
 
-    same_rolls = roll_rules.are_kept(before, after)
-    kept_same_rolls = tx.keeps_rule("a vote keeps its roll", same_rolls)
-    proved require kept_same_rolls
+    growing_rolls = roll_rules.only_grow(before, after, tx.members)
+    kept_growing_rolls = tx.keeps_rule("a roll only grows, from the crew", growing_rolls)
+    proved require kept_growing_rolls
 
     in_order = challenge_rules.move_in_order(before, after, tx.user_id, tx.role, tx.now)
     kept_in_order = tx.keeps_rule("a challenge moves in order", in_order)

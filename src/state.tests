@@ -492,8 +492,8 @@ test "only those on the roll vote" {
     == "only those on the roll vote"
 }
 
-test "a vote keeps its roll, and one that has none never gets one" {
-  rule = "a vote keeps its roll"
+test "nobody comes off a roll, its terms never change, and a vote that has none never gets one" {
+  rule = "a roll only grows, from the crew"
   roll = roll_of(["ann", "bo", "cy"])
   changed: Roll? = each(
     none,
@@ -503,6 +503,34 @@ test "a vote keeps its roll, and one that has none never gets one" {
   )
   expect broken_from(with_roll(), "owner", db => set_roll(edit db, changed)) == rule
   expect broken_by("owner", db => set_roll(edit db, roll)) == rule
+}
+
+// `taster` is a position in `with_crew`'s list.
+fn broken_by_adding(taster: Int, user_id: Str, also: fn(edit State)) -> Text {
+  (tx, ids) = with_crew(user_id)
+  broken_in(tx, with_roll(), db => {
+    set_roll(edit db, roll_of(["ann", "bo", "cy", ids[taster]]))
+    also(edit db)
+  })
+}
+
+test "only an owner adds to a roll, only from the crew, and only while its vote is open" {
+  rule = "a roll only grows, from the crew"
+  expect broken_by_adding(0, "owner", _ => {}) == ""
+  expect broken_by_adding(each(4, 5), "owner", _ => {}) == rule
+  expect broken_by_adding(0, each("ann", "family"), _ => {}) == "a challenge moves in order"
+  expect broken_by_adding(0, "owner", db => {
+    set_stage(edit db, "voting", closed(0, 0))
+    keep_laksa(edit db)
+  }) == rule
+}
+
+test "nothing but its roll changes while a challenge is being voted on" {
+  broken = broken_by_adding(0, "owner", db => {
+    _ = db.challenges.update("voting", it => { it.pitch = "It's cheap." })
+  })
+
+  expect broken == "a challenge moves in order"
 }
 
 // ## Several steps in one change

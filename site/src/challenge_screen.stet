@@ -30,7 +30,12 @@ view ChallengeScreen(id: Text) at "/challenges/{id}" in Shell {
   <div class="columns">
     match @challenge.progress {
       :awaiting_tasting(_) => <TastingPanel challenge={@challenge} crew={@left_off}/>
-      :voting(_) => <VotePanel card={@challenge} my_vote={@my_vote} voters={@voters}/>
+      :voting(_) => <VotePanel
+        card={@challenge}
+        my_vote={@my_vote}
+        voters={@voters}
+        left_off={@left_off}
+      />
       :decided(outcome) => <ResultPanel outcome={outcome} voters={@voters}/>
     }
     <NotesPanel challenge_id={id} written={@written}/>

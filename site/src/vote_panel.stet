@@ -4,9 +4,15 @@ import icons { Icon }
 import widgets/dialog
 import ../../src/challenge { Side }
 import ../../src/challenges { ChallengeCard }
+import ../../src/rolls { Colleague }
 import ../../src/voting { Voter }
 
-pub view VotePanel(card: ChallengeCard, my_vote: Side?, voters: List<Voter>) {
+pub view VotePanel(
+  card: ChallengeCard,
+  my_vote: Side?,
+  voters: List<Voter>,
+  left_off: List<Colleague>,
+) {
   live absent = voters.filter(voter => not voter.has_voted).map(voter => copy voter.name)
   live turnout = voters.size - @absent.size
 
@@ -23,6 +29,9 @@ pub view VotePanel(card: ChallengeCard, my_vote: Side?, voters: List<Voter>) {
     }
     <h3>"{@turnout} of {voters.size} voted"</h3>
     <VoterList voters={voters}/>
+    if card.allowed.has(:add_taster) and not left_off.is_empty() {
+      <AddTaster id={card.id} left_off={left_off}/>
+    }
     if card.allowed.has(:close) {
       <button class="primary" disabled={@turnout == 0} on.click={close_vote(card.id, @absent)}>
         "Close the vote"
@@ -70,6 +79,25 @@ pub view VoterList(voters: List<Voter>) {
       </li>
     }
   </ul>
+}
+
+view AddTaster(id: Text, left_off: List<Colleague>) {
+  <form
+    on.submit={
+      await Server.rolls.add(id, form)
+      form.reset()
+    }
+  >
+    <label>
+      "Someone else who tasted both"
+      <select name="taster_id" aria-label="Someone else who tasted both" required>
+        <option value="">"Choose one of the crew"</option>
+        for person in left_off { <option value={person.id}>{person.name}</option> }
+      </select>
+      <small>"Nobody can be taken off the roll again."</small>
+    </label>
+    <footer><button>"Add to the roll"</button></footer>
+  </form>
 }
 
 action close_vote(id: Text, absent: List<Text>) {
