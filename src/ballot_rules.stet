@@ -40,6 +40,14 @@ pub fn are_needed_to_close(before: State, after: State) -> Bool {
   })
 }
 
+pub fn are_enough_to_close(before: State, after: State) -> Bool {
+  after.challenges.all_changes(before.challenges, (id, _, changed) => {
+    challenge = changed else return true
+    roll = challenge.roll else return true
+    challenge.stage is not :closed(_) or before.ballots.count_under(id) >= roll.needed
+  })
+}
+
 // This is kept apart from the count that closes a vote, so that each checks the other.
 fn recount(db: State, challenge_id: Str, side: Side) -> Int {
   cast = db.ballots_in(challenge_id)

@@ -20,8 +20,10 @@ pub data Verdict { tally: Tally, closed_at: Moment }
 
 pub type Stage = proposed | voting | closed(Verdict)
 
-// Who tasted both dishes. `needed` is the number of ballots, which is fixed as the vote opens.
-pub data Roll { taster_ids: Set<Text>, needed: Int, opened_at: Moment }
+pub type BallotCount = Int where it >= 1
+
+// Who tasted both dishes. `needed` is fixed as the vote opens, whoever is added later.
+pub data Roll { taster_ids: Set<Text>, needed: BallotCount, opened_at: Moment }
 
 // `tasting_on` is the day that's planned, until the tasting has been held. A proposal has no `roll`
 // yet, and a vote that was opened before there were rolls never gets one.

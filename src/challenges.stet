@@ -14,6 +14,9 @@ pub type Part = awaited | voted | off_roll
 
 pub type Progress = awaiting_tasting(days_away: Int) | voting(Part) | decided(VoteResult)
 
+// What a vote with a roll needs before it can be closed.
+pub data Quorum { needed: Int }
+
 pub data ChallengeCard {
   key id: Text,
   challenger: DishCard,
@@ -22,6 +25,7 @@ pub data ChallengeCard {
   pitch: Text,
   tasting_on: time.Date,
   progress: Progress,
+  quorum: Quorum?,
   allowed: List<Action>,
 }
 
@@ -54,6 +58,7 @@ fn card_of(db: State, user: User, id: Text, saved: Challenge, now: Moment) -> Ch
     pitch: saved.pitch,
     tasting_on: saved.tasting_on,
     progress: progress_of(db, user, id, saved, now),
+    quorum: saved.roll.map(roll => Quorum { needed: roll.needed }),
     allowed: access.allowed_actions(saved, user.id, user.role),
   }
 }

@@ -12,7 +12,7 @@ test "open challenges are listed by their tasting's day, and only for the crew"
   play(() => {
     (owner, ann) = (open_stall(), joined("ann"))
     expect ann.open_tab("/challenges").is_visible("No dish is being challenged right now.")
-    decide([copy owner], tasted(owner, "Prata", "Satay"), [:challenger])
+    decide([copy owner, copy ann], tasted(owner, "Prata", "Satay"), [:challenger, :challenger])
     _ = ann.send(proposal("Otah", "Chicken Rice", "2027-03-09"))
     _ = owner.send(proposal("Rojak", "Prata", "2027-03-02"))
     _ = ann.send(proposal("Popiah", "Laksa", "2027-03-01"))

@@ -121,7 +121,7 @@ test "the family can't invite an address of their own to vote with" with scenari
     expect refusal(crew.mei, inviting) == only_owner
     expect consistently(20s, () => since.outgoing_calls("MAIL").is_empty())
     expect crew.owner.send(Server.people.list()).size == 4
-    expect crew.owner.open_tab("/challenges/{id}").is_visible("1 of 4 voted")
+    expect crew.owner.open_tab("/challenges/{id}").is_visible("1 of 4 voted, 3 needed")
 
     crew.owner.send(inviting)
     anonymous().send(Server.reset.set_password(mailed_code("ghost", since), "a-password"))
@@ -136,9 +136,10 @@ test "the family can't shut a voter out, or let in one whom the owner disabled"
     (id, bo_id) = (crew.begin_vote(), id_of(crew.owner, "bo"))
     expect refusal(crew.mei, Server.people.set_disabled(bo_id, true)) == only_owner
     expect crew.bo.send(Server.account.name()) == "bo"
+    for person in [crew.owner, crew.mei] { person.send(Server.voting.cast(id, :incumbent)) }
     office = crew.owner.open_tab("/challenges/{id}")
     office.click("Close the vote")
-    expect office.is_visible("Still to vote: Owner, mei, bo. The result is final.")
+    expect office.is_visible("Still to vote: bo. The result is final.")
 
     crew.owner.send(Server.people.set_disabled(bo_id, true))
     expect refusal(crew.mei, Server.people.set_disabled(bo_id, false)) == only_owner

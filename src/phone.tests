@@ -66,6 +66,7 @@ fn visit_every_screen(piece: Str, check: fn(BrowserTab)) {
   expect office.texts(css("h1")) == ["{challenger} vs {incumbent}"]
   expect office.texts(css(".ballot button")) == [challenger, incumbent]
 
+  office.click("Vote for {challenger}")
   office.click("Close the vote")
   check(office)
   office.click("Close and count")

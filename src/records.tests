@@ -10,7 +10,7 @@ test "the menu shows each dish's defenses, and when it can next be challenged"
     with scenarios, test_tabs {
   play(() => {
     crew = [open_stall(), joined("ann")]
-    decide(crew, tasted(crew[0], "Otah", "Chicken Rice"), [:challenger])
+    decide(crew, tasted(crew[0], "Otah", "Chicken Rice"), [:challenger, :challenger])
     decide(crew, tasted(crew[0], "Rojak", "Laksa"), [:challenger, :incumbent])
     _ = crew[1].send(proposal("Popiah", "Satay"))
     tab = open_tab("/")
@@ -37,12 +37,12 @@ test "a dish keeps its record through a defeat and a comeback" with scenarios, t
       crew[1].send(Server.proposals.comeback(dish_id("Satay"), laksa, "", day("2027-04-01")))
     crew[0].send(opening_for_all(crew[0], comeback))
     wait(24h)
-    decide(crew, comeback, [:challenger])
+    decide(crew, comeback, [:challenger, :challenger])
 
     tab = open_tab("/")
     tab.click("Laksa")
     expect tab.texts(css(".stats dd")) == ["1", "$5.00", "3", "2 Apr 2027"]
-    expect tab.texts(css(".score")) == ["1–0", "2–1", "1–1"]
+    expect tab.texts(css(".score")) == ["2–0", "2–1", "1–1"]
     expect tab.texts(css(".results strong"))
       == ["Laksa replaced Satay", "Otah replaced Laksa", "Laksa held off Rojak on a tie"]
     expect tab.texts(css(".results small")) == ["2 Apr 2027", "1 Apr 2027", "1 Mar 2027"]

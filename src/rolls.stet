@@ -3,7 +3,7 @@ import calls
 import server/backend { Tx, User }
 import ./access
 import ./account
-import ./challenge { Challenge, Roll }
+import ./challenge { BallotCount, Challenge, Roll }
 import ./crew
 import ./roles { Role }
 import ./state { database, State }
@@ -21,7 +21,7 @@ pub fn draw(tx: Tx, taster_ids: [Text]) -> Roll {
   Roll { needed: more_than_half(tasters.size), taster_ids: tasters, opened_at: tx.now }
 }
 
-fn more_than_half(count: Size) -> Int { count / 2 + 1 }
+fn more_than_half(count: Size) -> BallotCount { count / 2 + 1 }
 
 fn not_on_crew() -> calls.CallError {
   calls.invalid("Only the crew can be on a roll, and not someone who's disabled or only invited.")

@@ -1,14 +1,16 @@
 import calls { ExportCall }
 import tasks
-import test_tabs { BrowserTab, css }
-import server/scenarios { TestClient, becomes_true, wait }
-import ./account { joined, signed_in }
+import test_tabs { BrowserTab, css, open_tab }
+import server/scenarios { TestClient, anonymous, becomes_true, checkpoint, wait }
+import ./account { joined, mailed_code, signed_in }
+import ./challenge { Side }
 import ./challenges
 import ./main { play }
 import ./notes
 import ./people { id_of, invited }
-import ./proposals { proposal, refusal }
-import ./setup { open_stall }
+import ./proposals { dish_id, proposal, refusal }
+import ./reset
+import ./setup { menu_lines, open_stall }
 import ./voting
 
 // Mei is family, and the others are helpers. `id` is that of Otah's challenge to Laksa.
@@ -70,7 +72,8 @@ test "a roll has more than half of those who can sign in, and nobody else"
 
     for name in ["mei", "bo", "cy"] { tab.click(name) }
     tab.click("Open the vote")
-    expect tab.is_visible("0 of 3 voted") and tab.texts(css(".voter")) == ["ann", "bo", "cy"]
+    expect tab.is_visible("0 of 3 voted, 2 needed")
+      and tab.texts(css(".voter")) == ["ann", "bo", "cy"]
     expect refusal(five.mei, Server.voting.cast(five.id, :challenger)) == not_on_roll
   })
 }
@@ -92,13 +95,14 @@ test "ticks that were cancelled don't come back" with scenarios, test_tabs {
   })
 }
 
-test "half of the crew are too few for a roll" with scenarios {
+test "in a crew of four, two are too few for a roll, and a roll of all four needs three ballots"
+    with scenarios, test_tabs {
   play(() => {
     five = crew_of_five()
     five.owner.send(Server.people.set_disabled(id_of(five.owner, "cy"), true))
     expect refusal(five.mei, opening(five.id, ["mei", "ann"])) == three_needed
-    expect refusal(five.mei, opening(five.id, ["mei", "ann", "ann", "bo"])) == ""
-    expect five.ann.send(Server.voting.voters(five.id)).size == 3
+    five.mei.send(opening(five.id, ["owner", "mei", "ann", "ann", "ann", "bo"]))
+    expect five.tab(five.ann).is_visible("0 of 4 voted, 3 needed")
   })
 }
 
@@ -141,7 +145,7 @@ test "only an owner adds someone to the roll, who can then vote" with scenarios,
     five.owner.send(adding(five.id, "cy"))
     expect becomes_true(
       5s,
-      () => tab.is_visible("0 of 4 voted") and tab.is_visible("Needs your vote"),
+      () => tab.is_visible("0 of 4 voted, 2 needed") and tab.is_visible("Needs your vote"),
     )
     expect tab.texts(css(".waiting")) == ["1"]
     wait(1s)
@@ -204,5 +208,111 @@ test "two tasters who are added at the same moment are both on the roll" with sc
       expect tasks.map_index(2, i => racing[i].send().status()) == [200, 200]
       expect five.ann.send(Server.voting.voters(five.id)).size == 5
     })
+  })
+}
+
+// ## Enough ballots
+
+const one_more = "Too few have voted. 1 more ballot is needed."
+
+test "a vote is closed once most of its roll have voted, and then keeps that roll"
+    with scenarios, test_tabs {
+  play(() => {
+    five = crew_of_five()
+    five.mei.send(opening(five.id, ["mei", "ann", "bo"]))
+    closing = Server.voting.close(five.id)
+    expect refusal(five.owner, closing) == "Too few have voted. 2 more ballots are needed."
+    for side in [Side.incumbent, :challenger] { five.ann.send(Server.voting.cast(five.id, side)) }
+    office = five.tab(five.owner)
+    expect office.is_visible("1 of 3 voted, 2 needed") and office.is_disabled("Close the vote")
+    expect office.has_text(css(".shortfall"), "1 more ballot is needed before it can be closed.")
+    expect refusal(five.owner, closing) == one_more
+
+    five.bo.send(Server.voting.cast(five.id, :challenger))
+    wait(5s)
+    expect office.count(css(".shortfall")) == 0
+    office.click("Close the vote")
+    expect office.is_visible("Still to vote: mei. Not on the roll: Owner, cy. The result is final.")
+    office.click("Close and count")
+    expect office.texts(css(".bar strong, .bar span")) == ["Otah", "2 votes", "Laksa", "0 votes"]
+    expect menu_lines() == ["1 Otah", "2 Satay"]
+    expect refusal(five.owner, adding(five.id, "cy")) == "The owner has already closed this vote."
+
+    tab = five.tab(joined("di"))
+    expect tab.texts(css(".voter")) == ["mei", "ann", "bo"]
+    expect tab.texts(css(".voted .voter")) == ["ann", "bo"]
+    visitor = open_tab("/dishes/{dish_id("Otah")}", browser: "visitor")
+    expect visitor.texts(css(".score")) == ["2–0"]
+    words = visitor.screen().words().list()
+    expect not ["Owner", "mei", "ann", "bo", "cy"].any(name => words.has(name))
+  })
+}
+
+test "the number that's needed stays the same, whoever is disabled, invited or added"
+    with scenarios, test_tabs {
+  play(() => {
+    (five, since) = (crew_of_five(), checkpoint())
+    five.mei.send(opening(five.id, ["owner", "mei", "ann", "bo", "cy"]))
+    five.ann.send(Server.voting.cast(five.id, :challenger))
+    five.bo.send(Server.voting.cast(five.id, :incumbent))
+    for name in ["mei", "bo", "cy"] {
+      five.owner.send(Server.people.set_disabled(id_of(five.owner, name), true))
+    }
+
+    office = five.tab(five.owner)
+    expect office.is_visible("2 of 5 voted, 3 needed")
+    expect refusal(five.owner, Server.voting.close(five.id)) == one_more
+
+    five.owner.send(Server.people.invite("di", "di@example.com", :helper))
+    expect refusal(five.owner, adding(five.id, "di")) == only_crew
+    anonymous().send(Server.reset.set_password(mailed_code("di", since), "a-password"))
+    (di, for_laksa) = (signed_in("di"), Server.voting.cast(five.id, :incumbent))
+    expect refusal(di, for_laksa) == not_on_roll
+    five.owner.send(adding(five.id, "di"))
+    expect becomes_true(5s, () => office.is_visible("2 of 6 voted, 3 needed"))
+
+    di.send(for_laksa)
+    five.owner.send(Server.voting.close(five.id))
+    visitor = open_tab("/dishes/{dish_id("Laksa")}", browser: "visitor")
+    expect visitor.texts(css(".score, .results strong")) == ["2–1", "Laksa held off Otah"]
+    expect visitor.texts(css(".stats dd"))[0] == "1"
+    expect visitor.is_visible("Safe until 31 Mar 2027, 5:01pm")
+  })
+}
+
+test "an owner who is the whole crew needs a roll of one, and one ballot"
+    with scenarios, test_tabs {
+  play(() => {
+    owner = open_stall()
+    office = owner.open_tab("/challenges/{owner.send(proposal("Otah", "Laksa"))}")
+    office.click("We've tasted both")
+    office.click("Open the vote")
+    expect office.is_visible("1 taster is needed, which is more than half of the crew.")
+    office.click("Owner")
+    office.click("Open the vote")
+    expect office.is_visible("0 of 1 voted, 1 needed")
+    office.click("Vote for Otah")
+    office.click("Close the vote")
+    expect office.is_visible("Everyone has voted. The result is final.")
+    office.click("Close and count")
+    expect menu_lines()[1] == "2 Otah"
+  })
+}
+
+test "an owner is told who was left off a roll, even if all on it have voted"
+    with scenarios, test_tabs {
+  play(() => {
+    five = crew_of_five()
+    five.mei.send(opening(five.id, ["owner", "mei", "ann", "bo"]))
+    office = five.tab(five.owner)
+    for person in [five.owner, five.mei, five.ann, five.bo] {
+      person.send(Server.voting.cast(five.id, :challenger))
+    }
+
+    wait(5s)
+    office.click("Close the vote")
+    expect office.is_visible(
+      "Everyone on the roll has voted. Not on the roll: cy. The result is final."
+    )
   })
 }

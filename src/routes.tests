@@ -66,20 +66,23 @@ test "the server agrees with the model over a season that has every turn of fort
   steps: List<Step> = [
     // Two votes are open together, and Ann changes her mind after a restart.
     :propose(:ann, 3, 0), :propose(:bo, 4, 1), :open_vote(:mei, 1, everyone), :close(:owner, 1),
-    :open_vote(:owner, 0, everyone), :cast(:ann, 1, :incumbent), :cast(:bo, 1, :challenger),
-    :cast(:bo, 0, :challenger), :cast(:mei, 0, :incumbent), :restart, :cast(:ann, 1, :challenger),
-    :cast(:mei, 1, :incumbent), :disable_or_enable_bo(:mei), :disable_or_enable_bo(:owner),
-    :disable_or_enable_bo(:mei), :cast(:bo, 1, :incumbent),
-    :set_price(:mei, 3, 7.50), :close(:mei, 0), :close(:owner, 0), :pause(:one_day),
-    :close(:owner, 1), :cast(:ann, 1, :incumbent),
-    // Dish 1 rests until the day, and then falls to dish 0, which has just lost its own place.
+    :open_vote(:owner, 0, [:mei, :ann, :bo]), :cast(:ann, 1, :incumbent),
+    :cast(:bo, 1, :challenger), :cast(:bo, 0, :challenger), :close(:owner, 0),
+    :cast(:owner, 0, :challenger), :cast(:mei, 0, :incumbent), :restart,
+    :cast(:ann, 1, :challenger), :close(:owner, 1), :cast(:mei, 1, :incumbent),
+    :disable_or_enable_bo(:mei), :disable_or_enable_bo(:owner), :disable_or_enable_bo(:mei),
+    :cast(:bo, 1, :incumbent), :set_price(:mei, 3, 7.50), :close(:mei, 0), :close(:owner, 0),
+    :pause(:one_day), :close(:owner, 1), :cast(:ann, 1, :incumbent),
+    // Dish 1 rests until the day, and then falls to dish 0, which has just lost its own place. Bo
+    // can't be on that roll until he's enabled.
     :pause(:fortnight), :pause(:fortnight), :propose(:ann, 0, 1), :pause(:one_day),
     :propose(:ann, 0, 1), :open_vote(:mei, 0, everyone), :open_vote(:mei, 0, [:ann, :ann]),
-    :disable_or_enable_bo(:owner), :open_vote(:mei, 0, everyone),
-    :cast(:owner, 0, :challenger), :close(:owner, 0),
+    :open_vote(:mei, 0, [:owner, :ann]), :add_taster(:owner, 0, :bo), :disable_or_enable_bo(:owner),
+    :add_taster(:mei, 0, :bo), :add_taster(:owner, 0, :bo), :cast(:owner, 0, :challenger),
+    :cast(:bo, 0, :challenger), :close(:owner, 0),
     // It comes straight back, with its defense and no rest. A withdrawn dish is forgotten.
-    :propose(:mei, 1, 3), :open_vote(:mei, 0, everyone), :cast(:mei, 0, :challenger),
-    :close(:owner, 0),
+    :propose(:mei, 1, 3), :open_vote(:mei, 0, [:mei, :ann, :bo]), :cast(:mei, 0, :challenger),
+    :cast(:ann, 0, :challenger), :close(:owner, 0),
     :propose(:ann, 5, 1), :withdraw(:mei, 0), :withdraw(:ann, 0), :open_vote(:mei, 0, everyone),
   ]
 
@@ -92,8 +95,8 @@ test "the server agrees with the model over a season that has every turn of fort
 
     expect season.model.on_menu == [1, 0, 2]
     expect season.model.results_of(none) == [
-      "1 v 3: 1-0 challenger",
-      "0 v 1: 1-0 challenger",
+      "1 v 3: 2-0 challenger",
+      "0 v 1: 2-0 challenger",
       "3 v 0: 2-1 challenger",
       "4 v 1: 1-1 incumbent",
     ]
@@ -108,8 +111,9 @@ test "the server agrees with the model after twelve results" with scenarios {
       for proposal in [Step.propose(:ann, 3, 0), :propose(:bo, 0, 3)] {
         for step in [
           proposal,
-          :open_vote(:mei, 0, everyone),
+          :open_vote(:mei, 0, [:mei, :ann, :bo]),
           :cast(:ann, 0, :challenger),
+          :cast(:bo, 0, :challenger),
           :close(:owner, 0),
         ] {
           season.take_step(step)
@@ -133,12 +137,14 @@ data Contest {
   proposer: Person,
   phase: Phase = :proposed,
   roll: Set<Person> = Set(),
+  first_size: Int = 0,  // that of the roll as the vote opened
   ballots: Map<Person, Side> = Map(),
 }
 
 fn Contest.is_open(self) -> Bool { @phase is :proposed | :voting }
 fn Contest.has_dish(self, dish: Int) -> Bool { @challenger == dish or @incumbent == dish }
 fn Contest.votes(self, side: Side) -> Int { @ballots.count((_, chosen) => chosen == side) }
+fn Contest.has_enough(self) -> Bool { 2 * @ballots.size > @first_size }
 fn Contest.is_upset(self) -> Bool { @votes(:challenger) > @votes(:incumbent) }
 
 data Model {
@@ -175,6 +181,7 @@ fn Model.apply(edit self, step: Step) -> CallErrorKind? {
       roll = Set.of(ticked)
       if ticked.any(it => not @crew().has(it)) or 2 * roll.size <= @crew().size { return :invalid }
       @contests[at].phase = :voting
+      @contests[at].first_size = roll.size
       @contests[at].roll = roll
     }
     :add_taster(person, pick, taster) => {
@@ -192,7 +199,7 @@ fn Model.apply(edit self, step: Step) -> CallErrorKind? {
     :close(person, pick) => {
       at = @find(pick) else return :not_found
       if person != :owner { return :forbidden }
-      if @contests[at].phase != :voting or @contests[at].ballots.size == 0 { return :invalid }
+      if @contests[at].phase != :voting or not @contests[at].has_enough() { return :invalid }
       @contests[at].phase = :closed
       @decide(copy @contests[at])
     }
@@ -297,7 +304,12 @@ fn Model.steps_forward(self, turn: Turn) -> List<Step> {
   match contest.phase {
     :proposed => [:open_vote(:mei, pick, @some_roll(turn)), vote]
     :voting if turn.dish < 2 => [:add_taster(:owner, pick, turn.voter), vote]
-    :voting => [vote, :close(:owner, pick)]
+    :voting => [
+      vote,
+      :cast(:ann, pick, :challenger),
+      :cast(:mei, pick, :incumbent),
+      :close(:owner, pick),
+    ]
     :closed | :withdrawn => [@some_proposal(turn)]
   }
 }
@@ -415,7 +427,11 @@ fn Season.compare_votes(self) {
     card = open.first_where(it => it.id == @ids[at]) else panic("an open challenge isn't listed")
     expect (card.progress is :voting(_)) == (contest.phase is :voting)
     expect card.proposer.lower_ascii() == contest.proposer.name
-    if contest.phase is :voting { @compare_roll(card.id, contest) }
+    if contest.phase is :voting {
+      expect card.quorum?.needed == contest.first_size / 2 + 1
+      @compare_roll(card.id, contest)
+    }
+
     for person in @model.crew() {
       expect @crew[Int(person)].send(Server.voting.my_vote(card.id)) == contest.ballots.get(person)
     }

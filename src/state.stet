@@ -249,6 +249,10 @@ pub State is saved_state.Stored {
     kept_some_ballot = tx.keeps_rule("a vote with no ballots stays open", some_ballot)
     proved require kept_some_ballot
 
+    enough = ballot_rules.are_enough_to_close(before, after)
+    kept_enough = tx.keeps_rule("a vote is closed only with the ballots that it needs", enough)
+    proved require kept_enough
+
     // Every mutation keeps the rows valid. Only tests, which break rules on purpose, skip proofs.
     if not tx.skips_proof {
       proved require if validity.is_valid(before) { validity.is_valid(after) }

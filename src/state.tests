@@ -3,7 +3,7 @@
 import sim
 import system
 import time
-import ./challenge { Roll, Stage, Tally, Verdict }
+import ./challenge { BallotCount, Roll, Stage, Tally, Verdict }
 import ./dish { DishName, Listing }
 
 const now = Moment.epoch() + 1000h
@@ -443,7 +443,7 @@ fn with_crew(user_id: Str) -> (saved_state.Tx, List<Text>) {
 // `tasters` are positions in `with_crew`'s list.
 fn broken_by_opening(
   tasters: [Int],
-  needed: Int,
+  needed: BallotCount,
   user_id: Str = "family",
   at: Moment = now,
 ) -> Text {
@@ -531,6 +531,21 @@ test "nothing but its roll changes while a challenge is being voted on" {
   })
 
   expect broken == "a challenge moves in order"
+}
+
+test "a vote with a roll is closed only with the ballots that it needs" {
+  var before = with_roll()
+  vote(edit before, "voting", "ann", :incumbent)
+  vote(edit before, "closed", "cy", :incumbent)
+  has_second = each(false, true)
+  if has_second { vote(edit before, "voting", "bo", :incumbent) }
+  broken = broken_from(before, "owner", db => {
+    set_stage(edit db, "voting", closed(0, if has_second { 2 } else { 1 }))
+    keep_laksa(edit db)
+  })
+
+  expect broken
+    == if has_second { "" } else { "a vote is closed only with the ballots that it needs" }
 }
 
 // ## Several steps in one change

@@ -5,7 +5,7 @@ import server/private_rows { Private }
 import ../share/singapore
 import ./access
 import ./account
-import ./challenge { Challenge, Side, Tally, Verdict }
+import ./challenge { Challenge, Roll, Side, Tally, Verdict }
 import ./crew
 import ./place { Place }
 import ./roles { Role }
@@ -73,12 +73,14 @@ export mutation close(edit db: State, edit tx: Tx, id: Text) {
     store.panic_missing_row,
   ]
   spec is_voting = old db.challenges.get(id) is some(found) and found.stage is :voting
+  spec has_enough =
+    old db.ballots.count_under(id) >= (old db.challenges.get(id)?.roll?.needed else 1)
   claim if validity.is_valid(old db) {
-    succeeds == (is_voting and tx.role >= Role.owner.rank() and old db.ballots.count_under(id) > 0)
+    succeeds == (is_voting and tx.role >= Role.owner.rank() and has_enough)
   }
 
   saved = access.challenge_for(db, tx, id, :close)
-  if db.ballots.count_under(id) == 0 { fail calls.invalid("Nobody has voted yet.") }
+  check_enough_ballots(saved.roll, db.ballots.count_under(id))
   tally = Tally {
     challenger: votes_for(db, id, :challenger),
     incumbent: votes_for(db, id, :incumbent),
@@ -86,6 +88,16 @@ export mutation close(edit db: State, edit tx: Tx, id: Text) {
 
   place_winner(edit db, saved, tally.winner(), tx.now)
   db.challenges.put(id, Challenge { ..saved, stage: :closed(Verdict { tally, closed_at: tx.now }) })
+}
+
+// A vote that was opened before there were rolls needs just one.
+fn check_enough_ballots(roll: Roll?, cast: Size) {
+  if roll?.needed is some(needed) and cast < needed {
+    are_needed = (needed - cast).with_noun("more ballot is needed", "more ballots are needed")
+    fail calls.invalid("Too few have voted. {are_needed}.")
+  }
+
+  if cast == 0 { fail calls.invalid("Nobody has voted yet.") }
 }
 
 fn place_winner(edit db: State, decided: Challenge, winner: Side, now: Moment) {

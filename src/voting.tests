@@ -79,9 +79,9 @@ test "each step of a vote is refused to the wrong person, and at the wrong time"
 
     mei.send(opening)
     expect refusal(owner, withdrawal) == "The tasting has been held, and the vote is under way."
-    expect refusal(owner, closing) == "Nobody has voted yet."
+    expect refusal(owner, closing) == "Too few have voted. 2 more ballots are needed."
     expect anonymous().send(vote) fails e and e.kind is :signed_out
-    ann.send(vote)
+    for person in [ann, mei] { person.send(vote) }
     for person in [ann, mei] {
       expect refusal(person, closing) == "Only the owner can close a vote."
     }
@@ -114,9 +114,10 @@ test "a dish that lost can come back, in one challenge at a time" with scenarios
 test "a ballot that races the close is either counted or refused" with scenarios {
   set_time_limit(2m)
   play(() => {
-    (owner, ann) = (open_stall(), joined("ann"))
+    (owner, ann, bo, cy) = (open_stall(), joined("ann"), joined("bo"), joined("cy"))
     id = tasted(owner, "Otah", "Laksa")
-    owner.send(Server.voting.cast(id, :challenger))
+    for person in [owner, bo] { person.send(Server.voting.cast(id, :challenger)) }
+    cy.send(Server.voting.cast(id, :incumbent))
     racing = [
       ann.new_call(Server.voting.cast(id, :incumbent)),
       owner.new_call(Server.voting.close(id)),
@@ -155,7 +156,7 @@ test "two owners who close together give one result, and a proposal can't slip i
   play(() => {
     (owner, (mei, _), ann) = (open_stall(), invited("mei", :owner), joined("ann"))
     id = tasted(owner, "Otah", "Laksa")
-    ann.send(Server.voting.cast(id, :incumbent))
+    for person in [ann, mei] { person.send(Server.voting.cast(id, :incumbent)) }
     racing = [
       owner.new_call(Server.voting.close(id)),
       mei.new_call(Server.voting.close(id)),
@@ -196,7 +197,7 @@ test "someone who leaves stays on the roll, and their ballot counts" with scenar
     listed = owner.send(Server.voting.voters(id))
     expect listed.map(voter => "{voter.name} {voter.has_voted}")
       == ["Owner false", "ann true", "bo false"]
-    owner.send(Server.voting.close(id))
+    decide([owner], id, [:challenger])
     expect menu_lines()[1] == "2 Otah"
   })
 }
@@ -222,25 +223,26 @@ test "the crew taste and vote, and everyone sees the result as the owner closes"
 
     bo.send(Server.voting.cast(id, :challenger))
     office.click("Vote for Laksa")
-    expect office.is_visible("3 of 4 voted") and office.texts(css(".awaited .voter")) == ["cy"]
+    expect office.is_visible("3 of 4 voted, 3 needed")
+      and office.texts(css(".awaited .voter")) == ["cy"]
     office.click("Close the vote")
     expect office.is_visible("Still to vote: cy. The result is final.")
     office.click("Close and count")
     expect becomes_true(5s, () => tab.is_visible("Otah replaced Laksa"))
     expect tab.texts(css(".bar strong, .bar span")) == ["Otah", "2 votes", "Laksa", "1 vote"]
     expect tab.attribute(css(".winner .fill"), "style") == "width: 66%;"
-    expect tab.texts(css(".voter")) == ["Owner", "ann", "bo"]
+    expect tab.texts(css(".voted .voter")) == ["Owner", "ann", "bo"]
   })
 }
 
 test "someone whose ballot arrives after the close is told so" with scenarios, test_tabs {
   play(() => {
-    (owner, ann) = (open_stall(), joined("ann"))
+    (owner, ann, bo) = (open_stall(), joined("ann"), joined("bo"))
     id = tasted(owner, "Otah", "Laksa")
     tab = ann.open_tab("/challenges/{id}")
     tab.set_network(:late_request(2s))
     tab.click("Vote for Otah")
-    decide([owner], id, [:incumbent])
+    decide([owner, bo], id, [:incumbent, :incumbent])
     expect becomes_true(10s, () => tab.is_visible("The owner has already closed this vote."))
   })
 }
@@ -248,7 +250,7 @@ test "someone whose ballot arrives after the close is told so" with scenarios, t
 const ballot_warning = "Your choice isn't shown, but the final score and who voted are, so a "
   + "one-sided result gives it away. You can change it until the owner closes the vote."
 
-test "a lone voter is told beforehand that the result will give their ballot away"
+test "voters are told beforehand that a one-sided result will give their ballots away"
     with scenarios, test_tabs {
   play(() => {
     (owner, ann, bo) = (open_stall(names: ["Laksa", "Satay"]), joined("ann"), joined("bo"))
@@ -256,16 +258,16 @@ test "a lone voter is told beforehand that the result will give their ballot awa
     tab = ann.open_tab("/challenges/{id}")
     expect tab.is_visible(ballot_warning)
     tab.click("Vote for Otah")
-    owner.send(Server.voting.close(id))
+    decide([copy owner], id, [:challenger])
 
     for person in [owner, bo] {
       result = person.open_tab("/challenges/{id}")
-      expect result.texts(css(".bar strong, .bar span")) == ["Otah", "1 vote", "Laksa", "0 votes"]
-      expect result.texts(css(".voter")) == ["ann"]
+      expect result.texts(css(".bar strong, .bar span")) == ["Otah", "2 votes", "Laksa", "0 votes"]
+      expect result.texts(css(".voted .voter")) == ["Owner", "ann"]
     }
 
     visitor = open_tab("/dishes/{dish_id("Otah")}")
-    expect visitor.texts(css(".score")) == ["1–0"]
+    expect visitor.texts(css(".score")) == ["2–0"]
     expect not visitor.screen().contains("ann") and not visitor.screen().contains("Owner")
   })
 }

@@ -36,7 +36,11 @@ view ChallengeScreen(id: Text) at "/challenges/{id}" in Shell {
         voters={@voters}
         left_off={@left_off}
       />
-      :decided(outcome) => <ResultPanel outcome={outcome} voters={@voters}/>
+      :decided(outcome) => <ResultPanel
+        outcome={outcome}
+        quorum={@challenge.quorum}
+        voters={@voters}
+      />
     }
     <NotesPanel challenge_id={id} written={@written}/>
   </div>

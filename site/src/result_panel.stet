@@ -1,11 +1,12 @@
 // A challenge once its vote is closed.
 import ../../share/singapore
+import ../../src/challenges { Quorum }
 import ../../src/records { VoteResult }
 import ../../src/voting { Voter }
 import ./record_parts { headline }
-import ./vote_panel { VoterList }
+import ./vote_panel { turnout_text, VoterList }
 
-pub view ResultPanel(outcome: VoteResult, voters: List<Voter>) {
+pub view ResultPanel(outcome: VoteResult, quorum: Quorum?, voters: List<Voter>) {
   live tally = outcome.tally
   live total = @tally.challenger + @tally.incumbent
 
@@ -26,8 +27,13 @@ pub view ResultPanel(outcome: VoteResult, voters: List<Voter>) {
       total={@total}
       has_won={outcome.winner is :incumbent}
     />
-    <h3>"Who voted"</h3>
-    <VoterList voters={voters.filter(voter => voter.has_voted)}/>
+    if quorum is none {
+      <h3>"Who voted"</h3>
+      <VoterList voters={voters.filter(voter => voter.has_voted)} is_over={true}/>
+    } else {
+      <h3>{turnout_text(voters, quorum)}</h3>
+      <VoterList voters={voters} is_over={true}/>
+    }
   </div>
 }
 

@@ -3,7 +3,7 @@ import avatar { Avatar }
 import icons { Icon }
 import widgets/dialog
 import ../../src/challenge { Side }
-import ../../src/challenges { ChallengeCard }
+import ../../src/challenges { ChallengeCard, Quorum }
 import ../../src/rolls { Colleague }
 import ../../src/voting { Voter }
 
@@ -13,8 +13,9 @@ pub view VotePanel(
   voters: List<Voter>,
   left_off: List<Colleague>,
 ) {
-  live absent = voters.filter(voter => not voter.has_voted).map(voter => copy voter.name)
-  live turnout = voters.size - @absent.size
+  // A vote with no roll needs just one ballot.
+  live missing = (card.quorum?.needed else 1) - voters.count(voter => voter.has_voted)
+  live absences = absences_text(voters, if card.quorum is none { [] } else { left_off })
 
   <div class="card stack">
     if card.allowed.has(:vote) {
@@ -27,13 +28,18 @@ pub view VotePanel(
         </p>
       </hgroup>
     }
-    <h3>"{@turnout} of {voters.size} voted"</h3>
+    <h3>{turnout_text(voters, card.quorum)}</h3>
     <VoterList voters={voters}/>
+    if card.quorum is not none and @missing > 0 {
+      <p class="shortfall muted">
+        "{@missing.with_noun("more ballot is", "more ballots are")} needed before it can be closed."
+      </p>
+    }
     if card.allowed.has(:add_taster) and not left_off.is_empty() {
       <AddTaster id={card.id} left_off={left_off}/>
     }
     if card.allowed.has(:close) {
-      <button class="primary" disabled={@turnout == 0} on.click={close_vote(card.id, @absent)}>
+      <button class="primary" disabled={@missing > 0} on.click={close_vote(card.id, @absences)}>
         "Close the vote"
       </button>
     }
@@ -66,15 +72,28 @@ view Choice(id: Text, side: Side, name: Text, my_vote: Side?) {
   </button>
 }
 
-pub view VoterList(voters: List<Voter>) {
+pub fn turnout_text(voters: [Voter], quorum: Quorum?) -> Text {
+  turnout: Text = "{voters.count(voter => voter.has_voted)} of {voters.size} voted"
+  if quorum?.needed is some(needed) { "{turnout}, {needed} needed" } else { turnout }
+}
+
+pub view VoterList(voters: List<Voter>, is_over: Bool = false) {
+  live no_ballot = if is_over { icons.minus } else { icons.hourglass }
+
   <ul class="voters">
     for voter in voters {
       <li class={if voter.has_voted { "voted" } else { "awaited" }}>
         <Avatar name={voter.name}/>
         <span class="voter">{voter.name}</span>
-        <Icon name={if voter.has_voted { icons.check } else { icons.hourglass }} class="mark"/>
+        <Icon name={if voter.has_voted { icons.check } else { @no_ballot }} class="mark"/>
         <span class="sr-only">
-          if voter.has_voted { "has voted" } else { "hasn't voted" }
+          if voter.has_voted {
+            "has voted"
+          } else if is_over {
+            "didn't vote"
+          } else {
+            "hasn't voted"
+          }
         </span>
       </li>
     }
@@ -100,18 +119,30 @@ view AddTaster(id: Text, left_off: List<Colleague>) {
   </form>
 }
 
-action close_vote(id: Text, absent: List<Text>) {
-  skip if running
-
-  turnout = if absent.is_empty() {
+// Says whose voices won't be heard if the vote finishes now.
+fn absences_text(voters: [Voter], left_off: [Colleague]) -> Text {
+  absent = voters.filter(voter => not voter.has_voted).map(voter => copy voter.name)
+  var text = if not absent.is_empty() {
+    Text("Still to vote: {absent.join(", ")}.")
+  } else if left_off.is_empty() {
     "Everyone has voted."
   } else {
-    "Still to vote: {absent.join(", ")}."
+    "Everyone on the roll has voted."
   }
+
+  if not left_off.is_empty() {
+    text.add(" Not on the roll: {left_off.map(person => copy person.name).join(", ")}.")
+  }
+
+  text
+}
+
+action close_vote(id: Text, absences: Text) {
+  skip if running
 
   if await dialog.confirm(
     "Close the vote?",
-    detail: "{turnout} The result is final.",
+    detail: "{absences} The result is final.",
     accept: "Close and count",
   ) {
     await Server.voting.close(id)
