@@ -3,6 +3,7 @@ import calls
 import server/backend { Staff, Tx, User }
 import server/members
 import server/private_rows { Private }
+import ../share/singapore
 import ./challenge { Challenge, Side, Stage }
 import ./notes { Note }
 import ./roles { Role }
@@ -23,7 +24,7 @@ pub fn permission_to_change_crew(staff: Staff) -> members.Permission {
   members.as_staff(staff)
 }
 
-pub type Action = move_tasting | withdraw | open_vote | add_taster | vote | close
+pub type Action = move_tasting | withdraw | open_vote | add_taster | vote | close | end_vote
 
 // Says why someone may not do this, or none if they may. The first row that matches wins.
 table person_refusal(action: Action, is_proposer: Bool, role: Role) -> Str? {
@@ -36,15 +37,17 @@ table person_refusal(action: Action, is_proposer: Bool, role: Role) -> Str? {
   :open_vote                  | _    | _       => "Only the family can open a vote."
   :add_taster                 | _    | _       => "Only the owner can add someone to the roll."
   :close                      | _    | _       => "Only the owner can close a vote."
+  :end_vote                   | _    | _       => "Only the owner can end a vote."
 }
 
 // Says why it's the wrong time for this, or none if it isn't.
 table stage_refusal(action: Action, stage: Stage) -> Str? {
-  _                                        | :closed(_) => "The owner has already closed this vote."
-  :move_tasting or :withdraw or :open_vote | :proposed  => none
-  :move_tasting or :withdraw or :open_vote | :voting    => "The tasting has been held, and the vote is under way."
-  _                                        | :proposed  => "Voting opens after the tasting."
-  _                                        | :voting    => none
+  _                                        | :closed(_)    => "The owner has already closed this vote."
+  _                                        | :no_result(_) => "The owner has already ended this vote, with no result."
+  :move_tasting or :withdraw or :open_vote | :proposed     => none
+  :move_tasting or :withdraw or :open_vote | :voting       => "The tasting has been held, and the vote is under way."
+  _                                        | :proposed     => "Voting opens after the tasting."
+  _                                        | :voting       => none
 }
 
 // With no roll, as in a vote that was opened before there were any, everyone has a vote.
@@ -52,13 +55,22 @@ pub fn has_a_vote(saved: Challenge, user_id: Str) -> Bool {
   saved.roll is not some(roll) or roll.taster_ids.has(user_id)
 }
 
+// Says why an open vote that has `cast` ballots can't be ended with no result, or none if it can.
+fn ending_refusal(saved: Challenge, cast: Int, now: Moment) -> Text? {
+  roll = saved.roll else return "This vote has no roll, so it can only be closed."
+  if cast >= roll.needed { return "Enough have voted, so this vote can only be closed." }
+  if now >= roll.may_end_from() { return none }
+  "This vote can't be ended until {singapore.deadline_text(roll.may_end_from())}."
+}
+
 // The page offers just these, so it has no rules of its own.
-pub fn allowed_actions(saved: Challenge, user_id: Str, rank: Int) -> List<Action> {
+pub fn allowed_actions(saved: Challenge, cast: Int, user: User, now: Moment) -> List<Action> {
   Action.all.filter(action => {
-    person_refusal(action, saved.proposer_id == user_id, roles.with_rank(rank)) is none
+    person_refusal(action, saved.proposer_id == user.id, roles.with_rank(user.role)) is none
       and stage_refusal(action, saved.stage) is none
-      and (action is not :vote or has_a_vote(saved, user_id))
+      and (action is not :vote or has_a_vote(saved, user.id))
       and (action is not :add_taster or saved.roll is not none)
+      and (action is not :end_vote or ending_refusal(saved, cast, now) is none)
   })
 }
 
@@ -86,6 +98,11 @@ pub fn challenge_for(db: State, tx: Tx, id: Str, action: Action) -> Challenge {
   if stage_refusal(action, saved.stage) is some(reason) { fail calls.invalid(reason) }
   if action is :vote and not has_a_vote(saved, tx.user_id) {
     fail calls.forbidden("You aren't on this vote's roll of tasters. The owner can add you.")
+  }
+
+  if action is :end_vote
+      and ending_refusal(saved, db.ballots.count_under(id), tx.now) is some(reason) {
+    fail calls.invalid(reason)
   }
 
   saved

@@ -1,6 +1,6 @@
 import calls { Edit, Seen }
 import server/access_test { Customer }
-import server/scenarios { TestClient, anonymous }
+import server/scenarios { TestClient, anonymous, wait }
 import server/two_worlds
 import ./account { joined, signed_in }
 import ./dish { Listing }
@@ -32,8 +32,8 @@ const not_for_visitors = """
   """
 
 const not_for_family = """
-  /_calls/setup/* /_calls/signboard/* /_calls/voting/close /_calls/rolls/add /_calls/people/*
-  except /_calls/signboard/get /_calls/people/list
+  /_calls/setup/* /_calls/signboard/* /_calls/voting/close /_calls/voting/end_vote
+  /_calls/rolls/add /_calls/people/* except /_calls/signboard/get /_calls/people/list
   """
 
 fn play_with_menu(scene: fn()) {
@@ -57,7 +57,7 @@ fn set_up_crew(name: Str) -> Customer {
     staff_only: [
       "/_calls/people/*", "/_calls/setup/*", "/_calls/signboard/update",
       "/_calls/menu/update_listing", "/_calls/voting/open_vote", "/_calls/voting/close",
-      "/_calls/rolls/add",
+      "/_calls/voting/end_vote", "/_calls/rolls/add",
     ],
     refused: [(signed_out, not_for_visitors), (leaver, not_for_visitors), (family, not_for_family)],
   }
@@ -85,7 +85,8 @@ fn add_challenge_at_each_stage(crew: [TestClient], name: Str) {
 // outsider something different.
 
 // two_worlds makes up an outsider's writes by varying one that has worked, so it needs to see each
-// of the fussier mutations work. This has `setup.remove` do so, and leaves Chicken Rice as a loser.
+// of the fussier mutations work. This has `setup.remove` and `voting.end_vote` do so, and leaves
+// Chicken Rice as a loser.
 fn stall_with_loser() -> TestClient {
   owner = signed_in("owner")
   owner.send(Server.setup.add("Kaya", plain_listing))
@@ -95,6 +96,9 @@ fn stall_with_loser() -> TestClient {
 
   _ = open_stall()
   decide([copy owner], tasted(owner, "Rojak", "Chicken Rice"), [:challenger])
+  unattended = tasted(owner, "Popiah", "Satay")
+  wait(168h, jumps: 2)
+  owner.send(Server.voting.end_vote(unattended))
   owner
 }
 
@@ -102,8 +106,8 @@ fn stall_with_loser() -> TestClient {
 fn send_fussy_calls(outsiders: [TestClient], id: Str) {
   cards = anonymous().send(Server.records.all_dishes())
   loser = cards.first_where(card => card.name == "Chicken Rice")?.id else panic("it isn't listed")
-  (satay, planned) = (dish_id("Satay"), day("2027-03-01"))
-  delay = Edit.of(planned, day("2027-03-02"))
+  (satay, planned) = (dish_id("Satay"), day("2027-03-20"))
+  delay = Edit.of(planned, day("2027-03-21"))
   for outsider in outsiders {
     for call in [
       Server.proposals.new_dish(satay, "Kaya", plain_listing, "", planned),
@@ -115,6 +119,7 @@ fn send_fussy_calls(outsiders: [TestClient], id: Str) {
     }
 
     _ = outsider.post_call(Server.proposals.move_tasting(id, delay))
+    _ = outsider.post_call(Server.voting.end_vote(id))
     for card in cards {
       _ = outsider.post_call(Server.proposals.comeback(card.id, card.id, "", planned))
       _ = outsider.post_call(Server.setup.remove(card.id))
@@ -156,6 +161,24 @@ test "once a vote is closed, nothing but its score says who voted which way" wit
     )
     owner.send(Server.voting.close(id))
     send_fussy_calls([owner, anonymous()], id)
+  })
+}
+
+test "once a vote has had no result, nothing says how anyone voted" with scenarios {
+  set_time_limit(5m)
+  two_worlds.run(play, worlds => {
+    (owner, ann, bo) = (stall_with_loser(), joined("ann"), joined("bo"))
+    (id, outsiders) = (tasted(owner, "Otah", "Laksa"), [copy owner, bo, anonymous()])
+    owner.send(adding(id, "ann"))  // so that two_worlds has seen this work
+    _ = worlds.secretly_either(
+      owner: ann,
+      outsiders,
+      () => ann.post_call(Server.voting.cast(id, :challenger)),
+      () => ann.post_call(Server.voting.cast(id, :incumbent)),
+    )
+    send_fussy_calls(outsiders, id)
+    wait(168h, jumps: 2)
+    owner.send(Server.voting.end_vote(id))
   })
 }
 

@@ -48,6 +48,17 @@ pub fn are_enough_to_close(before: State, after: State) -> Bool {
   })
 }
 
+// So an owner can't throw away a vote that's going the wrong way. This has its own 168 hours, so
+// that a slip in `Roll.may_end_from` can't change the rule too.
+pub fn are_short_to_end(before: State, after: State, now: Moment) -> Bool {
+  after.challenges.all_changes(before.challenges, (id, _, changed) => {
+    challenge = changed else return true
+    if challenge.stage is not :no_result(_) { return true }
+    roll = challenge.roll else return false
+    before.ballots.count_under(id) < roll.needed and now >= roll.opened_at + 168h
+  })
+}
+
 // This is kept apart from the count that closes a vote, so that each checks the other.
 fn recount(db: State, challenge_id: Str, side: Side) -> Int {
   cast = db.ballots_in(challenge_id)

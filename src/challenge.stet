@@ -18,12 +18,16 @@ pub fn Tally.winner(self) -> Side {
 
 pub data Verdict { tally: Tally, closed_at: Moment }
 
-pub type Stage = proposed | voting | closed(Verdict)
+// A vote that had too few ballots has `no_result`, and they're never counted.
+pub type Stage = proposed | voting | closed(Verdict) | no_result(ended_at: Moment)
 
 pub type BallotCount = Int where it >= 1
 
 // Who tasted both dishes. `needed` is fixed as the vote opens, whoever is added later.
 pub data Roll { taster_ids: Set<Text>, needed: BallotCount, opened_at: Moment }
+
+// Returns when an owner may first end the vote with no result, if it's still short of ballots.
+pub fn Roll.may_end_from(self) -> Moment { @opened_at + 24h * 7 }
 
 // `tasting_on` is the day that's planned, until the tasting has been held. A proposal has no `roll`
 // yet, and a vote that was opened before there were rolls never gets one.
@@ -37,9 +41,9 @@ pub data Challenge {
   roll: Roll? = none,
 }
 
-pub fn Challenge.is_open(self) -> Bool { @stage is not :closed(_) }
+pub fn Challenge.is_open(self) -> Bool { @stage is :proposed | :voting }
 
-// Both find a challenge by either of its dishes' ids.
+// Both find a challenge by either of its dishes' ids. `closed` also has those with no result.
 pub data ChallengeIndexes { open: store.Index<Text>, closed: store.Index<Text> }
 
 pub ChallengeIndexes is store.Indexes<Text, Challenge> {

@@ -45,7 +45,7 @@ pub fn keep_their_dishes(before: State, after: State) -> Bool {
   })
 }
 
-// Says which steps there are, and who may take each. No step leads on from a closed challenge, so
+// Says which steps there are, and who may take each. No step leads on from a finished challenge, so
 // a result is never changed or removed.
 pub fn move_in_order(before: State, after: State, user_id: Str, rank: Int, now: Moment) -> Bool {
   after.challenges.all_changes(before.challenges, (_, old_row, new_row) => {
@@ -59,6 +59,7 @@ pub fn move_in_order(before: State, after: State, user_id: Str, rank: Int, now: 
         rank >= Role.owner.rank() and differ_only_in_roll(old_row, new_row)
       (some(:voting), some(:closed(verdict))) =>
         rank >= Role.owner.rank() and verdict.closed_at == now
+      (some(:voting), some(:no_result(ended_at))) => rank >= Role.owner.rank() and ended_at == now
       else => false
     }
   })

@@ -12,10 +12,10 @@ import ./state { State }
 // The reader's own part in an open vote.
 pub type Part = awaited | voted | off_roll
 
-pub type Progress = awaiting_tasting(days_away: Int) | voting(Part) | decided(VoteResult)
+pub type Progress = awaiting_tasting(days_away: Int) | voting(Part) | finished(VoteResult)
 
-// What a vote with a roll needs before it can be closed.
-pub data Quorum { needed: Int }
+// The ballots that a vote with a roll needs, and from when it can be ended without them.
+pub data Quorum { needed: Int, may_end_from: Moment }
 
 pub data ChallengeCard {
   key id: Text,
@@ -58,13 +58,16 @@ fn card_of(db: State, user: User, id: Text, saved: Challenge, now: Moment) -> Ch
     pitch: saved.pitch,
     tasting_on: saved.tasting_on,
     progress: progress_of(db, user, id, saved, now),
-    quorum: saved.roll.map(roll => Quorum { needed: roll.needed }),
-    allowed: access.allowed_actions(saved, user.id, user.role),
+    quorum: saved.roll.map(roll => Quorum {
+      needed: roll.needed,
+      may_end_from: roll.may_end_from(),
+    }),
+    allowed: access.allowed_actions(saved, db.ballots.count_under(id), user, now),
   }
 }
 
 fn progress_of(db: State, user: User, id: Text, saved: Challenge, now: Moment) -> Progress {
-  if records.result_of(db, id, saved) is some(outcome) { return :decided(outcome) }
+  if records.result_of(db, id, saved) is some(outcome) { return :finished(outcome) }
   if saved.stage is :voting { return :voting(part_of(db, user, id, saved)) }
   :awaiting_tasting(time.days_between(singapore.date(now), saved.tasting_on))
 }

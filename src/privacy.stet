@@ -83,6 +83,7 @@ pub type StepCall =
   | add_taster(id: Text, taster_id: Text)
   | cast(id: Text, side: Side)
   | close(id: Text)
+  | end_vote(id: Text)
 
 pub fn no_step_tells(db: State, tx: Tx, call: StepCall, vote: OtherVote) -> ProofOnly<Bool>
     fails nothing {
@@ -105,6 +106,8 @@ pub fn no_step_tells(db: State, tx: Tx, call: StepCall, vote: OtherVote) -> Proo
       writes_alike(db, other, tx, (it, change) => { voting.cast(edit it, edit change, id, side) })
     :close(id) =>
       writes_alike(db, other, tx, (it, change) => { voting.close(edit it, edit change, id) })
+    :end_vote(id) =>
+      writes_alike(db, other, tx, (it, change) => { voting.end_vote(edit it, edit change, id) })
   }
 }
 

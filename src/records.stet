@@ -1,17 +1,19 @@
-// The public record of every dish and every closed vote. It names no person.
+// The public record of every dish and every finished vote. It names no person.
 import calls
 import server/backend { Now, User }
-import ./challenge { Challenge, Side, Tally }
+import ./challenge { Challenge, Side, Tally, Verdict }
 import ./menu { DishCard }
 import ./state { State }
 
+pub data Score { tally: Tally, winner: Side }
+
+// `score` is none if the vote had no result.
 pub data VoteResult {
   key challenge_id: Text,
   challenger: Text,
   incumbent: Text,
-  tally: Tally,
-  winner: Side,
-  closed_at: Moment,
+  score: Score?,
+  finished_at: Moment,
 }
 
 pub data DishRecord { card: DishCard, results: List<VoteResult> }
@@ -40,20 +42,25 @@ export query recent_results(_user: User?, db: State) -> List<VoteResult> by anyo
   results
 }
 
-// Leaves out the challenges that are open, and puts the last to be closed first.
+// Leaves out the challenges that are open, and puts the last to finish first.
 fn results_of(db: State, rows: [(Text, Challenge)]) -> List<VoteResult> {
   results = rows.filter_map(((id, saved)) => result_of(db, id, saved))
-  results.sorted_by(it => it.closed_at).reversed()
+  results.sorted_by(it => it.finished_at).reversed()
 }
 
 pub fn result_of(db: State, challenge_id: Str, saved: Challenge) -> VoteResult? {
-  :closed(verdict) = saved.stage else return none
+  (score, finished_at): (Score?, Moment) = match saved.stage {
+    :closed(Verdict { tally, closed_at }) =>
+      (some(Score { tally, winner: tally.winner() }), closed_at)
+    :no_result(ended_at) => (none, ended_at)
+    :proposed | :voting => return none
+  }
+
   VoteResult {
     challenge_id,
     challenger: db.dish(saved.challenger_id).name,
     incumbent: db.dish(saved.incumbent_id).name,
-    tally: verdict.tally,
-    winner: verdict.tally.winner(),
-    closed_at: verdict.closed_at,
+    score,
+    finished_at,
   }
 }

@@ -1,14 +1,18 @@
 import calls { ExportCall }
 import tasks
 import test_tabs { BrowserTab, css, open_tab }
-import server/scenarios { TestClient, anonymous, becomes_true, checkpoint, wait }
+import time
+import server/scenarios {
+  TestClient, anonymous, becomes_true, checkpoint, kill, move_clock, start, wait,
+}
 import ./account { joined, mailed_code, signed_in }
 import ./challenge { Side }
 import ./challenges
 import ./main { play }
 import ./notes
 import ./people { id_of, invited }
-import ./proposals { dish_id, proposal, refusal }
+import ./proposals { day, dish_id, proposal, refusal }
+import ./records
 import ./reset
 import ./setup { menu_lines, open_stall }
 import ./voting
@@ -314,5 +318,146 @@ test "an owner is told who was left off a roll, even if all on it have voted"
     expect office.is_visible(
       "Everyone on the roll has voted. Not on the roll: cy. The result is final."
     )
+  })
+}
+
+// ## No result
+
+const no_result = "No result: too few voted"
+const already_ended = "The owner has already ended this vote, with no result."
+
+fn moment(text: Str) -> Moment { time.parse(text) else panic("that isn't a time") }
+
+fn wait_until(text: Str) { wait(Duration.from_ms(moment(text).ms() - checkpoint().at)) }
+
+// Mei, Ann and Bo are on the roll. The vote opens in the last second before 3pm on 1 March, and
+// only Ann votes.
+fn short_vote() -> Five {
+  five = crew_of_five()
+  move_clock(-3h)  // A scene starts just after 5pm.
+  call = opening(five.id, ["mei", "ann", "bo"])
+  wait_until("2027-03-01T14:59:59+08:00")
+  five.mei.send(call)
+  five.ann.send(Server.voting.cast(five.id, :challenger))
+  five
+}
+
+test "a vote that's still short after a week can be ended with no result, which frees both dishes"
+    with scenarios, test_tabs {
+  play(() => {
+    five = short_vote()
+    (ending, closing) = (Server.voting.end_vote(five.id), Server.voting.close(five.id))
+    five.ann.send(Server.notes.add(five.id, "Shiok!"))
+    for person in [five.ann, five.cy] {
+      tab = five.tab(person)
+      expect tab.has_text(css(".shortfall"), "end it with no result from 8 Mar 2027, 3:00pm.")
+      tab.close()
+    }
+
+    kill()
+    start([])
+    wait_until("2027-03-08T14:59:00+08:00")
+    (office, tab) = (five.tab(five.owner), five.tab(five.mei))
+    expect refusal(five.owner, ending) == "This vote can't be ended until 8 Mar 2027, 3:00pm."
+    expect not office.is_visible("End with no result")
+
+    wait_until("2027-03-08T15:00:00+08:00")
+    expect refusal(five.mei, ending) == "Only the owner can end a vote."
+    wait(5s)
+    expect not tab.is_visible("End with no result")
+    office.click("End with no result")
+    expect office.has_text(css("dialog"), "Still to vote: mei, bo. Not on the roll: Owner, cy.")
+    office.click("End the vote")
+    expect becomes_true(
+      5s,
+      () => tab.is_visible(no_result) and tab.is_visible("Ended on 8 Mar 2027"),
+    )
+    expect tab.texts(css(".voter")) == ["mei", "ann", "bo"] and tab.is_visible("Shiok!")
+    expect tab.count(css(".bar, .score, .ballot, .waiting")) == 0
+    for call in [Server.voting.cast(five.id, :incumbent), closing, ending, adding(five.id, "cy")] {
+      expect refusal(five.owner, call) == already_ended
+    }
+
+    expect refusal(five.bo, Server.voting.cast(five.id, :incumbent)) == already_ended
+    otah = expect_nothing_was_decided(five)
+    again = five.bo.send(Server.proposals.comeback(dish_id("Laksa"), otah, "", day("2027-03-08")))
+    expect refusal(five.mei, opening(again, [])) == three_needed
+    five.mei.send(opening(again, ["ann", "bo", "cy"]))
+    tab.visit("/challenges/{again}")
+    expect tab.is_visible("0 of 3 voted, 2 needed")
+    expect five.ann.send(Server.voting.my_vote(again)) is none
+  })
+}
+
+// Returns Otah's id.
+fn expect_nothing_was_decided(five: Five) -> Text {
+  visitor = open_tab("/", browser: "visitor")
+  expect menu_lines() == ["1 Laksa", "2 Satay"]
+  expect visitor.texts(css(".defenses"))[0] == "No defenses yet"
+  expect visitor.texts(css(".standing"))[0] == "Can be challenged now"
+
+  otah = five.ann.send(Server.challenges.one(five.id)).challenger.id
+  visitor.visit("/dishes")
+  expect visitor.texts(css(".row-link")) == ["Laksa", "Satay", "Otah"]
+  tab = five.tab(five.cy)
+  for (reader, address) in [
+    (visitor, Text("/dishes/{otah}")),
+    (visitor, "/dishes/{dish_id("Laksa")}"),
+    (tab, "/challenges"),
+  ] {
+    reader.visit(address)
+    expect reader.texts(css(".results strong, .results p, .results small"))
+      == [no_result, "Otah vs Laksa", "8 Mar 2027"]
+    expect reader.count(css(".score")) == 0
+  }
+
+  expect anonymous().send(Server.records.recent_results()).map(it => it.score) == [none]
+  otah
+}
+
+test "a short vote goes on past its week, and once it has enough it can only be closed"
+    with scenarios, test_tabs {
+  play(() => {
+    five = short_vote()
+    wait_until("2027-03-09T11:29:50+08:00")
+    office = five.tab(five.owner)
+    expect office.is_visible("End with no result")
+    five.bo.send(Server.voting.cast(five.id, :incumbent))
+    expect refusal(five.owner, Server.voting.end_vote(five.id))
+      == "Enough have voted, so this vote can only be closed."
+    wait(5s)
+    expect not office.is_visible("End with no result") and office.count(css(".shortfall")) == 0
+    office.click("Close the vote")
+    office.click("Close and count")
+
+    visitor = open_tab("/dishes/{dish_id("Laksa")}", browser: "visitor")
+    expect visitor.texts(css(".score, .results strong")) == ["1–1", "Laksa held off Otah on a tie"]
+    expect visitor.texts(css(".stats dd"))[0] == "1"
+    expect visitor.is_visible("Safe until 8 Apr 2027, 11:30am")
+  })
+}
+
+test "of the last ballot that's needed and an ending at the same moment, exactly one succeeds"
+    with scenarios {
+  set_time_limit(2m)
+  play(() => {
+    five = short_vote()
+    wait_until("2027-03-09T12:00:00+08:00")
+    racing = [
+      five.bo.new_call(Server.voting.cast(five.id, :incumbent)),
+      five.owner.new_call(Server.voting.end_vote(five.id)),
+    ]
+    simulate(only: [], () => {
+      replies = tasks.map_index(2, i => racing[i].send())
+      was_cast = replies[0].status() == 200
+      expect if was_cast {
+        replies[1].contains("can only be closed")
+      } else {
+        replies[1].status() == 200 and replies[0].contains("already ended")
+      }
+
+      expect refusal(five.owner, Server.voting.close(five.id))
+        == if was_cast { "" } else { already_ended }
+    })
   })
 }

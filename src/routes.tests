@@ -11,7 +11,7 @@ import ./main { play }
 import ./menu { DishCard }
 import ./people { id_of, invited }
 import ./proposals { day }
-import ./records { VoteResult }
+import ./records { Score, VoteResult }
 import ./rolls
 import ./setup { open_stall, plain_listing }
 
@@ -26,6 +26,7 @@ type Pick = Int where 0 <= it <= 2
 
 table Pause     | days: Int {
   one_day       | 1
+  six_days      | 6
   fortnight     | 14
   almost_thirty | 29
 }
@@ -42,6 +43,7 @@ type Step =
   | add_taster(Person, Pick, taster: Person)
   | cast(Person, Pick, Side)
   | close(Person, Pick)
+  | end_vote(Person, Pick)
   | set_price(Person, Number, Price)
   | pause(Pause)
   | restart
@@ -84,6 +86,12 @@ test "the server agrees with the model over a season that has every turn of fort
     :propose(:mei, 1, 3), :open_vote(:mei, 0, [:mei, :ann, :bo]), :cast(:mei, 0, :challenger),
     :cast(:ann, 0, :challenger), :close(:owner, 0),
     :propose(:ann, 5, 1), :withdraw(:mei, 0), :withdraw(:ann, 0), :open_vote(:mei, 0, everyone),
+    // Too few vote on its second try. It's then remembered, even though its third is withdrawn.
+    :propose(:ann, 5, 1), :end_vote(:owner, 0), :open_vote(:mei, 0, everyone),
+    :cast(:ann, 0, :challenger), :cast(:bo, 0, :challenger), :pause(:six_days),
+    :end_vote(:owner, 0), :pause(:one_day), :end_vote(:mei, 0), :end_vote(:owner, 0),
+    :cast(:mei, 0, :challenger), :add_taster(:owner, 0, :mei), :close(:owner, 0),
+    :propose(:bo, 5, 1), :withdraw(:bo, 0),
   ]
 
   play(() => {
@@ -95,6 +103,7 @@ test "the server agrees with the model over a season that has every turn of fort
 
     expect season.model.on_menu == [1, 0, 2]
     expect season.model.results_of(none) == [
+      "5 v 1: no result",
       "1 v 3: 2-0 challenger",
       "0 v 1: 2-0 challenger",
       "3 v 0: 2-1 challenger",
@@ -129,7 +138,7 @@ test "the server agrees with the model after twelve results" with scenarios {
 // ## The model
 // It's written from NOTES.md, and calls none of the server's code. Its time is in whole days.
 
-type Phase = proposed | voting | closed | withdrawn
+type Phase = proposed | voting | closed | no_result | withdrawn
 
 data Contest {
   challenger: Int,
@@ -137,6 +146,7 @@ data Contest {
   proposer: Person,
   phase: Phase = :proposed,
   roll: Set<Person> = Set(),
+  opened_on: Int = 0,
   first_size: Int = 0,  // that of the roll as the vote opened
   ballots: Map<Person, Side> = Map(),
 }
@@ -150,7 +160,7 @@ fn Contest.is_upset(self) -> Bool { @votes(:challenger) > @votes(:incumbent) }
 data Model {
   on_menu: List<Int> = [0, 1, 2],
   contests: List<Contest> = [],
-  decided: List<Contest> = [],      // in the order that they were closed
+  decided: List<Contest> = [],      // in the order that they finished
   prices: Map<Int, Price> = Map(),  // if they've been changed
   since: List<Int> = [0, 0, 0, 0, 0, 0],
   safe_before: List<Int> = [0, 0, 0, 0, 0, 0],
@@ -181,6 +191,7 @@ fn Model.apply(edit self, step: Step) -> CallErrorKind? {
       roll = Set.of(ticked)
       if ticked.any(it => not @crew().has(it)) or 2 * roll.size <= @crew().size { return :invalid }
       @contests[at].phase = :voting
+      @contests[at].opened_on = @today
       @contests[at].first_size = roll.size
       @contests[at].roll = roll
     }
@@ -202,6 +213,13 @@ fn Model.apply(edit self, step: Step) -> CallErrorKind? {
       if @contests[at].phase != :voting or not @contests[at].has_enough() { return :invalid }
       @contests[at].phase = :closed
       @decide(copy @contests[at])
+    }
+    :end_vote(person, pick) => {
+      at = @find(pick) else return :not_found
+      if person != :owner { return :forbidden }
+      if not @can_be_ended(@contests[at]) { return :invalid }
+      @contests[at].phase = :no_result
+      @decided.push(copy @contests[at])
     }
     :set_price(person, dish, price) => {
       if person is :ann | :bo { return :forbidden }
@@ -235,7 +253,7 @@ fn actor(step: Step) -> Person {
   match step {
     :propose(person, _, _) | :withdraw(person, _) | :open_vote(person, _, _) => person
     :cast(person, _, _) | :close(person, _) | :set_price(person, _, _) => person
-    :add_taster(person, _, _) | :disable_or_enable_bo(person) => person
+    :add_taster(person, _, _) | :end_vote(person, _) | :disable_or_enable_bo(person) => person
     :pause(_) | :restart => :owner
   }
 }
@@ -253,6 +271,10 @@ fn Model.open_contest(self, dish: Int) -> Contest? {
 
 fn Model.can_be_challenged(self, dish: Int) -> Bool {
   @on_menu.has(dish) and @today >= @safe_before[dish] and @open_contest(dish) is none
+}
+
+fn Model.can_be_ended(self, contest: Contest) -> Bool {
+  contest.phase is :voting and not contest.has_enough() and @today >= contest.opened_on + 7
 }
 
 fn Model.is_known(self, dish: Int) -> Bool {
@@ -279,13 +301,15 @@ fn Model.card(self, dish: Int) -> Text {
     ""
   }
 
-  defenses = @decided.count(it => it.incumbent == dish and not it.is_upset())
+  defenses =
+    @decided.count(it => it.phase is :closed and it.incumbent == dish and not it.is_upset())
   "{dish}, ${@prices.get(dish) else 5.00}, {defenses} defenses, {@standing(dish)}, {place}"
 }
 
 // The latest comes first. With no dish, it lists them all.
 fn Model.results_of(self, dish: Int?) -> List<Text> {
   @decided.reversed().filter(it => dish is not some(wanted) or it.has_dish(wanted)).map(it => {
+    if it.phase is :no_result { return "{it.challenger} v {it.incumbent}: no result" }
     winner = if it.is_upset() { "challenger" } else { "incumbent" }
     "{it.challenger} v {it.incumbent}: {it.votes(:challenger)}-{it.votes(:incumbent)} {winner}"
   })
@@ -304,13 +328,14 @@ fn Model.steps_forward(self, turn: Turn) -> List<Step> {
   match contest.phase {
     :proposed => [:open_vote(:mei, pick, @some_roll(turn)), vote]
     :voting if turn.dish < 2 => [:add_taster(:owner, pick, turn.voter), vote]
+    :voting if turn.dish == 2 => [:pause(:fortnight), :end_vote(:owner, pick)]
     :voting => [
       vote,
       :cast(:ann, pick, :challenger),
       :cast(:mei, pick, :incumbent),
       :close(:owner, pick),
     ]
-    :closed | :withdrawn => [@some_proposal(turn)]
+    :closed | :no_result | :withdrawn => [@some_proposal(turn)]
   }
 }
 
@@ -366,6 +391,7 @@ fn Season.send(edit self, step: Step) -> CallErrorKind? {
         client.send(Server.rolls.add(@id_of(pick), @crew_ids[Int(taster)]))
       :cast(_, pick, side) => client.send(Server.voting.cast(@id_of(pick), side))
       :close(_, pick) => client.send(Server.voting.close(@id_of(pick)))
+      :end_vote(_, pick) => client.send(Server.voting.end_vote(@id_of(pick)))
       :set_price(_, dish, price) => {
         card = card_named(dish)
         change = Edit.of(card?.listing else plain_listing, Listing { price })
@@ -429,6 +455,7 @@ fn Season.compare_votes(self) {
     expect card.proposer.lower_ascii() == contest.proposer.name
     if contest.phase is :voting {
       expect card.quorum?.needed == contest.first_size / 2 + 1
+      expect card.allowed.has(:end_vote) == @model.can_be_ended(contest)
       @compare_roll(card.id, contest)
     }
 
@@ -474,5 +501,6 @@ fn card_text(card: DishCard) -> Text {
 }
 
 fn result_text(it: VoteResult) -> Text {
-  "{it.challenger} v {it.incumbent}: {it.tally.challenger}-{it.tally.incumbent} {it.winner.name}"
+  Score { tally, winner } = it.score else return "{it.challenger} v {it.incumbent}: no result"
+  "{it.challenger} v {it.incumbent}: {tally.challenger}-{tally.incumbent} {winner.name}"
 }

@@ -88,7 +88,7 @@ pub fn State.open_challenge_of(self, dish_id: Str) -> (Text, Challenge)? {
 }
 
 spec fn is_open_with(saved: Challenge, dish_id: Str) -> Bool {
-  saved.stage is not :closed(_)
+  saved.stage is :proposed | :voting
     and (saved.challenger_id == dish_id or saved.incumbent_id == dish_id)
 }
 
@@ -252,6 +252,10 @@ pub State is saved_state.Stored {
     enough = ballot_rules.are_enough_to_close(before, after)
     kept_enough = tx.keeps_rule("a vote is closed only with the ballots that it needs", enough)
     proved require kept_enough
+
+    short_week = ballot_rules.are_short_to_end(before, after, tx.now)
+    kept_short_week = tx.keeps_rule("only a vote that's short after a week is ended", short_week)
+    proved require kept_short_week
 
     // Every mutation keeps the rows valid. Only tests, which break rules on purpose, skip proofs.
     if not tx.skips_proof {

@@ -548,6 +548,41 @@ test "a vote with a roll is closed only with the ballots that it needs" {
     == if has_second { "" } else { "a vote is closed only with the ballots that it needs" }
 }
 
+fn broken_by_ending(before: State, user_id: Str = "owner", at: Moment = now) -> Text {
+  broken_from(before, user_id, db => set_stage(edit db, "voting", :no_result(at)))
+}
+
+test "only a vote that's short of ballots after 168 hours is ended, and never one with no roll" {
+  rule = "only a vote that's short after a week is ended"
+  var before = with_roll()
+  vote(edit before, "voting", "ann", :challenger)
+  expect broken_by_ending(before) == ""
+  vote(edit before, "voting", "bo", :challenger)
+  expect broken_by_ending(before) == rule
+
+  var early = sample_state()
+  expect broken_by_ending(early) == rule
+  set_roll(edit early, Roll { ..roll_of(["ann", "bo", "cy"]), opened_at: now - 168h + 1ms })
+  expect broken_by_ending(early) == rule
+}
+
+test "only an owner ends a vote, which isn't backdated, leaves the menu alone, and is final" {
+  rule = "a challenge moves in order"
+  expect broken_by_ending(with_roll(), user_id: each("ann", "family")) == rule
+  expect broken_by_ending(with_roll(), at: now - 1ms) == rule
+  expect broken_from(with_roll(), "owner", db => {
+    set_stage(edit db, "voting", :no_result(now))
+    if each(false, true) { swap_laksa(edit db) } else { keep_laksa(edit db) }
+  }) == "only a vote changes the menu"
+
+  var ended = with_roll()
+  set_stage(edit ended, "voting", :no_result(now))
+  expect broken_from(ended, "owner", db => set_stage(edit db, "voting", :voting)) == rule
+  expect broken_from(ended, "owner", db => db.challenges.remove("voting")) == rule
+  expect broken_from(ended, "bo", db => vote(edit db, "voting", "bo", :challenger))
+    == "a ballot is cast during its vote"
+}
+
 // ## Several steps in one change
 // No mutation takes two steps yet, but the rules are meant to cover any that's added.
 
@@ -607,7 +642,7 @@ fn expect_no_harm(db: State) {
   expect db.menu.size() == 4
   var in_challenges = Set<Text>()
   for saved in db.challenges.all().values() {
-    if saved.stage is :closed(_) { continue }
+    if saved.stage is :closed(_) | :no_result(_) { continue }
     expect in_challenges.add(saved.challenger_id) and in_challenges.add(saved.incumbent_id)
     expect db.menu.has(saved.incumbent_id) and not db.menu.has(saved.challenger_id)
     expect db.menu.get(saved.incumbent_id)?.defended_at is not some(at) or now - at >= 24h * 30

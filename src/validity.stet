@@ -36,7 +36,7 @@ spec fn challenges_follow_opening(db: State) -> Bool {
 // In an open challenge, the incumbent is on the menu and the challenger is off it.
 spec fn rivals_are_in_place(db: State) -> Bool {
   every id: Text {
-    if db.challenges.row(id) is some(open) and open.stage is not :closed(_) {
+    if db.challenges.row(id) is some(open) and open.stage is :proposed | :voting {
       db.menu.has(open.incumbent_id) and not db.menu.has(open.challenger_id)
     }
   }
@@ -50,8 +50,8 @@ spec fn challenges_are_apart(db: State) -> Bool {
       if id != other_id
           and db.challenges.row(id) is some(one)
           and db.challenges.row(other_id) is some(other)
-          and one.stage is not :closed(_)
-          and other.stage is not :closed(_) {
+          and one.stage is :proposed | :voting
+          and other.stage is :proposed | :voting {
         one.challenger_id != other.challenger_id and one.incumbent_id != other.incumbent_id
       }
     }

@@ -1,4 +1,4 @@
-// Opening a vote after its tasting, voting in it, and closing it.
+// Opening a vote after its tasting, voting in it, and closing it or ending it with no result.
 import calls
 import server/backend { Tx, User }
 import server/private_rows { Private }
@@ -118,4 +118,25 @@ fn place_winner(edit db: State, decided: Challenge, winner: Side, now: Moment) {
 fn votes_for(db: State, challenge_id: Str, side: Side) -> Int {
   ballots = db.ballots_in(challenge_id)
   ballots.count(ballot => ballot.read(private_rows.read_as(ballot.owner)) == side)
+}
+
+// Ends a vote that's still short of ballots after a week. They aren't opened, so it has no score.
+export mutation end_vote(edit db: State, edit tx: Tx, id: Text) {
+  // So a vote that can't be closed isn't stuck open either.
+  claim never panics except [
+    store.panic_key_has_wrong_type,
+    store.panic_too_many_rows,
+    store.panic_missing_row,
+  ]
+  claim succeeds
+    == (tx.role >= Role.owner.rank()
+      and old db.challenges.get(id) is some(found)
+      and found.stage is :voting
+      and found.roll is some(roll)
+      and old db.ballots.count_under(id) < roll.needed
+      and tx.now >= roll.opened_at + 168h)
+  claim if succeeds { db.challenges.get(id)?.stage == :no_result(tx.now) }
+
+  saved = access.challenge_for(db, tx, id, :end_vote)
+  db.challenges.put(id, Challenge { ..saved, stage: :no_result(tx.now) })
 }

@@ -36,7 +36,7 @@ view ChallengeScreen(id: Text) at "/challenges/{id}" in Shell {
         voters={@voters}
         left_off={@left_off}
       />
-      :decided(outcome) => <ResultPanel
+      :finished(outcome) => <ResultPanel
         outcome={outcome}
         quorum={@challenge.quorum}
         voters={@voters}

@@ -38,7 +38,7 @@ fn label(progress: Progress) -> Text {
     :voting(:awaited) => "Needs your vote"
     :voting(:voted) => "You've voted"
     :voting(:off_roll) => "Being voted on"
-    :decided(_) => "Closed"
+    :finished(outcome) => if outcome.score is none { "No result" } else { "Closed" }
   }
 }
 

@@ -91,7 +91,7 @@ view InviteForm() {
       </label>
     </div>
     <p class="muted">
-      "Helpers propose and vote. Family also run tastings and edit dishes. Owners also close votes "
+      "Helpers propose and vote. Family also run tastings and edit dishes. Owners also finish votes "
       "and decide who is on the crew, and can demote or disable any other owner, including you."
     </p>
     <footer><button class="primary">"Invite"</button></footer>

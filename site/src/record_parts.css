@@ -1,6 +1,6 @@
 .standing, .defenses { display: inline-flex; align-items: center; gap: 0.5em; font-weight: 500 }
 
-.score {
+.score, .no-score {
   flex: none;
   min-width: 3.5rem;
   padding: 0.4rem 0.5rem;
@@ -10,5 +10,6 @@
   text-align: center;
 }
 
+.rivals { margin: 0 }
 .upset { background: var(--sign-red); color: var(--sign-yellow) }
 .results a { color: inherit; font-weight: inherit }

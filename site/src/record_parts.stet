@@ -2,7 +2,7 @@
 import icons { Icon }
 import ../../share/singapore
 import ../../src/menu { DishCard, Standing }
-import ../../src/records { VoteResult }
+import ../../src/records { Score, VoteResult }
 
 pub view StandingLine(standing: Standing) {
   match standing {
@@ -52,14 +52,15 @@ pub view Defenses(count: Int) {
 
 pub fn headline(outcome: VoteResult) -> Text {
   (challenger, incumbent) = (outcome.challenger, outcome.incumbent)
-  if outcome.winner is :challenger { return "{challenger} replaced {incumbent}" }
-  is_tie = outcome.tally.challenger == outcome.tally.incumbent
+  score = outcome.score else return "No result: too few voted"
+  if score.winner is :challenger { return "{challenger} replaced {incumbent}" }
+  is_tie = score.tally.challenger == score.tally.incumbent
   "{incumbent} held off {challenger}{if is_tie { " on a tie" } else { "" }}"
 }
 
 // The winner's votes come first, as its name does in the headline.
-fn score(outcome: VoteResult) -> Text {
-  tally = outcome.tally
+fn score_text(score: Score) -> Text {
+  tally = score.tally
   "{max(tally.challenger, tally.incumbent)}–{min(tally.challenger, tally.incumbent)}"
 }
 
@@ -69,7 +70,11 @@ pub view ResultList(results: List<VoteResult>, has_links: Bool) {
   <ul class="list results">
     for outcome in results {
       <li>
-        <span class="score" class.upset={outcome.winner is :challenger}>{score(outcome)}</span>
+        if outcome.score is some(score) {
+          <span class="score" class.upset={score.winner is :challenger}>{score_text(score)}</span>
+        } else {
+          <span class="no-score muted"><Icon name={icons.circle_slash}/></span>
+        }
         <div>
           <strong>
             if has_links {
@@ -78,7 +83,10 @@ pub view ResultList(results: List<VoteResult>, has_links: Bool) {
               {headline(outcome)}
             }
           </strong>
-          <small>{singapore.date_text(singapore.date(outcome.closed_at))}</small>
+          if outcome.score is none {
+            <p class="rivals">"{outcome.challenger} vs {outcome.incumbent}"</p>
+          }
+          <small>{singapore.date_text(singapore.date(outcome.finished_at))}</small>
         </div>
       </li>
     }

@@ -1,32 +1,36 @@
-// A challenge once its vote is closed.
+// A challenge once its vote is closed, or has been ended with no result.
 import ../../share/singapore
 import ../../src/challenges { Quorum }
-import ../../src/records { VoteResult }
+import ../../src/records { Score, VoteResult }
 import ../../src/voting { Voter }
 import ./record_parts { headline }
 import ./vote_panel { turnout_text, VoterList }
 
 pub view ResultPanel(outcome: VoteResult, quorum: Quorum?, voters: List<Voter>) {
-  live tally = outcome.tally
-  live total = @tally.challenger + @tally.incumbent
+  live day = singapore.date_text(singapore.date(outcome.finished_at))
 
   <div class="card stack">
     <hgroup>
       <h2>{headline(outcome)}</h2>
-      <p>"Closed on {singapore.date_text(singapore.date(outcome.closed_at))}"</p>
+      <p>
+        if outcome.score is none { "Ended on {@day}" } else { "Closed on {@day}" }
+      </p>
     </hgroup>
-    <Bar
-      name={outcome.challenger}
-      votes={@tally.challenger}
-      total={@total}
-      has_won={outcome.winner is :challenger}
-    />
-    <Bar
-      name={outcome.incumbent}
-      votes={@tally.incumbent}
-      total={@total}
-      has_won={outcome.winner is :incumbent}
-    />
+    if outcome.score is some(Score { tally, winner }) {
+      total = tally.challenger + tally.incumbent
+      <Bar
+        name={outcome.challenger}
+        votes={tally.challenger}
+        total={total}
+        has_won={winner is :challenger}
+      />
+      <Bar
+        name={outcome.incumbent}
+        votes={tally.incumbent}
+        total={total}
+        has_won={winner is :incumbent}
+      />
+    }
     if quorum is none {
       <h3>"Who voted"</h3>
       <VoterList voters={voters.filter(voter => voter.has_voted)} is_over={true}/>

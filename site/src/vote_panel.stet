@@ -2,6 +2,7 @@
 import avatar { Avatar }
 import icons { Icon }
 import widgets/dialog
+import ../../share/singapore
 import ../../src/challenge { Side }
 import ../../src/challenges { ChallengeCard, Quorum }
 import ../../src/rolls { Colleague }
@@ -30,9 +31,11 @@ pub view VotePanel(
     }
     <h3>{turnout_text(voters, card.quorum)}</h3>
     <VoterList voters={voters}/>
-    if card.quorum is not none and @missing > 0 {
+    if card.quorum is some(quorum) and @missing > 0 {
       <p class="shortfall muted">
-        "{@missing.with_noun("more ballot is", "more ballots are")} needed before it can be closed."
+        "{@missing.with_noun("more ballot is", "more ballots are")} needed before it can be closed. "
+        "If it's still short, the owner can end it with no result from "
+        "{singapore.deadline_text(quorum.may_end_from)}."
       </p>
     }
     if card.allowed.has(:add_taster) and not left_off.is_empty() {
@@ -42,6 +45,9 @@ pub view VotePanel(
       <button class="primary" disabled={@missing > 0} on.click={close_vote(card.id, @absences)}>
         "Close the vote"
       </button>
+    }
+    if card.allowed.has(:end_vote) {
+      <button on.click={end_vote(card.id, @absences)}>"End with no result"</button>
     }
   </div>
 }
@@ -146,5 +152,18 @@ action close_vote(id: Text, absences: Text) {
     accept: "Close and count",
   ) {
     await Server.voting.close(id)
+  }
+}
+
+action end_vote(id: Text, absences: Text) {
+  skip if running
+
+  if await dialog.confirm(
+    "End the vote with no result?",
+    detail: "{absences} The ballots won't be counted, and the menu stays as it is. This is final.",
+    accept: "End the vote",
+    is_destructive: true,
+  ) {
+    await Server.voting.end_vote(id)
   }
 }
