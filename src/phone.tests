@@ -1,7 +1,7 @@
 // Takes the longest names that are allowed through every screen, on a phone.
 import calls { Edit }
 import test_tabs { BrowserTab, css }
-import server/scenarios { TestClient, anonymous }
+import server/scenarios { TestClient, anonymous, wait }
 import ./account { joined, signed_in }
 import ./main { play }
 import ./proposals { dish_id, proposal }
@@ -9,7 +9,8 @@ import ./records
 import ./signboard { Signboard }
 import ./notes
 import ./people
-import ./voting { opening_for_all }
+import ./rolls { opening }
+import ./voting
 
 // W is the widest English letter, and U+FDFD is about the widest character of all.
 test "no name makes a screen wider than a phone, and a dish's stays whole"
@@ -31,6 +32,7 @@ test "a name that can't be wrapped doesn't widen a screen, or push a choice or a
 fn expect_nothing_spills(tab: BrowserTab) {
   boxes = [
     "html", "dialog", "main", "h1", "h2", "p", "li", "a", "main button", ".corner",
+    "label", "form",
     "div:has(> table)",
   ]
   spilling = boxes.filter(box => tab.count(css(box)) > 0 and tab.overflows_horizontally(css(box)))
@@ -39,7 +41,7 @@ fn expect_nothing_spills(tab: BrowserTab) {
 
 fn expect_usable(tab: BrowserTab) {
   expect not tab.overflows_horizontally(css("html"))
-  needed = css(".card button, .corner, .price, dialog button")
+  needed = css(".card button, .corner, .price, dialog button, dialog input, .card select")
   if tab.is_visible(needed) {
     expect tab.bounding_boxes(needed).all(box => box.x >= 0.0 and box.x + box.width <= 390.0)
   }
@@ -48,6 +50,10 @@ fn expect_usable(tab: BrowserTab) {
 // Every name is as many of `piece` as are allowed.
 fn visit_every_screen(piece: Str, check: fn(BrowserTab)) {
   (owner, ann) = (signed_in("owner"), joined("ann"))
+  for name in ["bo", "di", "ed"] {
+    _ = joined(name).send(Server.account.rename(Edit.of(name, repeated(piece, 98) + name)))
+  }
+
   (challenger, incumbent) = (repeated(piece, 60), repeated(piece, 59) + "M")
   sign = Signboard { name: repeated(piece, 60), location: repeated(piece, 100) }
   _ = owner.send(Server.signboard.update(Edit.of(Signboard {}, sign)))
@@ -57,10 +63,11 @@ fn visit_every_screen(piece: Str, check: fn(BrowserTab)) {
   office = phone(owner)
   set_up_menu(office, incumbent, check)
 
+  check_short_vote(piece, incumbent, office, check)
   id = ann.send(proposal(challenger, incumbent))
   ann.send(Server.notes.add(id, repeated(piece, 500)))
   tour(office, id, check)
-  owner.send(opening_for_all(owner, id))
+  owner.send(opening(id, ["owner", "ann", "bo"]))
   ann.send(Server.voting.cast(id, :challenger))
   tour(office, id, check)
   expect office.texts(css("h1")) == ["{challenger} vs {incumbent}"]
@@ -87,6 +94,30 @@ fn visit_every_screen(piece: Str, check: fn(BrowserTab)) {
   visitor = phone(anonymous())
   expect visitor.texts(css(".dish h2")) == [challenger]
   check(visitor)
+}
+
+// Nobody votes in this one, so it has no result, which the later tours then list.
+fn check_short_vote(piece: Str, incumbent: Str, office: BrowserTab, check: fn(BrowserTab)) {
+  owner = signed_in("owner")
+  id = owner.send(proposal(repeated(piece, 59) + "N", incumbent))
+  office.visit("/challenges/{id}")
+  office.click("We've tasted both")
+  office.click("Open the vote")
+  expect office.has_text(css("dialog"), "3 tasters are needed")
+  check(office)
+  office.click("Cancel")
+
+  owner.send(opening(id, ["ann", "bo", "di"]))
+  office.visit("/account")
+  wait(168h, jumps: 2)
+  office.visit("/challenges/{id}")
+  office.type("Someone else who tasted both", repeated(piece, 98) + "ed")
+  check(office)
+  office.click("End with no result")
+  check(office)
+  office.click("End the vote")
+  expect office.is_visible("No result: too few voted")
+  check(office)
 }
 
 fn repeated(piece: Str, most_chars: Int) -> Text { piece.repeat(most_chars / piece.char_count()) }
