@@ -42,12 +42,14 @@ pub view VotePanel(
       <AddTaster id={card.id} left_off={left_off}/>
     }
     if card.allowed.has(:close) {
-      <button class="primary" disabled={@missing > 0} on.click={close_vote(card.id, @absences)}>
-        "Close the vote"
-      </button>
-    }
-    if card.allowed.has(:end_vote) {
-      <button on.click={end_vote(card.id, @absences)}>"End with no result"</button>
+      <div class="row">
+        <button class="primary" disabled={@missing > 0} on.click={close_vote(card.id, @absences)}>
+          "Close the vote"
+        </button>
+        if card.allowed.has(:end_vote) {
+          <button on.click={end_vote(card.id, @absences)}>"End with no result"</button>
+        }
+      </div>
     }
   </div>
 }
