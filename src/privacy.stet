@@ -79,8 +79,6 @@ pub fn no_proposal_tells(db: State, tx: Tx, call: ProposalCall, vote: OtherVote)
 pub type StepCall =
   | move_tasting(id: Text, day: Edit<time.Date>)
   | withdraw(id: Text)
-  | open_vote(id: Text, taster_ids: List<Text>)
-  | add_taster(id: Text, taster_id: Text)
   | cast(id: Text, side: Side)
   | close(id: Text)
   | end_vote(id: Text)
@@ -96,18 +94,31 @@ pub fn no_step_tells(db: State, tx: Tx, call: StepCall, vote: OtherVote) -> Proo
     })
     :withdraw(id) =>
       writes_alike(db, other, tx, (it, change) => { proposals.withdraw(edit it, edit change, id) })
-    :open_vote(id, taster_ids) => writes_alike(db, other, tx, (it, change) => {
-      voting.open_vote(edit it, edit change, id, taster_ids)
-    })
-    :add_taster(id, taster_id) => writes_alike(db, other, tx, (it, change) => {
-      rolls.add(edit it, edit change, id, taster_id)
-    })
     :cast(id, side) =>
       writes_alike(db, other, tx, (it, change) => { voting.cast(edit it, edit change, id, side) })
     :close(id) =>
       writes_alike(db, other, tx, (it, change) => { voting.close(edit it, edit change, id) })
     :end_vote(id) =>
       writes_alike(db, other, tx, (it, change) => { voting.end_vote(edit it, edit change, id) })
+  }
+}
+
+pub type RollCall =
+  | open_vote(id: Text, taster_ids: List<Text>)
+  | add_taster(id: Text, taster_id: Text)
+
+pub fn no_roll_tells(db: State, tx: Tx, call: RollCall, vote: OtherVote) -> ProofOnly<Bool>
+    fails nothing {
+  claim result
+
+  other = with_vote(db, vote, tx.user_id) else return proof_only(true)
+  match call {
+    :open_vote(id, taster_ids) => writes_alike(db, other, tx, (it, change) => {
+      voting.open_vote(edit it, edit change, id, taster_ids)
+    })
+    :add_taster(id, taster_id) => writes_alike(db, other, tx, (it, change) => {
+      rolls.add(edit it, edit change, id, taster_id)
+    })
   }
 }
 

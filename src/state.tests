@@ -315,6 +315,15 @@ test "a release doesn't start if a dish on the menu or in a challenge is missing
     == "the dishes, the menu and the challenges agree"
 }
 
+test "a release doesn't start on a ballot from off the roll, or in a vote that hasn't opened" {
+  var db = with_roll()
+  vote(edit db, "voting", "ann", :challenger)
+  vote(edit db, "closed", "di", :incumbent)
+  expect validity.has_valid_rows(db)
+  vote(edit db, each("voting", "proposed", "missing"), "di", :challenger)
+  expect not validity.has_valid_rows(db)
+}
+
 test "a release doesn't start on a result from before the menu was open" {
   var db = before_opening()
   expect validity.has_valid_rows(db)

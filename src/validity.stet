@@ -10,6 +10,7 @@ pub spec fn is_valid(db: State) -> Bool {
     and challenges_follow_opening(db)
     and rivals_are_in_place(db)
     and challenges_are_apart(db)
+    and ballots_are_from_tasters(db)
 }
 
 pub proof fn new_state_is_valid() { claim is_valid(State {}) }
@@ -58,7 +59,18 @@ spec fn challenges_are_apart(db: State) -> Bool {
   }
 }
 
-// This reads every challenge, so it's only for a start.
+// Each ballot is in a vote that has opened, and if that has a roll, its voter is on it.
+spec fn ballots_are_from_tasters(db: State) -> Bool {
+  every key: (Text, Text) {
+    if db.ballots.has(key) {
+      db.challenges.row(key.0) is some(saved)
+        and saved.stage is not :proposed
+        and (if saved.roll is some(roll) { roll.taster_ids.has(key.1) })
+    }
+  }
+}
+
+// This reads every challenge and ballot, so it's only for a start.
 pub fn has_valid_rows(db: State) -> Bool {
   claim if result { is_valid(db) }
 
@@ -71,8 +83,14 @@ pub fn has_valid_rows(db: State) -> Bool {
     and open.all(
       ((id, one)) => open.all(((other_id, other)) => id == other_id or are_apart(one, other))
     )
+    and db.ballots.all().keys().all(((id, voter_id)) => could_have_voted(db, id, voter_id))
 }
 
 fn are_apart(one: Challenge, other: Challenge) -> Bool {
   one.challenger_id != other.challenger_id and one.incumbent_id != other.incumbent_id
+}
+
+fn could_have_voted(db: State, challenge_id: Str, voter_id: Str) -> Bool {
+  saved = db.challenges.get(challenge_id) else return false
+  saved.stage is not :proposed and saved.roll?.taster_ids.has(voter_id) != false
 }

@@ -123,11 +123,7 @@ fn votes_for(db: State, challenge_id: Str, side: Side) -> Int {
 // Ends a vote that's still short of ballots after a week. They aren't opened, so it has no score.
 export mutation end_vote(edit db: State, edit tx: Tx, id: Text) {
   // So a vote that can't be closed isn't stuck open either.
-  claim never panics except [
-    store.panic_key_has_wrong_type,
-    store.panic_too_many_rows,
-    store.panic_missing_row,
-  ]
+  claim never panics except [store.panic_key_has_wrong_type]
   claim succeeds
     == (tx.role >= Role.owner.rank()
       and old db.challenges.get(id) is some(found)
@@ -139,4 +135,27 @@ export mutation end_vote(edit db: State, edit tx: Tx, id: Text) {
 
   saved = access.challenge_for(db, tx, id, :end_vote)
   db.challenges.put(id, Challenge { ..saved, stage: :no_result(tx.now) })
+}
+
+// Nothing calls this. It proves that a week after a vote with a roll opens, an owner is never left
+// with no way to finish it, nor with a choice of two.
+pub fn finishes_in_one_way(db: State, tx: Tx, id: Text) -> ProofOnly<Bool> fails nothing {
+  claim if validity.is_valid(db)
+      and tx.role >= Role.owner.rank()
+      and db.challenges.get(id) is some(found)
+      and found.stage is :voting
+      and found.roll is some(roll)
+      and tx.now >= roll.opened_at + 168h {
+    result
+  }
+
+  closes = would_work(copy db, copy tx, (it, change) => { close(edit it, edit change, id) })
+  ends = would_work(copy db, copy tx, (it, change) => { end_vote(edit it, edit change, id) })
+  proof_only(closes != ends)
+}
+
+fn would_work<E>(take db: State, take tx: Tx, mutation: fn(edit State, edit Tx) fails E) -> Bool {
+  // allow(lost-edit): only whether it's refused matters
+  mutation(edit db, edit tx) catch _ { return false }
+  true
 }
