@@ -16,7 +16,8 @@ pub fn check_may_set_up(db: State, tx: Tx) {
   }
 }
 
-// Every account is a vote, so each change to someone else's account needs this.
+// The crew's size decides how long a roll must be, and any of them can be put on one. So each
+// change to someone else's account needs this.
 pub fn permission_to_change_crew(staff: Staff) -> members.Permission {
   claim succeeds == (staff.role >= Role.owner.rank())
 

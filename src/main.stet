@@ -24,8 +24,8 @@ import ./voting
 // A ballot is opened only for its voter, or to be counted as its vote is closed.
 claim never uses private_rows.read_as except [access.own_vote, voting.close, state.State.rules]
 
-// Every account is a vote. It takes a permission to invite someone, withdraw an invitation, disable
-// or enable anyone, or give a role. Only an owner is ever given one.
+// Any account can be given a vote. It takes a permission to invite someone, withdraw an invitation,
+// disable or enable anyone, or give a role. Only an owner is ever given one.
 claim before members.as_staff(staff) { staff.role >= Role.owner.rank() }
 claim never uses members.allowed_by_app
 claim never uses members.as_self
