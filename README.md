@@ -48,7 +48,7 @@ Open http://127.0.0.1:8080 and sign in with those, as the owner. Set up the menu
 - That a withdrawn challenge leaves no notes or new dish behind, and that the first dishes are numbered in order.
 - Signing in, what an invitation does, that nobody joins without one, and which routes each role may call. The proofs count accounts, and can't tell if one person has two.
 - That a tasting is moved to the day that was asked for, and that a note or a name that's allowed is saved.
-- People acting at the same moment, though a race is tried in as few as ten orders. Also lost replies, crashes and restarts.
+- People acting at the same moment, though a race is tried in as few as six orders. Also lost replies, crashes and restarts.
 - That no other route gives away a ballot, including the list of who has voted. Nor does any tell a visitor who said what or who is on a roll, a helper someone's email address, or anyone but an owner the list of first dishes.
 - Generated seasons, which are compared with a plain model after every turn. They have an owner, one of the family and two helpers, who draw and add to rolls, change their ballots, hold several votes open through pauses and restarts, and end some with no result.
 

@@ -328,7 +328,9 @@ const already_ended = "The owner has already ended this vote, with no result."
 
 fn moment(text: Str) -> Moment { time.parse(text) else panic("that isn't a time") }
 
-fn wait_until(text: Str) { wait(Duration.from_ms(moment(text).ms() - checkpoint().at)) }
+fn wait_until(text: Str) {
+  wait(Duration.from_ms(moment(text).ms() - checkpoint().at), jumps: 2)
+}
 
 // Mei, Ann and Bo are on the roll. The vote opens in the last second before 3pm on 1 March, and
 // only Ann votes.
