@@ -3,7 +3,7 @@
 ## Open questions
 This says what the app does until the owner decides otherwise.
 
-- **Should the time from which a vote can be ended be cut to the minute?** No. It's exactly 168 hours after the opening, and is shown rounded up, as the end of a rest is. So a vote that opens twenty seconds after 3pm shows 3:01pm, and whoever waits for that time is never early.
+- **Should disabling someone also withdraw a challenge of theirs whose vote has already opened?** No. The ticket says their "open challenges", but rule 9 says that a tasted one can't be withdrawn, even by hand. Otherwise an owner could throw away a vote, and the ballots in it, by disabling its proposer for a moment. So it isn't named in the question, and goes on until an owner closes it or ends it with no result. Its dishes stay taken until then.
 
 ## Rules that always hold
 1. Once the owner has opened the menu, it never changes size.
@@ -14,7 +14,7 @@ This says what the app does until the owner decides otherwise.
 6. A challenge sets a dish that's off the menu against one that's on it, in the name of whoever proposed it. Its dishes never change, and stay on and off the menu until it ends.
 7. Nobody votes before the tasting, or once the vote has finished. Only those on its roll may vote. Each has one ballot, which only they can cast or change.
 8. Only an owner finishes a vote, by closing it or by ending it with no result. A result is the count of its ballots. Neither kind of finish is ever changed or removed.
-9. A challenge that has been tasted can't be withdrawn.
+9. A challenge that has been tasted can't be withdrawn, even by disabling its proposer.
 10. No two dishes have the same name, and no dish is renamed, since that would change the menu with no vote.
 11. Nobody is shown another person's ballot, or the score of a vote that's open or had no result, not even an owner. The final score is public and the crew see who voted, so a one-sided result gives ballots away. Voters are told that before they vote.
 12. A vote changes the menu, or gives a defense, only with the ballots that it needs, all from people on its roll. It needs more than half of the roll that it opened with, and that number never changes. An owner can always close a vote that has them.
@@ -26,6 +26,8 @@ This says what the app does until the owner decides otherwise.
 18. Only an owner adds to a roll, only from the crew, and only while its vote is open. Nobody ever comes off a roll. Visitors never see one.
 19. From 168 hours after a vote opens, an owner can always finish it, in exactly one way: by a close if it has enough ballots, and with no result if it hasn't. Until then it can only be closed. Nothing happens by itself.
 20. A vote with no result leaves the menu as it is, gives no defense and no rest, and frees both dishes at once.
+21. Disabling someone, whatever their role, withdraws each challenge that they proposed and that hasn't been tasted. It never withdraws one that someone else proposed.
+22. A disabling and its withdrawals are saved together or not at all.
 
 A vote that was opened before there were rolls has none, and is the exception to rules 7, 12 and 17 to 19. Everyone may vote in it, an owner can close it once it has one ballot, and it can't be ended with no result. A proposal from then gets its roll when its vote opens.
 
@@ -49,11 +51,14 @@ Each kind of person may also do all that's listed above them.
 - No name makes a screen wider than a phone of 390 pixels. A long one wraps, and a dish's stays whole on the menu, the challenge and the ballot. The exception is a name that a browser takes for one enormous letter, such as thirty joined emoji, which can't wrap and is cut off at the edge.
 - A price is from $0.01 to $999.99.
 - A tasting is planned for a day from today to 60 days on. The family can open the vote before or after that day, and nothing happens by itself when it passes.
-- A withdrawn challenge leaves no record and gives no rest. Its notes go with it, and so does its challenger, if that was new.
+- A withdrawn challenge leaves no record and gives no rest. Its notes go with it, and so does its challenger, if that was new. It's the same whether it's withdrawn by hand or by disabling its proposer.
+- If a disabling would withdraw anything, the owner is asked first. The question names each challenge, as in "Otah vs Laksa", and says that its notes go too. Cancelling changes nothing. With nothing to withdraw, Disable works at once.
+- What's withdrawn is decided as the disabling is saved. So a challenge that's proposed while the owner reads the question goes too, and one whose vote opens meanwhile stays.
+- Enabling someone brings nothing back, and changing a role withdraws nothing. Someone who was disabled under an earlier release keeps their proposals, until an owner withdraws them or disables that person again.
 - A dish's defenses are the votes that it has survived as the incumbent, over all of its spells on the menu.
 - The list to tick starts with nobody ticked, and the opener needn't be on it. Someone named twice counts once. A roll that's too short is refused with the number that's needed, and the ticks stay.
 - Adding someone who is already on the roll changes nothing. It's refused if they've been disabled since, and they stay on it.
-- Someone who isn't on the roll gets no ballot and no reminder, and is told that the owner can add them.
+- Someone who isn't on the roll gets no ballot and no reminder, and is told that the owner can add them. An owner is told "you can add yourself".
 - An added taster's ballot counts toward the number that's needed, and so does one whose voter is disabled before the close.
 - While a vote is short, the crew see how many more ballots it needs, and from when it can be ended. An owner's button to close it is off, and a close is refused with that number.
 - Before a close or an ending, an owner is told who on the roll hasn't voted, even if they're disabled, and which of the crew aren't on it.
@@ -66,6 +71,7 @@ Each kind of person may also do all that's listed above them.
 - A vote that has enough ballots needn't wait for everyone, and an owner may close it without being on its roll.
 - Only an owner sends a lost invitation again. "Forgot your password?" sends nothing to an address that's only invited. It answers the same for every address, and tells everyone that only the owner can.
 - Thirty days is 720 hours from the close, so the app shows a time with the date.
+- The time from which a vote can be ended is shown rounded up to the minute, as the end of a rest is. So a vote that opens twenty seconds after 3pm shows 3:01pm.
 - A challenger that wins gets no rest, and its win isn't a defense. A dish that lost may try again at once, and keeps its record.
 - Some different names look alike, and no owner approves new ones. README.md gives that limit.
 - Twins that an earlier release saved stay separate dishes, each with its own record. So both can be on the menu, or in open challenges, at once, which is the one exception to rule 10.
