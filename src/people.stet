@@ -11,6 +11,7 @@ import ./access
 import ./account
 import ./account { UserName }
 import ./account_mail
+import ./proposals
 import ./roles
 import ./roles { Role }
 import ./state { database, State }
@@ -96,10 +97,11 @@ export mutation set_role(staff: Staff, edit _db: State, edit tx: Tx, id: Text, r
   members.set_role(edit tx, id, role.rank(), access.permission_to_change_crew(staff), database)
 }
 
-// For someone who has left. They're signed out and can't sign in, and their rows stay.
+// For someone who has left. They're signed out and can't sign in. Their proposals that haven't been
+// tasted are withdrawn in the same change, and their other rows stay.
 export mutation set_disabled(
   staff: Staff,
-  edit _db: State,
+  edit db: State,
   edit tx: Tx,
   id: Text,
   is_disabled: Bool,
@@ -107,6 +109,7 @@ export mutation set_disabled(
   permission = access.permission_to_change_crew(staff)
   if is_disabled {
     members.disable(edit tx, id, permission, database)
+    proposals.withdraw_all_by(edit db, edit tx, id)
   } else {
     members.enable(edit tx, id, permission, database)
   }

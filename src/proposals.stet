@@ -189,3 +189,15 @@ export mutation withdraw(edit db: State, edit tx: Tx, id: Text) {
   _ = db.notes.remove_range(:under(id))
   db.remove_dish_if_unused(saved.challenger_id)
 }
+
+// This is for someone who is leaving. A challenge that has been tasted stays, as it would by hand.
+pub fn withdraw_all_by(edit db: State, edit tx: Tx, proposer_id: Str) {
+  for id in untasted_ids(db, proposer_id) { withdraw(edit db, edit tx, id) }
+}
+
+// The first to be proposed comes first.
+fn untasted_ids(db: State, proposer_id: Str) -> List<Text> {
+  db.challenges.all().keys().filter(id => {
+    db.challenges.get(id) is some(saved) and saved.proposer_id == proposer_id and saved.stage is :proposed
+  })
+}

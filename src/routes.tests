@@ -92,6 +92,9 @@ test "the server agrees with the model over a season that has every turn of fort
     :end_vote(:owner, 0), :pause(:one_day), :end_vote(:mei, 0), :end_vote(:owner, 0),
     :cast(:mei, 0, :challenger), :add_taster(:owner, 0, :mei), :close(:owner, 0),
     :propose(:bo, 5, 1), :withdraw(:bo, 0),
+    // Bo leaves. His comeback goes with him, but not his open vote, nor Ann's proposal.
+    :propose(:bo, 3, 0), :open_vote(:mei, 0, everyone), :propose(:ann, 4, 2), :propose(:bo, 5, 1),
+    :disable_or_enable_bo(:owner), :withdraw(:owner, 0), :disable_or_enable_bo(:owner),
   ]
 
   play(() => {
@@ -231,6 +234,11 @@ fn Model.apply(edit self, step: Step) -> CallErrorKind? {
     :disable_or_enable_bo(person) => {
       if person != :owner { return :forbidden }
       @is_bo_disabled = not @is_bo_disabled
+      for edit contest in @contests {
+        if @is_bo_disabled and contest.proposer == :bo and contest.phase == :proposed {
+          contest.phase = :withdrawn
+        }
+      }
     }
   }
 

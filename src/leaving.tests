@@ -1,0 +1,208 @@
+// What happens to someone's challenges when they're disabled.
+import calls { ExportCall }
+import tasks
+import test_tabs { css, open_tab }
+import server/scenarios { TestClient, anonymous, kill, start, stored_rows }
+import ./account { joined, signed_in }
+import ./challenges
+import ./main { play }
+import ./notes
+import ./people { id_of, invited }
+import ./proposals { day, dish_id, proposal, refusal }
+import ./records
+import ./roles { Role }
+import ./rolls { opening }
+import ./setup { menu_lines, open_stall }
+import ./voting { decide }
+
+// Mei is family, and the others are helpers.
+data Crew { owner: TestClient, mei: TestClient, ann: TestClient, bo: TestClient, cy: TestClient }
+
+fn crew_of_five() -> Crew {
+  Crew {
+    owner: open_stall(names: ["Laksa", "Satay", "Kopi"]),
+    mei: invited("mei", :family).0,
+    ann: joined("ann"),
+    bo: joined("bo"),
+    cy: joined("cy"),
+  }
+}
+
+fn propose(person: TestClient, name: Str, incumbent: Str) -> Text {
+  person.send(proposal(name, incumbent, tasting_on: "2027-03-08"))
+}
+
+// Ann proposes two dishes and Bo one, and each writes a note for the other. Returns the id of Bo's.
+fn Crew.propose_three(self) -> Text {
+  otah = propose(@ann, "Otah", "Laksa")
+  _ = propose(@ann, "Rojak", "Satay")
+  teh = propose(@bo, "Teh", "Kopi")
+  @bo.send(Server.notes.add(otah, "Too spicy."))
+  @ann.send(Server.notes.add(teh, "Too sweet."))
+  teh
+}
+
+const all_three: List<Text> = ["Otah vs Laksa", "Rojak vs Satay", "Teh vs Kopi"]
+
+fn Crew.disabling(self, name: Str, is_disabled: Bool = true) -> ExportCall<()> {
+  Server.people.set_disabled(id_of(@owner, name), is_disabled)
+}
+
+fn Crew.open_titles(self) -> List<Text> {
+  cards = @owner.send(Server.challenges.all_open())
+  cards.map(card => "{card.challenger.name} vs {card.incumbent.name}")
+}
+
+fn Crew.disabled_names(self) -> List<Text> {
+  @owner.send(Server.people.list()).filter(it => it.is_disabled).map(it => copy it.name)
+}
+
+fn dish_names() -> List<Text> {
+  anonymous().send(Server.records.all_dishes()).map(card => copy card.name)
+}
+
+test "someone's proposals go when they're disabled, with no trace, and never come back"
+    with scenarios, test_tabs {
+  play(() => {
+    crew = crew_of_five()
+    teh = crew.propose_three()
+    crew.owner.send(crew.disabling("ann"))
+    expect crew.disabled_names() == ["ann"] and crew.open_titles() == ["Teh vs Kopi"]
+    expect crew.bo.send(Server.notes.list(teh)).map(it => "{it.author}: {it.text}")
+      == ["ann: Too sweet."]
+    expect stored_rows("notes").size == 1
+
+    visitor = open_tab("/", browser: "visitor")
+    expect visitor.texts(css(".defenses"))[..2] == ["No defenses yet", "No defenses yet"]
+    expect visitor.texts(css(".standing"))[..2]
+      == ["Can be challenged now", "Can be challenged now"]
+    expect dish_names() == ["Laksa", "Satay", "Kopi", "Teh"]
+    expect anonymous().send(Server.records.recent_results()).is_empty()
+    expect crew.cy.send(Server.notes.list(propose(crew.cy, "Otah", "Laksa"))).is_empty()
+
+    crew.owner.send(crew.disabling("ann", is_disabled: false))
+    kill()
+    start([])
+    expect signed_in("ann").send(Server.challenges.all_open()).map(it => copy it.proposer)
+      == ["cy", "bo"]
+  })
+}
+
+test "a proposal goes whatever its proposer's role" with scenarios {
+  role = each(Role.all)
+  play(() => {
+    (owner, (leaver, id)) = (open_stall(), invited("ann", role))
+    _ = propose(leaver, "Otah", "Laksa")
+    owner.send(Server.people.set_disabled(id, true))
+    expect owner.send(Server.challenges.all_open()).is_empty()
+  })
+}
+
+test "a leaver's comeback is withdrawn, and their past result stays" with scenarios {
+  play(() => {
+    crew = crew_of_five()
+    lost = propose(crew.mei, "Otah", "Laksa")
+    crew.mei.send(opening(lost, ["owner", "mei", "ann"]))
+    decide([copy crew.owner, copy crew.mei, copy crew.ann], lost, [
+      :incumbent, :challenger, :incumbent,
+    ])
+    otah = crew.mei.send(Server.challenges.one(lost)).challenger.id
+    asking = [otah, dish_id("Laksa")].map(id => Server.records.of_dish(id))
+    before = asking.map(call => anonymous().send(call))
+    expect before.map(it => (it.results.size, it.card.defenses)) == [(1, 0), (1, 1)]
+    expect before[1].card.standing is :safe_until(_)
+
+    comeback = Server.proposals.comeback(dish_id("Satay"), otah, "", day("2027-03-08"))
+    _ = crew.mei.send(comeback)
+    crew.owner.send(crew.disabling("mei"))
+    expect crew.open_titles() == [] and dish_names() == ["Laksa", "Satay", "Kopi", "Otah"]
+    expect asking.map(call => anonymous().send(call)) == before
+    expect refusal(crew.bo, comeback) == ""
+  })
+}
+
+test "a leaver's challenge that has been tasted stays, with its ballots and notes" with scenarios {
+  play(() => {
+    crew = crew_of_five()
+    id = propose(crew.ann, "Otah", "Laksa")
+    _ = propose(crew.ann, "Rojak", "Satay")
+    crew.mei.send(opening(id, ["owner", "ann", "bo"]))
+    crew.ann.send(Server.voting.cast(id, :challenger))
+    crew.bo.send(Server.notes.add(id, "Shiok!"))
+    crew.owner.send(crew.disabling("ann"))
+    expect crew.disabled_names() == ["ann"] and crew.open_titles() == ["Otah vs Laksa"]
+    expect crew.bo.send(Server.notes.list(id)).size == 1
+    decide([copy crew.owner], id, [:challenger])
+    expect menu_lines() == ["1 Otah", "2 Satay", "3 Kopi"]
+  })
+}
+
+test "a disabling that's refused withdraws nothing, and nor does a new role or an enabling"
+    with scenarios {
+  play(() => {
+    crew = crew_of_five()
+    _ = propose(crew.ann, "Otah", "Laksa")
+    expect refusal(crew.mei, crew.disabling("ann")) == "Only the owner can do that."
+    for role in [Role.family, :helper] {
+      crew.owner.send(Server.people.set_role(id_of(crew.owner, "ann"), role))
+    }
+
+    crew.owner.send(crew.disabling("ann", is_disabled: false))
+    _ = propose(crew.owner, "Rojak", "Satay")
+    expect crew.owner.send(crew.disabling("owner")) fails e and e.kind is :forbidden
+    expect crew.disabled_names() == [] and crew.open_titles() == ["Otah vs Laksa", "Rojak vs Satay"]
+  })
+}
+
+test "a proposal that races its proposer's disabling is withdrawn or refused" with scenarios {
+  set_time_limit(2m)
+  play(() => {
+    crew = crew_of_five()
+    racing = [
+      crew.ann.new_call(proposal("Otah", "Laksa", tasting_on: "2027-03-08")),
+      crew.owner.new_call(crew.disabling("ann")),
+    ]
+    simulate(only: [], () => {
+      replies = tasks.map_index(2, i => racing[i].send())
+      expect replies[1].status() == 200
+      expect replies[0].status() is 200 | 401 or replies[0].text_at("code") == "right_ended"
+      expect crew.disabled_names() == ["ann"] and dish_names() == ["Laksa", "Satay", "Kopi"]
+      expect refusal(crew.bo, proposal("Rojak", "Laksa")) == ""
+    })
+  })
+}
+
+test "a tasting that races its proposer's disabling either comes first and stays, or is refused"
+    with scenarios {
+  set_time_limit(2m)
+  play(() => {
+    crew = crew_of_five()
+    racing = [
+      crew.mei.new_call(opening(propose(crew.ann, "Otah", "Laksa"), ["mei", "bo", "cy"])),
+      crew.owner.new_call(crew.disabling("ann")),
+    ]
+    simulate(only: [], () => {
+      statuses = tasks.map_index(2, i => racing[i].send().status())
+      was_tasted = statuses[0] == 200
+      expect statuses == if was_tasted { [200, 200] } else { [404, 200] }
+      expect crew.open_titles().size == if was_tasted { 1 } else { 0 }
+    })
+  })
+}
+
+test "a disabling and its withdrawals are saved together or not at all, through any crash"
+    with scenarios {
+  set_time_limit(2m)
+  play(() => {
+    crew = crew_of_five()
+    _ = crew.propose_three()
+    call = crew.owner.new_call(crew.disabling("ann"))
+    reply = simulate(() => call.send())
+    kill()
+    start([])
+    saved =
+      (crew.disabled_names(), crew.open_titles(), dish_names().size, stored_rows("notes").size)
+    is_whole = saved == (["ann"], ["Teh vs Kopi"], 4, 1)
+    expect is_whole or (reply.end is not :status(200) and saved == ([], all_three, 6, 2))
+  })
+}
