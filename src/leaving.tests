@@ -2,9 +2,10 @@
 import calls { ExportCall }
 import tasks
 import test_tabs { css, open_tab }
-import server/scenarios { TestClient, anonymous, kill, start, stored_rows }
+import server/scenarios { TestClient, anonymous, kill, start, stored_rows, wait }
 import ./account { joined, signed_in }
 import ./challenges
+import ./main
 import ./main { play }
 import ./notes
 import ./people { id_of, invited }
@@ -204,5 +205,42 @@ test "a disabling and its withdrawals are saved together or not at all, through 
       (crew.disabled_names(), crew.open_titles(), dish_names().size, stored_rows("notes").size)
     is_whole = saved == (["ann"], ["Teh vs Kopi"], 4, 1)
     expect is_whole or (reply.end is not :status(200) and saved == ([], all_three, 6, 2))
+  })
+}
+
+// ## Data from the release before
+// The last release that left a leaver's challenges open saved before_leaving/ in a scene, with this
+// file's crew and menu. Ann had proposed Otah against Laksa, and had then been disabled.
+
+const first_log: [u8] = embed "before_leaving/state.0"
+const second_log: [u8] = embed "before_leaving/state.1"
+const log_end: [u8] = embed "before_leaving/state.end"
+
+test "someone who was already disabled keeps their proposal, until an owner withdraws it"
+    with scenarios {
+  is_by_hand = each(true, false)
+  files: [(Str, [u8])] = [
+    ("data/state.0", first_log),
+    ("data/state.1", second_log),
+    ("data/state.end", log_end),
+  ]
+  scenarios.run(main.main, files: files, () => {
+    wait(72h, jumps: 2)  // until the old scene's idempotency keys, which this one repeats, expire
+    owner = signed_in("owner")
+    expect owner.send(Server.people.list()).filter(it => it.is_disabled).map(it => copy it.name)
+      == ["ann"]
+    owner.send(Server.people.set_disabled(id_of(owner, "bo"), true))
+    open = owner.send(Server.challenges.all_open())
+    expect open.map(it => "{it.challenger.name} by {it.proposer}") == ["Otah by ann"]
+
+    owner.send(
+      if is_by_hand {
+        Server.proposals.withdraw(open[0].id)
+      } else {
+        Server.people.set_disabled(id_of(owner, "ann"), true)
+      }
+    )
+    expect owner.send(Server.challenges.all_open()).is_empty()
+    expect dish_names() == ["Laksa", "Satay", "Kopi"]
   })
 }

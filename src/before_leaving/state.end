@@ -1,0 +1,2 @@
+
+1597207571 20605 37 2 5334
