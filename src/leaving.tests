@@ -1,7 +1,7 @@
 // What happens to someone's challenges when they're disabled.
 import calls { ExportCall }
 import tasks
-import test_tabs { css, open_tab }
+import test_tabs { BrowserTab, css, open_tab }
 import server/scenarios { TestClient, anonymous, kill, start, stored_rows, wait }
 import ./account { joined, signed_in }
 import ./challenges
@@ -205,6 +205,73 @@ test "a disabling and its withdrawals are saved together or not at all, through 
       (crew.disabled_names(), crew.open_titles(), dish_names().size, stored_rows("notes").size)
     is_whole = saved == (["ann"], ["Teh vs Kopi"], 4, 1)
     expect is_whole or (reply.end is not :status(200) and saved == ([], all_three, 6, 2))
+  })
+}
+
+// ## Through the page
+
+fn choose_disable(office: BrowserTab, name: Str) {
+  office.click("Change {name}@example.com")
+  office.click("Disable")
+}
+
+const about_both = "These challenges of theirs will be withdrawn, and their notes go too: "
+  + "“Otah vs Laksa”, “Rojak vs Satay”."
+
+test "the owner is asked about just the leaver's challenges, and cancelling changes nothing"
+    with scenarios, test_tabs {
+  play(() => {
+    crew = crew_of_five()
+    _ = crew.propose_three()
+    office = crew.owner.open_tab("/people")
+    choose_disable(office, "ann")
+    expect office.texts(css("dialog h2, dialog p")) == ["Disable ann?", about_both]
+    if each(true, false) { office.click("Cancel") } else { office.press("escape") }
+    expect signed_in("ann").send(Server.account.name()) == "ann"
+    expect crew.open_titles() == all_three and stored_rows("notes").size == 2
+
+    choose_disable(office, "ann")
+    office.click("Disable and withdraw")
+    expect office.is_visible("Disabled") and crew.open_titles() == ["Teh vs Kopi"]
+    office.click("Change ann@example.com")
+    office.click("Enable")
+    expect crew.disabled_names() == [] and crew.open_titles() == ["Teh vs Kopi"]
+  })
+}
+
+test "what's proposed while the owner reads the question goes too, and what's tasted stays"
+    with scenarios, test_tabs {
+  play(() => {
+    crew = crew_of_five()
+    office = crew.owner.open_tab("/people")
+    crew.mei.send(opening(propose(crew.ann, "Teh", "Kopi"), ["mei", "bo", "cy"]))
+    otah = propose(crew.ann, "Otah", "Laksa")
+    choose_disable(office, "ann")
+    expect office.texts(css("dialog p"))
+      == ["Their challenge “Otah vs Laksa” will be withdrawn, and its notes go too."]
+
+    _ = propose(crew.ann, "Rojak", "Satay")
+    crew.mei.send(opening(otah, ["mei", "bo", "cy"]))
+    wait(5s)
+    office.click("Disable and withdraw")
+    expect crew.disabled_names() == ["ann"]
+    expect crew.open_titles() == ["Otah vs Laksa", "Teh vs Kopi"]
+  })
+}
+
+test "with nothing to withdraw the owner is asked nothing, and a leaver's ballot stays"
+    with scenarios, test_tabs {
+  leaver = each("cy", "bo")
+  play(() => {
+    crew = crew_of_five()
+    teh = propose(crew.bo, "Teh", "Kopi")
+    crew.mei.send(opening(teh, ["mei", "bo", "cy"]))
+    crew.cy.send(Server.voting.cast(teh, :challenger))
+    office = crew.owner.open_tab("/people")
+    choose_disable(office, leaver)
+    expect office.count(css("dialog")) == 0 and crew.disabled_names() == [leaver]
+    office.visit("/challenges/{teh}")
+    expect office.is_visible("1 of 3 voted, 2 needed")
   })
 }
 

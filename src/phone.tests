@@ -66,6 +66,7 @@ fn visit_every_screen(piece: Str, check: fn(BrowserTab)) {
   check_short_vote(piece, incumbent, office, check)
   id = ann.send(proposal(challenger, incumbent))
   ann.send(Server.notes.add(id, repeated(piece, 500)))
+  check_disabling("{challenger} vs {incumbent}", office, check)
   tour(office, id, check)
   owner.send(opening(id, ["owner", "ann", "bo"]))
   ann.send(Server.voting.cast(id, :challenger))
@@ -118,6 +119,15 @@ fn check_short_vote(piece: Str, incumbent: Str, office: BrowserTab, check: fn(Br
   office.click("End the vote")
   expect office.is_visible("No result: too few voted")
   check(office)
+}
+
+fn check_disabling(title: Str, office: BrowserTab, check: fn(BrowserTab)) {
+  office.visit("/people")
+  office.click("Change ann@example.com")
+  office.click("Disable")
+  expect office.has_text(css("dialog"), title)
+  check(office)
+  office.click("Cancel")
 }
 
 fn repeated(piece: Str, most_chars: Int) -> Text { piece.repeat(most_chars / piece.char_count()) }

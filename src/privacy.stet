@@ -27,6 +27,7 @@ pub type Query =
   | challenge(id: Text)
   | open_challenges
   | count_awaiting
+  | untasted_by(proposer_id: Text)
   | notes(id: Text)
   | menu
   | dishes
@@ -48,6 +49,7 @@ pub fn no_query_tells(
     :challenge(id) => reads_alike(db, other, it => challenges.one(user, it, now, id))
     :open_challenges => reads_alike(db, other, it => challenges.all_open(user, it, now))
     :count_awaiting => reads_alike(db, other, it => challenges.count_awaiting_my_vote(user, it))
+    :untasted_by(id) => reads_alike(db, other, it => proposals.untasted_by(user, it, id))
     :notes(id) => reads_alike(db, other, it => notes.list(user, it, id))
     :menu => reads_alike(db, other, it => menu.items(user, it, now))
     :dishes => reads_alike(db, other, it => records.all_dishes(user, it, now))

@@ -1,7 +1,7 @@
 // Proposing a challenge, and what can be done with one before its tasting.
 import calls { Edit }
 import time
-import server/backend { Tx }
+import server/backend { Tx, User }
 import ../share/singapore
 import ./access
 import ./challenge { Challenge, Pitch }
@@ -193,6 +193,19 @@ export mutation withdraw(edit db: State, edit tx: Tx, id: Text) {
 // This is for someone who is leaving. A challenge that has been tasted stays, as it would by hand.
 pub fn withdraw_all_by(edit db: State, edit tx: Tx, proposer_id: Str) {
   for id in untasted_ids(db, proposer_id) { withdraw(edit db, edit tx, id) }
+}
+
+pub data Pairing { challenger: Text, incumbent: Text }
+
+// Lists what `withdraw_all_by` would withdraw now. The whole crew can already see these.
+export query untasted_by(_user: User, db: State, proposer_id: Text) -> List<Pairing> {
+  untasted_ids(db, proposer_id).map(id => {
+    saved = access.challenge_to_read(db, id)
+    Pairing {
+      challenger: db.dish(saved.challenger_id).name,
+      incumbent: db.dish(saved.incumbent_id).name,
+    }
+  })
 }
 
 // The first to be proposed comes first.

@@ -451,6 +451,11 @@ fn Season.compare(self) {
   expect visitor.send(Server.records.recent_results()).map(result_text)
     == results[..min(10, results.size)]
   @compare_votes()
+  expect @crew[0].send(Server.proposals.untasted_by(@crew_ids[Int(Person.bo)]))
+      .map(it => "{it.challenger} v {it.incumbent}")
+    == model.contests
+      .filter(it => it.proposer == :bo and it.phase == :proposed)
+      .map(it => "{it.challenger} v {it.incumbent}")
 }
 
 fn Season.compare_votes(self) {

@@ -2,10 +2,12 @@
 import avatar { Avatar }
 import icons { Icon }
 import extra/data_table
+import widgets/dialog
 import widgets/menus
 import widgets/toasts
 import ../../src/account
 import ../../src/people { Person }
+import ../../src/proposals { Pairing }
 import ../../src/roles { Role }
 import ./layout { Field, Shell }
 
@@ -58,15 +60,42 @@ view PersonMenu(person: Person) {
         "Make {role.name}"
       </menus.MenuItem>
     }
-    <menus.MenuItem on.click={await Server.people.set_disabled(person.id, not person.is_disabled)}>
-      if person.is_disabled { "Enable" } else { "Disable" }
-    </menus.MenuItem>
+    if person.is_disabled {
+      <menus.MenuItem on.click={await Server.people.set_disabled(person.id, false)}>"Enable"</menus.MenuItem>
+    } else {
+      <menus.MenuItem on.click={disable(person)}>"Disable"</menus.MenuItem>
+    }
     if person.is_invited {
       <menus.MenuItem on.click={await Server.people.withdraw(person.id)}>
         "Withdraw invitation"
       </menus.MenuItem>
     }
   </menus.Menu>
+}
+
+// This asks the server what would go, since the screen may be behind. It sends no `Seen`, since a
+// challenge that's proposed while the owner reads the question should go too.
+action disable(person: Person) {
+  queue if running
+
+  going = await Server.proposals.untasted_by(person.id)
+  if going.is_empty() or await dialog.confirm(
+    "Disable {person.name}?",
+    detail: withdrawals_text(going),
+    accept: "Disable and withdraw",
+    is_destructive: true,
+  ) {
+    await Server.people.set_disabled(person.id, true)
+  }
+}
+
+fn withdrawals_text(going: [Pairing]) -> Text {
+  titles = going.map(it => "“{it.challenger} vs {it.incumbent}”").join(", ")
+  if going.size == 1 {
+    "Their challenge {titles} will be withdrawn, and its notes go too."
+  } else {
+    "These challenges of theirs will be withdrawn, and their notes go too: {titles}."
+  }
 }
 
 view InviteForm() {
