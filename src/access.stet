@@ -98,7 +98,9 @@ pub fn challenge_for(db: State, tx: Tx, id: Str, action: Action) -> Challenge {
 
   if stage_refusal(action, saved.stage) is some(reason) { fail calls.invalid(reason) }
   if action is :vote and not has_a_vote(saved, tx.user_id) {
-    fail calls.forbidden("You aren't on this vote's roll of tasters. The owner can add you.")
+    may_add = person_refusal(:add_taster, is_proposer, roles.with_rank(tx.role)) is none
+    remedy = if may_add { "You can add yourself." } else { "The owner can add you." }
+    fail calls.forbidden("You aren't on this vote's roll of tasters. {remedy}")
   }
 
   if action is :end_vote

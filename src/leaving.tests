@@ -272,6 +272,8 @@ test "with nothing to withdraw the owner is asked nothing, and a leaver's ballot
     expect office.count(css("dialog")) == 0 and crew.disabled_names() == [leaver]
     office.visit("/challenges/{teh}")
     expect office.is_visible("1 of 3 voted, 2 needed")
+    expect office.has_text(css("main"), "you can add yourself")
+    expect crew.ann.open_tab("/challenges/{teh}").has_text(css("main"), "the owner can add you")
   })
 }
 

@@ -115,16 +115,21 @@ test "someone who isn't on the roll can read and write notes, but has no ballot 
   play(() => {
     five = crew_of_five()
     five.mei.send(opening(five.id, ["mei", "ann", "bo"]))
-    for person in [five.cy, five.owner] {
+    owner_not_on_roll = "You aren't on this vote's roll of tasters. You can add yourself."
+    for (person, remedy, reason) in [
+      (five.cy, "the owner can add you.", not_on_roll),
+      (five.owner, "you can add yourself.", owner_not_on_roll),
+    ] {
       tab = five.tab(person)
       expect tab.count(css(".ballot, .waiting")) == 0
         and tab.texts(css(".badge")) == ["Being voted on"]
-      expect tab.has_text(css("main"), "You aren't on the roll, so you have no ballot.")
-      expect tab.has_text(css("main"), "the owner can add you.")
+      expect tab.is_visible(
+        "You aren't on the roll, so you have no ballot. If you tasted both dishes, {remedy}"
+      )
       expect tab.texts(css(".voter")) == ["mei", "ann", "bo"]
       tab.visit("/challenges")
       expect tab.texts(css(".open .badge")) == ["Being voted on"]
-      expect refusal(person, Server.voting.cast(five.id, :challenger)) == not_on_roll
+      expect refusal(person, Server.voting.cast(five.id, :challenger)) == reason
     }
 
     five.cy.send(Server.notes.add(five.id, "It smelled good."))

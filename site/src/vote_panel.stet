@@ -25,7 +25,8 @@ pub view VotePanel(
       <hgroup>
         <h2>"The tasters are voting"</h2>
         <p>
-          "You aren't on the roll, so you have no ballot. If you tasted both dishes, the owner can add you."
+          "You aren't on the roll, so you have no ballot. If you tasted both dishes, "
+          if card.allowed.has(:add_taster) { "you can add yourself." } else { "the owner can add you." }
         </p>
       </hgroup>
     }
