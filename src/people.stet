@@ -106,6 +106,40 @@ export mutation set_disabled(
   id: Text,
   is_disabled: Bool,
 ) {
+  // Nobody else loses a challenge, and no vote is thrown away. A call that fails saves nothing.
+  claim if succeeds {
+    every challenge_id, saved in old db.challenges.contents() {
+      if saved.proposer_id != id or saved.stage is not :proposed or not is_disabled {
+        db.challenges.row(challenge_id) == saved
+      }
+    }
+  }
+
+  // The leaver keeps nobody away from a dish with a challenge that hasn't been tasted.
+  claim if succeeds and is_disabled {
+    every _, left in db.challenges.contents() {
+      left.proposer_id != id or left.stage is not :proposed
+    }
+  }
+
+  // The notes on a withdrawn challenge go. All others stay, including the leaver's.
+  claim if succeeds {
+    every key: (Text, Text) {
+      is_withdrawn = old db.challenges.has(key.0) and not db.challenges.has(key.0)
+      db.notes.row(key) == if is_withdrawn { none } else { old db.notes.row(key) }
+    }
+  }
+
+  claim if succeeds {
+    identical(db.ballots, old db.ballots) and identical(db.menu, old db.menu)
+  }
+
+  // One change has both the disabling and its withdrawals.
+  claim if succeeds and is_disabled { members.disable(id: id) returned _ }
+  claim before proposals.withdraw_all_by(_, _, leaver_id) {
+    members.disable(id: leaver_id) returned _
+  }
+
   permission = access.permission_to_change_crew(staff)
   if is_disabled {
     members.disable(edit tx, id, permission, database)

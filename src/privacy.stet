@@ -6,13 +6,14 @@
 // would a refusal from `voting.close`.
 import calls { Edit }
 import time
-import server/backend { Now, Tx, User }
+import server/backend { Now, Staff, Tx, User }
 import server/private_rows { Private }
 import ./challenge { Pitch, Side }
 import ./challenges
 import ./dish { DishName, Listing }
 import ./menu
 import ./notes { NoteText }
+import ./people
 import ./proposals
 import ./records
 import ./rolls
@@ -138,6 +139,21 @@ pub fn no_note_tells(db: State, tx: Tx, call: NoteCall, vote: OtherVote) -> Proo
       notes.remove(edit it, edit change, id, note_id)
     })
   }
+}
+
+pub fn no_disabling_tells(
+  db: State,
+  tx: Tx,
+  staff: Staff,
+  id: Text,
+  vote: OtherVote,
+) -> ProofOnly<Bool> fails nothing {
+  claim if staff.role == tx.role { result }  // The server gives both the caller's role.
+
+  other = with_vote(db, vote, tx.user_id) else return proof_only(true)
+  writes_alike(db, other, tx, (it, change) => {
+    people.set_disabled(staff, edit it, edit change, id, true)
+  })
 }
 
 // Returns none if there's no such ballot, or it's the viewer's own.

@@ -192,7 +192,40 @@ export mutation withdraw(edit db: State, edit tx: Tx, id: Text) {
 
 // This is for someone who is leaving. A challenge that has been tasted stays, as it would by hand.
 pub fn withdraw_all_by(edit db: State, edit tx: Tx, proposer_id: Str) {
-  for id in untasted_ids(db, proposer_id) { withdraw(edit db, edit tx, id) }
+  // So someone's challenges never stop an owner from disabling them.
+  claim if tx.role >= Role.owner.rank() { succeeds }
+  claim if succeeds {
+    are_withdrawn(old db, db, id => is_untasted_by(old db, id, proposer_id))
+  }
+
+  ids = untasted_ids(db, proposer_id)
+  for done, id in ids {
+    invariant are_withdrawn(old db, db, it => ids[..done].has(it))
+
+    withdraw(edit db, edit tx, id)
+  }
+}
+
+spec fn is_untasted_by(db: State, id: Str, proposer_id: Str) -> Bool {
+  db.challenges.row(id) is some(saved)
+    and saved.proposer_id == proposer_id
+    and saved.stage is :proposed
+}
+
+// These challenges and their notes are gone. Nothing else has changed, except that a dish which no
+// row names may have gone too.
+spec fn are_withdrawn(before: State, after: State, is_gone: fn(Text) -> Bool) -> Bool {
+  (challenges, dishes, notes) = (after.challenges, after.dishes, after.notes)
+  identical(after, State { ..before, challenges, dishes, notes })
+    and (every id: Text {
+      challenges.row(id) == if is_gone(id) { none } else { before.challenges.row(id) }
+    })
+    and (every key: (Text, Text) {
+      notes.row(key) == if is_gone(key.0) { none } else { before.notes.row(key) }
+    })
+    and (every id: Text {
+      dishes.row(id) == before.dishes.row(id) or not (dishes.has(id) or after.names_dish(id))
+    })
 }
 
 pub data Pairing { challenger: Text, incumbent: Text }
@@ -210,7 +243,11 @@ export query untasted_by(_user: User, db: State, proposer_id: Text) -> List<Pair
 
 // The first to be proposed comes first.
 fn untasted_ids(db: State, proposer_id: Str) -> List<Text> {
+  claim every id: Text { result.has(id) == is_untasted_by(db, id, proposer_id) }
+
   db.challenges.all().keys().filter(id => {
-    db.challenges.get(id) is some(saved) and saved.proposer_id == proposer_id and saved.stage is :proposed
+    db.challenges.get(id) is some(saved)
+      and saved.proposer_id == proposer_id
+      and saved.stage is :proposed
   })
 }

@@ -106,7 +106,16 @@ pub fn State.ballots_in(self, challenge_id: Str) -> List<Private<Side>> {
   @ballots.all().under(challenge_id).values()
 }
 
+pub spec fn State.names_dish(self, dish_id: Str) -> Bool {
+  @menu.has(dish_id) or any id: Text {
+    @challenges.row(id) is some(saved)
+      and (saved.challenger_id == dish_id or saved.incumbent_id == dish_id)
+  }
+}
+
 pub fn State.is_in_use(self, dish_id: Str) -> Bool {
+  claim result == @names_dish(dish_id)
+
   @menu.has(dish_id)
     or @challenges.count_by(it => it.open, dish_id) > 0
     or @challenges.count_by(it => it.closed, dish_id) > 0

@@ -61,7 +61,9 @@ view PersonMenu(person: Person) {
       </menus.MenuItem>
     }
     if person.is_disabled {
-      <menus.MenuItem on.click={await Server.people.set_disabled(person.id, false)}>"Enable"</menus.MenuItem>
+      <menus.MenuItem on.click={await Server.people.set_disabled(person.id, false)}>
+        "Enable"
+      </menus.MenuItem>
     } else {
       <menus.MenuItem on.click={disable(person)}>"Disable"</menus.MenuItem>
     }
@@ -79,12 +81,13 @@ action disable(person: Person) {
   queue if running
 
   going = await Server.proposals.untasted_by(person.id)
-  if going.is_empty() or await dialog.confirm(
-    "Disable {person.name}?",
-    detail: withdrawals_text(going),
-    accept: "Disable and withdraw",
-    is_destructive: true,
-  ) {
+  if going.is_empty()
+      or await dialog.confirm(
+        "Disable {person.name}?",
+        detail: withdrawals_text(going),
+        accept: "Disable and withdraw",
+        is_destructive: true,
+      ) {
     await Server.people.set_disabled(person.id, true)
   }
 }

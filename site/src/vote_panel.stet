@@ -26,7 +26,11 @@ pub view VotePanel(
         <h2>"The tasters are voting"</h2>
         <p>
           "You aren't on the roll, so you have no ballot. If you tasted both dishes, "
-          if card.allowed.has(:add_taster) { "you can add yourself." } else { "the owner can add you." }
+          if card.allowed.has(:add_taster) {
+            "you can add yourself."
+          } else {
+            "the owner can add you."
+          }
         </p>
       </hgroup>
     }
