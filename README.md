@@ -29,6 +29,8 @@ Open http://127.0.0.1:8080 and sign in with those, as the owner. Set up the menu
 
 **Only an owner is given permission to change the crew,** and an owner always is. Stet's accounts need that permission to invite someone, withdraw an invitation, disable, enable or give a role, so this covers any export that's added later. It goes by the caller's role as their request arrives. That a demotion also stops a call that's under way is only tested, and so is that "Forgot your password?" doesn't send an invitation again. ADMIN_EMAIL adds an owner without it.
 
+**Disabling someone withdraws exactly the challenges that they proposed and that haven't been tasted,** with the notes on those. Every other challenge and note stays as it was, and so do the ballots and the menu. Enabling someone changes none of those. One mutation makes both the disabling and its withdrawals, and a leaver's challenges never get it refused. That the store saves all of it or none, even in a crash, is only tested. So is that a proposal which is on its way doesn't outlast the disabling.
+
 **The saved rows always agree.** In an open challenge the incumbent is on the menu and the challenger is off it, no two open challenges share a dish, and every dish that the menu or a challenge names exists. Every ballot is in a vote that has opened, and is from someone on its roll, if it has one. Every mutation is proved to keep that true. Rows that another release saved are checked as the server starts, and it won't start if they fail. That sound rows pass is only tested.
 
 **What the rules allow isn't refused.**
@@ -37,20 +39,21 @@ Open http://127.0.0.1:8080 and sign in with those, as the owner. Set up the menu
 - The family can open any proposal's vote with any roll that's allowed, which is saved as it was sent. Until then its proposer or an owner can withdraw it. An owner can add any of the crew to an open vote's roll, which adds nobody else.
 - A dish's standing is "can be challenged" exactly when it's on the menu, free and has no rest left. While it rests, its date is when the thirty days end. Showing those is only tested.
 
-**How someone voted makes no difference to anyone else's reply,** even a refusal. That covers the queries for the menu, the records, the challenges, the notes and one's own ballot, and the mutations that propose, move, withdraw, open, add to a roll, vote, close, end, and add or remove a note. So none of them gives the score of a vote that's open or had no result. src/privacy.stet lists them, and a new export isn't covered until it's added there. The proof doesn't cover what a mutation saves, such as the final score, or how long a reply takes. The compiler also checks that a ballot is opened only for its voter, or by the close and its recount, though it wouldn't notice two ballots being compared.
+**How someone voted makes no difference to anyone else's reply,** even a refusal. That covers the queries for the menu, the records, the challenges, what a disabling would withdraw, the notes and one's own ballot, and the mutations that propose, move, withdraw, open, add to a roll, vote, close, end, add or remove a note, and disable someone. So none of them gives the score of a vote that's open or had no result. src/privacy.stet lists them, and a new export isn't covered until it's added there. The proof doesn't cover what a mutation saves, such as the final score, or how long a reply takes. The compiler also checks that a ballot is opened only for its voter, or by the close and its recount, though it wouldn't notice two ballots being compared.
 
 ## What's only tested
 `stet test --thorough --scripts` covers the rest.
-- All that the screens show, including the count of defenses, the scores, the order of results, the roll, the reminders, the time from which a vote can be ended, and what voters and owners are told.
+- All that the screens show, including the count of defenses, the scores, the order of results, the roll, the reminders, the time from which a vote can be ended, and what voters and owners are told or asked.
 - That the longest names fit a phone 390 pixels wide, in Chromium.
 - That a vote with no result isn't counted as a defense, and that its notes stay and its challenger stays in Records.
 - That data from before there were rolls opens, and is shown as it was. src/before_rolls/ has what that release saved in a scene.
-- That a withdrawn challenge leaves no notes or new dish behind, and that the first dishes are numbered in order.
+- That changing a role withdraws nothing, and nor does starting on data in which someone was already disabled. src/before_leaving/ has such data, from the release before.
+- That a withdrawn challenge leaves no new dish behind, nor any notes if it's withdrawn by hand, and that the first dishes are numbered in order.
 - Signing in, what an invitation does, that nobody joins without one, and which routes each role may call. The proofs count accounts, and can't tell if one person has two.
 - That a tasting is moved to the day that was asked for, and that a note or a name that's allowed is saved.
 - People acting at the same moment, though a race is tried in as few as six orders. Also lost replies, crashes and restarts.
 - That no other route gives away a ballot, including the list of who has voted. Nor does any tell a visitor who said what or who is on a roll, a helper someone's email address, or anyone but an owner the list of first dishes.
-- Generated seasons, which are compared with a plain model after every turn. They have an owner, one of the family and two helpers, who draw and add to rolls, change their ballots, hold several votes open through pauses and restarts, and end some with no result.
+- Generated seasons, which are compared with a plain model after every turn. They have an owner, one of the family and two helpers, who draw and add to rolls, change their ballots, hold several votes open through pauses and restarts, and end some with no result. One helper is disabled and enabled as they go.
 
 Some different names look alike, such as "laksa" and "Iaksa" with a capital i, or "Kopi" and a "Корі" that's all Cyrillic. No owner approves a new name, so only the crew's eyes would stop someone from using that to put a dish in two challenges.
 
