@@ -7,9 +7,9 @@ A hawker stall's menu has room for only a handful of dishes. In this web app, an
 Open http://127.0.0.1:8080 and sign in with those, as the owner. Set up the menu, and invite everyone else from Crew. With no mail settings, each invitation's link is printed in the terminal. The server also starts with no settings, but then has no owner. This and the tests need Node 22.15 or later.
 
 ## What's proved
-`stet prove --thorough` shows all of this. It takes the word of Stet's store for how rows are kept and found, and says nothing of a call that panics.
+`stet prove --thorough` shows all of this. The proofs are about the server, and not the screens. They trust Stet's libraries to store the data and to say who is calling, and they say nothing of a call that stops with an internal error (a panic).
 
-**No mutation can break these,** and they're also checked before each change is saved.
+**No request can break these,** and they're also checked before each change is saved.
 - Only an owner lists the first dishes and opens the menu. It then never changes size, and changes only as a vote is closed. So a vote with no result moves no dish, and gives no rest.
 - A challenger takes the incumbent's place only with more votes, so a tie keeps the incumbent.
 - A dish that survives can't be challenged for thirty days, by the server's clock.
@@ -20,30 +20,33 @@ Open http://127.0.0.1:8080 and sign in with those, as the owner. Set up the menu
 - A vote needs ballots from more than half of the roll that it opened with, and that number never changes. Only an owner adds to a roll, from the crew and while its vote is open. Nobody comes off one.
 - Only an owner closes a vote, and only with the ballots that it needs, or with at least one if it was opened before there were rolls. Its score is the count of its ballots, and its result is never changed or removed.
 - Only an owner ends a vote with no result, and only if it has a roll, has too few ballots, and opened at least 168 hours ago by the server's clock. That's never undone.
-- A challenge can't be withdrawn after its tasting.
+- A challenge can't be withdrawn once its vote has opened. Until then it can be, even if the tasting is over.
 - Only the family or an owner change a dish's price, description or picture, and only an owner the signboard.
 - A note is in its author's name and is never edited. Only its author removes it, unless its challenge is withdrawn.
 - Only an owner sets or removes someone else's name.
 - Nobody takes another person's name. Finding who has a name, in any spelling, is only tested.
 - Nobody adds a note to a challenge on which they already have fifty. Finding a person's notes to count them is only tested.
 
-**Only an owner is given permission to change the crew,** and an owner always is. Stet's accounts need that permission to invite someone, withdraw an invitation, disable, enable or give a role, so this covers any export that's added later. It goes by the caller's role as their request arrives. That a demotion also stops a call that's under way is only tested, and so is that "Forgot your password?" doesn't send an invitation again. ADMIN_EMAIL adds an owner without it.
+**Only an owner is given permission to change the crew,** and an owner always is. Inviting someone, withdrawing an invitation, disabling, enabling and giving a role all need that permission, even in code that's added later. It goes by the caller's role as their request arrives. That a demotion also stops a request that's under way is only tested, and so is that "Forgot your password?" doesn't send an invitation again. The owner that ADMIN_EMAIL adds needs nobody's permission.
 
-**Disabling someone withdraws exactly the challenges that they proposed and that haven't been tasted,** with the notes on those. Every other challenge and note stays as it was, and so do the ballots and the menu. Enabling someone changes none of those. One mutation makes both the disabling and its withdrawals, and a leaver's challenges never get it refused. That the store saves all of it or none, even in a crash, is only tested. So is that a proposal which is on its way doesn't outlast the disabling.
+**Disabling someone withdraws exactly their own challenges whose votes haven't opened,** with the notes on those, in the same change. Every other challenge and note stays as it was, and so do the ballots and the menu. Enabling someone changes none of those. That's proved of a disabling that succeeds. These are only tested: that an owner's disabling isn't refused, that a crash saves all of it or none, and that a proposal sent at the same moment doesn't survive it.
 
-**The saved rows always agree.** In an open challenge the incumbent is on the menu and the challenger is off it, no two open challenges share a dish, and every dish that the menu or a challenge names exists. Every ballot is in a vote that has opened, and is from someone on its roll, if it has one. Every mutation is proved to keep that true. Rows that another release saved are checked as the server starts, and it won't start if they fail. That sound rows pass is only tested.
+**The saved rows always agree.** In an open challenge the incumbent is on the menu and the challenger is off it, no two open challenges share a dish, and every dish that the menu or a challenge names exists. Every ballot is in a vote that has opened, and is from someone on its roll, if it has one. Every change is proved to keep that true. Rows that another release saved are checked as the server starts, and it won't start if they fail. That sound rows pass is only tested.
 
 **What the rules allow isn't refused.**
 - An owner can close any vote that has the ballots that it needs. From 168 hours after a vote with a roll opens, exactly one of closing it and ending it would work, so it never gets stuck. None of this app's code can panic in either.
-- A proposal or a ballot is accepted exactly when NOTES.md allows it, and is saved as it was sent. Working out today's date in Singapore is only tested, and so are finding a dish by its name and telling whether a name can be read.
+- A proposal or a ballot is accepted exactly when NOTES.md allows it, and is saved as it was sent. The limits on a price and on a text's length aren't part of that proof. Working out today's date in Singapore is only tested, and so are finding a dish by its name and telling whether a name can be read.
 - The family can open any proposal's vote with any roll that's allowed, which is saved as it was sent. Until then its proposer or an owner can withdraw it. An owner can add any of the crew to an open vote's roll, which adds nobody else.
 - A dish's standing is "can be challenged" exactly when it's on the menu, free and has no rest left. While it rests, its date is when the thirty days end. Showing those is only tested.
 
-**How someone voted makes no difference to anyone else's reply,** even a refusal. That covers the queries for the menu, the records, the challenges, what a disabling would withdraw, the notes and one's own ballot, and the mutations that propose, move, withdraw, open, add to a roll, vote, close, end, add or remove a note, and disable someone. So none of them gives the score of a vote that's open or had no result. src/privacy.stet lists them, and a new export isn't covered until it's added there. The proof doesn't cover what a mutation saves, such as the final score, or how long a reply takes. The compiler also checks that a ballot is opened only for its voter, or by the close and its recount, though it wouldn't notice two ballots being compared.
+**A saved ballot doesn't leak into anyone else's reply.** If it were for the other dish, everyone else would get the same reply, or the same refusal.
+- That covers reading the menu, the records, the challenges, the notes, one's own ballot and what a disabling would withdraw. It also covers proposing, moving a tasting, withdrawing, opening a vote, adding to a roll, voting, closing, ending, adding or removing a note, and disabling someone. src/privacy.stet lists them, and a new request isn't covered until it's added there.
+- It doesn't cover anything else that's saved, such as the final score, which is public. So it's only tested that voting leaves no other trace of a choice, such as a running score, that someone could be shown. Nor does it cover how long a reply takes.
+- The compiler also checks that a ballot is opened only for its voter, or to be counted at the close. That check wouldn't notice two ballots being compared.
 
 ## What's only tested
 `stet test --thorough --scripts` covers the rest.
-- All that the screens show, including the count of defenses, the scores, the order of results, the roll, the reminders, the time from which a vote can be ended, and what voters and owners are told or asked.
+- What each button sends, and all that the screens show, including the count of defenses, the scores, the order of results, the roll, the reminders, the time from which a vote can be ended, and what voters and owners are told or asked.
 - That the longest names fit a phone 390 pixels wide, in Chromium.
 - That a vote with no result isn't counted as a defense, and that its notes stay and its challenger stays in Records.
 - That data from before there were rolls opens, and is shown as it was. src/before_rolls/ has what that release saved in a scene.
@@ -57,7 +60,7 @@ Open http://127.0.0.1:8080 and sign in with those, as the owner. Set up the menu
 
 Some different names look alike, such as "laksa" and "Iaksa" with a capital i, or "Kopi" and a "Корі" that's all Cyrillic. No owner approves a new name, so only the crew's eyes would stop someone from using that to put a dish in two challenges.
 
-Ballots are private, but not anonymous. The crew see who voted and the final score, so a one-sided result gives votes away, as the ballot tells them. Whoever can read the server's disk can read the ballots.
+Ballots are private, but not anonymous. The crew see who voted and the final score, so a one-sided result gives votes away, as the ballot tells them. Someone who is alone on their side, as in a 1–1 tie, can also work out how the rest voted, and the ballot doesn't say that. Whoever can read the server's disk can read the ballots.
 
 ## The code
 - src/ is the server. Start at state.stet, the six `_rules.stet` files and validity.stet. access.stet says who may do what.
