@@ -1,6 +1,8 @@
 // Pressing the ballot again before an earlier press has been answered.
+import test_server { every_time, NetworkMode }
 import test_tabs { BrowserTab, css }
 import server/scenarios { becomes_true, stored_rows, wait }
+import ./challenge { Side }
 import ./main { play }
 import ./rolls { crew_of_five, Five, opening }
 import ./setup { menu_lines }
@@ -66,4 +68,63 @@ test "a change of mind that arrives after the close is never marked, and its vot
     expect tab.texts(css(".bar strong, .bar span")) == ["Otah", "1 vote", "Laksa", "2 votes"]
     expect menu_lines() == ["1 Laksa", "2 Satay"]
   })
+}
+
+// ## Any presses on any line
+
+table Pause | length: Duration {
+  no_pause  | 0s
+  blink     | 100ms
+  seconds   | 3s
+  long      | 45s
+}
+
+table Line          | mode: NetworkMode         | is_outage: Bool {
+  late_request      | :late_request(5s)         | false
+  late_reply        | :late_reply(5s)           | false
+  repeated          | :repeat(5s)               | false
+  lost_request      | :lost_request(1)          | false
+  lost_reply        | :lost_reply(1)            | false
+  fine              | :ok                       | false
+  offline           | :offline                  | true
+  all_requests_lost | :lost_request(every_time) | true
+  all_replies_lost  | :lost_reply(every_time)   | true
+}
+
+table Dish | label: Str | side: Side {
+  otah     | "Otah"     | :challenger
+  laksa    | "Laksa"    | :incumbent
+}
+
+data Press { line: Line, dish: Dish, is_by_key: Bool, then: Pause }
+
+type Presses = List<Press> where 1 <= it.size <= 8
+
+test "however she presses, her ballot is for the dish that she pressed last, or she's told" (
+  presses: Presses,
+) with scenarios, test_tabs {
+  set_time_limit(2m)
+  play(() => {
+    five = split_vote()
+    tab = five.tab(five.ann)
+    for press in presses { make_press(tab, press) }
+    tab.set_network(:ok)
+    wait(1m)
+
+    saved = five.ann.send(Server.voting.my_vote(five.id))
+    expect marked(tab) == Dish.all.filter(it => it.side == saved).map(it => Text(it.label))
+    if saved != presses.last()?.dish.side {
+      // The page keeps trying for 30 seconds, so nothing less excuses it.
+      expect presses.filter(it => it.line.is_outage).sum(it => it.then.length.ms()) >= 30_000
+      alerts = tab.texts(css("[role=alert]"))
+      expect alerts.any(it => it.contains("Please try again") or it.contains("Please check"))
+    }
+  })
+}
+
+fn make_press(tab: BrowserTab, press: Press) {
+  tab.set_network(press.line.mode, optional: true)
+  choice: Text = "Vote for {press.dish.label}"
+  if press.is_by_key { tab.press_in(choice, "enter") } else { tab.click(choice) }
+  wait(press.then.length)
 }
