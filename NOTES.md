@@ -28,6 +28,7 @@ This says what the app does until the owner decides otherwise.
 20. A vote with no result leaves the menu as it is, gives no defense and no rest, and frees both dishes at once.
 21. Disabling someone, whatever their role, withdraws each challenge that they proposed and that hasn't been tasted. It never withdraws one that someone else proposed.
 22. A disabling and its withdrawals are saved together or not at all.
+23. Once a voter's presses have been answered, their ballot is for the dish that they pressed last, unless they were told that it wasn't saved. A dish is marked only once the server has that ballot.
 
 A vote that was opened before there were rolls has none, and is the exception to rules 7, 12 and 17 to 19. Everyone may vote in it, an owner can close it once it has one ballot, and it can't be ended with no result. A proposal from then gets its roll when its vote opens.
 

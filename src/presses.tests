@@ -70,6 +70,49 @@ test "a change of mind that arrives after the close is never marked, and its vot
   })
 }
 
+test "on a phone, quick taps aren't taken for a double tap" with scenarios, test_tabs {
+  is_slow = each(false, true)
+  play(() => {
+    five = split_vote()
+    tab = five.tab(five.ann)
+    tab.resize(390, 800)
+    for dish in ["Otah", "Laksa", "Laksa", "Otah"] {
+      if is_slow { tab.set_network(:late_request(5s), optional: true) }
+      tab.tap("Vote for {dish}")
+    }
+
+    // What's on its way is dimmed, and isn't marked.
+    expect (tab.texts(css("[aria-busy=true]")), marked(tab))
+      == if is_slow { (["Otah"], []) } else { ([], ["Otah"]) }
+    wait(1m)
+    expect marked(tab) == ["Otah"] and tab.count(css("[aria-busy=true]")) == 0
+  })
+}
+
+test "she's told of a press that an outage lost, until a later one is saved"
+    with scenarios, test_tabs {
+  (mode, warning) = each(
+    (NetworkMode.offline, "The server can't be reached. Please try again."),
+    (NetworkMode.lost_reply(every_time), "This may or may not have been saved. Please check."),
+  )
+  play(() => {
+    five = split_vote()
+    tab = five.tab(five.ann)
+    tab.set_network(mode)
+    tab.click("Vote for Otah")
+    wait(1m)
+    tab.set_network(:ok)
+    wait(1m)
+    expect tab.has_text(css("[role=alert]"), warning)
+
+    // The page mustn't take the second of these for another try of the one that was lost.
+    for dish in ["Laksa", "Otah"] {
+      tab.click("Vote for {dish}")
+      expect marked(tab) == [dish] and tab.count(css("[role=alert]")) == 0
+    }
+  })
+}
+
 // ## Any presses on any line
 
 table Pause | length: Duration {

@@ -75,14 +75,25 @@ view Ballot(card: ChallengeCard, my_vote: Side?) {
 
 // This is marked only once the server has the ballot, so nobody thinks that a lost one counted.
 view Choice(id: Text, side: Side, name: Text, my_vote: Side?) {
+  live is_on_its_way = Server.voting.cast.pending_for(id)?.side == side
+
   <button
     aria-label="Vote for {name}"
     aria-pressed={my_vote == side}
-    on.click={await Server.voting.cast(id, side)}
+    aria-busy={@is_on_its_way}
+    on.click={cast(id, side)}
   >
     <Icon name={if my_vote == side { icons.circle_check_big } else { icons.circle }}/>
     {name}
   </button>
+}
+
+// A button that awaited this itself would drop its presses meanwhile. Restarting cancels no call,
+// and the page sends them in order, so the last press wins. It also clears an earlier one's error.
+action cast(id: Text, side: Side) {
+  restart if running for id
+
+  await Server.voting.cast(id, side)
 }
 
 pub fn turnout_text(voters: [Voter], quorum: Quorum?) -> Text {
