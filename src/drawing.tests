@@ -2,11 +2,17 @@
 // `stet test --browser`, which test/drawing.sh runs.
 import calls { Edit }
 import test_tabs { browser_only }
-import server/scenarios { anonymous, server_log, wait }
+import server/scenarios { TestClient, anonymous, server_log, wait }
 import ./main { play }
+import ./notes
+import ./records
 import ./rolls { crew_of_five, Five, opening }
+import ./routes { play_season, Turn }
+import ./setup { plain_listing }
+import ./upgrade { play_eight_days_on }
 import ./voting
-import ./account
+import ./account { signed_in }
+import ./challenges
 
 // Unlike "ann" and "bo", these can't be found in a page by chance.
 const tasters: List<Text> = ["Mei Lim", "Ann Tan", "Bo Chua"]
@@ -58,5 +64,60 @@ test "a vote arrives drawn with its roll, whoever has voted and however it finis
     }
 
     five.expect_vote_drawn()
+  })
+}
+
+// ## Every screen
+// A panic fails a test by itself.
+
+const fixed_addresses: List<Text> = [
+  "/", "/dishes", "/challenges", "/challenges/new", "/account", "/forgot-password",
+  "/reset", "/nowhere", "/dishes/missing", "/challenges/missing",
+]
+
+// Each screen has a heading, and so does the form or the message that's drawn in its place.
+fn expect_all_drawn(crew: [TestClient]) {
+  owner = signed_in("owner")
+  ids = owner.send(Server.challenges.all_open()).map(it => copy it.id)
+    + owner.send(Server.records.recent_results()).map(it => copy it.challenge_id)
+  addresses = fixed_addresses
+    + ids.map(id => "/challenges/{id}")
+    + owner.send(Server.records.all_dishes()).map(card => "/dishes/{card.id}")
+  for person in crew + [anonymous()] {
+    expect addresses.filter(address => not person.get(address).body.contains("</h1>")) == []
+
+    // One of these is for the family, which the server leaves to the browser, and one only leads
+    // on.
+    for address in ["/people", "/sign-in"] { expect person.get(address).status() < 500 }
+  }
+}
+
+test "every screen arrives drawn for everyone, all through a season" (turns: [Turn; 10])
+    with scenarios, test_tabs {
+  browser_only()
+  set_time_limit(5m)
+  play_season(turns, season => expect_all_drawn(season.crew))
+}
+
+test "every screen arrives drawn before the menu opens" with scenarios, test_tabs {
+  browser_only()
+  play(() => {
+    owner = signed_in("owner")
+    expect_all_drawn([copy owner])
+    owner.send(Server.setup.add("Laksa", plain_listing))
+    expect_all_drawn([owner])
+  })
+}
+
+test "every screen arrives drawn with notes, and with a vote and a result that have no roll"
+    with scenarios, test_tabs {
+  browser_only()
+  play_eight_days_on(() => {
+    crew = [signed_in("owner"), signed_in("ann")]
+    for card in crew[1].send(Server.challenges.all_open()) {
+      crew[1].send(Server.notes.add(card.id, "Shiok!"))
+    }
+
+    expect_all_drawn(crew)
   })
 }

@@ -50,15 +50,19 @@ type Step =
   | disable_or_enable_bo(Person)
 
 // Any step is likely to be refused. So each turn also moves some challenge on, by steps that work.
-data Turn { step: Step, voter: Person, side: Side, dish: Number, absent: Person? }
+pub data Turn { step: Step, voter: Person, side: Side, dish: Number, absent: Person? }
 
 test "the server agrees with a plain model over a season" (turns: [Turn; 24]) with scenarios {
   set_time_limit(5m)
+  play_season(turns, season => season.compare())
+}
+
+pub fn play_season(turns: [Turn], after_each: fn(Season)) {
   play(() => {
     var season = Season.begin()
     for turn in turns {
       for step in season.model.steps_forward(turn) + [turn.step] { season.take_step(step) }
-      season.compare()
+      after_each(season)
     }
   })
 }
@@ -364,7 +368,7 @@ fn Model.some_proposal(self, turn: Turn) -> Step {
 
 // ## The server
 
-data Season {
+pub data Season {
   crew: List<TestClient>,
   crew_ids: List<Text>,
   ids: List<Text> = [],

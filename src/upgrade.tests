@@ -17,7 +17,7 @@ const first_log: [u8] = embed "before_rolls/state.0"
 const second_log: [u8] = embed "before_rolls/state.1"
 const log_end: [u8] = embed "before_rolls/state.end"
 
-fn play_eight_days_on(scene: fn()) {
+pub fn play_eight_days_on(scene: fn()) {
   files: [(Str, [u8])] = [
     ("data/state.0", first_log),
     ("data/state.1", second_log),
