@@ -29,6 +29,7 @@ This says what the app does until the owner decides otherwise.
 21. Disabling someone, whatever their role, withdraws each challenge that they proposed and that hasn't been tasted. It never withdraws one that someone else proposed.
 22. A disabling and its withdrawals are saved together or not at all.
 23. Once a voter's presses have been answered, their ballot is for the dish that they pressed last, unless they were told that it wasn't saved. A dish is marked only once the server has that ballot.
+24. Opening a screen by its address never panics, and a challenge's arrives drawn at every stage.
 
 A vote that was opened before there were rolls has none, and is the exception to rules 7, 12 and 17 to 19. Everyone may vote in it, an owner can close it once it has one ballot, and it can't be ended with no result. A proposal from then gets its roll when its vote opens.
 

@@ -102,14 +102,15 @@ pub fn turnout_text(voters: [Voter], quorum: Quorum?) -> Text {
 }
 
 pub view VoterList(voters: List<Voter>, is_over: Bool = false) {
-  live no_ballot = if is_over { icons.minus } else { icons.hourglass }
+  // An icon is borrowed, so as a live value it would panic when the server draws this.
+  no_ballot = if is_over { icons.minus } else { icons.hourglass }
 
   <ul class="voters">
     for voter in voters {
       <li class={if voter.has_voted { "voted" } else { "awaited" }}>
         <Avatar name={voter.name}/>
         <span class="voter">{voter.name}</span>
-        <Icon name={if voter.has_voted { icons.check } else { @no_ballot }} class="mark"/>
+        <Icon name={if voter.has_voted { icons.check } else { no_ballot }} class="mark"/>
         <span class="sr-only">
           if voter.has_voted {
             "has voted"
