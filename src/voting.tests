@@ -6,6 +6,7 @@ import ./main { play }
 import ./people { invited }
 import ./proposals { day, dish_id, proposal, refusal }
 import ./roles { Role }
+import ./rolls { crew_of_five }
 import ./setup { menu_lines, open_stall }
 import ./challenges
 import ./menu
@@ -252,8 +253,29 @@ test "someone whose ballot arrives after the close is told so" with scenarios, t
   })
 }
 
-const ballot_warning = "Your choice isn't shown, but the final score and who voted are, so a "
-  + "one-sided result gives it away. You can change it until the owner closes the vote."
+const ballot_warning = "Your choice isn't shown, but the final score and who voted are. A "
+  + "one-sided result gives it away, and anyone who is alone on a side can tell how the rest "
+  + "voted. You can change it until the owner closes the vote."
+
+test "the whole warning fits a phone, before and after voting, and is only for those with a ballot"
+    with scenarios, test_tabs {
+  play(() => {
+    five = crew_of_five()
+    five.mei.send(rolls.opening(five.id, ["mei", "ann", "bo"]))
+    (tab, warning) = (five.tab(five.ann), css("p", text: ballot_warning))
+    tab.resize(390, 800)
+    for has_voted in [false, true] {
+      if has_voted { tab.click("Vote for Otah") }
+      expect tab.is_visible(warning) and not tab.overflows_horizontally(warning)
+      box = tab.bounding_box(warning)
+      expect box.x >= 0.0 and box.x + box.width <= 390.0
+    }
+
+    off_roll = five.tab(five.cy)
+    expect off_roll.is_visible("The tasters are voting") and off_roll.count(css(".ballot")) == 0
+    expect not off_roll.is_visible(ballot_warning)
+  })
+}
 
 test "voters are told beforehand that a one-sided result will give their ballots away"
     with scenarios, test_tabs {
