@@ -315,3 +315,31 @@ test "wherever anyone can vote or change their vote, they first read what will b
     }
   })
 }
+
+test "whenever a result lets a voter work out another's ballot, the warning said that it would"
+    with scenarios, test_tabs {
+  (allies, opponents) = (each(0..=2), each(0..=2))
+  if allies + opponents == 0 { return }  // One ballot can't close the vote.
+  play(() => {
+    five = crew_of_five()
+    five.mei.send(rolls.opening(five.id, ["mei", "ann", "bo"]))
+    for name in ["owner", "cy"] { five.owner.send(rolls.adding(five.id, name)) }
+    tab = five.tab(five.ann)
+    warning = tab.texts(css(".card hgroup p")).join(" ")
+    tab.click("Vote for Otah")
+    for i, other in [five.mei, five.bo, five.cy, five.owner][..allies + opponents] {
+      other.send(Server.voting.cast(five.id, if i < allies { :challenger } else { :incumbent }))
+    }
+
+    five.owner.send(Server.voting.close(five.id))
+    tab.reload()
+
+    // She takes her own ballot from the score. If the rest are all on one side, she knows each.
+    score = tab.texts(css(".bar span")).filter_map(it => it.cut(' ').0.to_int())
+    expect tab.count(css(".voted")) == score[0] + score[1]
+    if score[1] == 0 { expect warning.contains("one-sided result gives it away") }
+    if score[0] - 1 == 0 {
+      expect warning.contains("alone on a side can tell how the rest voted")
+    }
+  })
+}
