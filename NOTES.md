@@ -16,7 +16,7 @@ This says what the app does until the owner decides otherwise.
 8. Only an owner finishes a vote, by closing it or by ending it with no result. A result is the count of its ballots. Neither kind of finish is ever changed or removed.
 9. A challenge that has been tasted can't be withdrawn, even by disabling its proposer.
 10. No two dishes have the same name, and no dish is renamed, since that would change the menu with no vote.
-11. Nobody is shown another person's ballot, or the score of a vote that's open or had no result, not even an owner. The final score is public and the crew see who voted, so a one-sided result gives ballots away. Voters are told that before they vote.
+11. Nobody is shown another person's ballot, or the score of a vote that's open or had no result, not even an owner. The final score is public and the crew see who voted, so a one-sided result gives ballots away, and anyone who is alone on a side can tell how the rest voted. Voters are told both before they vote.
 12. A vote changes the menu, or gives a defense, only with the ballots that it needs, all from people on its roll. It needs more than half of the roll that it opened with, and that number never changes. An owner can always close a vote that has them.
 13. Only the family or an owner change a dish's price, description or picture.
 14. A tasting note is in its author's name and is never edited. Only its author removes it, unless its challenge is withdrawn.

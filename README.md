@@ -60,7 +60,7 @@ Open http://127.0.0.1:8080 and sign in with those, as the owner. Set up the menu
 
 Some different names look alike, such as "laksa" and "Iaksa" with a capital i, or "Kopi" and a "Корі" that's all Cyrillic. No owner approves a new name, so only the crew's eyes would stop someone from using that to put a dish in two challenges.
 
-Ballots are private, but not anonymous. The crew see who voted and the final score, so a one-sided result gives votes away, as the ballot tells them. Someone who is alone on their side, as in a 1–1 tie, can also work out how the rest voted, and the ballot doesn't say that. Whoever can read the server's disk can read the ballots.
+Ballots are private, but not anonymous. The crew see who voted and the final score, so a one-sided result gives votes away, and someone who is alone on their side, as in a 2–1, can work out how the rest voted. The ballot tells them both. Whoever can read the server's disk can read the ballots.
 
 ## The code
 - src/ is the server. Start at state.stet, the six `_rules.stet` files and validity.stet. access.stet says who may do what.

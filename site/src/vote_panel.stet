@@ -63,8 +63,9 @@ view Ballot(card: ChallengeCard, my_vote: Side?) {
   <hgroup>
     <h2>"Which should be on the menu?"</h2>
     <p>
-      "Your choice isn't shown, but the final score and who voted are, so a one-sided result "
-      "gives it away. You can change it until the owner closes the vote."
+      "Your choice isn't shown, but the final score and who voted are. A one-sided result "
+      "gives it away, and anyone who is alone on a side can tell how the rest voted. "
+      "You can change it until the owner closes the vote."
     </p>
   </hgroup>
   <div class="ballot">
