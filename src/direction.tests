@@ -1,12 +1,16 @@
 // The order in which names are drawn, when some of them run from right to left.
+import calls { Edit }
 import test_tabs { BrowserTab, css }
 import unicode
-import server/scenarios
+import server/scenarios { wait }
 import ./account { joined, signed_in }
 import ./challenges
 import ./main { play }
+import ./notes
+import ./people { id_of }
 import ./proposals { proposal }
 import ./setup { open_stall }
+import ./voting
 
 // A tab gives its text in the order that it's stored. This gives the words from left to right, by a
 // plain model of Unicode's rules for an English line. A word that runs right to left begins a run,
@@ -69,5 +73,56 @@ test "the question before a disabling pairs dishes that are named in Arabic scri
     office.click("Disable and withdraw")
     expect office.is_visible("Disabled")
     expect signed_in("owner").send(Server.challenges.all_open()).is_empty()
+  })
+}
+
+// ## Any name, in any sentence
+
+// Each name has to be drawn as it is by itself, and just where an English one would be.
+fn expect_names_in_place(tab: BrowserTab, names: [Text]) {
+  for text in tab.texts(css("h1, h2, h3, p, small, strong, .standing")) {
+    var in_english = copy text
+    for i, name in names { in_english = in_english.replace(name, " Name{i} ") }
+    expected = drawn_words(in_english).flat_map(word => {
+      drawn_words(if word.strip_prefix("Name")?.to_int() is some(i) { names[i] } else { word })
+    })
+
+    expect (text, drawn_words(text)) == (text, expected)
+  }
+}
+
+test "no name is drawn out of its place, or takes another's words or a number with it"
+    with scenarios, test_tabs {
+  set_time_limit(2m)
+  shape = each("لقسا#", "לקסה#", "2 لقسا#", "لقسا# 2", "لقسا# Special ساتي", "Mee لقسا#")
+  names =
+    ["ب", "ت", "ج", "د", "ر", "س", "ع", "ف", "م", "ن"].map(letter => shape.replace("#", letter))
+  play(() => {
+    crew_names: List<Text> = ["ann", "bo", "cy", "di", "ed", "fi"]
+    office = ask_to_disable_ann(names[..4])
+    expect_names_in_place(office, names)
+    office.click("Cancel")
+
+    owner = signed_in("owner")
+    for i, name in crew_names {
+      person = if name == "ann" { signed_in(name) } else { joined(name) }
+      _ = person.send(Server.account.rename(Edit.of(name, names[4 + i])))
+    }
+
+    // Two of those on the roll don't vote, and two of the crew are left off it.
+    id = copy owner.send(Server.challenges.all_open())[0].id
+    roll = ["owner", "ann", "bo", "cy", "di"].map(name => id_of(owner, name))
+    owner.send(Server.voting.open_vote(id, roll))
+    for name in ["owner", "ann", "bo"] { signed_in(name).send(Server.voting.cast(id, :challenger)) }
+    signed_in("ann").send(Server.notes.add(id, "Shiok!"))
+    wait(5m)
+    office.visit("/challenges/{id}")
+    office.click("Close the vote")
+    expect_names_in_place(office, names)
+    office.click("Close and count")
+    for address in ["/challenges/{id}", "/challenges", "/challenges/new", "/dishes", "/"] {
+      office.visit(address)
+      expect_names_in_place(office, names)
+    }
   })
 }
