@@ -51,6 +51,7 @@ Each kind of person may also do all that's listed above them.
 - Such a name is refused if it has nothing but those spaces, marks and unseen characters, or has a character that changes the direction of text. Nor may it mix English letters with Cyrillic, Greek, Armenian, Cherokee, Coptic or Lisu ones, which look like them.
 - Someone who is disabled or only invited keeps their name, so withdraw a mistyped invitation before sending another. An owner that ADMIN_EMAIL adds is "Owner", or if that's taken, "Owner 2" and so on.
 - No name makes a screen wider than a phone of 390 pixels. A long one wraps, and a dish's stays whole on the menu, the challenge and the ballot. The exception is a name that a browser takes for one enormous letter, such as thirty joined emoji, which can't wrap and is cut off at the edge.
+- A name may run right to left, as in Arabic script, and is drawn where an English one would be. So read from left to right, each challenger comes just before its own incumbent.
 - A price is from $0.01 to $999.99.
 - A tasting is planned for a day from today to 60 days on. The family can open the vote before or after that day, and nothing happens by itself when it passes.
 - A withdrawn challenge leaves no record and gives no rest. Its notes go with it, and so does its challenger, if that was new. It's the same whether it's withdrawn by hand or by disabling its proposer.

@@ -4,6 +4,7 @@ import icons { Icon }
 import widgets/dialog
 import widgets/relative_time { RelativeTime }
 import ../../src/notes { SignedNote }
+import ./direction { isolated }
 
 pub view NotesPanel(challenge_id: Text, written: List<SignedNote>) {
   <div class="card stack">
@@ -40,7 +41,7 @@ view NoteRow(challenge_id: Text, note: SignedNote) {
     <Avatar name={note.author}/>
     <div>
       <p class="typed">{note.text}</p>
-      <small>"{note.author}, " <RelativeTime at={note.written_at} is_past={true}/></small>
+      <small>"{isolated(note.author)}, " <RelativeTime at={note.written_at} is_past={true}/></small>
     </div>
     if note.is_mine {
       <button

@@ -9,6 +9,7 @@ import ../../src/account
 import ../../src/people { Person }
 import ../../src/proposals { Pairing }
 import ../../src/roles { Role }
+import ./direction { isolated }
 import ./layout { Field, Shell }
 
 view PeopleScreen() at "/people" in Shell {
@@ -93,7 +94,7 @@ action disable(person: Person) {
 }
 
 fn withdrawals_text(going: [Pairing]) -> Text {
-  titles = going.map(it => "“{it.challenger} vs {it.incumbent}”").join(", ")
+  titles = going.map(it => "“{isolated("{it.challenger} vs {it.incumbent}")}”").join(", ")
   if going.size == 1 {
     "Their challenge {titles} will be withdrawn, and its notes go too."
   } else {

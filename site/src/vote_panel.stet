@@ -7,6 +7,7 @@ import ../../src/challenge { Side }
 import ../../src/challenges { ChallengeCard, Quorum }
 import ../../src/rolls { Colleague }
 import ../../src/voting { Voter }
+import ./direction { isolated }
 
 pub view VotePanel(
   card: ChallengeCard,
@@ -147,7 +148,7 @@ view AddTaster(id: Text, left_off: List<Colleague>) {
 
 // Says whose voices won't be heard if the vote finishes now.
 fn absences_text(voters: [Voter], left_off: [Colleague]) -> Text {
-  absent = voters.filter(voter => not voter.has_voted).map(voter => copy voter.name)
+  absent = voters.filter(voter => not voter.has_voted).map(voter => isolated(voter.name))
   var text = if not absent.is_empty() {
     Text("Still to vote: {absent.join(", ")}.")
   } else if left_off.is_empty() {
@@ -157,7 +158,7 @@ fn absences_text(voters: [Voter], left_off: [Colleague]) -> Text {
   }
 
   if not left_off.is_empty() {
-    text.add(" Not on the roll: {left_off.map(person => copy person.name).join(", ")}.")
+    text.add(" Not on the roll: {left_off.map(person => isolated(person.name)).join(", ")}.")
   }
 
   text
