@@ -1,6 +1,6 @@
-import test_tabs { css }
-import server/scenarios { stored_rows }
-import ./account { joined }
+import test_tabs { BrowserTab, css, open_blank_tab }
+import server/scenarios { stored_rows, wait }
+import ./account { joined, sign_in_by_form }
 import ./main { play }
 import ./proposals { proposal, refusal }
 import ./setup { open_stall }
@@ -55,5 +55,33 @@ test "one helper can't bury a vote under notes" with scenarios {
     expect written.size == 51
     ann.send(Server.notes.remove(id, written[0].id))
     expect refusal(ann, Server.notes.add(id, "Just right.")) == ""
+  })
+}
+
+// Signs the owner in, in a browser of their own, at `address`.
+pub fn tab_abroad(zone: Str, language: Str, address: Str) -> BrowserTab {
+  tab = open_blank_tab(browser: "{zone} {language}")
+  tab.set_time_zone(zone)
+  tab.set_language(language)
+  tab.visit(address)
+  sign_in_by_form(tab, "owner", "a-password")
+  tab
+}
+
+test "a note has the minute in which it was written in Singapore, wherever and whenever it's read"
+    with scenarios, test_tabs {
+  zone = each("Europe/London", "America/Los_Angeles", "Asia/Singapore")
+  (language, days_later) = (each("en-US", "de"), each(0, 40))
+  play(() => {
+    (_, ann) = (open_stall(), joined("ann"))
+    id = ann.send(proposal("Otah", "Laksa"))
+    wait(8h + 40s, jumps: 2)
+    ann.send(Server.notes.add(id, "Shiok!"))
+    expect "{ann.send(Server.notes.list(id))[0].written_at}".starts_with("2027-03-01T17:00:40")
+    wait(24h * days_later, jumps: 2)
+
+    // Pointing at it shows its title, if it has one.
+    (tab, written) = (tab_abroad(zone, language, "/challenges/{id}"), css(".notes time"))
+    expect (tab.attribute(written, "title") else tab.texts(written)[0]) == "2 Mar 2027, 1:00am"
   })
 }
