@@ -13,6 +13,10 @@ limits src/main.stet
 // The sites that the page may load from or send to. It checks each address against this as it runs (stet doc NEEDS, Pages).
 limits site
   may connect to self
+  // These go by the reader's time zone, so use share/singapore.stet. A table would use the first for
+  // a column of Moments, so give it text.
+  only deps/extra.data_table may use Intl.format_moment
+  nobody may use Intl.utc_offset_seconds, Intl.zone_name
 
 ui site/
 shared share/  // Both the server and the page may import these files, so anyone can read them.
