@@ -30,6 +30,7 @@ This says what the app does until the owner decides otherwise.
 22. A disabling and its withdrawals are saved together or not at all.
 23. Once a voter's presses have been answered, their ballot is for the dish that they pressed last, unless they were told that it wasn't saved. A dish is marked only once the server has that ballot.
 24. Opening a screen by its address never panics, and a challenge's arrives drawn at every stage.
+25. Every date and time on a screen is Singapore's, wherever the reader is.
 
 A vote that was opened before there were rolls has none, and is the exception to rules 7, 12 and 17 to 19. Everyone may vote in it, an owner can close it once it has one ballot, and it can't be ended with no result. A proposal from then gets its roll when its vote opens.
 
@@ -45,7 +46,6 @@ Each kind of person may also do all that's listed above them.
 
 - Nobody joins without an invitation, since every account counts toward the crew and can be put on a roll. Invitations that the family sent under an earlier release still work, and the accounts that they made or disabled stay as they are.
 - An owner who is demoted while their call is under way is told "You don't have permission to do that", and not that only the owner can.
-- Dates and times are Singapore's, wherever the reader is.
 - Until the menu is open, only an owner sees the list of first dishes. It needs at least one, and they're numbered in the order that they were added.
 - Two names, of dishes or of people, are the same if they differ only in case, spaces, hyphens, apostrophes or quotation marks of any kind, characters that can't be seen, or the form of a letter, such as a Chinese keyboard's wide "Ｌ". Accents count.
 - Such a name is refused if it has nothing but those spaces, marks and unseen characters, or has a character that changes the direction of text. Nor may it mix English letters with Cyrillic, Greek, Armenian, Cherokee, Coptic or Lisu ones, which look like them.
@@ -67,7 +67,7 @@ Each kind of person may also do all that's listed above them.
 - Before a close or an ending, an owner is told who on the roll hasn't voted, even if they're disabled, and which of the crew aren't on it.
 - A finished vote shows its own roll, and who on it voted.
 - A vote with no result is listed among the results as "No result: too few voted", with its date and no score. Its notes stay, and its challenger stays in Records and may make a comeback.
-- Tasting notes can be written at any stage.
+- Tasting notes can be written at any stage. Each shows the minute in which it was written, as in "2 Mar 2027, 1:00am".
 - The Challenges screen lists the latest ten results. A dish's own screen has all of its results.
 
 ### Decided by the owner

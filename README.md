@@ -67,7 +67,7 @@ Ballots are private, but not anonymous. The crew see who voted and the final sco
 - site/ is the page, which starts in site/src/app.stet. share/ has what both sides use.
 - After a change to a saved type, run `stet accept` and commit saved/.
 
-The page uses Stet's look, data_table, dialog, menus, tabs, toasts and icons. It leaves two parts that might have fitted. A comeback or an added taster is picked from a plain select and not a combobox, since the list is short and a phone's own picker suits it. A roll is plain boxes to tick and not combobox's MultiSelect, so that the opener sees the whole crew at once. Dishes have drawings and not uploads, so that one which nobody has cooked yet has a picture too.
+The page uses Stet's look, data_table, dialog, menus, tabs, toasts and icons. It leaves some parts that might have fitted. A comeback or an added taster is picked from a plain select and not a combobox, since the list is short and a phone's own picker suits it. A roll is plain boxes to tick and not combobox's MultiSelect, so that the opener sees the whole crew at once. Dishes have drawings and not uploads, so that one which nobody has cooked yet has a picture too. A note's time is written out and isn't relative_time's, which goes by the reader's zone and language.
 
 ## Putting it online
 Stet's pages are experimental, and `stet doc KNOWN.pages` lists their known bugs.

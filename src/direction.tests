@@ -2,7 +2,7 @@
 import calls { Edit }
 import test_tabs { BrowserTab, css }
 import unicode
-import server/scenarios { wait }
+import server/scenarios
 import ./account { joined, signed_in }
 import ./challenges
 import ./main { play }
@@ -115,7 +115,6 @@ test "no name is drawn out of its place, or takes another's words or a number wi
     owner.send(Server.voting.open_vote(id, roll))
     for name in ["owner", "ann", "bo"] { signed_in(name).send(Server.voting.cast(id, :challenger)) }
     signed_in("ann").send(Server.notes.add(id, "Shiok!"))
-    wait(5m)
     office.visit("/challenges/{id}")
     office.click("Close the vote")
     expect_names_in_place(office, names)

@@ -59,7 +59,7 @@ test "one helper can't bury a vote under notes" with scenarios {
 }
 
 // Signs the owner in, in a browser of their own, at `address`.
-pub fn tab_abroad(zone: Str, language: Str, address: Str) -> BrowserTab {
+fn tab_abroad(zone: Str, language: Str, address: Str) -> BrowserTab {
   tab = open_blank_tab(browser: "{zone} {language}")
   tab.set_time_zone(zone)
   tab.set_language(language)
@@ -80,8 +80,7 @@ test "a note has the minute in which it was written in Singapore, wherever and w
     expect "{ann.send(Server.notes.list(id))[0].written_at}".starts_with("2027-03-01T17:00:40")
     wait(24h * days_later, jumps: 2)
 
-    // Pointing at it shows its title, if it has one.
     (tab, written) = (tab_abroad(zone, language, "/challenges/{id}"), css(".notes time"))
-    expect (tab.attribute(written, "title") else tab.texts(written)[0]) == "2 Mar 2027, 1:00am"
+    expect tab.texts(written) == ["2 Mar 2027, 1:00am"] and tab.attribute(written, "title") is none
   })
 }

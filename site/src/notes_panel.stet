@@ -2,7 +2,7 @@
 import avatar { Avatar }
 import icons { Icon }
 import widgets/dialog
-import widgets/relative_time { RelativeTime }
+import ../../share/singapore
 import ../../src/notes { SignedNote }
 import ./direction { isolated }
 
@@ -41,7 +41,7 @@ view NoteRow(challenge_id: Text, note: SignedNote) {
     <Avatar name={note.author}/>
     <div>
       <p class="typed">{note.text}</p>
-      <small>"{isolated(note.author)}, " <RelativeTime at={note.written_at} is_past={true}/></small>
+      <small>"{isolated(note.author)}, " <time datetime="{note.written_at}">{singapore.time_text(note.written_at)}</time></small>
     </div>
     if note.is_mine {
       <button
