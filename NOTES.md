@@ -1,9 +1,7 @@
 # Notes
 
 ## Open questions
-This says what the app does until the owner decides otherwise.
-
-- **Should disabling someone also withdraw a challenge of theirs whose vote has already opened?** No. The ticket says their "open challenges", but rule 9 says that a tasted one can't be withdrawn, even by hand. Otherwise an owner could throw away a vote, and the ballots in it, by disabling its proposer for a moment. So it isn't named in the question, and goes on until an owner closes it or ends it with no result. Its dishes stay taken until then.
+There are none.
 
 ## Rules that always hold
 1. Once the owner has opened the menu, it never changes size.
@@ -14,7 +12,7 @@ This says what the app does until the owner decides otherwise.
 6. A challenge sets a dish that's off the menu against one that's on it, in the name of whoever proposed it. Its dishes never change, and stay on and off the menu until it ends.
 7. Nobody votes before the tasting, or once the vote has finished. Only those on its roll may vote. Each has one ballot, which only they can cast or change.
 8. Only an owner finishes a vote, by closing it or by ending it with no result. A result is the count of its ballots. Neither kind of finish is ever changed or removed.
-9. A challenge that has been tasted can't be withdrawn, even by disabling its proposer.
+9. A challenge that has been tasted, which means that its vote has opened, can't be withdrawn, even by disabling its proposer.
 10. No two dishes have the same name, and no dish is renamed, since that would change the menu with no vote.
 11. Nobody is shown another person's ballot, or the score of a vote that's open or had no result, not even an owner. The final score is public and the crew see who voted, so a one-sided result gives ballots away, and anyone who is alone on a side can tell how the rest voted. Voters are told both before they vote.
 12. A vote changes the menu, or gives a defense, only with the ballots that it needs, all from people on its roll. It needs more than half of the roll that it opened with, and that number never changes. An owner can always close a vote that has them.
@@ -47,7 +45,7 @@ Each kind of person may also do all that's listed above them.
 - Nobody joins without an invitation, since every account counts toward the crew and can be put on a roll. Invitations that the family sent under an earlier release still work, and the accounts that they made or disabled stay as they are.
 - An owner who is demoted while their call is under way is told "You don't have permission to do that", and not that only the owner can.
 - Until the menu is open, only an owner sees the list of first dishes. It needs at least one, and they're numbered in the order that they were added.
-- Two names, of dishes or of people, are the same if they differ only in case, spaces, hyphens, apostrophes or quotation marks of any kind, characters that can't be seen, or the form of a letter, such as a Chinese keyboard's wide "Ｌ". Accents count.
+- Two names, of dishes or of people, are the same if they differ only in case, spaces, hyphens, the usual apostrophes and quotation marks, characters that can't be seen, or the form of a letter, such as a Chinese keyboard's wide "Ｌ". Accents count.
 - Such a name is refused if it has nothing but those spaces, marks and unseen characters, or has a character that changes the direction of text. Nor may it mix English letters with Cyrillic, Greek, Armenian, Cherokee, Coptic or Lisu ones, which look like them.
 - Someone who is disabled or only invited keeps their name, so withdraw a mistyped invitation before sending another. An owner that ADMIN_EMAIL adds is "Owner", or if that's taken, "Owner 2" and so on.
 - No name makes a screen wider than a phone of 390 pixels. A long one wraps, and a dish's stays whole on the menu, the challenge and the ballot. The exception is a name that a browser takes for one enormous letter, such as thirty joined emoji, which can't wrap and is cut off at the edge.
@@ -62,6 +60,7 @@ Each kind of person may also do all that's listed above them.
 - The list to tick starts with nobody ticked, and the opener needn't be on it. Someone named twice counts once. A roll that's too short is refused with the number that's needed, and the ticks stay.
 - Adding someone who is already on the roll changes nothing. It's refused if they've been disabled since, and they stay on it.
 - Someone who isn't on the roll gets no ballot and no reminder, and is told that the owner can add them. An owner is told "you can add yourself".
+- A dish whose ballot is on its way shows as busy, and can be pressed again. In an outage of over 30 seconds the page stops trying and says so, until a later press is saved.
 - An added taster's ballot counts toward the number that's needed, and so does one whose voter is disabled before the close.
 - While a vote is short, the crew see how many more ballots it needs, and from when it can be ended. An owner's button to close it is off, and a close is refused with that number.
 - Before a close or an ending, an owner is told who on the roll hasn't voted, even if they're disabled, and which of the crew aren't on it.
@@ -71,12 +70,18 @@ Each kind of person may also do all that's listed above them.
 - The Challenges screen lists the latest ten results. A dish's own screen has all of its results.
 
 ### Decided by the owner
+- A leaver's challenge stays once its vote has opened, and the owner isn't told. It goes on until an owner closes it or ends it with no result.
+- "Tasted" means that the vote has opened. Until then a proposer may withdraw, even after the tasting's day.
+- An owner is trusted with the crew, even though disabling people can make a roll of one.
+- Every ballot counts toward the number that's needed, even if its dish then loses.
+- A proposed dish's name is public at once.
+- The final score stays public, though it can give ballots away.
 - A vote that has enough ballots needn't wait for everyone, and an owner may close it without being on its roll.
 - Only an owner sends a lost invitation again. "Forgot your password?" sends nothing to an address that's only invited. It answers the same for every address, and tells everyone that only the owner can.
 - Thirty days is 720 hours from the close, so the app shows a time with the date.
 - The time from which a vote can be ended is shown rounded up to the minute, as the end of a rest is. So a vote that opens twenty seconds after 3pm shows 3:01pm.
 - A challenger that wins gets no rest, and its win isn't a defense. A dish that lost may try again at once, and keeps its record.
-- Some different names look alike, and no owner approves new ones. README.md gives that limit.
+- Some different names look alike, and no owner approves new ones. README.md gives that and the other known limits.
 - Twins that an earlier release saved stay separate dishes, each with its own record. So both can be on the menu, or in open challenges, at once, which is the one exception to rule 10.
 - A person may have fifty notes on a challenge, and needs a name of their own. People who already share a name keep it until one of them changes it.
 - A note, a reason or the signboard may be nothing but unseen characters, and then shows as blank.

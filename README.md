@@ -47,6 +47,10 @@ Open http://127.0.0.1:8080 and sign in with those, as the owner. Set up the menu
 ## What's only tested
 `stet test --thorough --scripts` covers the rest.
 - What each button sends, and all that the screens show, including the count of defenses, the scores, the order of results, the roll, the reminders, the time from which a vote can be ended, and what voters and owners are told or asked.
+- That a ballot ends as the dish that was pressed last, or its voter is told. That's tried with generated presses on slow, lossy and broken lines.
+- That opening a screen by its address doesn't panic, and that a challenge's arrives drawn at every stage. test/drawing.sh tries every screen through a few generated seasons. Crew and the setup screen are left for the browser to draw.
+- That names which run right to left are drawn in their places. That's checked against a small model of how a browser orders words, and not against the pixels.
+- That dates and times are Singapore's. The compiler also checks that the page's own code never asks for the reader's zone.
 - That the longest names fit a phone 390 pixels wide, in Chromium.
 - That a vote with no result isn't counted as a defense, and that its notes stay and its challenger stays in Records.
 - That data from before there were rolls opens, and is shown as it was. src/before_rolls/ has what that release saved in a scene.
@@ -58,7 +62,12 @@ Open http://127.0.0.1:8080 and sign in with those, as the owner. Set up the menu
 - That no other route gives away a ballot, including the list of who has voted. Nor does any tell a visitor who said what or who is on a roll, a helper someone's email address, or anyone but an owner the list of first dishes.
 - Generated seasons, which are compared with a plain model after every turn. They have an owner, one of the family and two helpers, who draw and add to rolls, change their ballots, hold several votes open through pauses and restarts, and end some with no result. One helper is disabled and enabled as they go.
 
-Some different names look alike, such as "laksa" and "Iaksa" with a capital i, or "Kopi" and a "Корі" that's all Cyrillic. No owner approves a new name, so only the crew's eyes would stop someone from using that to put a dish in two challenges.
+## Known limits
+Some different names look alike, such as "laksa" and "Iaksa" with a capital i, or "Kopi" and a "Корі" that's all Cyrillic. A rare mark that only looks like an apostrophe, such as ❜, makes a different name too. No owner approves a new name, so only the crew's eyes would stop someone from using that to put a dish in two challenges. A name may also hold control characters.
+
+An invitation whose mail was refused, or whose link has ended, is still listed. Sending it again gives the role that's on the form, and not the one that it had.
+
+Someone who resets their password while signed in is asked to sign in twice.
 
 Ballots are private, but not anonymous. The crew see who voted and the final score, so a one-sided result gives votes away, and someone who is alone on their side, as in a 2–1, can work out how the rest voted. The ballot tells them both. Whoever can read the server's disk can read the ballots.
 
