@@ -67,6 +67,21 @@ test "a vote arrives drawn with its roll, whoever has voted and however it finis
   })
 }
 
+// Escaping makes "<" about the largest character that a page can hold.
+test "a challenge arrives drawn when the whole crew have written all the notes that they may"
+    with scenarios, test_tabs {
+  browser_only()
+  set_time_limit(2m)
+  play(() => {
+    five = crew_of_five()
+    for person in [five.owner, five.mei, five.ann, five.bo, five.cy] {
+      for _ in 0..50 { person.send(Server.notes.add(five.id, "<".repeat(500))) }
+    }
+
+    expect five.ann.get("/challenges/{five.id}").body.contains(">Otah vs Laksa</h1>")
+  })
+}
+
 // ## Every screen
 // A panic fails a test by itself.
 
