@@ -67,6 +67,8 @@ Some different names look alike, such as "laksa" and "Iaksa" with a capital i, o
 
 An invitation whose mail was refused, or whose link has ended, is still listed. Sending it again gives the role that's on the form, and not the one that it had.
 
+The server leaves a screen for the browser to draw if its data takes over 250 ms to read, or if it would be over 16 MB, which takes over two thousand of the longest notes on one challenge.
+
 Someone who resets their password while signed in is asked to sign in twice.
 
 Ballots are private, but not anonymous. The crew see who voted and the final score, so a one-sided result gives votes away, and someone who is alone on their side, as in a 2–1, can work out how the rest voted. The ballot tells them both. Whoever can read the server's disk can read the ballots.

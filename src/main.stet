@@ -36,6 +36,9 @@ claim never uses members.sign_up
 claim never uses backend.sign_up
 claim never uses backend.sign_up_with_code
 
+// A challenge is drawn with all of its notes, and one person's can add about 300 KB.
+const render_limits = http.RenderLimits { max_added_bytes: 16_000_000 }
+
 fn main() {
   system.private_file_modes()  // so that this machine's other users can't read what it saves
   host = settings.host("HOST") else "127.0.0.1"
@@ -60,7 +63,7 @@ fn main() {
         router => {
           routes.add(edit router)
 
-          router.public_page("GET /*", page)
+          router.public_page("GET /*", page, limits: render_limits)
           router.health("/healthz", () => true)
         },
         order: compression.Gzipped(),

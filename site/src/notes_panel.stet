@@ -41,7 +41,10 @@ view NoteRow(challenge_id: Text, note: SignedNote) {
     <Avatar name={note.author}/>
     <div>
       <p class="typed">{note.text}</p>
-      <small>"{isolated(note.author)}, " <time datetime="{note.written_at}">{singapore.time_text(note.written_at)}</time></small>
+      <small>
+        "{isolated(note.author)}, "
+        <time datetime="{note.written_at}">{singapore.time_text(note.written_at)}</time>
+      </small>
     </div>
     if note.is_mine {
       <button
