@@ -60,7 +60,7 @@ Each kind of person may also do all that's listed above them.
 - The list to tick starts with nobody ticked, and the opener needn't be on it. Someone named twice counts once. A roll that's too short is refused with the number that's needed, and the ticks stay.
 - Adding someone who is already on the roll changes nothing. It's refused if they've been disabled since, and they stay on it.
 - Someone who isn't on the roll gets no ballot and no reminder, and is told that the owner can add them. An owner is told "you can add yourself".
-- A dish whose ballot is on its way shows as busy, and can be pressed again. In an outage of over 30 seconds the page stops trying and says so, until a later press is saved.
+- The ballot's buttons are off until the page's script has come. A dish whose ballot is on its way shows as busy, and can be pressed again. In an outage of over 30 seconds the page stops trying and says so, until a later press is saved.
 - An added taster's ballot counts toward the number that's needed, and so does one whose voter is disabled before the close.
 - While a vote is short, the crew see how many more ballots it needs, and from when it can be ended. An owner's button to close it is off, and a close is refused with that number.
 - Before a close or an ending, an owner is told who on the roll hasn't voted, even if they're disabled, and which of the crew aren't on it.
