@@ -2,17 +2,19 @@ import calls { Edit, Seen }
 import server/access_test { Customer }
 import server/scenarios { TestClient, anonymous, wait }
 import server/two_worlds
-import ./account { joined, signed_in }
-import ./dish { Listing }
-import ./main { play }
-import ./people { invited }
-import ./proposals { day, dish_id, proposal }
-import ./rolls { adding, opening }
-import ./setup { FirstDish, open_stall, plain_listing }
-import ./voting { decide, opening_for_all, tasted }
 import ./challenges
-import ./records
+import ./dish { Listing }
+import ./helpers {
+  adding, day, decide, dish_id, invited, joined, open_stall, opening, opening_for_all,
+  plain_listing, proposal, signed_in, tasted,
+}
+import ./main { play }
 import ./menu
+import ./people
+import ./proposals
+import ./records
+import ./setup { FirstDish }
+import ./voting
 
 // This finds each export by itself. The crew all work on the same data, so what it tests is that
 // each role, and anyone who has left, is refused whatever isn't listed for them below.

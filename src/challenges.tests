@@ -1,11 +1,8 @@
 import test_tabs { css, open_tab }
 import server/scenarios { becomes_true, wait }
-import ./account { joined }
+import ./helpers { decide, invited, joined, open_stall, proposal, tasted }
 import ./main { play }
-import ./people { invited }
-import ./proposals { proposal }
-import ./setup { open_stall }
-import ./voting { decide, tasted }
+import ./voting
 
 test "open challenges are listed by their tasting's day, and only for the crew"
     with scenarios, test_tabs {

@@ -3,13 +3,11 @@ import calls { Edit }
 import test_tabs { BrowserTab, css }
 import unicode
 import server/scenarios
-import ./account { joined, signed_in }
+import ./account
 import ./challenges
+import ./helpers { id_of, joined, open_stall, proposal, signed_in }
 import ./main { play }
 import ./notes
-import ./people { id_of }
-import ./proposals { proposal }
-import ./setup { open_stall }
 import ./voting
 
 // A tab gives its text in the order that it's stored. This gives the words from left to right, by a

@@ -3,16 +3,17 @@
 import calls { Edit }
 import test_tabs { browser_only }
 import server/scenarios { TestClient, anonymous, server_log, wait }
+import ./account
+import ./challenges
+import ./helpers { opening, plain_listing, signed_in }
 import ./main { play }
 import ./notes
 import ./records
-import ./rolls { crew_of_five, Five, opening }
+import ./rolls { crew_of_five, Five }
 import ./routes { play_season, Turn }
-import ./setup { plain_listing }
+import ./setup
 import ./upgrade { play_eight_days_on }
 import ./voting
-import ./account { signed_in }
-import ./challenges
 
 // Unlike "ann" and "bo", these can't be found in a page by chance.
 const tasters: List<Text> = ["Mei Lim", "Ann Tan", "Bo Chua"]

@@ -3,18 +3,20 @@ import calls { ExportCall }
 import tasks
 import test_tabs { BrowserTab, css, open_tab }
 import server/scenarios { TestClient, anonymous, kill, start, stored_rows, wait }
-import ./account { joined, signed_in }
+import ./account
 import ./challenges
+import ./helpers {
+  day, decide, dish_id, id_of, invited, joined, menu_lines, open_stall, opening, proposal, refusal,
+  signed_in,
+}
 import ./main
 import ./main { play }
 import ./notes
-import ./people { id_of, invited }
-import ./proposals { day, dish_id, proposal, refusal }
+import ./people
+import ./proposals
 import ./records
 import ./roles { Role }
-import ./rolls { opening }
-import ./setup { menu_lines, open_stall }
-import ./voting { decide }
+import ./voting
 
 // Mei is family, and the others are helpers.
 data Crew { owner: TestClient, mei: TestClient, ann: TestClient, bo: TestClient, cy: TestClient }

@@ -1,8 +1,9 @@
-// Scenes run the real main on a simulated network, disk and clock.
+// A scene runs the real main on a simulated network, disk and clock. It starts on 1 March 2027,
+// just after 5pm in Singapore.
 import server/scenarios
-import ./account { joined }  // so that stet eval has it
+import ./helpers { joined }  // so that stet eval has it
 
-// Starts the server and runs a scene. Put any settings that the server needs here, as in "LIMIT=5".
+// Starts the server with no data, and runs a scene.
 pub fn play(scene: fn()) {
   settings: [Str] = [
     "ADMIN_EMAIL=owner@example.com",

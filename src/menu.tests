@@ -1,10 +1,7 @@
 import test_tabs { css, open_tab }
 import server/scenarios
-import ./account { joined }
+import ./helpers { dish_id, invited, joined, open_stall, plain_listing, refusal }
 import ./main { play }
-import ./people { invited }
-import ./proposals { dish_id, refusal }
-import ./setup { open_stall, plain_listing }
 import ./signboard { Signboard }
 
 test "a visitor to a new stall is told that it has no menu yet" with scenarios, test_tabs {

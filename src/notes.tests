@@ -1,10 +1,8 @@
 import test_tabs { BrowserTab, css, open_blank_tab }
 import server/scenarios { stored_rows, wait }
-import ./account { joined, sign_in_by_form }
+import ./helpers { joined, open_stall, proposal, refusal, sign_in_by_form, tasted }
 import ./main { play }
-import ./proposals { proposal, refusal }
-import ./setup { open_stall }
-import ./voting { tasted }
+import ./proposals
 
 test "a challenge shows its own notes in order, and only an author can delete one"
     with scenarios, test_tabs {

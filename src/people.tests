@@ -4,29 +4,18 @@ import test_tabs { BrowserTab, css, open_tab }
 import server/scenarios {
   TestClient, anonymous, checkpoint, becomes_true, consistently, start, start_build,
 }
-import ./account { mailed_code, signed_in }
-import ./main { play }
+import ./account
 import ./dish { Listing }
+import ./helpers {
+  day, dish_id, id_of, invited, mailed_code, open_stall, opening_for_all, plain_listing, proposal,
+  refusal, signed_in, tasted,
+}
+import ./main { play }
 import ./menu
-import ./people
-import ./proposals { day, dish_id, proposal, refusal }
+import ./proposals
 import ./reset
 import ./roles { Role }
-import ./setup { open_stall, plain_listing }
-import ./voting { opening_for_all, tasted }
-
-// Returns someone whom the owner has invited, and their account's id.
-pub fn invited(name: Str, role: Role = :helper) -> (TestClient, Text) {
-  (owner, since) = (signed_in("owner"), checkpoint())
-  owner.send(Server.people.invite(name, "{name}@example.com", role))
-  anonymous().send(Server.reset.set_password(mailed_code(name, since), "a-password"))
-  (signed_in(name), id_of(owner, name))
-}
-
-pub fn id_of(staff: TestClient, name: Str) -> Text {
-  everyone = staff.send(Server.people.list())
-  copy (everyone.first_where(it => it.email == "{name}@example.com") else panic("not listed")).id
-}
+import ./voting
 
 test "an owner invites someone as family, demotes them, and disables them"
     with scenarios, test_tabs {

@@ -2,14 +2,13 @@
 import calls { Edit }
 import test_tabs { BrowserTab, css }
 import server/scenarios { TestClient, anonymous, wait }
-import ./account { joined, signed_in }
+import ./account
+import ./helpers { dish_id, joined, opening, proposal, signed_in }
 import ./main { play }
-import ./proposals { dish_id, proposal }
-import ./records
-import ./signboard { Signboard }
 import ./notes
 import ./people
-import ./rolls { opening }
+import ./records
+import ./signboard { Signboard }
 import ./voting
 
 // W is the widest English letter, and U+FDFD is about the widest character of all.

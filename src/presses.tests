@@ -3,9 +3,9 @@ import test_server { every_time, NetworkMode }
 import test_tabs { BrowserTab, css }
 import server/scenarios { becomes_true, stored_rows, wait }
 import ./challenge { Side }
+import ./helpers { menu_lines, opening }
 import ./main { play }
-import ./rolls { crew_of_five, Five, opening }
-import ./setup { menu_lines }
+import ./rolls { crew_of_five, Five }
 import ./voting
 
 // Mei has voted for Otah and Bo for Laksa, so Ann's ballot decides it.

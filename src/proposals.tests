@@ -2,30 +2,11 @@ import calls { ExportCall }
 import tasks
 import test_tabs { BrowserTab, css }
 import server/scenarios { TestClient, anonymous, becomes_true, kill, start, stored_rows, wait }
-import ./account { joined, signed_in }
+import ./helpers {
+  day, decide, invited, joined, open_stall, plain_listing, proposal, refusal, signed_in, tasted,
+}
 import ./main { play }
-import ./menu
-import ./people { invited }
-import ./setup { open_stall, plain_listing }
-import ./voting { decide, tasted }
-
-// A scene starts on 1 March 2027, just after 5pm in Singapore.
-pub fn day(text: Str) -> time.Date { time.Date.parse(text) else panic("that isn't a date") }
-
-pub fn dish_id(name: Str) -> Text {
-  items = anonymous().send(Server.menu.items())
-  items.first_where(item => item.name == name)?.id else panic("there's no such dish")
-}
-
-pub fn proposal(name: Str, incumbent: Str, tasting_on: Str = "2027-04-10") -> ExportCall<Text> {
-  Server.proposals.new_dish(dish_id(incumbent), name, plain_listing, "", day(tasting_on))
-}
-
-// Returns what the person is told, or "" if the call works.
-pub fn refusal<T: Owned>(person: TestClient, call: ExportCall<T>) -> Text {
-  _ = person.send(call) catch e { return copy e.message }
-  ""
-}
+import ./setup
 
 test "a dish that's on the menu or in a challenge can't be proposed, however it's spelled"
     with scenarios {

@@ -1,10 +1,12 @@
 import test_tabs { css, open_tab }
 import server/scenarios { wait }
-import ./account { joined, signed_in }
+import ./helpers {
+  day, decide, dish_id, joined, open_stall, opening_for_all, plain_listing, proposal, signed_in,
+  tasted,
+}
 import ./main { play }
-import ./proposals { day, dish_id, proposal }
-import ./setup { open_stall, plain_listing }
-import ./voting { decide, opening_for_all, tasted }
+import ./proposals
+import ./setup
 
 test "the menu shows each dish's defenses, and when it can next be challenged"
     with scenarios, test_tabs {

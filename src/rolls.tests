@@ -5,16 +5,18 @@ import time
 import server/scenarios {
   TestClient, anonymous, becomes_true, checkpoint, kill, move_clock, start, wait,
 }
-import ./account { joined, mailed_code, signed_in }
 import ./challenge { Side }
 import ./challenges
+import ./helpers {
+  adding, day, dish_id, id_of, invited, joined, mailed_code, menu_lines, open_stall, opening,
+  proposal, refusal, signed_in,
+}
 import ./main { play }
 import ./notes
-import ./people { id_of, invited }
-import ./proposals { day, dish_id, proposal, refusal }
+import ./people
+import ./proposals
 import ./records
 import ./reset
-import ./setup { menu_lines, open_stall }
 import ./voting
 
 // Mei is family, and the others are helpers. `id` is that of Otah's challenge to Laksa.
@@ -31,16 +33,6 @@ pub fn crew_of_five() -> Five {
   (owner, (mei, _)) = (open_stall(names: ["Laksa", "Satay"]), invited("mei", :family))
   (ann, bo, cy) = (joined("ann"), joined("bo"), joined("cy"))
   Five { id: ann.send(proposal("Otah", "Laksa")), owner, mei, ann, bo, cy }
-}
-
-// The call that opens a challenge's vote with these people on its roll.
-pub fn opening(id: Str, names: [Str]) -> ExportCall<()> {
-  owner = signed_in("owner")
-  Server.voting.open_vote(id, names.map(name => id_of(owner, name)))
-}
-
-pub fn adding(id: Str, name: Str) -> ExportCall<()> {
-  Server.rolls.add(id, id_of(signed_in("owner"), name))
 }
 
 pub fn Five.tab(self, person: TestClient) -> BrowserTab { person.open_tab("/challenges/{@id}") }

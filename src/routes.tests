@@ -4,16 +4,17 @@ import calls { CallErrorKind, Edit, ExportCall }
 import time
 import server/scenarios { TestClient, anonymous, kill, start, wait }
 import ../share/singapore
-import ./account { joined, signed_in }
 import ./challenge { Side }
 import ./dish { Listing, Price }
+import ./helpers {
+  day, decide, id_of, invited, joined, open_stall, plain_listing, proposal, signed_in,
+}
 import ./main { play }
 import ./menu { DishCard }
-import ./people { id_of, invited }
-import ./proposals { day }
+import ./people
+import ./proposals
 import ./records { Score, VoteResult }
 import ./rolls
-import ./setup { open_stall, plain_listing }
 
 // Mei is family, and Ann and Bo are helpers.
 type Person = owner | mei | ann | bo

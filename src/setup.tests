@@ -1,24 +1,8 @@
 import test_tabs { BrowserTab, css, open_tab }
 import server/scenarios { TestClient, anonymous }
-import ./account { signed_in }
+import ./helpers { invited, menu_lines, open_stall, plain_listing, signed_in }
 import ./main { play }
-import ./people { invited }
 import ./menu
-
-pub const plain_listing = Listing { price: 5.00 }
-
-// Opens the menu, and returns the owner.
-pub fn open_stall(names: List<Text> = ["Chicken Rice", "Laksa", "Satay"]) -> TestClient {
-  owner = signed_in("owner")
-  for name in names { owner.send(Server.setup.add(name, plain_listing)) }
-
-  owner.send(Server.setup.open_menu(Seen.of(listed_for(owner))))
-  owner
-}
-
-pub fn menu_lines() -> List<Text> {
-  anonymous().send(Server.menu.items()).map(item => "{item.number else 0} {item.name}")
-}
 
 fn listed_for(owner: TestClient) -> List<FirstDish> { owner.send(Server.setup.dishes()) else [] }
 

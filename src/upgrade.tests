@@ -4,13 +4,10 @@
 // for Otah. Rojak had been proposed against Satay.
 import test_tabs { css }
 import server/scenarios { wait }
-import ./account { signed_in }
 import ./challenges
+import ./helpers { adding, id_of, menu_lines, opening, refusal, signed_in }
 import ./main
-import ./people { id_of }
-import ./proposals { refusal }
-import ./rolls { adding, opening }
-import ./setup { menu_lines }
+import ./people
 import ./voting
 
 const first_log: [u8] = embed "before_rolls/state.0"

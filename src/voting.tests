@@ -1,35 +1,17 @@
 import tasks
 import test_tabs { css, open_tab }
 import server/scenarios { TestClient, anonymous, becomes_true, kill, start, wait }
-import ./account { joined, signed_in }
-import ./main { play }
-import ./people { invited }
-import ./proposals { day, dish_id, proposal, refusal }
-import ./roles { Role }
-import ./rolls { crew_of_five }
-import ./setup { menu_lines, open_stall }
 import ./challenges
+import ./helpers {
+  adding, day, decide, dish_id, invited, joined, menu_lines, open_stall, opening, opening_for_all,
+  proposal, refusal, signed_in, tasted,
+}
+import ./main { play }
 import ./menu
 import ./people
-
-// The call that opens a vote with the whole crew on its roll.
-pub fn opening_for_all(owner: TestClient, id: Str) -> calls.ExportCall<()> {
-  able = owner.send(Server.people.list()).filter(it => not it.is_invited and not it.is_disabled)
-  Server.voting.open_vote(id, able.map(it => copy it.id))
-}
-
-// Proposes a dish and opens its vote to the whole crew. Returns the challenge's id.
-pub fn tasted(owner: TestClient, name: Str, incumbent: Str) -> Text {
-  id = owner.send(proposal(name, incumbent))
-  owner.send(opening_for_all(owner, id))
-  id
-}
-
-// Has the first of the crew vote for `sides`, and closes the vote. The owner comes first.
-pub fn decide(crew: [TestClient], id: Str, sides: [Side]) {
-  for i, side in sides { crew[i].send(Server.voting.cast(id, side)) }
-  crew[0].send(Server.voting.close(id))
-}
+import ./proposals
+import ./roles { Role }
+import ./rolls { crew_of_five }
 
 test "a challenger with more votes takes the incumbent's number, and gets no rest" with scenarios {
   play(() => {
@@ -261,7 +243,7 @@ test "the whole warning fits a phone, before and after voting, and is only for t
     with scenarios, test_tabs {
   play(() => {
     five = crew_of_five()
-    five.mei.send(rolls.opening(five.id, ["mei", "ann", "bo"]))
+    five.mei.send(opening(five.id, ["mei", "ann", "bo"]))
     (tab, warning) = (five.tab(five.ann), css("p", text: ballot_warning))
     tab.resize(390, 800)
     for has_voted in [false, true] {
@@ -322,8 +304,8 @@ test "whenever a result lets a voter work out another's ballot, the warning said
   if allies + opponents == 0 { return }  // One ballot can't close the vote.
   play(() => {
     five = crew_of_five()
-    five.mei.send(rolls.opening(five.id, ["mei", "ann", "bo"]))
-    for name in ["owner", "cy"] { five.owner.send(rolls.adding(five.id, name)) }
+    five.mei.send(opening(five.id, ["mei", "ann", "bo"]))
+    for name in ["owner", "cy"] { five.owner.send(adding(five.id, name)) }
     tab = five.tab(five.ann)
     warning = tab.texts(css(".card hgroup p")).join(" ")
     tab.click("Vote for Otah")
