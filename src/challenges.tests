@@ -1,6 +1,6 @@
 import test_tabs { css, open_tab }
 import server/scenarios { becomes_true, wait }
-import ./helpers { decide, invited, joined, open_stall, proposal, tasted }
+import ./helpers { challenge_tab, decide, invited, joined, open_stall, proposal, tasted }
 import ./main { play }
 import ./voting
 
@@ -99,7 +99,7 @@ test "a challenge with a long name and no spaces fits a phone" with scenarios, t
   play(() => {
     owner = open_stall(names: ["Hainanese Chicken Rice"])
     id = owner.send(proposal("AhMasSpecialSambalStingrayWithRice", "Hainanese Chicken Rice"))
-    tab = owner.open_tab("/challenges/{id}")
+    tab = challenge_tab(owner, id)
     tab.resize(390, 800)
     expect tab.texts(css("h1")) == ["AhMasSpecialSambalStingrayWithRice vs Hainanese Chicken Rice"]
     expect not tab.overflows_horizontally(css("html"))

@@ -5,11 +5,10 @@ import test_tabs { browser_only }
 import server/scenarios { TestClient, anonymous, server_log, wait }
 import ./account
 import ./challenges
-import ./helpers { opening, plain_listing, signed_in }
+import ./helpers { Crew, opening, otah_proposed, plain_listing, signed_in }
 import ./main { play }
 import ./notes
 import ./records
-import ./rolls { crew_of_five, Five }
 import ./routes { play_season, Turn }
 import ./setup
 import ./upgrade { play_eight_days_on }
@@ -18,9 +17,9 @@ import ./voting
 // Unlike "ann" and "bo", these can't be found in a page by chance.
 const tasters: List<Text> = ["Mei Lim", "Ann Tan", "Bo Chua"]
 
-fn Five.expect_vote_drawn(self) {
-  address: Text = "/challenges/{@id}"
-  for person in [@owner, @ann, @cy] {
+fn expect_vote_drawn(crew: Crew, id: Str) {
+  address: Text = "/challenges/{id}"
+  for person in [crew.owner, crew.ann, crew.cy] {
     page = person.get(address).body
     expect page.contains(">Otah vs Laksa</h1>")
     expect tasters.all(name => page.contains(">{name}</span>"))
@@ -38,14 +37,14 @@ test "a vote arrives drawn with its roll, whoever has voted and however it finis
   browser_only()
   finish = each(Finish.all)
   play(() => {
-    five = crew_of_five()
-    roll = [copy five.mei, copy five.ann, copy five.bo]
+    (crew, id) = otah_proposed()
+    roll = [copy crew.mei, copy crew.ann, copy crew.bo]
     for i, name in ["mei", "ann", "bo"] {
       _ = roll[i].send(Server.account.rename(Edit.of(name, tasters[i])))
     }
 
-    five.mei.send(opening(five.id, ["mei", "ann", "bo"]))
-    five.expect_vote_drawn()
+    crew.mei.send(opening(id, ["mei", "ann", "bo"]))
+    expect_vote_drawn(crew, id)
     ballots = match finish {
       :no_result => 1
       :closed_with_two => 2
@@ -53,18 +52,18 @@ test "a vote arrives drawn with its roll, whoever has voted and however it finis
     }
 
     for voter in roll[..ballots] {
-      voter.send(Server.voting.cast(five.id, :challenger))
-      five.expect_vote_drawn()
+      voter.send(Server.voting.cast(id, :challenger))
+      expect_vote_drawn(crew, id)
     }
 
     if finish is :no_result {
       wait(168h, jumps: 2)
-      five.owner.send(Server.voting.end_vote(five.id))
+      crew.owner.send(Server.voting.end_vote(id))
     } else {
-      five.owner.send(Server.voting.close(five.id))
+      crew.owner.send(Server.voting.close(id))
     }
 
-    five.expect_vote_drawn()
+    expect_vote_drawn(crew, id)
   })
 }
 
@@ -74,12 +73,12 @@ test "a challenge arrives drawn when the whole crew have written all the notes t
   browser_only()
   set_time_limit(2m)
   play(() => {
-    five = crew_of_five()
-    for person in [five.owner, five.mei, five.ann, five.bo, five.cy] {
-      for _ in 0..50 { person.send(Server.notes.add(five.id, "<".repeat(500))) }
+    (crew, id) = otah_proposed()
+    for person in [crew.owner, crew.mei, crew.ann, crew.bo, crew.cy] {
+      for _ in 0..50 { person.send(Server.notes.add(id, "<".repeat(500))) }
     }
 
-    expect five.ann.get("/challenges/{five.id}").body.contains(">Otah vs Laksa</h1>")
+    expect crew.ann.get("/challenges/{id}").body.contains(">Otah vs Laksa</h1>")
   })
 }
 

@@ -95,6 +95,10 @@ pub fn proposal(name: Str, incumbent: Str, tasting_on: Str = "2027-04-10") -> Ex
   Server.proposals.new_dish(dish_id(incumbent), name, plain_listing, "", day(tasting_on))
 }
 
+pub fn challenge_tab(person: TestClient, id: Str) -> BrowserTab {
+  person.open_tab("/challenges/{id}")
+}
+
 // The call that opens a challenge's vote with these people on its roll.
 pub fn opening(id: Str, names: [Str]) -> ExportCall<()> {
   owner = signed_in("owner")
@@ -123,4 +127,39 @@ pub fn tasted(owner: TestClient, name: Str, incumbent: Str) -> Text {
 pub fn decide(crew: [TestClient], id: Str, sides: [Side]) {
   for i, side in sides { crew[i].send(Server.voting.cast(id, side)) }
   crew[0].send(Server.voting.close(id))
+}
+
+// ## A stall with its crew
+
+// Mei is family, and Ann, Bo and Cy are helpers.
+pub data Crew {
+  owner: TestClient,
+  mei: TestClient,
+  ann: TestClient,
+  bo: TestClient,
+  cy: TestClient,
+}
+
+pub fn crew_of_five(dishes: List<Text> = ["Laksa", "Satay"]) -> Crew {
+  Crew {
+    owner: open_stall(names: dishes),
+    mei: invited("mei", :family).0,
+    ann: joined("ann"),
+    bo: joined("bo"),
+    cy: joined("cy"),
+  }
+}
+
+// Ann has proposed Otah against Laksa. Returns the crew, and that challenge's id.
+pub fn otah_proposed() -> (Crew, Text) {
+  crew = crew_of_five()
+  id = crew.ann.send(proposal("Otah", "Laksa"))
+  (crew, id)
+}
+
+// Mei has then opened its vote, with herself, Ann and Bo on the roll.
+pub fn otah_in_vote() -> (Crew, Text) {
+  (crew, id) = otah_proposed()
+  crew.mei.send(opening(id, ["mei", "ann", "bo"]))
+  (crew, id)
 }

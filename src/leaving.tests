@@ -6,8 +6,8 @@ import server/scenarios { TestClient, anonymous, kill, start, stored_rows, wait 
 import ./account
 import ./challenges
 import ./helpers {
-  day, decide, dish_id, id_of, invited, joined, menu_lines, open_stall, opening, proposal, refusal,
-  signed_in,
+  challenge_tab, Crew, crew_of_five, day, decide, dish_id, id_of, invited, menu_lines, open_stall,
+  opening, proposal, refusal, signed_in,
 }
 import ./main
 import ./main { play }
@@ -18,18 +18,7 @@ import ./records
 import ./roles { Role }
 import ./voting
 
-// Mei is family, and the others are helpers.
-data Crew { owner: TestClient, mei: TestClient, ann: TestClient, bo: TestClient, cy: TestClient }
-
-fn crew_of_five() -> Crew {
-  Crew {
-    owner: open_stall(names: ["Laksa", "Satay", "Kopi"]),
-    mei: invited("mei", :family).0,
-    ann: joined("ann"),
-    bo: joined("bo"),
-    cy: joined("cy"),
-  }
-}
+const three_dishes: List<Text> = ["Laksa", "Satay", "Kopi"]
 
 fn propose(person: TestClient, name: Str, incumbent: Str) -> Text {
   person.send(proposal(name, incumbent, tasting_on: "2027-03-08"))
@@ -67,7 +56,7 @@ fn dish_names() -> List<Text> {
 test "someone's proposals go when they're disabled, with no trace, and never come back"
     with scenarios, test_tabs {
   play(() => {
-    crew = crew_of_five()
+    crew = crew_of_five(dishes: three_dishes)
     teh = crew.propose_three()
     crew.owner.send(crew.disabling("ann"))
     expect crew.disabled_names() == ["ann"] and crew.open_titles() == ["Teh vs Kopi"]
@@ -103,7 +92,7 @@ test "a proposal goes whatever its proposer's role" with scenarios {
 
 test "a leaver's comeback is withdrawn, and their past result stays" with scenarios {
   play(() => {
-    crew = crew_of_five()
+    crew = crew_of_five(dishes: three_dishes)
     lost = propose(crew.mei, "Otah", "Laksa")
     crew.mei.send(opening(lost, ["owner", "mei", "ann"]))
     decide([copy crew.owner, copy crew.mei, copy crew.ann], lost, [
@@ -126,7 +115,7 @@ test "a leaver's comeback is withdrawn, and their past result stays" with scenar
 
 test "a leaver's challenge that has been tasted stays, with its ballots and notes" with scenarios {
   play(() => {
-    crew = crew_of_five()
+    crew = crew_of_five(dishes: three_dishes)
     id = propose(crew.ann, "Otah", "Laksa")
     _ = propose(crew.ann, "Rojak", "Satay")
     crew.mei.send(opening(id, ["owner", "ann", "bo"]))
@@ -143,7 +132,7 @@ test "a leaver's challenge that has been tasted stays, with its ballots and note
 test "a disabling that's refused withdraws nothing, and nor does a new role or an enabling"
     with scenarios {
   play(() => {
-    crew = crew_of_five()
+    crew = crew_of_five(dishes: three_dishes)
     _ = propose(crew.ann, "Otah", "Laksa")
     expect refusal(crew.mei, crew.disabling("ann")) == "Only the owner can do that."
     for role in [Role.family, :helper] {
@@ -160,7 +149,7 @@ test "a disabling that's refused withdraws nothing, and nor does a new role or a
 test "a proposal that races its proposer's disabling is withdrawn or refused" with scenarios {
   set_time_limit(2m)
   play(() => {
-    crew = crew_of_five()
+    crew = crew_of_five(dishes: three_dishes)
     racing = [
       crew.ann.new_call(proposal("Otah", "Laksa", tasting_on: "2027-03-08")),
       crew.owner.new_call(crew.disabling("ann")),
@@ -179,7 +168,7 @@ test "a tasting that races its proposer's disabling either comes first and stays
     with scenarios {
   set_time_limit(2m)
   play(() => {
-    crew = crew_of_five()
+    crew = crew_of_five(dishes: three_dishes)
     racing = [
       crew.mei.new_call(opening(propose(crew.ann, "Otah", "Laksa"), ["mei", "bo", "cy"])),
       crew.owner.new_call(crew.disabling("ann")),
@@ -197,7 +186,7 @@ test "a disabling and its withdrawals are saved together or not at all, through 
     with scenarios {
   set_time_limit(2m)
   play(() => {
-    crew = crew_of_five()
+    crew = crew_of_five(dishes: three_dishes)
     _ = crew.propose_three()
     call = crew.owner.new_call(crew.disabling("ann"))
     reply = simulate(() => call.send())
@@ -223,7 +212,7 @@ const about_both = "These challenges of theirs will be withdrawn, and their note
 test "the owner is asked about just the leaver's challenges, and cancelling changes nothing"
     with scenarios, test_tabs {
   play(() => {
-    crew = crew_of_five()
+    crew = crew_of_five(dishes: three_dishes)
     _ = crew.propose_three()
     office = crew.owner.open_tab("/people")
     choose_disable(office, "ann")
@@ -244,7 +233,7 @@ test "the owner is asked about just the leaver's challenges, and cancelling chan
 test "what's proposed while the owner reads the question goes too, and what's tasted stays"
     with scenarios, test_tabs {
   play(() => {
-    crew = crew_of_five()
+    crew = crew_of_five(dishes: three_dishes)
     office = crew.owner.open_tab("/people")
     crew.mei.send(opening(propose(crew.ann, "Teh", "Kopi"), ["mei", "bo", "cy"]))
     otah = propose(crew.ann, "Otah", "Laksa")
@@ -265,7 +254,7 @@ test "with nothing to withdraw the owner is asked nothing, and a leaver's ballot
     with scenarios, test_tabs {
   leaver = each("cy", "bo")
   play(() => {
-    crew = crew_of_five()
+    crew = crew_of_five(dishes: three_dishes)
     teh = propose(crew.bo, "Teh", "Kopi")
     crew.mei.send(opening(teh, ["mei", "bo", "cy"]))
     crew.cy.send(Server.voting.cast(teh, :challenger))
@@ -275,13 +264,14 @@ test "with nothing to withdraw the owner is asked nothing, and a leaver's ballot
     office.visit("/challenges/{teh}")
     expect office.is_visible("1 of 3 voted, 2 needed")
     expect office.has_text(css("main"), "you can add yourself")
-    expect crew.ann.open_tab("/challenges/{teh}").has_text(css("main"), "the owner can add you")
+    expect challenge_tab(crew.ann, teh).has_text(css("main"), "the owner can add you")
   })
 }
 
 // ## Data from the release before
-// The last release that left a leaver's challenges open saved before_leaving/ in a scene, with this
-// file's crew and menu. Ann had proposed Otah against Laksa, and had then been disabled.
+// The last release that left a leaver's challenges open saved before_leaving/ in a scene, with the
+// crew of five and this file's menu. Ann had proposed Otah against Laksa, and had then been
+// disabled.
 
 const first_log: [u8] = embed "before_leaving/state.0"
 const second_log: [u8] = embed "before_leaving/state.1"

@@ -1,6 +1,6 @@
 import test_tabs { BrowserTab, css, open_blank_tab }
 import server/scenarios { stored_rows, wait }
-import ./helpers { joined, open_stall, proposal, refusal, sign_in_by_form, tasted }
+import ./helpers { challenge_tab, joined, open_stall, proposal, refusal, sign_in_by_form, tasted }
 import ./main { play }
 import ./proposals
 
@@ -11,7 +11,7 @@ test "a challenge shows its own notes in order, and only an author can delete on
     id = ann.send(proposal("Otah", "Laksa"))
     owner.send(Server.notes.add(id, "Too spicy."))
     owner.send(Server.notes.add(ann.send(proposal("Rojak", "Satay")), "Too sweet."))
-    tab = ann.open_tab("/challenges/{id}")
+    tab = challenge_tab(ann, id)
     tab.type("Your note", "Shiok!")
     tab.click("Add note")
     expect tab.texts(css(".notes p")) == ["Too spicy.", "Shiok!"] and tab.value("Your note") == ""

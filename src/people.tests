@@ -7,8 +7,8 @@ import server/scenarios {
 import ./account
 import ./dish { Listing }
 import ./helpers {
-  day, dish_id, id_of, invited, mailed_code, open_stall, opening_for_all, plain_listing, proposal,
-  refusal, signed_in, tasted,
+  challenge_tab, Crew, crew_of_five, day, dish_id, id_of, invited, mailed_code, opening_for_all,
+  plain_listing, proposal, refusal, signed_in, tasted,
 }
 import ./main { play }
 import ./menu
@@ -83,18 +83,6 @@ test "a new ADMIN_EMAIL adds an owner, whichever names have been taken" with sce
 
 const only_owner = "Only the owner can do that."
 
-// Mei is family, and Ann and Bo are helpers.
-data Crew { owner: TestClient, mei: TestClient, ann: TestClient, bo: TestClient }
-
-fn crew_of_four() -> Crew {
-  Crew {
-    owner: open_stall(names: ["Laksa", "Satay"]),
-    mei: invited("mei", :family).0,
-    ann: invited("ann").0,
-    bo: invited("bo").0,
-  }
-}
-
 // Opens the vote on Otah against Laksa, in which Ann votes for Laksa. Returns its id.
 fn Crew.begin_vote(self) -> Text {
   id = tasted(@owner, "Otah", "Laksa")
@@ -104,13 +92,13 @@ fn Crew.begin_vote(self) -> Text {
 
 test "the family can't invite an address of their own to vote with" with scenarios, test_tabs {
   play(() => {
-    crew = crew_of_four()
+    crew = crew_of_five()
     (id, since) = (crew.begin_vote(), checkpoint())
     inviting = Server.people.invite("Ghost", "ghost@example.com", :helper)
     expect refusal(crew.mei, inviting) == only_owner
     expect consistently(20s, () => since.outgoing_calls("MAIL").is_empty())
-    expect crew.owner.send(Server.people.list()).size == 4
-    expect crew.owner.open_tab("/challenges/{id}").is_visible("1 of 4 voted, 3 needed")
+    expect crew.owner.send(Server.people.list()).size == 5
+    expect challenge_tab(crew.owner, id).is_visible("1 of 5 voted, 3 needed")
 
     crew.owner.send(inviting)
     anonymous().send(Server.reset.set_password(mailed_code("ghost", since), "a-password"))
@@ -121,12 +109,15 @@ test "the family can't invite an address of their own to vote with" with scenari
 test "the family can't shut a voter out, or let in one whom the owner disabled"
     with scenarios, test_tabs {
   play(() => {
-    crew = crew_of_four()
+    crew = crew_of_five()
     (id, bo_id) = (crew.begin_vote(), id_of(crew.owner, "bo"))
     expect refusal(crew.mei, Server.people.set_disabled(bo_id, true)) == only_owner
     expect crew.bo.send(Server.account.name()) == "bo"
-    for person in [crew.owner, crew.mei] { person.send(Server.voting.cast(id, :incumbent)) }
-    office = crew.owner.open_tab("/challenges/{id}")
+    for person in [crew.owner, crew.mei, crew.cy] {
+      person.send(Server.voting.cast(id, :incumbent))
+    }
+
+    office = challenge_tab(crew.owner, id)
     office.click("Close the vote")
     expect office.is_visible("Still to vote: bo. The result is final.")
 
@@ -144,15 +135,15 @@ test "the family can't shut a voter out, or let in one whom the owner disabled"
 
 test "the family can't send an invitation again, or withdraw it" with scenarios {
   play(() => {
-    (crew, since) = (crew_of_four(), checkpoint())
-    crew.owner.send(Server.people.invite("Cy", "cy@example.com", :helper))
-    code = mailed_code("cy", since)
-    expect refusal(crew.mei, Server.people.invite("Cyrus", "cy@example.com", :helper)) == only_owner
-    expect refusal(crew.mei, Server.people.withdraw(id_of(crew.owner, "cy"))) == only_owner
+    (crew, since) = (crew_of_five(), checkpoint())
+    crew.owner.send(Server.people.invite("Di", "di@example.com", :helper))
+    code = mailed_code("di", since)
+    expect refusal(crew.mei, Server.people.invite("Dinah", "di@example.com", :helper)) == only_owner
+    expect refusal(crew.mei, Server.people.withdraw(id_of(crew.owner, "di"))) == only_owner
     expect consistently(20s, () => since.outgoing_calls("MAIL").size == 1)
 
     anonymous().send(Server.reset.set_password(code, "a-password"))
-    expect signed_in("cy").send(Server.account.name()) == "Cy"
+    expect signed_in("di").send(Server.account.name()) == "Di"
   })
 }
 
@@ -258,27 +249,27 @@ test "a refusal for any other reason doesn't say that only the owner can" with s
 
 test "what someone did as an owner stands once they're family, through a deploy" with scenarios {
   play(() => {
-    crew = crew_of_four()
+    crew = crew_of_five()
     (mei_id, since) = (id_of(crew.owner, "mei"), checkpoint())
 
     // This leaves the rows that the family could save under an earlier release.
     crew.owner.send(Server.people.set_role(mei_id, :owner))
-    for name in ["cy", "di"] {
+    for name in ["di", "ed"] {
       crew.mei.send(Server.people.invite(name, "{name}@example.com", :helper))
     }
 
-    (cys_code, dis_code) = (mailed_code("cy", since), mailed_code("di", since))
+    (dis_code, eds_code) = (mailed_code("di", since), mailed_code("ed", since))
     crew.mei.send(Server.people.set_disabled(id_of(crew.owner, "bo"), true))
     crew.owner.send(Server.people.set_role(mei_id, :family))
     start_build(1, [])
 
-    anonymous().send(Server.reset.set_password(cys_code, "a-password"))
-    crew.owner.send(Server.people.withdraw(id_of(crew.owner, "di")))
-    expect anonymous().send(Server.reset.set_password(dis_code, "a-password")) fails e
+    anonymous().send(Server.reset.set_password(dis_code, "a-password"))
+    crew.owner.send(Server.people.withdraw(id_of(crew.owner, "ed")))
+    expect anonymous().send(Server.reset.set_password(eds_code, "a-password")) fails e
       and e.kind is :invalid
     expect crew.owner.send(Server.people.list()).map(it => "{it.name} {it.is_disabled}")
-      == ["Owner false", "mei false", "ann false", "bo true", "cy false"]
-    expect signed_in("cy").send(Server.account.name()) == "cy"
+      == ["Owner false", "mei false", "ann false", "bo true", "cy false", "di false"]
+    expect signed_in("di").send(Server.account.name()) == "di"
   })
 }
 
@@ -287,14 +278,14 @@ test "what someone did as an owner stands once they're family, through a deploy"
 test "the family see the crew with no way to change it, and keep their other powers"
     with scenarios, test_tabs {
   play(() => {
-    crew = crew_of_four()
+    crew = crew_of_five()
     (tab, office) = (crew.mei.open_tab("/people"), crew.owner.open_tab("/people"))
     expect tab.texts(css("th")) == ["Name", "Email", "Role"]
     expect tab.texts(css("td:nth-child(2)"))
-      == ["ann", "bo", "mei", "owner"].map(name => "{name}@example.com")
-    expect tab.texts(css("td:nth-child(3)")) == ["helper", "helper", "family", "owner"]
+      == ["ann", "bo", "cy", "mei", "owner"].map(name => "{name}@example.com")
+    expect tab.texts(css("td:nth-child(3)")) == ["helper", "helper", "helper", "family", "owner"]
     expect tab.count(css("main form, td button")) == 0 and not tab.is_visible("Invite someone")
-    expect office.count(css("td button")) == 3 and office.is_visible("Invite someone")
+    expect office.count(css("td button")) == 4 and office.is_visible("Invite someone")
     expect office.has_text(css("main form"), "Family also run tastings and edit dishes. Owners")
 
     id = crew.ann.send(proposal("Otah", "Laksa", tasting_on: "2027-03-09"))
@@ -316,27 +307,27 @@ test "a newcomer is told to ask the owner for an invitation" with scenarios, tes
 test "an owner who is demoted loses their powers on a screen that's already open"
     with scenarios, test_tabs {
   play(() => {
-    crew = crew_of_four()
+    crew = crew_of_five()
     (mei_id, ann_id) = (id_of(crew.owner, "mei"), id_of(crew.owner, "ann"))
     crew.owner.send(Server.people.set_role(mei_id, :owner))
     tab = crew.mei.open_tab("/people")
-    invite_by_form(tab, "cy")
-    expect tab.is_visible("cy@example.com")
+    invite_by_form(tab, "di")
+    expect tab.is_visible("di@example.com")
 
     // The demotion overtakes this invitation.
     tab.set_network(:late_request(5s))
-    invite_by_form(tab, "di")
+    invite_by_form(tab, "ed")
     crew.owner.send(Server.people.set_role(mei_id, :family))
     tab.set_network(:ok)
     expect becomes_true(10s, () => tab.has_text(css("body"), only_owner))
     expect becomes_true(10s, () => tab.count(css("main form, td button")) == 0)
 
-    expect refusal(crew.mei, Server.people.invite("di", "di@example.com", :helper)) == only_owner
+    expect refusal(crew.mei, Server.people.invite("ed", "ed@example.com", :helper)) == only_owner
     expect refusal(crew.mei, Server.people.set_disabled(ann_id, true)) == only_owner
     expect crew.owner.send(Server.people.list())
         .filter(it => not it.is_disabled)
         .map(it => copy it.name)
-      == ["Owner", "mei", "ann", "bo", "cy"]
+      == ["Owner", "mei", "ann", "bo", "cy", "di"]
   })
 }
 

@@ -3,18 +3,16 @@ import test_server { every_time, NetworkMode }
 import test_tabs { BrowserTab, css }
 import server/scenarios { becomes_true, stored_rows, wait }
 import ./challenge { Side }
-import ./helpers { menu_lines, opening }
+import ./helpers { challenge_tab, Crew, menu_lines, otah_in_vote }
 import ./main { play }
-import ./rolls { crew_of_five, Five }
 import ./voting
 
 // Mei has voted for Otah and Bo for Laksa, so Ann's ballot decides it.
-fn split_vote() -> Five {
-  five = crew_of_five()
-  five.mei.send(opening(five.id, ["mei", "ann", "bo"]))
-  five.mei.send(Server.voting.cast(five.id, :challenger))
-  five.bo.send(Server.voting.cast(five.id, :incumbent))
-  five
+fn split_vote() -> (Crew, Text) {
+  (crew, id) = otah_in_vote()
+  crew.mei.send(Server.voting.cast(id, :challenger))
+  crew.bo.send(Server.voting.cast(id, :incumbent))
+  (crew, id)
 }
 
 fn marked(tab: BrowserTab) -> List<Text> { tab.texts(css(".ballot [aria-pressed=true]")) }
@@ -25,8 +23,8 @@ test "on a bad line, the last of several quick presses decides the vote" with sc
   line = each(BadLine.all)
   presses: List<Text> = each(["Otah", "Laksa", "Otah"], ["Laksa", "Otah", "Otah", "Laksa"])
   play(() => {
-    five = split_vote()
-    tab = five.tab(five.ann)
+    (crew, id) = split_vote()
+    tab = challenge_tab(crew.ann, id)
     if line is :first_reply_lost { tab.set_network(:lost_reply(1)) }
     if line is :offline { tab.set_network(:offline) }
     for dish in presses {
@@ -43,7 +41,7 @@ test "on a bad line, the last of several quick presses decides the vote" with sc
     wait(1m)
     last = presses[presses.size - 1]
     expect marked(tab) == [last] and stored_rows("ballots").size == 3
-    five.owner.send(Server.voting.close(five.id))
+    crew.owner.send(Server.voting.close(id))
     expect menu_lines() == ["1 {last}", "2 Satay"]
     expect becomes_true(5s, () => tab.texts(css(".winner span")) == ["2 votes"])
     expect tab.texts(css(".bar:not(.winner) span")) == ["1 vote"]
@@ -53,12 +51,12 @@ test "on a bad line, the last of several quick presses decides the vote" with sc
 test "a change of mind that arrives after the close is never marked, and its voter is told"
     with scenarios, test_tabs {
   play(() => {
-    five = split_vote()
-    tab = five.tab(five.ann)
+    (crew, id) = split_vote()
+    tab = challenge_tab(crew.ann, id)
     tab.click("Vote for Laksa")
     tab.set_network(:late_request(5s))
     tab.click("Vote for Otah")
-    five.owner.send(Server.voting.close(five.id))
+    crew.owner.send(Server.voting.close(id))
     for _ in 0..100 {
       expect not marked(tab).has("Otah")
       wait(100ms)
@@ -73,8 +71,8 @@ test "a change of mind that arrives after the close is never marked, and its vot
 test "on a phone, quick taps aren't taken for a double tap" with scenarios, test_tabs {
   is_slow = each(false, true)
   play(() => {
-    five = split_vote()
-    tab = five.tab(five.ann)
+    (crew, id) = split_vote()
+    tab = challenge_tab(crew.ann, id)
     tab.resize(390, 800)
     for dish in ["Otah", "Laksa", "Laksa", "Otah"] {
       if is_slow { tab.set_network(:late_request(5s), optional: true) }
@@ -96,8 +94,8 @@ test "she's told of a press that an outage lost, until a later one is saved"
     (NetworkMode.lost_reply(every_time), "This may or may not have been saved. Please check."),
   )
   play(() => {
-    five = split_vote()
-    tab = five.tab(five.ann)
+    (crew, id) = split_vote()
+    tab = challenge_tab(crew.ann, id)
     tab.set_network(mode)
     tab.click("Vote for Otah")
     wait(1m)
@@ -148,13 +146,13 @@ test "however she presses, her ballot is for the dish that she pressed last, or 
 ) with scenarios, test_tabs {
   set_time_limit(2m)
   play(() => {
-    five = split_vote()
-    tab = five.tab(five.ann)
+    (crew, id) = split_vote()
+    tab = challenge_tab(crew.ann, id)
     for press in presses { make_press(tab, press) }
     tab.set_network(:ok)
     wait(1m)
 
-    saved = five.ann.send(Server.voting.my_vote(five.id))
+    saved = crew.ann.send(Server.voting.my_vote(id))
     expect marked(tab) == Dish.all.filter(it => it.side == saved).map(it => Text(it.label))
     if saved != presses.last()?.dish.side {
       // The page keeps trying for 30 seconds, so nothing less excuses it.

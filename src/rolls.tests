@@ -8,8 +8,8 @@ import server/scenarios {
 import ./challenge { Side }
 import ./challenges
 import ./helpers {
-  adding, day, dish_id, id_of, invited, joined, mailed_code, menu_lines, open_stall, opening,
-  proposal, refusal, signed_in,
+  adding, challenge_tab, Crew, day, dish_id, id_of, invited, joined, mailed_code, menu_lines,
+  open_stall, opening, otah_in_vote, otah_proposed, proposal, refusal, signed_in,
 }
 import ./main { play }
 import ./notes
@@ -19,24 +19,6 @@ import ./records
 import ./reset
 import ./voting
 
-// Mei is family, and the others are helpers. `id` is that of Otah's challenge to Laksa.
-pub data Five {
-  owner: TestClient,
-  mei: TestClient,
-  ann: TestClient,
-  bo: TestClient,
-  cy: TestClient,
-  id: Text,
-}
-
-pub fn crew_of_five() -> Five {
-  (owner, (mei, _)) = (open_stall(names: ["Laksa", "Satay"]), invited("mei", :family))
-  (ann, bo, cy) = (joined("ann"), joined("bo"), joined("cy"))
-  Five { id: ann.send(proposal("Otah", "Laksa")), owner, mei, ann, bo, cy }
-}
-
-pub fn Five.tab(self, person: TestClient) -> BrowserTab { person.open_tab("/challenges/{@id}") }
-
 const three_needed = "3 tasters are needed, which is more than half of the crew."
 const only_crew = "Only the crew can be on a roll, and not someone who's disabled or only invited."
 const not_on_roll = "You aren't on this vote's roll of tasters. The owner can add you."
@@ -44,10 +26,10 @@ const not_on_roll = "You aren't on this vote's roll of tasters. The owner can ad
 test "a roll has more than half of those who can sign in, and nobody else"
     with scenarios, test_tabs {
   play(() => {
-    five = crew_of_five()
-    five.owner.send(Server.people.invite("di", "di@example.com", :helper))
-    five.owner.send(Server.people.set_disabled(invited("ed").1, true))
-    tab = five.tab(five.mei)
+    (crew, id) = otah_proposed()
+    crew.owner.send(Server.people.invite("di", "di@example.com", :helper))
+    crew.owner.send(Server.people.set_disabled(invited("ed").1, true))
+    tab = challenge_tab(crew.mei, id)
     tab.click("We've tasted both")
     expect tab.texts(css("dialog label")) == ["Owner", "mei", "ann", "bo", "cy"]
     expect ticked(tab) == []
@@ -55,22 +37,22 @@ test "a roll has more than half of those who can sign in, and nobody else"
     tab.click("Open the vote")
     expect tab.has_text(css("dialog"), three_needed) and ticked(tab) == ["mei", "ann"]
 
-    expect refusal(five.mei, opening(five.id, [])) == three_needed
-    expect refusal(five.mei, opening(five.id, ["mei", "ann", "ann"])) == three_needed
+    expect refusal(crew.mei, opening(id, [])) == three_needed
+    expect refusal(crew.mei, opening(id, ["mei", "ann", "ann"])) == three_needed
     for outsider in ["di", "ed"] {
-      expect refusal(five.mei, opening(five.id, ["mei", "ann", "bo", outsider])) == only_crew
+      expect refusal(crew.mei, opening(id, ["mei", "ann", "bo", outsider])) == only_crew
     }
 
-    expect refusal(five.mei, Server.voting.open_vote(five.id, ["", "x", "y"])) == only_crew
-    expect refusal(five.ann, opening(five.id, ["owner", "mei", "ann", "bo", "cy"]))
+    expect refusal(crew.mei, Server.voting.open_vote(id, ["", "x", "y"])) == only_crew
+    expect refusal(crew.ann, opening(id, ["owner", "mei", "ann", "bo", "cy"]))
       == "Only the family can open a vote."
-    expect five.ann.send(Server.challenges.one(five.id)).progress is :awaiting_tasting(_)
+    expect crew.ann.send(Server.challenges.one(id)).progress is :awaiting_tasting(_)
 
     for name in ["mei", "bo", "cy"] { tab.click(name) }
     tab.click("Open the vote")
     expect tab.is_visible("0 of 3 voted, 2 needed")
       and tab.texts(css(".voter")) == ["ann", "bo", "cy"]
-    expect refusal(five.mei, Server.voting.cast(five.id, :challenger)) == not_on_roll
+    expect refusal(crew.mei, Server.voting.cast(id, :challenger)) == not_on_roll
   })
 }
 
@@ -80,8 +62,8 @@ fn ticked(tab: BrowserTab) -> List<Text> {
 
 test "ticks that were cancelled don't come back" with scenarios, test_tabs {
   play(() => {
-    five = crew_of_five()
-    tab = five.tab(five.mei)
+    (crew, id) = otah_proposed()
+    tab = challenge_tab(crew.mei, id)
     tab.click("We've tasted both")
     tab.click("ann")
     tab.click("Cancel")
@@ -94,25 +76,24 @@ test "ticks that were cancelled don't come back" with scenarios, test_tabs {
 test "in a crew of four, two are too few for a roll, and a roll of all four needs three ballots"
     with scenarios, test_tabs {
   play(() => {
-    five = crew_of_five()
-    five.owner.send(Server.people.set_disabled(id_of(five.owner, "cy"), true))
-    expect refusal(five.mei, opening(five.id, ["mei", "ann"])) == three_needed
-    five.mei.send(opening(five.id, ["owner", "mei", "ann", "ann", "ann", "bo"]))
-    expect five.tab(five.ann).is_visible("0 of 4 voted, 3 needed")
+    (crew, id) = otah_proposed()
+    crew.owner.send(Server.people.set_disabled(id_of(crew.owner, "cy"), true))
+    expect refusal(crew.mei, opening(id, ["mei", "ann"])) == three_needed
+    crew.mei.send(opening(id, ["owner", "mei", "ann", "ann", "ann", "bo"]))
+    expect challenge_tab(crew.ann, id).is_visible("0 of 4 voted, 3 needed")
   })
 }
 
 test "someone who isn't on the roll can read and write notes, but has no ballot or reminder"
     with scenarios, test_tabs {
   play(() => {
-    five = crew_of_five()
-    five.mei.send(opening(five.id, ["mei", "ann", "bo"]))
+    (crew, id) = otah_in_vote()
     owner_not_on_roll = "You aren't on this vote's roll of tasters. You can add yourself."
     for (person, remedy, reason) in [
-      (five.cy, "the owner can add you.", not_on_roll),
-      (five.owner, "you can add yourself.", owner_not_on_roll),
+      (crew.cy, "the owner can add you.", not_on_roll),
+      (crew.owner, "you can add yourself.", owner_not_on_roll),
     ] {
-      tab = five.tab(person)
+      tab = challenge_tab(person, id)
       expect tab.count(css(".ballot, .waiting")) == 0
         and tab.texts(css(".badge")) == ["Being voted on"]
       expect tab.is_visible(
@@ -121,29 +102,29 @@ test "someone who isn't on the roll can read and write notes, but has no ballot 
       expect tab.texts(css(".voter")) == ["mei", "ann", "bo"]
       tab.visit("/challenges")
       expect tab.texts(css(".open .badge")) == ["Being voted on"]
-      expect refusal(person, Server.voting.cast(five.id, :challenger)) == reason
+      expect refusal(person, Server.voting.cast(id, :challenger)) == reason
     }
 
-    five.cy.send(Server.notes.add(five.id, "It smelled good."))
-    expect five.ann.send(Server.notes.list(five.id)).map(it => copy it.author) == ["cy"]
+    crew.cy.send(Server.notes.add(id, "It smelled good."))
+    expect crew.ann.send(Server.notes.list(id)).map(it => copy it.author) == ["cy"]
   })
 }
 
 test "only an owner adds someone to the roll, who can then vote" with scenarios, test_tabs {
   play(() => {
-    five = crew_of_five()
-    expect refusal(five.owner, adding(five.id, "cy")) == "Voting opens after the tasting."
-    five.mei.send(opening(five.id, ["mei", "ann", "bo"]))
-    for person in [five.mei, five.cy] {
-      expect refusal(person, adding(five.id, "cy")) == "Only the owner can add someone to the roll."
-      expect not five.tab(person).is_visible("Add to the roll")
+    (crew, id) = otah_proposed()
+    expect refusal(crew.owner, adding(id, "cy")) == "Voting opens after the tasting."
+    crew.mei.send(opening(id, ["mei", "ann", "bo"]))
+    for person in [crew.mei, crew.cy] {
+      expect refusal(person, adding(id, "cy")) == "Only the owner can add someone to the roll."
+      expect not challenge_tab(person, id).is_visible("Add to the roll")
     }
 
-    (office, tab) = (five.tab(five.owner), five.tab(five.cy))
+    (office, tab) = (challenge_tab(crew.owner, id), challenge_tab(crew.cy, id))
     expect office.texts(css("option")) == ["Choose one of the crew", "Owner", "cy"]
     office.type("Someone else who tasted both", "cy")
     office.click("Add to the roll")
-    five.owner.send(adding(five.id, "cy"))
+    crew.owner.send(adding(id, "cy"))
     expect becomes_true(
       5s,
       () => tab.is_visible("0 of 4 voted, 2 needed") and tab.is_visible("Needs your vote"),
@@ -151,30 +132,24 @@ test "only an owner adds someone to the roll, who can then vote" with scenarios,
     expect tab.texts(css(".waiting")) == ["1"]
     wait(1s)
     tab.click("Vote for Otah")
-    five.ann.send(Server.voting.cast(five.id, :challenger))
-    five.owner.send(Server.voting.close(five.id))
+    crew.ann.send(Server.voting.cast(id, :challenger))
+    crew.owner.send(Server.voting.close(id))
     expect becomes_true(5s, () => tab.is_visible("Otah replaced Laksa"))
     expect tab.texts(css(".bar span")) == ["2 votes", "0 votes"]
-    expect refusal(five.owner, adding(five.id, "owner"))
-      == "The owner has already closed this vote."
+    expect refusal(crew.owner, adding(id, "owner")) == "The owner has already closed this vote."
   })
 }
 
 test "an owner can add themselves, but nobody from outside the crew" with scenarios, test_tabs {
   play(() => {
-    five = crew_of_five()
-    five.mei.send(opening(five.id, ["mei", "ann", "bo"]))
-    five.owner.send(Server.people.invite("di", "di@example.com", :helper))
-    five.owner.send(Server.people.set_disabled(id_of(five.owner, "cy"), true))
-    for call in [
-      adding(five.id, "di"),
-      adding(five.id, "cy"),
-      Server.rolls.add(five.id, "nobody"),
-    ] {
-      expect refusal(five.owner, call) == only_crew
+    (crew, id) = otah_in_vote()
+    crew.owner.send(Server.people.invite("di", "di@example.com", :helper))
+    crew.owner.send(Server.people.set_disabled(id_of(crew.owner, "cy"), true))
+    for call in [adding(id, "di"), adding(id, "cy"), Server.rolls.add(id, "nobody")] {
+      expect refusal(crew.owner, call) == only_crew
     }
 
-    office = five.tab(five.owner)
+    office = challenge_tab(crew.owner, id)
     office.type("Someone else who tasted both", "Owner")
     office.click("Add to the roll")
     expect office.is_visible("Vote for Otah") and not office.is_visible("Add to the roll")
@@ -184,16 +159,16 @@ test "an owner can add themselves, but nobody from outside the crew" with scenar
 test "of two people who open a vote at the same moment, one's roll stands" with scenarios {
   set_time_limit(2m)
   play(() => {
-    five = crew_of_five()
+    (crew, id) = otah_proposed()
     racing = [
-      five.mei.new_call(opening(five.id, ["mei", "ann", "bo"])),
-      five.owner.new_call(opening(five.id, ["owner", "bo", "cy"])),
+      crew.mei.new_call(opening(id, ["mei", "ann", "bo"])),
+      crew.owner.new_call(opening(id, ["owner", "bo", "cy"])),
     ]
     simulate(only: [], () => {
       replies = tasks.map_index(2, i => racing[i].send())
       winner = if replies[0].status() == 200 { 0 } else { 1 }
       expect replies[winner].status() == 200 and replies[1 - winner].contains("under way")
-      expect five.ann.send(Server.voting.voters(five.id)).map(it => copy it.name)
+      expect crew.ann.send(Server.voting.voters(id)).map(it => copy it.name)
         == if winner == 0 { ["mei", "ann", "bo"] } else { ["Owner", "bo", "cy"] }
     })
   })
@@ -202,12 +177,11 @@ test "of two people who open a vote at the same moment, one's roll stands" with 
 test "two tasters who are added at the same moment are both on the roll" with scenarios {
   set_time_limit(2m)
   play(() => {
-    five = crew_of_five()
-    five.mei.send(opening(five.id, ["mei", "ann", "bo"]))
-    racing = ["owner", "cy"].map(name => five.owner.new_call(adding(five.id, name)))
+    (crew, id) = otah_in_vote()
+    racing = ["owner", "cy"].map(name => crew.owner.new_call(adding(id, name)))
     simulate(only: [], () => {
       expect tasks.map_index(2, i => racing[i].send().status()) == [200, 200]
-      expect five.ann.send(Server.voting.voters(five.id)).size == 5
+      expect crew.ann.send(Server.voting.voters(id)).size == 5
     })
   })
 }
@@ -219,17 +193,16 @@ const one_more = "Too few have voted. 1 more ballot is needed."
 test "a vote is closed once most of its roll have voted, and then keeps that roll"
     with scenarios, test_tabs {
   play(() => {
-    five = crew_of_five()
-    five.mei.send(opening(five.id, ["mei", "ann", "bo"]))
-    closing = Server.voting.close(five.id)
-    expect refusal(five.owner, closing) == "Too few have voted. 2 more ballots are needed."
-    for side in [Side.incumbent, :challenger] { five.ann.send(Server.voting.cast(five.id, side)) }
-    office = five.tab(five.owner)
+    (crew, id) = otah_in_vote()
+    closing = Server.voting.close(id)
+    expect refusal(crew.owner, closing) == "Too few have voted. 2 more ballots are needed."
+    for side in [Side.incumbent, :challenger] { crew.ann.send(Server.voting.cast(id, side)) }
+    office = challenge_tab(crew.owner, id)
     expect office.is_visible("1 of 3 voted, 2 needed") and office.is_disabled("Close the vote")
     expect office.has_text(css(".shortfall"), "1 more ballot is needed before it can be closed.")
-    expect refusal(five.owner, closing) == one_more
+    expect refusal(crew.owner, closing) == one_more
 
-    five.bo.send(Server.voting.cast(five.id, :challenger))
+    crew.bo.send(Server.voting.cast(id, :challenger))
     wait(5s)
     expect office.count(css(".shortfall")) == 0
     office.click("Close the vote")
@@ -237,9 +210,9 @@ test "a vote is closed once most of its roll have voted, and then keeps that rol
     office.click("Close and count")
     expect office.texts(css(".bar strong, .bar span")) == ["Otah", "2 votes", "Laksa", "0 votes"]
     expect menu_lines() == ["1 Otah", "2 Satay"]
-    expect refusal(five.owner, adding(five.id, "cy")) == "The owner has already closed this vote."
+    expect refusal(crew.owner, adding(id, "cy")) == "The owner has already closed this vote."
 
-    tab = five.tab(joined("di"))
+    tab = challenge_tab(joined("di"), id)
     expect tab.texts(css(".voter")) == ["mei", "ann", "bo"]
     expect tab.texts(css(".voted .voter")) == ["ann", "bo"]
     visitor = open_tab("/dishes/{dish_id("Otah")}", browser: "visitor")
@@ -252,28 +225,28 @@ test "a vote is closed once most of its roll have voted, and then keeps that rol
 test "the number that's needed stays the same, whoever is disabled, invited or added"
     with scenarios, test_tabs {
   play(() => {
-    (five, since) = (crew_of_five(), checkpoint())
-    five.mei.send(opening(five.id, ["owner", "mei", "ann", "bo", "cy"]))
-    five.ann.send(Server.voting.cast(five.id, :challenger))
-    five.bo.send(Server.voting.cast(five.id, :incumbent))
+    ((crew, id), since) = (otah_proposed(), checkpoint())
+    crew.mei.send(opening(id, ["owner", "mei", "ann", "bo", "cy"]))
+    crew.ann.send(Server.voting.cast(id, :challenger))
+    crew.bo.send(Server.voting.cast(id, :incumbent))
     for name in ["mei", "bo", "cy"] {
-      five.owner.send(Server.people.set_disabled(id_of(five.owner, name), true))
+      crew.owner.send(Server.people.set_disabled(id_of(crew.owner, name), true))
     }
 
-    office = five.tab(five.owner)
+    office = challenge_tab(crew.owner, id)
     expect office.is_visible("2 of 5 voted, 3 needed")
-    expect refusal(five.owner, Server.voting.close(five.id)) == one_more
+    expect refusal(crew.owner, Server.voting.close(id)) == one_more
 
-    five.owner.send(Server.people.invite("di", "di@example.com", :helper))
-    expect refusal(five.owner, adding(five.id, "di")) == only_crew
+    crew.owner.send(Server.people.invite("di", "di@example.com", :helper))
+    expect refusal(crew.owner, adding(id, "di")) == only_crew
     anonymous().send(Server.reset.set_password(mailed_code("di", since), "a-password"))
-    (di, for_laksa) = (signed_in("di"), Server.voting.cast(five.id, :incumbent))
+    (di, for_laksa) = (signed_in("di"), Server.voting.cast(id, :incumbent))
     expect refusal(di, for_laksa) == not_on_roll
-    five.owner.send(adding(five.id, "di"))
+    crew.owner.send(adding(id, "di"))
     expect becomes_true(5s, () => office.is_visible("2 of 6 voted, 3 needed"))
 
     di.send(for_laksa)
-    five.owner.send(Server.voting.close(five.id))
+    crew.owner.send(Server.voting.close(id))
     visitor = open_tab("/dishes/{dish_id("Laksa")}", browser: "visitor")
     expect visitor.texts(css(".score, .results strong")) == ["2–1", "Laksa held off Otah"]
     expect visitor.texts(css(".stats dd"))[0] == "1"
@@ -303,11 +276,11 @@ test "an owner who is the whole crew needs a roll of one, and one ballot"
 test "an owner is told who was left off a roll, even if all on it have voted"
     with scenarios, test_tabs {
   play(() => {
-    five = crew_of_five()
-    five.mei.send(opening(five.id, ["owner", "mei", "ann", "bo"]))
-    office = five.tab(five.owner)
-    for person in [five.owner, five.mei, five.ann, five.bo] {
-      person.send(Server.voting.cast(five.id, :challenger))
+    (crew, id) = otah_proposed()
+    crew.mei.send(opening(id, ["owner", "mei", "ann", "bo"]))
+    office = challenge_tab(crew.owner, id)
+    for person in [crew.owner, crew.mei, crew.ann, crew.bo] {
+      person.send(Server.voting.cast(id, :challenger))
     }
 
     wait(5s)
@@ -331,24 +304,24 @@ fn wait_until(text: Str) {
 
 // Mei, Ann and Bo are on the roll. The vote opens in the last second before 3pm on 1 March, and
 // only Ann votes.
-fn short_vote() -> Five {
-  five = crew_of_five()
+fn short_vote() -> (Crew, Text) {
+  (crew, id) = otah_proposed()
   move_clock(-3h)  // A scene starts just after 5pm.
-  call = opening(five.id, ["mei", "ann", "bo"])
+  call = opening(id, ["mei", "ann", "bo"])
   wait_until("2027-03-01T14:59:59+08:00")
-  five.mei.send(call)
-  five.ann.send(Server.voting.cast(five.id, :challenger))
-  five
+  crew.mei.send(call)
+  crew.ann.send(Server.voting.cast(id, :challenger))
+  (crew, id)
 }
 
 test "a vote that's still short after a week can be ended with no result, which frees both dishes"
     with scenarios, test_tabs {
   play(() => {
-    five = short_vote()
-    (ending, closing) = (Server.voting.end_vote(five.id), Server.voting.close(five.id))
-    five.ann.send(Server.notes.add(five.id, "Shiok!"))
-    for person in [five.ann, five.cy] {
-      tab = five.tab(person)
+    (crew, id) = short_vote()
+    (ending, closing) = (Server.voting.end_vote(id), Server.voting.close(id))
+    crew.ann.send(Server.notes.add(id, "Shiok!"))
+    for person in [crew.ann, crew.cy] {
+      tab = challenge_tab(person, id)
       expect tab.has_text(css(".shortfall"), "end it with no result from 8 Mar 2027, 3:00pm.")
       tab.close()
     }
@@ -356,12 +329,12 @@ test "a vote that's still short after a week can be ended with no result, which 
     kill()
     start([])
     wait_until("2027-03-08T14:59:00+08:00")
-    (office, tab) = (five.tab(five.owner), five.tab(five.mei))
-    expect refusal(five.owner, ending) == "This vote can't be ended until 8 Mar 2027, 3:00pm."
+    (office, tab) = (challenge_tab(crew.owner, id), challenge_tab(crew.mei, id))
+    expect refusal(crew.owner, ending) == "This vote can't be ended until 8 Mar 2027, 3:00pm."
     expect not office.is_visible("End with no result")
 
     wait_until("2027-03-08T15:00:00+08:00")
-    expect refusal(five.mei, ending) == "Only the owner can end a vote."
+    expect refusal(crew.mei, ending) == "Only the owner can end a vote."
     wait(5s)
     expect not tab.is_visible("End with no result")
     office.click("End with no result")
@@ -373,32 +346,32 @@ test "a vote that's still short after a week can be ended with no result, which 
     )
     expect tab.texts(css(".voter")) == ["mei", "ann", "bo"] and tab.is_visible("Shiok!")
     expect tab.count(css(".bar, .score, .ballot, .waiting")) == 0
-    for call in [Server.voting.cast(five.id, :incumbent), closing, ending, adding(five.id, "cy")] {
-      expect refusal(five.owner, call) == already_ended
+    for call in [Server.voting.cast(id, :incumbent), closing, ending, adding(id, "cy")] {
+      expect refusal(crew.owner, call) == already_ended
     }
 
-    expect refusal(five.bo, Server.voting.cast(five.id, :incumbent)) == already_ended
-    otah = expect_nothing_was_decided(five)
-    again = five.bo.send(Server.proposals.comeback(dish_id("Laksa"), otah, "", day("2027-03-08")))
-    expect refusal(five.mei, opening(again, [])) == three_needed
-    five.mei.send(opening(again, ["ann", "bo", "cy"]))
+    expect refusal(crew.bo, Server.voting.cast(id, :incumbent)) == already_ended
+    otah = expect_nothing_was_decided(crew, id)
+    again = crew.bo.send(Server.proposals.comeback(dish_id("Laksa"), otah, "", day("2027-03-08")))
+    expect refusal(crew.mei, opening(again, [])) == three_needed
+    crew.mei.send(opening(again, ["ann", "bo", "cy"]))
     tab.visit("/challenges/{again}")
     expect tab.is_visible("0 of 3 voted, 2 needed")
-    expect five.ann.send(Server.voting.my_vote(again)) is none
+    expect crew.ann.send(Server.voting.my_vote(again)) is none
   })
 }
 
 // Returns Otah's id.
-fn expect_nothing_was_decided(five: Five) -> Text {
+fn expect_nothing_was_decided(crew: Crew, id: Str) -> Text {
   visitor = open_tab("/", browser: "visitor")
   expect menu_lines() == ["1 Laksa", "2 Satay"]
   expect visitor.texts(css(".defenses"))[0] == "No defenses yet"
   expect visitor.texts(css(".standing"))[0] == "Can be challenged now"
 
-  otah = five.ann.send(Server.challenges.one(five.id)).challenger.id
+  otah = crew.ann.send(Server.challenges.one(id)).challenger.id
   visitor.visit("/dishes")
   expect visitor.texts(css(".row-link")) == ["Laksa", "Satay", "Otah"]
-  tab = five.tab(five.cy)
+  tab = challenge_tab(crew.cy, id)
   for (reader, address) in [
     (visitor, Text("/dishes/{otah}")),
     (visitor, "/dishes/{dish_id("Laksa")}"),
@@ -417,12 +390,12 @@ fn expect_nothing_was_decided(five: Five) -> Text {
 test "a short vote goes on past its week, and once it has enough it can only be closed"
     with scenarios, test_tabs {
   play(() => {
-    five = short_vote()
+    (crew, id) = short_vote()
     wait_until("2027-03-09T11:29:50+08:00")
-    office = five.tab(five.owner)
+    office = challenge_tab(crew.owner, id)
     expect office.is_visible("End with no result")
-    five.bo.send(Server.voting.cast(five.id, :incumbent))
-    expect refusal(five.owner, Server.voting.end_vote(five.id))
+    crew.bo.send(Server.voting.cast(id, :incumbent))
+    expect refusal(crew.owner, Server.voting.end_vote(id))
       == "Enough have voted, so this vote can only be closed."
     wait(5s)
     expect not office.is_visible("End with no result") and office.count(css(".shortfall")) == 0
@@ -440,11 +413,11 @@ test "of the last ballot that's needed and an ending at the same moment, exactly
     with scenarios {
   set_time_limit(2m)
   play(() => {
-    five = short_vote()
+    (crew, id) = short_vote()
     wait_until("2027-03-09T12:00:00+08:00")
     racing = [
-      five.bo.new_call(Server.voting.cast(five.id, :incumbent)),
-      five.owner.new_call(Server.voting.end_vote(five.id)),
+      crew.bo.new_call(Server.voting.cast(id, :incumbent)),
+      crew.owner.new_call(Server.voting.end_vote(id)),
     ]
     simulate(only: [], () => {
       replies = tasks.map_index(2, i => racing[i].send())
@@ -455,7 +428,7 @@ test "of the last ballot that's needed and an ending at the same moment, exactly
         replies[1].status() == 200 and replies[0].contains("already ended")
       }
 
-      expect refusal(five.owner, Server.voting.close(five.id))
+      expect refusal(crew.owner, Server.voting.close(id))
         == if was_cast { "" } else { already_ended }
     })
   })

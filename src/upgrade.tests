@@ -5,7 +5,7 @@
 import test_tabs { css }
 import server/scenarios { wait }
 import ./challenges
-import ./helpers { adding, id_of, menu_lines, opening, refusal, signed_in }
+import ./helpers { adding, challenge_tab, id_of, menu_lines, opening, refusal, signed_in }
 import ./main
 import ./people
 import ./voting
@@ -38,13 +38,13 @@ test "a vote that was already open finishes under the old rules" with scenarios,
       == "This vote has no roll, so it can only be closed."
     expect refusal(owner, adding(id, "cy")) == "This vote has no roll, so everyone may vote in it."
     for name in ["owner", "mei", "ann", "bo", "cy"] {
-      tab = signed_in(name).open_tab("/challenges/{id}")
+      tab = challenge_tab(signed_in(name), id)
       expect tab.is_visible("Vote for Otah") and tab.is_visible("1 of 5 voted")
       expect tab.count(css(".waiting")) == if name == "ann" { 0 } else { 1 }
       expect not tab.screen().contains("roll") and not tab.screen().contains("no result")
     }
 
-    office = owner.open_tab("/challenges/{id}")
+    office = challenge_tab(owner, id)
     office.click("Close the vote")
     expect office.is_visible("Still to vote: Owner, mei, bo, cy. The result is final.")
     office.click("Close and count")
@@ -82,7 +82,7 @@ test "a saved proposal gets its roll when its vote opens" with scenarios, test_t
     (mei, id) = (signed_in("mei"), open_challenge_by("Rojak"))
     expect refusal(mei, opening(id, ["mei", "ann"])).starts_with("3 tasters are needed")
     mei.send(opening(id, ["mei", "ann", "bo"]))
-    expect mei.open_tab("/challenges/{id}").is_visible("0 of 3 voted, 2 needed")
+    expect challenge_tab(mei, id).is_visible("0 of 3 voted, 2 needed")
   })
 }
 

@@ -3,15 +3,14 @@ import test_tabs { css, open_tab }
 import server/scenarios { TestClient, anonymous, becomes_true, kill, start, wait }
 import ./challenges
 import ./helpers {
-  adding, day, decide, dish_id, invited, joined, menu_lines, open_stall, opening, opening_for_all,
-  proposal, refusal, signed_in, tasted,
+  adding, challenge_tab, day, decide, dish_id, invited, joined, menu_lines, open_stall,
+  opening_for_all, otah_in_vote, proposal, refusal, signed_in, tasted,
 }
 import ./main { play }
 import ./menu
 import ./people
 import ./proposals
 import ./roles { Role }
-import ./rolls { crew_of_five }
 
 test "a challenger with more votes takes the incumbent's number, and gets no rest" with scenarios {
   play(() => {
@@ -197,7 +196,7 @@ test "the crew taste and vote, and everyone sees the result as the owner closes"
   play(() => {
     (owner, ann, bo, _) = (open_stall(), joined("ann"), joined("bo"), joined("cy"))
     id = ann.send(proposal("Otah", "Laksa"))
-    (office, tab) = (owner.open_tab("/challenges/{id}"), ann.open_tab("/challenges/{id}"))
+    (office, tab) = (challenge_tab(owner, id), challenge_tab(ann, id))
     office.click("We've tasted both")
     for name in ["Owner", "ann", "bo", "cy"] { office.click(name) }
     office.click("Open the vote")
@@ -227,7 +226,7 @@ test "someone whose ballot arrives after the close is told so" with scenarios, t
   play(() => {
     (owner, ann, bo) = (open_stall(), joined("ann"), joined("bo"))
     id = tasted(owner, "Otah", "Laksa")
-    tab = ann.open_tab("/challenges/{id}")
+    tab = challenge_tab(ann, id)
     tab.set_network(:late_request(2s))
     tab.click("Vote for Otah")
     decide([owner, bo], id, [:incumbent, :incumbent])
@@ -242,9 +241,8 @@ const ballot_warning = "Your choice isn't shown, but the final score and who vot
 test "the whole warning fits a phone, before and after voting, and is only for those with a ballot"
     with scenarios, test_tabs {
   play(() => {
-    five = crew_of_five()
-    five.mei.send(opening(five.id, ["mei", "ann", "bo"]))
-    (tab, warning) = (five.tab(five.ann), css("p", text: ballot_warning))
+    (crew, id) = otah_in_vote()
+    (tab, warning) = (challenge_tab(crew.ann, id), css("p", text: ballot_warning))
     tab.resize(390, 800)
     for has_voted in [false, true] {
       if has_voted { tab.click("Vote for Otah") }
@@ -253,7 +251,7 @@ test "the whole warning fits a phone, before and after voting, and is only for t
       expect box.x >= 0.0 and box.x + box.width <= 390.0
     }
 
-    off_roll = five.tab(five.cy)
+    off_roll = challenge_tab(crew.cy, id)
     expect off_roll.is_visible("The tasters are voting") and off_roll.count(css(".ballot")) == 0
     expect not off_roll.is_visible(ballot_warning)
   })
@@ -264,13 +262,13 @@ test "voters are told beforehand that a one-sided result will give their ballots
   play(() => {
     (owner, ann, bo) = (open_stall(names: ["Laksa", "Satay"]), joined("ann"), joined("bo"))
     id = tasted(owner, "Otah", "Laksa")
-    tab = ann.open_tab("/challenges/{id}")
+    tab = challenge_tab(ann, id)
     expect tab.is_visible(ballot_warning)
     tab.click("Vote for Otah")
     decide([copy owner], id, [:challenger])
 
     for person in [owner, bo] {
-      result = person.open_tab("/challenges/{id}")
+      result = challenge_tab(person, id)
       expect result.texts(css(".bar strong, .bar span")) == ["Otah", "2 votes", "Laksa", "0 votes"]
       expect result.texts(css(".voted .voter")) == ["Owner", "ann"]
     }
@@ -303,17 +301,16 @@ test "whenever a result lets a voter work out another's ballot, the warning said
   (allies, opponents) = (each(0..=2), each(0..=2))
   if allies + opponents == 0 { return }  // One ballot can't close the vote.
   play(() => {
-    five = crew_of_five()
-    five.mei.send(opening(five.id, ["mei", "ann", "bo"]))
-    for name in ["owner", "cy"] { five.owner.send(adding(five.id, name)) }
-    tab = five.tab(five.ann)
+    (crew, id) = otah_in_vote()
+    for name in ["owner", "cy"] { crew.owner.send(adding(id, name)) }
+    tab = challenge_tab(crew.ann, id)
     warning = tab.texts(css(".card hgroup p")).join(" ")
     tab.click("Vote for Otah")
-    for i, other in [five.mei, five.bo, five.cy, five.owner][..allies + opponents] {
-      other.send(Server.voting.cast(five.id, if i < allies { :challenger } else { :incumbent }))
+    for i, other in [crew.mei, crew.bo, crew.cy, crew.owner][..allies + opponents] {
+      other.send(Server.voting.cast(id, if i < allies { :challenger } else { :incumbent }))
     }
 
-    five.owner.send(Server.voting.close(five.id))
+    crew.owner.send(Server.voting.close(id))
     tab.reload()
 
     // She takes her own ballot from the score. If the rest are all on one side, she knows each.
