@@ -5,7 +5,7 @@ import unicode
 import server/scenarios
 import ./account
 import ./challenges
-import ./helpers { id_of, joined, open_stall, proposal, signed_in }
+import ./helpers { choose_change, id_of, joined, open_stall, proposal, signed_in }
 import ./main { play }
 import ./notes
 import ./voting
@@ -50,8 +50,7 @@ fn ask_to_disable_ann(names: [Text]) -> BrowserTab {
   (owner, ann) = (open_stall(names: [copy names[1], copy names[3]]), joined("ann"))
   for pair in names.chunks(2) { _ = ann.send(proposal(pair[0], pair[1])) }
   office = owner.open_tab("/people")
-  office.click("Change ann@example.com")
-  office.click("Disable")
+  choose_change(office, "ann", "Disable")
   office
 }
 

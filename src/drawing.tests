@@ -6,12 +6,11 @@ import server/scenarios { TestClient, anonymous, server_log, wait }
 import ./account
 import ./challenges
 import ./helpers { Crew, opening, otah_proposed, plain_listing, signed_in }
-import ./main { play }
+import ./main { before_rolls, play, play_eight_days_on }
 import ./notes
 import ./records
 import ./routes { play_season, Turn }
 import ./setup
-import ./upgrade { play_eight_days_on }
 import ./voting
 
 // Unlike "ann" and "bo", these can't be found in a page by chance.
@@ -127,7 +126,7 @@ test "every screen arrives drawn before the menu opens" with scenarios, test_tab
 test "every screen arrives drawn with notes, and with a vote and a result that have no roll"
     with scenarios, test_tabs {
   browser_only()
-  play_eight_days_on(() => {
+  play_eight_days_on(before_rolls, () => {
     crew = [signed_in("owner"), signed_in("ann")]
     for card in crew[1].send(Server.challenges.all_open()) {
       crew[1].send(Server.notes.add(card.id, "Shiok!"))

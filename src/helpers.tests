@@ -64,6 +64,12 @@ pub fn id_of(staff: TestClient, name: Str) -> Text {
   copy (everyone.first_where(it => it.email == "{name}@example.com") else panic("not listed")).id
 }
 
+// Picks something, such as "Disable", from a person's menu on the Crew screen.
+pub fn choose_change(office: BrowserTab, name: Str, change: Str) {
+  office.click("Change {name}@example.com")
+  office.click(change)
+}
+
 // ## The menu
 
 pub const plain_listing = Listing { price: 5.00 }
@@ -148,6 +154,10 @@ pub fn crew_of_five(dishes: List<Text> = ["Laksa", "Satay"]) -> Crew {
     bo: joined("bo"),
     cy: joined("cy"),
   }
+}
+
+pub fn Crew.disabling(self, name: Str, is_disabled: Bool = true) -> ExportCall<()> {
+  Server.people.set_disabled(id_of(@owner, name), is_disabled)
 }
 
 // Ann has proposed Otah against Laksa. Returns the crew, and that challenge's id.

@@ -6,11 +6,10 @@ import server/scenarios { TestClient, anonymous, kill, start, stored_rows, wait 
 import ./account
 import ./challenges
 import ./helpers {
-  challenge_tab, Crew, crew_of_five, day, decide, dish_id, id_of, invited, menu_lines, open_stall,
-  opening, proposal, refusal, signed_in,
+  challenge_tab, choose_change, Crew, crew_of_five, day, decide, dish_id, id_of, invited,
+  menu_lines, open_stall, opening, proposal, refusal, signed_in,
 }
-import ./main
-import ./main { play }
+import ./main { before_leaving, play, play_eight_days_on }
 import ./notes
 import ./people
 import ./proposals
@@ -35,10 +34,6 @@ fn Crew.propose_three(self) -> Text {
 }
 
 const all_three: List<Text> = ["Otah vs Laksa", "Rojak vs Satay", "Teh vs Kopi"]
-
-fn Crew.disabling(self, name: Str, is_disabled: Bool = true) -> ExportCall<()> {
-  Server.people.set_disabled(id_of(@owner, name), is_disabled)
-}
 
 fn Crew.open_titles(self) -> List<Text> {
   cards = @owner.send(Server.challenges.all_open())
@@ -201,11 +196,6 @@ test "a disabling and its withdrawals are saved together or not at all, through 
 
 // ## Through the page
 
-fn choose_disable(office: BrowserTab, name: Str) {
-  office.click("Change {name}@example.com")
-  office.click("Disable")
-}
-
 const about_both = "These challenges of theirs will be withdrawn, and their notes go too: "
   + "“Otah vs Laksa”, “Rojak vs Satay”."
 
@@ -215,17 +205,16 @@ test "the owner is asked about just the leaver's challenges, and cancelling chan
     crew = crew_of_five(dishes: three_dishes)
     _ = crew.propose_three()
     office = crew.owner.open_tab("/people")
-    choose_disable(office, "ann")
+    choose_change(office, "ann", "Disable")
     expect office.texts(css("dialog h2, dialog p")) == ["Disable ann?", about_both]
     if each(true, false) { office.click("Cancel") } else { office.press("escape") }
     expect signed_in("ann").send(Server.account.name()) == "ann"
     expect crew.open_titles() == all_three and stored_rows("notes").size == 2
 
-    choose_disable(office, "ann")
+    choose_change(office, "ann", "Disable")
     office.click("Disable and withdraw")
     expect office.is_visible("Disabled") and crew.open_titles() == ["Teh vs Kopi"]
-    office.click("Change ann@example.com")
-    office.click("Enable")
+    choose_change(office, "ann", "Enable")
     expect crew.disabled_names() == [] and crew.open_titles() == ["Teh vs Kopi"]
   })
 }
@@ -237,7 +226,7 @@ test "what's proposed while the owner reads the question goes too, and what's ta
     office = crew.owner.open_tab("/people")
     crew.mei.send(opening(propose(crew.ann, "Teh", "Kopi"), ["mei", "bo", "cy"]))
     otah = propose(crew.ann, "Otah", "Laksa")
-    choose_disable(office, "ann")
+    choose_change(office, "ann", "Disable")
     expect office.texts(css("dialog p"))
       == ["Their challenge “Otah vs Laksa” will be withdrawn, and its notes go too."]
 
@@ -259,7 +248,7 @@ test "with nothing to withdraw the owner is asked nothing, and a leaver's ballot
     crew.mei.send(opening(teh, ["mei", "bo", "cy"]))
     crew.cy.send(Server.voting.cast(teh, :challenger))
     office = crew.owner.open_tab("/people")
-    choose_disable(office, leaver)
+    choose_change(office, leaver, "Disable")
     expect office.count(css("dialog")) == 0 and crew.disabled_names() == [leaver]
     office.visit("/challenges/{teh}")
     expect office.is_visible("1 of 3 voted, 2 needed")
@@ -269,24 +258,11 @@ test "with nothing to withdraw the owner is asked nothing, and a leaver's ballot
 }
 
 // ## Data from the release before
-// The last release that left a leaver's challenges open saved before_leaving/ in a scene, with the
-// crew of five and this file's menu. Ann had proposed Otah against Laksa, and had then been
-// disabled.
-
-const first_log: [u8] = embed "before_leaving/state.0"
-const second_log: [u8] = embed "before_leaving/state.1"
-const log_end: [u8] = embed "before_leaving/state.end"
 
 test "someone who was already disabled keeps their proposal, until an owner withdraws it"
     with scenarios {
   is_by_hand = each(true, false)
-  files: [(Str, [u8])] = [
-    ("data/state.0", first_log),
-    ("data/state.1", second_log),
-    ("data/state.end", log_end),
-  ]
-  scenarios.run(main.main, files: files, () => {
-    wait(72h, jumps: 2)  // until the old scene's idempotency keys, which this one repeats, expire
+  play_eight_days_on(before_leaving, () => {
     owner = signed_in("owner")
     expect owner.send(Server.people.list()).filter(it => it.is_disabled).map(it => copy it.name)
       == ["ann"]

@@ -7,8 +7,8 @@ import server/scenarios {
 import ./account
 import ./dish { Listing }
 import ./helpers {
-  challenge_tab, Crew, crew_of_five, day, dish_id, id_of, invited, mailed_code, opening_for_all,
-  plain_listing, proposal, refusal, signed_in, tasted,
+  challenge_tab, choose_change, Crew, crew_of_five, day, dish_id, id_of, invited, mailed_code,
+  opening_for_all, plain_listing, proposal, refusal, signed_in, tasted,
 }
 import ./main { play }
 import ./menu
@@ -30,11 +30,9 @@ test "an owner invites someone as family, demotes them, and disables them"
 
     ann = signed_in("ann")
     expect ann.send(Server.people.list()).size == 2
-    office.click("Change ann@example.com")
-    office.click("Make helper")
+    choose_change(office, "ann", "Make helper")
     expect ann.send(Server.people.list()) fails e and e.kind is :forbidden
-    office.click("Change ann@example.com")
-    office.click("Disable")
+    choose_change(office, "ann", "Disable")
     expect ann.send(Server.people.list()) fails e and e.kind is :signed_out
   })
 }
@@ -110,8 +108,8 @@ test "the family can't shut a voter out, or let in one whom the owner disabled"
     with scenarios, test_tabs {
   play(() => {
     crew = crew_of_five()
-    (id, bo_id) = (crew.begin_vote(), id_of(crew.owner, "bo"))
-    expect refusal(crew.mei, Server.people.set_disabled(bo_id, true)) == only_owner
+    id = crew.begin_vote()
+    expect refusal(crew.mei, crew.disabling("bo")) == only_owner
     expect crew.bo.send(Server.account.name()) == "bo"
     for person in [crew.owner, crew.mei, crew.cy] {
       person.send(Server.voting.cast(id, :incumbent))
@@ -121,12 +119,12 @@ test "the family can't shut a voter out, or let in one whom the owner disabled"
     office.click("Close the vote")
     expect office.is_visible("Still to vote: bo. The result is final.")
 
-    crew.owner.send(Server.people.set_disabled(bo_id, true))
-    expect refusal(crew.mei, Server.people.set_disabled(bo_id, false)) == only_owner
+    crew.owner.send(crew.disabling("bo"))
+    expect refusal(crew.mei, crew.disabling("bo", is_disabled: false)) == only_owner
     expect anonymous().send(Server.account.sign_in("bo@example.com", "a-password")) fails e
       and e.kind is :forbidden
 
-    crew.owner.send(Server.people.set_disabled(bo_id, false))
+    crew.owner.send(crew.disabling("bo", is_disabled: false))
     bo = signed_in("bo")
     bo.send(Server.voting.cast(id, :challenger))
     expect bo.send(Server.voting.my_vote(id)) == :challenger
@@ -259,7 +257,7 @@ test "what someone did as an owner stands once they're family, through a deploy"
     }
 
     (dis_code, eds_code) = (mailed_code("di", since), mailed_code("ed", since))
-    crew.mei.send(Server.people.set_disabled(id_of(crew.owner, "bo"), true))
+    crew.mei.send(crew.disabling("bo"))
     crew.owner.send(Server.people.set_role(mei_id, :family))
     start_build(1, [])
 

@@ -3,7 +3,7 @@ import calls { Edit }
 import test_tabs { BrowserTab, css }
 import server/scenarios { TestClient, anonymous, wait }
 import ./account
-import ./helpers { dish_id, joined, opening, proposal, signed_in }
+import ./helpers { choose_change, dish_id, joined, opening, proposal, signed_in }
 import ./main { play }
 import ./notes
 import ./people
@@ -122,8 +122,7 @@ fn check_short_vote(piece: Str, incumbent: Str, office: BrowserTab, check: fn(Br
 
 fn check_disabling(title: Str, office: BrowserTab, check: fn(BrowserTab)) {
   office.visit("/people")
-  office.click("Change ann@example.com")
-  office.click("Disable")
+  choose_change(office, "ann", "Disable")
   expect office.has_text(css("dialog"), title)
   check(office)
   office.click("Cancel")

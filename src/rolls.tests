@@ -8,8 +8,8 @@ import server/scenarios {
 import ./challenge { Side }
 import ./challenges
 import ./helpers {
-  adding, challenge_tab, Crew, day, dish_id, id_of, invited, joined, mailed_code, menu_lines,
-  open_stall, opening, otah_in_vote, otah_proposed, proposal, refusal, signed_in,
+  adding, challenge_tab, Crew, day, dish_id, invited, joined, mailed_code, menu_lines, open_stall,
+  opening, otah_in_vote, otah_proposed, proposal, refusal, signed_in,
 }
 import ./main { play }
 import ./notes
@@ -77,7 +77,7 @@ test "in a crew of four, two are too few for a roll, and a roll of all four need
     with scenarios, test_tabs {
   play(() => {
     (crew, id) = otah_proposed()
-    crew.owner.send(Server.people.set_disabled(id_of(crew.owner, "cy"), true))
+    crew.owner.send(crew.disabling("cy"))
     expect refusal(crew.mei, opening(id, ["mei", "ann"])) == three_needed
     crew.mei.send(opening(id, ["owner", "mei", "ann", "ann", "ann", "bo"]))
     expect challenge_tab(crew.ann, id).is_visible("0 of 4 voted, 3 needed")
@@ -144,7 +144,7 @@ test "an owner can add themselves, but nobody from outside the crew" with scenar
   play(() => {
     (crew, id) = otah_in_vote()
     crew.owner.send(Server.people.invite("di", "di@example.com", :helper))
-    crew.owner.send(Server.people.set_disabled(id_of(crew.owner, "cy"), true))
+    crew.owner.send(crew.disabling("cy"))
     for call in [adding(id, "di"), adding(id, "cy"), Server.rolls.add(id, "nobody")] {
       expect refusal(crew.owner, call) == only_crew
     }
@@ -229,9 +229,7 @@ test "the number that's needed stays the same, whoever is disabled, invited or a
     crew.mei.send(opening(id, ["owner", "mei", "ann", "bo", "cy"]))
     crew.ann.send(Server.voting.cast(id, :challenger))
     crew.bo.send(Server.voting.cast(id, :incumbent))
-    for name in ["mei", "bo", "cy"] {
-      crew.owner.send(Server.people.set_disabled(id_of(crew.owner, name), true))
-    }
+    for name in ["mei", "bo", "cy"] { crew.owner.send(crew.disabling(name)) }
 
     office = challenge_tab(crew.owner, id)
     expect office.is_visible("2 of 5 voted, 3 needed")

@@ -1,30 +1,11 @@
-// Starts this release on the files in before_rolls/, which the last release without rolls saved in
-// a scene on 1 March 2027. The crew were the owner, Mei of the family, Ann, Bo and Cy. Satay had
-// replaced Prata on the owner's ballot alone. Otah's vote against Laksa was open, and Ann had voted
-// for Otah. Rojak had been proposed against Satay.
+// Starts this release on data from before there were rolls. main.tests says what that has in it.
 import test_tabs { css }
 import server/scenarios { wait }
 import ./challenges
 import ./helpers { adding, challenge_tab, id_of, menu_lines, opening, refusal, signed_in }
-import ./main
+import ./main { before_rolls, play_eight_days_on }
 import ./people
 import ./voting
-
-const first_log: [u8] = embed "before_rolls/state.0"
-const second_log: [u8] = embed "before_rolls/state.1"
-const log_end: [u8] = embed "before_rolls/state.end"
-
-pub fn play_eight_days_on(scene: fn()) {
-  files: [(Str, [u8])] = [
-    ("data/state.0", first_log),
-    ("data/state.1", second_log),
-    ("data/state.end", log_end),
-  ]
-  scenarios.run(main.main, files: files, () => {
-    wait(192h, jumps: 2)
-    scene()
-  })
-}
 
 fn open_challenge_by(challenger: Str) -> Text {
   cards = signed_in("owner").send(Server.challenges.all_open())
@@ -32,7 +13,7 @@ fn open_challenge_by(challenger: Str) -> Text {
 }
 
 test "a vote that was already open finishes under the old rules" with scenarios, test_tabs {
-  play_eight_days_on(() => {
+  play_eight_days_on(before_rolls, () => {
     (owner, id) = (signed_in("owner"), open_challenge_by("Otah"))
     expect refusal(owner, Server.voting.end_vote(id))
       == "This vote has no roll, so it can only be closed."
@@ -54,7 +35,7 @@ test "a vote that was already open finishes under the old rules" with scenarios,
 }
 
 test "in a vote that was already open, a ballot is still taken from anyone" with scenarios {
-  play_eight_days_on(() => {
+  play_eight_days_on(before_rolls, () => {
     id = open_challenge_by("Otah")
     signed_in("cy").send(Server.voting.cast(id, :incumbent))
     signed_in("owner").send(Server.voting.close(id))
@@ -64,7 +45,7 @@ test "in a vote that was already open, a ballot is still taken from anyone" with
 
 test "a vote that was already open doesn't wait for someone who has left, but keeps their ballot"
     with scenarios {
-  play_eight_days_on(() => {
+  play_eight_days_on(before_rolls, () => {
     (owner, id) = (signed_in("owner"), open_challenge_by("Otah"))
     for name in ["ann", "bo"] {
       owner.send(Server.people.set_disabled(id_of(owner, name), true))
@@ -78,7 +59,7 @@ test "a vote that was already open doesn't wait for someone who has left, but ke
 }
 
 test "a saved proposal gets its roll when its vote opens" with scenarios, test_tabs {
-  play_eight_days_on(() => {
+  play_eight_days_on(before_rolls, () => {
     (mei, id) = (signed_in("mei"), open_challenge_by("Rojak"))
     expect refusal(mei, opening(id, ["mei", "ann"])).starts_with("3 tasters are needed")
     mei.send(opening(id, ["mei", "ann", "bo"]))
@@ -87,7 +68,7 @@ test "a saved proposal gets its roll when its vote opens" with scenarios, test_t
 }
 
 test "an old result is shown as it was" with scenarios, test_tabs {
-  play_eight_days_on(() => {
+  play_eight_days_on(before_rolls, () => {
     tab = signed_in("bo").open_tab("/challenges")
     expect tab.texts(css(".score, .results small")) == ["1–0", "1 Mar 2027"]
     tab.click("Satay replaced Prata")
