@@ -1,4 +1,5 @@
 import calls { Edit, Seen }
+import test_tabs { css, open_tab }
 import server/access_test { Customer }
 import server/scenarios { TestClient, anonymous, wait }
 import server/two_worlds
@@ -6,7 +7,7 @@ import ./challenges
 import ./dish { Listing }
 import ./helpers {
   adding, day, decide, dish_id, invited, joined, open_stall, opening, opening_for_all,
-  plain_listing, proposal, signed_in, tasted,
+  otah_proposed, plain_listing, proposal, signed_in, tasted,
 }
 import ./main { play }
 import ./menu
@@ -275,4 +276,18 @@ test "until the menu is open, only an owner can tell what's on the list for it" 
     // No proposal works yet, so two_worlds has none to vary. It still compares those in the scene.
     except: ["POST /_calls/proposals/comeback", "POST /_calls/proposals/new_dish"],
   )
+}
+
+// ## Through the page
+
+test "someone who opens a screen that isn't for them is told why" with scenarios, test_tabs {
+  play(() => {
+    (crew, _) = otah_proposed()
+    no_permission = "You don't have permission to do that."
+    expect crew.owner.open_tab("/setup").is_visible("The menu is already open.")
+    expect crew.mei.open_tab("/setup").is_visible("Only the owner can do that.")
+    expect crew.ann.open_tab("/setup").is_visible(no_permission)
+    expect crew.ann.open_tab("/people").is_visible(no_permission)
+    expect open_tab("/people", browser: "visitor").texts(css("h1")) == ["Crew sign-in"]
+  })
 }

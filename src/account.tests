@@ -1,9 +1,13 @@
 import tasks
 import test_tabs { BrowserTab, css, open_tab }
 import server/scenarios { Checkpoint, TestClient, anonymous, as_user, becomes_true, last_as_reply }
-import ./helpers { invited, joined, refusal, sign_in_by_form, signed_in }
+import ./helpers {
+  challenge_tab, invited, joined, otah_in_vote, refusal, sign_in_by_form, signed_in,
+}
 import ./main { play }
+import ./notes
 import ./people
+import ./voting
 
 test "signing in takes the right password, which its owner can change" with scenarios, test_tabs {
   play(() => {
@@ -83,5 +87,22 @@ test "someone who picks a name that's taken is told so" with scenarios, test_tab
     tab.type("What the crew call you", "Owner")
     tab.click("Save name")
     expect tab.is_visible("Name: Someone else on the crew has that name.")
+  })
+}
+
+test "a new name shows on someone's proposal, roll and note, and their ballot stays"
+    with scenarios, test_tabs {
+  play(() => {
+    (crew, id) = otah_in_vote()
+    crew.ann.send(Server.voting.cast(id, :challenger))
+    crew.ann.send(Server.notes.add(id, "Shiok!"))
+    _ = crew.ann.send(Server.account.rename(Edit.of("ann", "Ann Tan")))
+
+    tab = challenge_tab(crew.bo, id)
+    expect tab.is_visible("Proposed by Ann Tan")
+    expect tab.texts(css(".voter")) == ["mei", "Ann Tan", "bo"]
+    expect tab.texts(css(".voted .voter")) == ["Ann Tan"]
+    expect tab.texts(css(".notes small")) == ["Ann Tan, 1 Mar 2027, 5:00pm"]
+    expect crew.ann.send(Server.voting.my_vote(id)) == :challenger
   })
 }

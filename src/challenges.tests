@@ -1,6 +1,8 @@
 import test_tabs { css, open_tab }
 import server/scenarios { becomes_true, wait }
-import ./helpers { challenge_tab, decide, invited, joined, open_stall, proposal, tasted }
+import ./helpers {
+  challenge_tab, decide, invited, joined, open_stall, opening_for_all, proposal, tasted,
+}
 import ./main { play }
 import ./voting
 
@@ -24,6 +26,22 @@ test "open challenges are listed by their tasting's day, and only for the crew"
       == ["Proposed by ann", "Proposed by Owner", "Proposed by ann"]
     expect tab.texts(css(".results strong")) == ["Prata replaced Satay"]
     expect open_tab("/challenges", browser: "visitor").is_visible("Crew sign-in")
+  })
+}
+
+test "opening a vote brings its tasting's day forward to today, but never puts it back"
+    with scenarios, test_tabs {
+  play(() => {
+    (owner, ann) = (open_stall(names: ["Laksa", "Satay"]), joined("ann"))
+    otah = ann.send(proposal("Otah", "Laksa", "2027-03-03"))
+    rojak = ann.send(proposal("Rojak", "Satay", "2027-03-20"))
+    wait(96h, jumps: 2)
+    expect ann.open_tab("/challenges").texts(css(".open .badge"))
+      == ["Tasting overdue", "Tasting in 15 days"]
+
+    for id in [otah, rojak] { owner.send(opening_for_all(owner, id)) }
+    expect ann.send(Server.challenges.all_open()).map(it => "{it.challenger.name} {it.tasting_on}")
+      == ["Otah 2027-03-03", "Rojak 2027-03-05"]
   })
 }
 

@@ -8,7 +8,7 @@ import ./account
 import ./dish { Listing }
 import ./helpers {
   challenge_tab, choose_change, Crew, crew_of_five, day, dish_id, id_of, invited, mailed_code,
-  opening_for_all, plain_listing, proposal, refusal, signed_in, tasted,
+  opening_for_all, otah_proposed, plain_listing, proposal, refusal, signed_in, tasted,
 }
 import ./main { play }
 import ./menu
@@ -333,4 +333,22 @@ fn invite_by_form(tab: BrowserTab, name: Str) {
   tab.type("Their name", name)
   tab.type("Their email", "{name}@example.com")
   tab.click("Invite")
+}
+
+test "withdrawing an invitation ends its link, and frees its name" with scenarios, test_tabs {
+  play(() => {
+    ((crew, _), since) = (otah_proposed(), checkpoint())
+    crew.owner.send(Server.people.invite("Di", "di@example.com", :helper))
+    code = mailed_code("di", since)
+    inviting_another = Server.people.invite("Di", "di2@example.com", :helper)
+    expect refusal(crew.owner, inviting_another) == "Someone else on the crew has that name."
+
+    office = crew.owner.open_tab("/people")
+    choose_change(office, "di", "Withdraw invitation")
+    expect office.texts(css("td:nth-child(2)"))
+      == ["ann", "bo", "cy", "mei", "owner"].map(name => "{name}@example.com")
+    expect refusal(anonymous(), Server.reset.set_password(code, "a-password"))
+      == "This link has been used or has expired."
+    expect refusal(crew.owner, inviting_another) == ""
+  })
 }

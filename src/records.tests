@@ -1,8 +1,8 @@
-import test_tabs { css, open_tab }
+import test_tabs { BrowserTab, css, open_tab }
 import server/scenarios { wait }
 import ./helpers {
-  day, decide, dish_id, joined, open_stall, opening_for_all, plain_listing, proposal, signed_in,
-  tasted,
+  day, decide, dish_id, joined, open_stall, opening_for_all, otah_proposed, plain_listing, proposal,
+  signed_in, tasted,
 }
 import ./main { play }
 import ./proposals
@@ -69,4 +69,28 @@ test "the owner's first list isn't public until the menu is open" with scenarios
     signed_in("owner").send(Server.setup.add("Laksa", plain_listing))
     expect open_tab("/dishes").is_visible("There are no dishes yet.")
   })
+}
+
+test "a visitor finds a dish by part of its name, until its challenge is withdrawn"
+    with scenarios, test_tabs {
+  play(() => {
+    (crew, id) = otah_proposed()
+    visitor = open_tab("/dishes", browser: "visitor")
+    expect search(visitor, "sat") == ["Satay"]
+    expect search(visitor, "pizza") == []
+    expect search(visitor, "OTA") == ["Otah"]
+    expect visitor.texts(css(".standing")) == ["Challenging Laksa"]
+
+    visitor.click("Otah")
+    expect visitor.texts(css("h1")) == ["Otah"]
+    crew.ann.send(Server.proposals.withdraw(id))
+    visitor.reload()
+    expect visitor.texts(css("h1")) == ["The stall has no such dish."]
+  })
+}
+
+fn search(tab: BrowserTab, text: Str) -> List<Text> {
+  tab.type("Find a dish", text)
+  wait(1s)
+  tab.texts(css(".row-link"))
 }

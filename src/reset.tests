@@ -1,7 +1,9 @@
 import test_tabs { open_tab, role }
-import server/scenarios { anonymous, checkpoint, consistently, wait }
+import server/scenarios { anonymous, becomes_true, checkpoint, consistently, wait }
 import ./account
-import ./helpers { invited, joined, mailed_code, sign_in_by_form, signed_in }
+import ./helpers {
+  challenge_tab, invited, joined, mailed_code, otah_proposed, sign_in_by_form, signed_in,
+}
 import ./main { play }
 import ./people
 
@@ -42,5 +44,23 @@ test "asking for a link doesn't send an invitation again, or show who has one" w
     expect consistently(20s, () => since.outgoing_calls("MAIL").size == 1)
     anonymous().send(Server.reset.set_password(code, "a-password"))
     expect signed_in("cy").send(Server.account.name()) == "Cy"
+  })
+}
+
+test "a reset in another browser ends the session, and what was typed is there after signing in"
+    with scenarios, test_tabs {
+  play(() => {
+    ((crew, id), since) = (otah_proposed(), checkpoint())
+    tab = challenge_tab(crew.ann, id)
+    tab.type("Your note", "More chilli")
+
+    anonymous().send(Server.reset.send_link("ann@example.com"))
+    elsewhere = open_tab("/reset#{mailed_code("ann", since)}", browser: "another")
+    elsewhere.type("Password", "another-password")
+    elsewhere.click("Set password")
+    expect becomes_true(1m, () => tab.is_visible("Your session has ended."))
+
+    sign_in_by_form(tab, "ann", "another-password")
+    expect not tab.is_visible("Your session has ended.") and tab.value("Your note") == "More chilli"
   })
 }

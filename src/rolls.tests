@@ -156,6 +156,19 @@ test "an owner can add themselves, but nobody from outside the crew" with scenar
   })
 }
 
+test "a taster who is disabled stays on the roll, and can't be added again"
+    with scenarios, test_tabs {
+  play(() => {
+    (crew, id) = otah_in_vote()
+    crew.owner.send(crew.disabling("bo"))
+    expect refusal(crew.owner, adding(id, "bo")) == only_crew
+    office = challenge_tab(crew.owner, id)
+    expect office.texts(css(".voter")) == ["mei", "ann", "bo"]
+    expect office.is_visible("0 of 3 voted, 2 needed")
+    expect office.texts(css("option")) == ["Choose one of the crew", "Owner", "cy"]
+  })
+}
+
 test "of two people who open a vote at the same moment, one's roll stands" with scenarios {
   set_time_limit(2m)
   play(() => {
@@ -286,6 +299,30 @@ test "an owner is told who was left off a roll, even if all on it have voted"
     expect office.is_visible(
       "Everyone on the roll has voted. Not on the roll: cy. The result is final."
     )
+  })
+}
+
+test "cancelling a close changes nothing, and the next question has the ballots cast since"
+    with scenarios, test_tabs {
+  play(() => {
+    (crew, id) = otah_in_vote()
+    for person in [crew.mei, crew.ann] { person.send(Server.voting.cast(id, :challenger)) }
+    office = challenge_tab(crew.owner, id)
+    office.click("Close the vote")
+    office.click("Cancel")
+    expect menu_lines() == ["1 Laksa", "2 Satay"]
+
+    for person in [crew.bo, crew.ann] { person.send(Server.voting.cast(id, :incumbent)) }
+    wait(5s)
+    office.click("Close the vote")
+    expect office.is_visible(
+      "Everyone on the roll has voted. Not on the roll: Owner, cy. The result is final."
+    )
+    office.click("Close and count")
+    expect office.is_visible("Laksa held off Otah")
+    expect office.texts(css(".bar strong, .bar span")) == ["Otah", "1 vote", "Laksa", "2 votes"]
+    office.visit("/challenges")
+    expect office.texts(css(".score")) == ["2–1"] and menu_lines() == ["1 Laksa", "2 Satay"]
   })
 }
 

@@ -2,10 +2,7 @@ import tasks
 import test_tabs { css, open_tab }
 import server/scenarios { TestClient, anonymous, becomes_true, kill, start, wait }
 import ./challenges
-import ./helpers {
-  adding, challenge_tab, day, decide, dish_id, invited, joined, menu_lines, open_stall,
-  opening_for_all, otah_in_vote, proposal, refusal, signed_in, tasted,
-}
+import ./helpers { adding, challenge_tab, day, decide, dish_id, invited, joined, menu_lines, open_stall, opening_for_all, otah_in_vote, proposal, refusal, signed_in, tasted }
 import ./main { play }
 import ./menu
 import ./people
