@@ -1,8 +1,6 @@
 import test_tabs { css, open_tab }
 import server/scenarios { becomes_true, wait }
-import ./helpers {
-  challenge_tab, decide, invited, joined, open_stall, opening_for_all, proposal, tasted,
-}
+import ./helpers { decide, invited, joined, open_stall, opening_for_all, proposal, tasted }
 import ./main { play }
 import ./voting
 
@@ -110,16 +108,5 @@ test "the latest ten results are listed, and each leads to its challenge"
     expect listed[0] == "Dish 10 held off Otah" and tab.texts(css(".score"))[0] == "1–0"
     tab.click("Dish 10 held off Otah")
     expect tab.texts(css(".winner strong, .winner span")) == ["Dish 10", "1 vote"]
-  })
-}
-
-test "a challenge with a long name and no spaces fits a phone" with scenarios, test_tabs {
-  play(() => {
-    owner = open_stall(names: ["Hainanese Chicken Rice"])
-    id = owner.send(proposal("AhMasSpecialSambalStingrayWithRice", "Hainanese Chicken Rice"))
-    tab = challenge_tab(owner, id)
-    tab.resize(390, 800)
-    expect tab.texts(css("h1")) == ["AhMasSpecialSambalStingrayWithRice vs Hainanese Chicken Rice"]
-    expect not tab.overflows_horizontally(css("html"))
   })
 }

@@ -1,9 +1,11 @@
-// Pressing the ballot again before an earlier press has been answered.
+// Presses on the ballot that arrive late, are lost, or come before an earlier one is answered.
 import test_server { every_time, NetworkMode }
 import test_tabs { BrowserTab, css }
 import server/scenarios { becomes_true, stored_rows, wait }
 import ./challenge { Side }
-import ./helpers { challenge_tab, Crew, menu_lines, otah_in_vote }
+import ./helpers {
+  challenge_tab, Crew, decide, joined, menu_lines, open_stall, otah_in_vote, tasted,
+}
 import ./main { play }
 import ./voting
 
@@ -45,6 +47,18 @@ test "on a bad line, the last of several quick presses decides the vote" with sc
     expect menu_lines() == ["1 {last}", "2 Satay"]
     expect becomes_true(5s, () => tab.texts(css(".winner span")) == ["2 votes"])
     expect tab.texts(css(".bar:not(.winner) span")) == ["1 vote"]
+  })
+}
+
+test "someone whose first ballot arrives after the close is told so" with scenarios, test_tabs {
+  play(() => {
+    (owner, ann, bo) = (open_stall(), joined("ann"), joined("bo"))
+    id = tasted(owner, "Otah", "Laksa")
+    tab = challenge_tab(ann, id)
+    tab.set_network(:late_request(2s))
+    tab.click("Vote for Otah")
+    decide([owner, bo], id, [:incumbent, :incumbent])
+    expect becomes_true(10s, () => tab.is_visible("The owner has already closed this vote."))
   })
 }
 

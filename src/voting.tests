@@ -2,7 +2,10 @@ import tasks
 import test_tabs { css, open_tab }
 import server/scenarios { TestClient, anonymous, becomes_true, kill, start, wait }
 import ./challenges
-import ./helpers { adding, challenge_tab, day, decide, dish_id, invited, joined, menu_lines, open_stall, opening_for_all, otah_in_vote, proposal, refusal, signed_in, tasted }
+import ./helpers {
+  adding, challenge_tab, day, decide, dish_id, invited, joined, menu_lines, open_stall,
+  opening_for_all, otah_in_vote, proposal, refusal, signed_in, tasted,
+}
 import ./main { play }
 import ./menu
 import ./people
@@ -216,18 +219,6 @@ test "the crew taste and vote, and everyone sees the result as the owner closes"
     expect tab.texts(css(".bar strong, .bar span")) == ["Otah", "2 votes", "Laksa", "1 vote"]
     expect tab.attribute(css(".winner .fill"), "style") == "width: 66%;"
     expect tab.texts(css(".voted .voter")) == ["Owner", "ann", "bo"]
-  })
-}
-
-test "someone whose ballot arrives after the close is told so" with scenarios, test_tabs {
-  play(() => {
-    (owner, ann, bo) = (open_stall(), joined("ann"), joined("bo"))
-    id = tasted(owner, "Otah", "Laksa")
-    tab = challenge_tab(ann, id)
-    tab.set_network(:late_request(2s))
-    tab.click("Vote for Otah")
-    decide([owner, bo], id, [:incumbent, :incumbent])
-    expect becomes_true(10s, () => tab.is_visible("The owner has already closed this vote."))
   })
 }
 
