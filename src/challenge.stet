@@ -43,8 +43,8 @@ pub data Challenge {
 
 pub fn Challenge.is_open(self) -> Bool { @stage is :proposed | :voting }
 
-// Both find a challenge by either of its dishes' ids. `closed` also has those with no result.
-pub data ChallengeIndexes { open: store.Index<Text>, closed: store.Index<Text> }
+// Both find a challenge by either of its dishes' ids. `finished` has every one that isn't open.
+pub data ChallengeIndexes { open: store.Index<Text>, finished: store.Index<Text> }
 
 pub ChallengeIndexes is store.Indexes<Text, Challenge> {
   fn add_keys(edit self, _id: Text, challenge: Challenge) {
@@ -52,8 +52,8 @@ pub ChallengeIndexes is store.Indexes<Text, Challenge> {
       @open.add_unique(challenge.challenger_id)
       @open.add_unique(challenge.incumbent_id)
     } else {
-      @closed.add(challenge.challenger_id)
-      @closed.add(challenge.incumbent_id)
+      @finished.add(challenge.challenger_id)
+      @finished.add(challenge.incumbent_id)
     }
   }
 }

@@ -9,7 +9,7 @@ import ./helpers { Crew, opening, otah_proposed, plain_listing, signed_in }
 import ./main { before_rolls, play, play_eight_days_on }
 import ./notes
 import ./records
-import ./routes { play_season, Turn }
+import ./seasons { play_season, Turn }
 import ./setup
 import ./voting
 

@@ -61,7 +61,7 @@ pub fn card_of(db: State, id: Str, now: Moment) -> DishCard {
 }
 
 fn count_defenses(db: State, id: Str) -> Int {
-  db.challenges.all_with_key(it => it.closed, id).values().count(past => {
+  db.challenges.all_with_key(it => it.finished, id).values().count(past => {
     past.incumbent_id == id
       and past.stage is :closed(verdict)
       and verdict.tally.winner() is :incumbent

@@ -30,7 +30,7 @@ export query of_dish(_user: User?, db: State, now: Now, id: Text) -> DishRecord 
   if not db.is_in_use(id) { fail calls.not_found("The stall has no such dish.") }
   DishRecord {
     card: menu.card_of(db, id, now),
-    results: results_of(db, db.challenges.all_with_key(it => it.closed, id).to_list()),
+    results: results_of(db, db.challenges.all_with_key(it => it.finished, id).to_list()),
   }
 }
 

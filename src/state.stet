@@ -118,7 +118,7 @@ pub fn State.is_in_use(self, dish_id: Str) -> Bool {
 
   @menu.has(dish_id)
     or @challenges.count_by(it => it.open, dish_id) > 0
-    or @challenges.count_by(it => it.closed, dish_id) > 0
+    or @challenges.count_by(it => it.finished, dish_id) > 0
 }
 
 pub fn State.remove_dish_if_unused(edit self, id: Str) {
@@ -132,8 +132,7 @@ pub const store_options: saved_state.Options = saved_state.Options {
   members: members.Options {
     token_transport: :cookie,
     names: :confirmed_emails,
-    // So that an owner who leaves can be removed by another. Any owner can then demote or disable
-    // the rest, so say that in your README.
+    // Owners can demote or disable each other, so that one who leaves can be removed.
     top_role: Role.owner.rank(),
   },
 }

@@ -593,7 +593,8 @@ test "only an owner ends a vote, which isn't backdated, leaves the menu alone, a
 }
 
 // ## Several steps in one change
-// No mutation takes two steps yet, but the rules are meant to cover any that's added.
+// A disabling can withdraw several challenges at once, and the rules are meant to cover any other
+// steps that a later mutation takes together.
 
 type Move = close | withdraw | open_vote | vote | propose(challenger_id: Text, incumbent_id: Text)
 

@@ -5,16 +5,16 @@ import time
 import server/scenarios { TestClient, anonymous, kill, start, wait }
 import ../share/singapore
 import ./challenge { Side }
+import ./challenges
 import ./dish { Listing, Price }
-import ./helpers {
-  day, decide, id_of, invited, joined, open_stall, plain_listing, proposal, signed_in,
-}
+import ./helpers { day, id_of, invited, joined, open_stall, plain_listing, signed_in }
 import ./main { play }
 import ./menu { DishCard }
 import ./people
 import ./proposals
 import ./records { Score, VoteResult }
 import ./rolls
+import ./voting
 
 // Mei is family, and Ann and Bo are helpers.
 type Person = owner | mei | ann | bo
