@@ -1,4 +1,5 @@
-// Who may do what. Queries and mutations ask these functions, and don't test the user themselves.
+// Who may do what. An export's signature says whether it's for anyone, the crew or the family
+// (`Staff`). For any other test of the user, it asks these functions.
 import calls
 import server/backend { Staff, Tx, User }
 import server/members
@@ -9,21 +10,44 @@ import ./notes { Note }
 import ./roles { Role }
 import ./state { State }
 
+// ## The stall and its crew
+
+pub fn is_family(rank: Int) -> Bool { rank >= Role.family.rank() }
+
+pub fn is_owner(rank: Int) -> Bool { rank >= Role.owner.rank() }
+
+pub const only_owner = "Only the owner can do that."
+
+fn check_is_owner(rank: Int) {
+  if not is_owner(rank) { fail calls.forbidden(only_owner) }
+}
+
+pub fn check_may_see_first_dishes(staff: Staff) { check_is_owner(staff.role) }
+
 pub fn check_may_set_up(db: State, tx: Tx) {
-  roles.check_at_least(tx.role, :owner)
+  check_is_owner(tx.role)
   if db.is_open() {
     fail calls.invalid("The menu is already open. Only a vote can change it now.")
   }
 }
+
+pub fn check_may_edit_signboard(tx: Tx) { check_is_owner(tx.role) }
 
 // The crew's size decides how long a roll must be, and any of them can be put on one. So each
 // change to someone else's account needs this.
 pub fn permission_to_change_crew(staff: Staff) -> members.Permission {
   claim succeeds == (staff.role >= Role.owner.rank())
 
-  roles.check_at_least(staff.role, :owner)
+  check_is_owner(staff.role)
   members.as_staff(staff)
 }
+
+// Even with that permission, the library refuses a change to one's own account.
+pub fn may_change_account(staff: Staff, member_id: Str) -> Bool {
+  is_owner(staff.role) and member_id != staff.id
+}
+
+// ## Challenges
 
 pub type Action = move_tasting | withdraw | open_vote | add_taster | vote | close | end_vote
 

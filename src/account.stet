@@ -1,8 +1,8 @@
 // Signing in, and a user's own account. People join by invitation, in people.stet.
 import calls { Edit }
 import server/backend { Password, Session, User }
+import ./access
 import ./naming
-import ./roles { Role }
 import ./state { database, State }
 
 pub type UserName = state.UserName
@@ -25,8 +25,8 @@ export query me(user: User?, db: State) -> Me? by anyone {
   known = try user
   Me {
     name: name_of(db, known.id),
-    is_family: known.role >= Role.family.rank(),
-    is_owner: known.role >= Role.owner.rank(),
+    is_family: access.is_family(known.role),
+    is_owner: access.is_owner(known.role),
   }
 }
 

@@ -1,6 +1,5 @@
 // Each account has one role, which is saved as its rank (`user.role`). An export that takes `Staff`
 // in place of `User` is for the family and the owner.
-import calls
 
 pub type Role = helper | family | owner
 
@@ -18,8 +17,4 @@ claim Role.helper.rank() == 0 < Role.family.rank() < Role.owner.rank()
 pub fn with_rank(rank: Int) -> Role {
   if rank >= Role.owner.rank() { return :owner }
   if rank >= Role.family.rank() { :family } else { :helper }
-}
-
-pub fn check_at_least(rank: Int, least: Role) {
-  if rank < least.rank() { fail calls.forbidden("Only the {least.name} can do that.") }
 }

@@ -5,14 +5,13 @@ import ./access
 import ./dish { Dish, DishName, Listing }
 import ./naming
 import ./place { Place }
-import ./roles
 import ./state { State }
 
 pub data FirstDish { key id: Text, name: Text, listing: Listing }
 
 // Returns none once the menu is open.
 export query dishes(staff: Staff, db: State) -> List<FirstDish>? {
-  roles.check_at_least(staff.role, :owner)
+  access.check_may_see_first_dishes(staff)
   if db.is_open() { none } else { first_dishes(db) }
 }
 

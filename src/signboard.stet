@@ -1,7 +1,7 @@
 // What the stall says about itself, above the menu.
 import calls { Edit }
 import server/backend { Staff, Tx, User }
-import ./roles
+import ./access
 import ./state { State }
 
 pub type StallName = Text
@@ -19,7 +19,7 @@ export mutation update(
   edit tx: Tx,
   change: Edit<Signboard>,
 ) -> Signboard {
-  roles.check_at_least(tx.role, :owner)
+  access.check_may_edit_signboard(tx)
   db.stall.signboard = change.over(db.stall.signboard)
   db.stall.signboard
 }
