@@ -9,6 +9,8 @@ limits src/main.stet
   may edit ($DATA or data) including $MORE_DATA
   // A change that called this would be left out of the proofs of the rules.
   nobody may use saved_state.Tx.skip_proof
+  // people.reworded finds the changes to the crew by their file's path.
+  only src/people may use src/access.permission_to_change_crew
 
 // The sites that the page may load from or send to. It checks each address against this as it runs (stet doc NEEDS, Pages).
 limits site

@@ -16,6 +16,7 @@ pub fn is_family(rank: Int) -> Bool { rank >= Role.family.rank() }
 
 pub fn is_owner(rank: Int) -> Bool { rank >= Role.owner.rank() }
 
+// `people.reworded` gives a helper these words too.
 pub const only_owner = "Only the owner can do that."
 
 fn check_is_owner(rank: Int) {

@@ -1,8 +1,10 @@
 // The crew's accounts, which the family can list and only an owner can change. Owners can demote or
-// disable each other, but not themselves, so an owner is always left.
+// disable each other, but not themselves, so an owner is always left. A helper's refusal from any
+// of these mutations goes through `reworded`, at the end.
 //
 // Nothing here sets a password or an address, since whoever can do that can sign in as anyone, and
 // read what's private to them. People choose their own passwords, by a link that's mailed to them.
+import error
 import fields
 import server/backend { After, Staff, Tx }
 import server/members
@@ -147,4 +149,13 @@ export mutation set_disabled(
   } else {
     members.enable(edit tx, id, permission, database)
   }
+}
+
+// The library turns a helper away from an export that takes `Staff` before it can say why. For the
+// mutations in this file, the helper is told what the family are. The library only says which path
+// was called, so package.stet keeps every change to the crew in this file.
+pub fn reworded(request: backend.Request, take problem: error.Error) -> error.Error {
+  changes_crew = request.route().starts_with("/_calls/people/") and request.may_write()
+  is_turned_away = problem.status == 403 and problem.cause is :request_check
+  if changes_crew and is_turned_away { error.forbidden(access.only_owner) } else { problem }
 }

@@ -46,13 +46,6 @@ pub fn identify(request: backend.Credentials) -> backend.Identity {
   backend.identify(request, database.members())
 }
 
-// The library turns a helper away before an export that takes `Staff` can say why. If they tried to
-// change the crew, this tells them what the family are told.
 pub fn error_response(request: backend.Request, problem: error.Error) -> http.Response {
-  changes_crew = request.route().starts_with("/_calls/people/") and request.may_write()
-  if changes_crew and problem.status == 403 and problem.cause is :request_check {
-    return backend.error_response(request, error.forbidden("Only the owner can do that."))
-  }
-
-  backend.error_response(request, problem)
+  backend.error_response(request, people.reworded(request, problem))
 }
