@@ -4,6 +4,7 @@ import calls
 import server/backend { Staff, Tx, User }
 import server/members
 import server/private_rows { Private }
+import ../share/quorum { missing_ballots }
 import ../share/singapore
 import ./challenge { Challenge, Side, Stage }
 import ./notes { Note }
@@ -82,15 +83,18 @@ pub fn has_a_vote(saved: Challenge, user_id: Str) -> Bool {
 }
 
 // Says why an open vote that has `cast` ballots can't be ended with no result, or none if it can.
-fn ending_refusal(saved: Challenge, cast: Int, now: Moment) -> Text? {
+fn ending_refusal(saved: Challenge, cast: Size, now: Moment) -> Text? {
   roll = saved.roll else return "This vote has no roll, so it can only be closed."
-  if cast >= roll.needed { return "Enough have voted, so this vote can only be closed." }
+  if missing_ballots(roll.needed, cast) == 0 {
+    return "Enough have voted, so this vote can only be closed."
+  }
+
   if now >= roll.may_end_from() { return none }
   "This vote can't be ended until {singapore.deadline_text(roll.may_end_from())}."
 }
 
 // The page offers just these, so it has no rules of its own.
-pub fn allowed_actions(saved: Challenge, cast: Int, user: User, now: Moment) -> List<Action> {
+pub fn allowed_actions(saved: Challenge, cast: Size, user: User, now: Moment) -> List<Action> {
   Action.all.filter(action => {
     person_refusal(action, saved.proposer_id == user.id, roles.with_rank(user.role)) is none
       and stage_refusal(action, saved.stage) is none

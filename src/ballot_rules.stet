@@ -32,19 +32,13 @@ pub fn decide_verdicts(before: State, after: State) -> Bool {
   })
 }
 
-// So no dish earns thirty days from a 0–0 tie.
-pub fn are_needed_to_close(before: State, after: State) -> Bool {
-  after.challenges.all_changes(before.challenges, (id, _, changed) => {
-    challenge = changed else return true
-    challenge.stage is not :closed(_) or before.ballots.count_under(id) > 0
-  })
-}
-
+// With no roll it takes one ballot, so no dish earns thirty days from a 0–0 tie. This has its own
+// sum, so that a slip in `missing_ballots` can't change the rule too.
 pub fn are_enough_to_close(before: State, after: State) -> Bool {
   after.challenges.all_changes(before.challenges, (id, _, changed) => {
     challenge = changed else return true
-    roll = challenge.roll else return true
-    challenge.stage is not :closed(_) or before.ballots.count_under(id) >= roll.needed
+    needed = challenge.roll?.needed else 1
+    challenge.stage is not :closed(_) or before.ballots.count_under(id) >= needed
   })
 }
 

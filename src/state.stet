@@ -253,10 +253,6 @@ pub State is saved_state.Stored {
     kept_true_count = tx.keeps_rule("a result is the count of its ballots", true_count)
     proved require kept_true_count
 
-    some_ballot = ballot_rules.are_needed_to_close(before, after)
-    kept_some_ballot = tx.keeps_rule("a vote with no ballots stays open", some_ballot)
-    proved require kept_some_ballot
-
     enough = ballot_rules.are_enough_to_close(before, after)
     kept_enough = tx.keeps_rule("a vote is closed only with the ballots that it needs", enough)
     proved require kept_enough

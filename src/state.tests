@@ -421,8 +421,9 @@ test "a result is the count of its ballots" {
   expect broken == "a result is the count of its ballots"
 }
 
-test "a vote with no ballots stays open" {
-  expect broken_by_close(closed(0, 0), keep_laksa) == "a vote with no ballots stays open"
+test "a vote with no roll stays open until it has a ballot" {
+  expect broken_by_close(closed(0, 0), keep_laksa)
+    == "a vote is closed only with the ballots that it needs"
   expect broken_by_close(closed(0, 1), keep_laksa) == ""
   expect broken_by_close(closed(1, 0), swap_laksa) == ""
 }

@@ -2,6 +2,7 @@
 import calls
 import server/backend { Tx, User }
 import server/private_rows { Private }
+import ../share/quorum { missing_ballots }
 import ../share/singapore
 import ./access
 import ./account
@@ -90,14 +91,12 @@ export mutation close(edit db: State, edit tx: Tx, id: Text) {
   db.challenges.put(id, Challenge { ..saved, stage: :closed(Verdict { tally, closed_at: tx.now }) })
 }
 
-// A vote that was opened before there were rolls needs just one.
 fn check_enough_ballots(roll: Roll?, cast: Size) {
-  if roll?.needed is some(needed) and cast < needed {
-    are_needed = (needed - cast).with_noun("more ballot is needed", "more ballots are needed")
-    fail calls.invalid("Too few have voted. {are_needed}.")
-  }
-
-  if cast == 0 { fail calls.invalid("Nobody has voted yet.") }
+  missing = missing_ballots(roll?.needed, cast)
+  if missing == 0 { return }
+  if roll is none { fail calls.invalid("Nobody has voted yet.") }
+  are_needed = missing.with_noun("more ballot is needed", "more ballots are needed")
+  fail calls.invalid("Too few have voted. {are_needed}.")
 }
 
 fn place_winner(edit db: State, decided: Challenge, winner: Side, now: Moment) {

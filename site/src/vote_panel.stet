@@ -2,6 +2,7 @@
 import avatar { Avatar }
 import icons { Icon }
 import widgets/dialog
+import ../../share/quorum { missing_ballots }
 import ../../share/singapore
 import ../../src/challenge { Side }
 import ../../src/challenges { ChallengeCard, Quorum }
@@ -15,8 +16,7 @@ pub view VotePanel(
   voters: List<Voter>,
   left_off: List<Colleague>,
 ) {
-  // A vote with no roll needs just one ballot.
-  live missing = (card.quorum?.needed else 1) - voters.count(voter => voter.has_voted)
+  live missing = missing_ballots(card.quorum?.needed, voters.count(voter => voter.has_voted))
   live absences = absences_text(voters, if card.quorum is none { [] } else { left_off })
 
   <div class="card stack">
