@@ -6,7 +6,7 @@ import server/members
 import server/private_rows { Private }
 import ../share/quorum { missing_ballots }
 import ../share/singapore
-import ./challenge { Challenge, Side, Stage }
+import ./challenge { Challenge, Roll, Side, Stage }
 import ./notes { Note }
 import ./roles { Role }
 import ./state { State }
@@ -82,25 +82,62 @@ pub fn has_a_vote(saved: Challenge, user_id: Str) -> Bool {
   saved.roll is not some(roll) or roll.taster_ids.has(user_id)
 }
 
-// Says why an open vote that has `cast` ballots can't be ended with no result, or none if it can.
-fn ending_refusal(saved: Challenge, cast: Size, now: Moment) -> Text? {
-  roll = saved.roll else return "This vote has no roll, so it can only be closed."
+type Refusal = forbidden(Str) | invalid(Text) | short_of_ballots(Text)
+
+// Says why someone can't do this now to a challenge that has `cast` ballots, or none if they can.
+// The page's buttons and the mutations both go by this, so a new condition belongs here.
+fn refusal(
+  action: Action,
+  saved: Challenge,
+  cast: Size,
+  user_id: Str,
+  rank: Int,
+  now: Moment,
+) -> Refusal? {
+  (is_proposer, role) = (saved.proposer_id == user_id, roles.with_rank(rank))
+  if person_refusal(action, is_proposer, role) is some(reason) { return :forbidden(reason) }
+  if stage_refusal(action, saved.stage) is some(reason) { return :invalid(reason) }
+  match action {
+    :vote if not has_a_vote(saved, user_id) => :forbidden(off_roll_reason(is_proposer, role))
+    :add_taster if saved.roll is none =>
+      :invalid("This vote has no roll, so everyone may vote in it.")
+    :close => closing_refusal(saved.roll, cast)
+    :end_vote => ending_refusal(saved.roll, cast, now)
+    else => none
+  }
+}
+
+fn off_roll_reason(is_proposer: Bool, role: Role) -> Str {
+  if person_refusal(:add_taster, is_proposer, role) is none {
+    "You aren't on this vote's roll of tasters. You can add yourself."
+  } else {
+    "You aren't on this vote's roll of tasters. The owner can add you."
+  }
+}
+
+fn closing_refusal(roll: Roll?, cast: Size) -> Refusal? {
+  missing = missing_ballots(roll?.needed, cast)
+  if missing == 0 { return none }
+  if roll is none { return :short_of_ballots("Nobody has voted yet.") }
+  are_needed = missing.with_noun("more ballot is needed", "more ballots are needed")
+  :short_of_ballots("Too few have voted. {are_needed}.")
+}
+
+fn ending_refusal(saved_roll: Roll?, cast: Size, now: Moment) -> Refusal? {
+  roll = saved_roll else return :invalid("This vote has no roll, so it can only be closed.")
   if missing_ballots(roll.needed, cast) == 0 {
-    return "Enough have voted, so this vote can only be closed."
+    return :invalid("Enough have voted, so this vote can only be closed.")
   }
 
   if now >= roll.may_end_from() { return none }
-  "This vote can't be ended until {singapore.deadline_text(roll.may_end_from())}."
+  :invalid("This vote can't be ended until {singapore.deadline_text(roll.may_end_from())}.")
 }
 
-// The page offers just these, so it has no rules of its own.
+// The page has a button for just these. That includes a close that's only short of ballots, whose
+// button the page turns off until `missing_ballots` is 0.
 pub fn allowed_actions(saved: Challenge, cast: Size, user: User, now: Moment) -> List<Action> {
   Action.all.filter(action => {
-    person_refusal(action, saved.proposer_id == user.id, roles.with_rank(user.role)) is none
-      and stage_refusal(action, saved.stage) is none
-      and (action is not :vote or has_a_vote(saved, user.id))
-      and (action is not :add_taster or saved.roll is not none)
-      and (action is not :end_vote or ending_refusal(saved, cast, now) is none)
+    refusal(action, saved, cast, user.id, user.role, now) is none | some(:short_of_ballots(_))
   })
 }
 
@@ -113,32 +150,24 @@ pub fn challenge_to_read(db: State, id: Str) -> Challenge {
 // Returns the challenge if the caller may do `action` to it now, and otherwise says why not.
 pub fn challenge_for(db: State, tx: Tx, id: Str, action: Action) -> Challenge {
   // The rules would all hold if every call were refused. So this claims that nobody on the roll is
-  // turned away from an open vote, nor the owner from closing one.
+  // turned away from an open vote, nor the owner from closing one that has enough ballots.
   spec is_voting = db.challenges.get(id) is some(found) and found.stage is :voting
   spec is_left_off = db.challenges.get(id)?.roll?.taster_ids.has(tx.user_id) == false
+  spec has_enough = db.ballots.count_under(id) >= (db.challenges.get(id)?.roll?.needed else 1)
   claim if action is :vote { succeeds == (is_voting and not is_left_off) }
-  claim if action is :close { succeeds == (is_voting and tx.role >= Role.owner.rank()) }
+  claim if action is :close {
+    succeeds == (is_voting and tx.role >= Role.owner.rank() and has_enough)
+  }
 
   saved = challenge_to_read(db, id)
-  is_proposer = saved.proposer_id == tx.user_id
-  if person_refusal(action, is_proposer, roles.with_rank(tx.role)) is some(reason) {
-    fail calls.forbidden(reason)
+  match refusal(action, saved, db.ballots.count_under(id), tx.user_id, tx.role, tx.now) {
+    some(:forbidden(reason)) => fail calls.forbidden(reason)
+    some(:invalid(reason) | :short_of_ballots(reason)) => fail calls.invalid(reason)
+    none => saved
   }
-
-  if stage_refusal(action, saved.stage) is some(reason) { fail calls.invalid(reason) }
-  if action is :vote and not has_a_vote(saved, tx.user_id) {
-    may_add = person_refusal(:add_taster, is_proposer, roles.with_rank(tx.role)) is none
-    remedy = if may_add { "You can add yourself." } else { "The owner can add you." }
-    fail calls.forbidden("You aren't on this vote's roll of tasters. {remedy}")
-  }
-
-  if action is :end_vote
-      and ending_refusal(saved, db.ballots.count_under(id), tx.now) is some(reason) {
-    fail calls.invalid(reason)
-  }
-
-  saved
 }
+
+// ## Ballots and notes
 
 // Returns none if the ballot is someone else's.
 pub fn own_vote(user: User, ballot: Private<Side>) -> Side? {

@@ -83,6 +83,11 @@ fn add_challenge_at_each_stage(crew: [TestClient], name: Str) {
   _ = helper.send(Server.proposals.comeback(dish_id("{name} 3"), loser, name, day("2027-03-09")))
 }
 
+test "a vote that has no roll needs one ballot" {
+  expect closing_refusal(none, 0) == :short_of_ballots("Nobody has voted yet.")
+  expect closing_refusal(none, 1) is none
+}
+
 // ## Secrets
 // Each of these plays a scene twice, changing only a secret, and fails if any route then sends an
 // outsider something different.

@@ -42,8 +42,7 @@ export mutation add(edit db: State, edit tx: Tx, id: Text, taster_id: Text) {
   }
 
   saved = access.challenge_for(db, tx, id, :add_taster)
-  var roll =
-    saved.roll else fail calls.invalid("This vote has no roll, so everyone may vote in it.")
+  var roll = saved.roll else panic("challenge_for refuses a vote that has no roll")
   if not crew.ids(tx.members).has(taster_id) { fail not_on_crew() }
   if roll.taster_ids.add(taster_id) { db.challenges.put(id, Challenge { ..saved, roll }) }
 }

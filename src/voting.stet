@@ -2,11 +2,10 @@
 import calls
 import server/backend { Tx, User }
 import server/private_rows { Private }
-import ../share/quorum { missing_ballots }
 import ../share/singapore
 import ./access
 import ./account
-import ./challenge { Challenge, Roll, Side, Tally, Verdict }
+import ./challenge { Challenge, Side, Tally, Verdict }
 import ./crew
 import ./place { Place }
 import ./roles { Role }
@@ -81,7 +80,6 @@ export mutation close(edit db: State, edit tx: Tx, id: Text) {
   }
 
   saved = access.challenge_for(db, tx, id, :close)
-  check_enough_ballots(saved.roll, db.ballots.count_under(id))
   tally = Tally {
     challenger: votes_for(db, id, :challenger),
     incumbent: votes_for(db, id, :incumbent),
@@ -89,14 +87,6 @@ export mutation close(edit db: State, edit tx: Tx, id: Text) {
 
   place_winner(edit db, saved, tally.winner(), tx.now)
   db.challenges.put(id, Challenge { ..saved, stage: :closed(Verdict { tally, closed_at: tx.now }) })
-}
-
-fn check_enough_ballots(roll: Roll?, cast: Size) {
-  missing = missing_ballots(roll?.needed, cast)
-  if missing == 0 { return }
-  if roll is none { fail calls.invalid("Nobody has voted yet.") }
-  are_needed = missing.with_noun("more ballot is needed", "more ballots are needed")
-  fail calls.invalid("Too few have voted. {are_needed}.")
 }
 
 fn place_winner(edit db: State, decided: Challenge, winner: Side, now: Moment) {

@@ -75,11 +75,6 @@ test "each step of a vote is refused to the wrong person, and at the wrong time"
   })
 }
 
-test "a vote that has no roll needs one ballot" {
-  expect check_enough_ballots(none, 0) fails e and e.message == "Nobody has voted yet."
-  expect check_enough_ballots(none, 1) succeeds
-}
-
 test "a dish that lost can come back, in one challenge at a time" with scenarios {
   play(() => {
     owner = open_stall()
