@@ -9,6 +9,7 @@ import ../share/singapore
 import ./challenge { Challenge, Roll, Side, Stage }
 import ./notes { Note }
 import ./roles { Role }
+import ./rolls
 import ./state { State }
 
 // ## The stall and its crew
@@ -77,11 +78,6 @@ table stage_refusal(action: Action, stage: Stage) -> Str? {
   _                                        | :voting       => none
 }
 
-// With no roll, as in a vote that was opened before there were any, everyone has a vote.
-pub fn has_a_vote(saved: Challenge, user_id: Str) -> Bool {
-  saved.roll is not some(roll) or roll.taster_ids.has(user_id)
-}
-
 type Refusal = forbidden(Str) | invalid(Text) | short_of_ballots(Text)
 
 // Says why someone can't do this now to a challenge that has `cast` ballots, or none if they can.
@@ -98,7 +94,8 @@ fn refusal(
   if person_refusal(action, is_proposer, role) is some(reason) { return :forbidden(reason) }
   if stage_refusal(action, saved.stage) is some(reason) { return :invalid(reason) }
   match action {
-    :vote if not has_a_vote(saved, user_id) => :forbidden(off_roll_reason(is_proposer, role))
+    :vote if not rolls.gives_a_vote(saved.roll, user_id) =>
+      :forbidden(off_roll_reason(is_proposer, role))
     :add_taster if saved.roll is none =>
       :invalid("This vote has no roll, so everyone may vote in it.")
     :close => closing_refusal(saved.roll, cast)

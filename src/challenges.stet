@@ -7,6 +7,7 @@ import ./account
 import ./challenge { Challenge }
 import ./menu { DishCard }
 import ./records { VoteResult }
+import ./rolls
 import ./state { State }
 
 // The reader's own part in an open vote.
@@ -73,6 +74,6 @@ fn progress_of(db: State, user: User, id: Text, saved: Challenge, now: Moment) -
 }
 
 fn part_of(db: State, user: User, id: Text, saved: Challenge) -> Part {
-  if not access.has_a_vote(saved, user.id) { return :off_roll }
+  if not rolls.gives_a_vote(saved.roll, user.id) { return :off_roll }
   if db.ballots.has((id, user.id)) { :voted } else { :awaited }
 }

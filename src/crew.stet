@@ -1,5 +1,7 @@
 // The crew are those who can sign in, so nobody who's disabled or only invited.
-import server/members { Members }
+import server/members { Member, Members }
+
+pub fn includes(member: Member) -> Bool { not member.invited and not member.disabled }
 
 pub fn ids(accounts: Members) -> Set<Text> {
   // The rules and the mutations both call this, so only this claim would notice a slip in it.
@@ -9,6 +11,6 @@ pub fn ids(accounts: Members) -> Set<Text> {
     }
   }
 
-  able = accounts.list().items.filter(member => not member.invited and not member.disabled)
+  able = accounts.list().items.filter(includes)
   Set.of(able.map(member => copy member.id))
 }

@@ -8,6 +8,12 @@ import ./crew
 import ./roles { Role }
 import ./state { database, State }
 
+// A proposal has no roll yet, and a vote that was opened before there were rolls never gets one.
+// Nobody is on a missing roll, and yet it gives everyone a vote.
+pub fn is_on(roll: Roll?, user_id: Str) -> Bool { roll?.taster_ids.has(user_id) == true }
+
+pub fn gives_a_vote(roll: Roll?, user_id: Str) -> Bool { roll is none or is_on(roll, user_id) }
+
 // Returns the roll for a vote that opens now. Someone who is named twice counts once.
 pub fn draw(tx: Tx, taster_ids: [Text]) -> Roll {
   (tasters, crew_ids) = (Set.of(taster_ids), crew.ids(tx.members))
@@ -49,12 +55,13 @@ export mutation add(edit db: State, edit tx: Tx, id: Text, taster_id: Text) {
 
 pub data Colleague { key id: Text, name: Text }
 
-// Lists the crew who aren't on a challenge's roll, which is all of them if it has none.
+// Lists the crew who aren't on a challenge's roll. They're the candidates for it, both as its vote
+// opens and afterward.
 export query left_off(_user: User, id: Text) -> List<Colleague> {
   roll = database.state().challenges.get(id)?.roll
   crew.ids(database.members())
     .into_list()
-    .filter(member_id => roll?.taster_ids.has(member_id) != true)
+    .filter(member_id => not is_on(roll, member_id))
     .map(member_id => Colleague {
       id: member_id,
       name: account.name_of(database.state(), member_id),

@@ -53,13 +53,14 @@ export query my_vote(user: User, db: State, id: Text) -> Side? {
 
 pub data Voter { key id: Text, name: Text, has_voted: Bool }
 
-// Lists the roll. With none, it's everyone who can sign in, and anyone who voted before they left.
+// Lists the crew who have a vote. Someone who has left stays listed if they're on the roll, or
+// voted.
 export query voters(_user: User, id: Text) -> List<Voter> {
   roll = database.state().challenges.get(id)?.roll
-  able = roll?.taster_ids else crew.ids(database.members())
   database.members().list().items.filter_map(member => {
     has_voted = database.state().ballots.has((id, member.id))
-    if not has_voted and not able.has(member.id) { return none }
+    can_vote = crew.includes(member) and rolls.gives_a_vote(roll, member.id)
+    if not (can_vote or has_voted or rolls.is_on(roll, member.id)) { return none }
     some(Voter { id: member.id, name: account.name_of(database.state(), member.id), has_voted })
   })
 }

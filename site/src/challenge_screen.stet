@@ -14,7 +14,7 @@ view ChallengeScreen(id: Text) at "/challenges/{id}" in Shell {
   live challenge = await Server.challenges.one(id)
   live my_vote = await Server.voting.my_vote(id)
   live voters = await Server.voting.voters(id)
-  live left_off = await Server.rolls.left_off(id)
+  live candidates = await Server.rolls.left_off(id)
   live written = await Server.notes.list(id)
   live title = "{@challenge.challenger.name} vs {@challenge.incumbent.name}"
 
@@ -29,12 +29,12 @@ view ChallengeScreen(id: Text) at "/challenges/{id}" in Shell {
   }
   <div class="columns">
     match @challenge.progress {
-      :awaiting_tasting(_) => <TastingPanel challenge={@challenge} crew={@left_off}/>
+      :awaiting_tasting(_) => <TastingPanel challenge={@challenge} candidates={@candidates}/>
       :voting(_) => <VotePanel
         card={@challenge}
         my_vote={@my_vote}
         voters={@voters}
-        left_off={@left_off}
+        candidates={@candidates}
       />
       :finished(outcome) => <ResultPanel
         outcome={outcome}

@@ -10,7 +10,7 @@ import ../../src/rolls { Colleague }
 import ../../src/voting
 import ./layout { Field, SaveOrCancel }
 
-pub view TastingPanel(challenge: ChallengeCard, crew: List<Colleague>) {
+pub view TastingPanel(challenge: ChallengeCard, candidates: List<Colleague>) {
   var is_opening = false
   var is_moving = false
 
@@ -36,14 +36,14 @@ pub view TastingPanel(challenge: ChallengeCard, crew: List<Colleague>) {
     }
   </div>
   if @is_opening {
-    <RollDialog id={challenge.id} crew={crew} on.close={@is_opening = false}/>
+    <RollDialog id={challenge.id} candidates={candidates} on.close={@is_opening = false}/>
   }
   if @is_moving {
     <MoveDialog challenge={challenge} on.close={@is_moving = false}/>
   }
 }
 
-view RollDialog(id: Text, crew: List<Colleague>, on.close) {
+view RollDialog(id: Text, candidates: List<Colleague>, on.close) {
   <dialog.Dialog aria-label="Open the vote" on.close={on.close()}>
     <form on.submit={await Server.voting.open_vote(id, form)}>
       <hgroup>
@@ -54,7 +54,7 @@ view RollDialog(id: Text, crew: List<Colleague>, on.close) {
         </p>
       </hgroup>
       <div class="tasters" role="group" aria-label="The crew">
-        for person in crew {
+        for person in candidates {
           <label><input type="checkbox" name="taster_ids" value={person.id}/>{person.name}</label>
         }
       </div>

@@ -14,10 +14,10 @@ pub view VotePanel(
   card: ChallengeCard,
   my_vote: Side?,
   voters: List<Voter>,
-  left_off: List<Colleague>,
+  candidates: List<Colleague>,
 ) {
   live missing = missing_ballots(card.quorum?.needed, voters.count(voter => voter.has_voted))
-  live absences = absences_text(voters, if card.quorum is none { [] } else { left_off })
+  live absences = absences_text(voters, candidates)
 
   <div class="card stack">
     if card.allowed.has(:vote) {
@@ -44,8 +44,8 @@ pub view VotePanel(
         "{singapore.deadline_text(quorum.may_end_from)}."
       </p>
     }
-    if card.allowed.has(:add_taster) and not left_off.is_empty() {
-      <AddTaster id={card.id} left_off={left_off}/>
+    if card.allowed.has(:add_taster) and not candidates.is_empty() {
+      <AddTaster id={card.id} candidates={candidates}/>
     }
     if card.allowed.has(:close) {
       <div class="row">
@@ -127,7 +127,7 @@ pub view VoterList(voters: List<Voter>, is_over: Bool = false) {
   </ul>
 }
 
-view AddTaster(id: Text, left_off: List<Colleague>) {
+view AddTaster(id: Text, candidates: List<Colleague>) {
   <form
     on.submit={
       await Server.rolls.add(id, form)
@@ -138,7 +138,7 @@ view AddTaster(id: Text, left_off: List<Colleague>) {
       "Someone else who tasted both"
       <select name="taster_id" aria-label="Someone else who tasted both" required>
         <option value="">"Choose one of the crew"</option>
-        for person in left_off { <option value={person.id}>{person.name}</option> }
+        for person in candidates { <option value={person.id}>{person.name}</option> }
       </select>
       <small>"Nobody can be taken off the roll again."</small>
     </label>
@@ -146,8 +146,11 @@ view AddTaster(id: Text, left_off: List<Colleague>) {
   </form>
 }
 
-// Says whose voices won't be heard if the vote finishes now.
-fn absences_text(voters: [Voter], left_off: [Colleague]) -> Text {
+// Says whose voices won't be heard if the vote finishes now: those who have a vote and haven't used
+// it, and those who have none.
+fn absences_text(voters: [Voter], candidates: [Colleague]) -> Text {
+  voter_ids = Set.of(voters.map(voter => copy voter.id))
+  left_off = candidates.filter(person => not voter_ids.has(person.id))
   absent = voters.filter(voter => not voter.has_voted).map(voter => isolated(voter.name))
   var text = if not absent.is_empty() {
     Text("Still to vote: {absent.join(", ")}.")
