@@ -4,7 +4,7 @@ import ../../src/challenges { Quorum }
 import ../../src/records { Score, VoteResult }
 import ../../src/voting { Voter }
 import ./record_parts { headline }
-import ./vote_panel { turnout_text, VoterList }
+import ./turnout { turnout_text, VoterList }
 
 pub view ResultPanel(outcome: VoteResult, quorum: Quorum?, voters: List<Voter>) {
   live day = singapore.date_text(singapore.date(outcome.finished_at))
