@@ -6,6 +6,7 @@ import ../../src/voting
 import ./layout { Shell }
 import ./matchup { Matchup, ProgressBadge }
 import ./notes_panel { NotesPanel }
+import ./record_parts { challenge_title }
 import ./result_panel { ResultPanel }
 import ./tasting_panel { TastingPanel }
 import ./vote_panel { VotePanel }
@@ -16,7 +17,7 @@ view ChallengeScreen(id: Text) at "/challenges/{id}" in Shell {
   live voters = await Server.voting.voters(id)
   live candidates = await Server.rolls.left_off(id)
   live written = await Server.notes.list(id)
-  live title = "{@challenge.challenger.name} vs {@challenge.incumbent.name}"
+  live title = challenge_title(@challenge.challenger.name, @challenge.incumbent.name)
 
   <title>{@title}</title>
   <header>

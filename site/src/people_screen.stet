@@ -11,6 +11,7 @@ import ../../src/proposals { Pairing }
 import ../../src/roles { Role }
 import ./direction { isolated }
 import ./layout { Field, Shell }
+import ./record_parts { challenge_title }
 
 view PeopleScreen() at "/people" in Shell {
   live everyone = await Server.people.list()
@@ -93,8 +94,10 @@ action disable(person: Person) {
   }
 }
 
+// No English word parts one title from the next here. Without `isolated`, names that run right to
+// left would be drawn in the wrong pairs.
 fn withdrawals_text(going: [Pairing]) -> Text {
-  titles = going.map(it => "“{isolated("{it.challenger} vs {it.incumbent}")}”").join(", ")
+  titles = going.map(it => "“{isolated(challenge_title(it.challenger, it.incumbent))}”").join(", ")
   if going.size == 1 {
     "Their challenge {titles} will be withdrawn, and its notes go too."
   } else {

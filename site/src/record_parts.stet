@@ -1,4 +1,4 @@
-// How a dish's standing and a vote's result are put into words.
+// How a dish's standing, a challenge and a vote's result are put into words.
 import icons { Icon }
 import ../../share/singapore
 import ../../src/menu { DishCard, Standing }
@@ -50,6 +50,10 @@ pub view Defenses(count: Int) {
   </span>
 }
 
+// The English "vs" keeps the two names apart even if they run right to left, so a title that stands
+// by itself needs no `direction.isolated`.
+pub fn challenge_title(challenger: Str, incumbent: Str) -> Text { "{challenger} vs {incumbent}" }
+
 pub fn headline(outcome: VoteResult) -> Text {
   (challenger, incumbent) = (outcome.challenger, outcome.incumbent)
   score = outcome.score else return "No result: too few voted"
@@ -84,7 +88,7 @@ pub view ResultList(results: List<VoteResult>, has_links: Bool) {
             }
           </strong>
           if outcome.score is none {
-            <p class="rivals">"{outcome.challenger} vs {outcome.incumbent}"</p>
+            <p class="rivals">{challenge_title(outcome.challenger, outcome.incumbent)}</p>
           }
           <small>{singapore.date_text(singapore.date(outcome.finished_at))}</small>
         </div>
