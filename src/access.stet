@@ -78,7 +78,28 @@ table stage_refusal(action: Action, stage: Stage) -> Str? {
   _                                        | :voting       => none
 }
 
-type Refusal = forbidden(Str) | invalid(Text) | short_of_ballots(Text)
+// A list of challenges asks about every action on each, so words are only put together if they're
+// sent.
+type Refusal =
+  | forbidden(Str)
+  | invalid(Str)
+  | no_ballots
+  | too_few_ballots(missing: Int)
+  | too_soon_to_end(until: Moment)
+
+fn Refusal.error(self) -> calls.CallError {
+  match self {
+    :forbidden(reason) => calls.forbidden(reason)
+    :invalid(reason) => calls.invalid(reason)
+    :no_ballots => calls.invalid("Nobody has voted yet.")
+    :too_few_ballots(missing) => {
+      are_needed = missing.with_noun("more ballot is needed", "more ballots are needed")
+      calls.invalid("Too few have voted. {are_needed}.")
+    }
+    :too_soon_to_end(until) =>
+      calls.invalid("This vote can't be ended until {singapore.deadline_text(until)}.")
+  }
+}
 
 // Says why someone can't do this now to a challenge that has `cast` ballots, or none if they can.
 // The page's buttons and the mutations both go by this, so a new condition belongs here.
@@ -115,9 +136,7 @@ fn off_roll_reason(is_proposer: Bool, role: Role) -> Str {
 fn closing_refusal(roll: Roll?, cast: Size) -> Refusal? {
   missing = missing_ballots(roll?.needed, cast)
   if missing == 0 { return none }
-  if roll is none { return :short_of_ballots("Nobody has voted yet.") }
-  are_needed = missing.with_noun("more ballot is needed", "more ballots are needed")
-  :short_of_ballots("Too few have voted. {are_needed}.")
+  if roll is none { :no_ballots } else { :too_few_ballots(missing) }
 }
 
 fn ending_refusal(saved_roll: Roll?, cast: Size, now: Moment) -> Refusal? {
@@ -126,15 +145,15 @@ fn ending_refusal(saved_roll: Roll?, cast: Size, now: Moment) -> Refusal? {
     return :invalid("Enough have voted, so this vote can only be closed.")
   }
 
-  if now >= roll.may_end_from() { return none }
-  :invalid("This vote can't be ended until {singapore.deadline_text(roll.may_end_from())}.")
+  if now < roll.may_end_from() { :too_soon_to_end(roll.may_end_from()) } else { none }
 }
 
 // The page has a button for just these. That includes a close that's only short of ballots, whose
 // button the page turns off until `missing_ballots` is 0.
 pub fn allowed_actions(saved: Challenge, cast: Size, user: User, now: Moment) -> List<Action> {
   Action.all.filter(action => {
-    refusal(action, saved, cast, user.id, user.role, now) is none | some(:short_of_ballots(_))
+    refused = refusal(action, saved, cast, user.id, user.role, now) else return true
+    refused is :no_ballots | :too_few_ballots(_)
   })
 }
 
@@ -157,11 +176,12 @@ pub fn challenge_for(db: State, tx: Tx, id: Str, action: Action) -> Challenge {
   }
 
   saved = challenge_to_read(db, id)
-  match refusal(action, saved, db.ballots.count_under(id), tx.user_id, tx.role, tx.now) {
-    some(:forbidden(reason)) => fail calls.forbidden(reason)
-    some(:invalid(reason) | :short_of_ballots(reason)) => fail calls.invalid(reason)
-    none => saved
+  cast = db.ballots.count_under(id)
+  if refusal(action, saved, cast, tx.user_id, tx.role, tx.now) is some(refused) {
+    fail refused.error()
   }
+
+  saved
 }
 
 // ## Ballots and notes

@@ -84,7 +84,7 @@ fn add_challenge_at_each_stage(crew: [TestClient], name: Str) {
 }
 
 test "a vote that has no roll needs one ballot" {
-  expect closing_refusal(none, 0) == :short_of_ballots("Nobody has voted yet.")
+  expect closing_refusal(none, 0)?.error() == calls.invalid("Nobody has voted yet.")
   expect closing_refusal(none, 1) is none
 }
 
