@@ -1,4 +1,5 @@
 # Notes
+README.md explains the words that are used here, such as crew, roll and rest.
 
 ## Open questions
 There are none.

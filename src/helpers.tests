@@ -83,6 +83,13 @@ pub fn open_stall(names: List<Text> = ["Chicken Rice", "Laksa", "Satay"]) -> Tes
   owner
 }
 
+// Fills in the form for a first dish or a challenger, and sends it.
+pub fn submit_dish(tab: BrowserTab, name: Str, price: Str, button: Str) {
+  tab.type("Name", name)
+  tab.type("Price ($)", price)
+  tab.click(button)
+}
+
 pub fn menu_lines() -> List<Text> {
   anonymous().send(Server.menu.items()).map(item => "{item.number else 0} {item.name}")
 }

@@ -1,6 +1,6 @@
-import test_tabs { BrowserTab, css, open_tab }
+import test_tabs { css, open_tab }
 import server/scenarios { TestClient, anonymous }
-import ./helpers { invited, menu_lines, open_stall, plain_listing, signed_in }
+import ./helpers { invited, menu_lines, open_stall, plain_listing, signed_in, submit_dish }
 import ./main { play }
 import ./menu
 
@@ -62,12 +62,6 @@ test "only the owner sets up the menu" with scenarios {
 
 // ## Through the page
 
-fn add_dish(tab: BrowserTab, name: Str, price: Str) {
-  tab.type("Name", name)
-  tab.type("Price ($)", price)
-  tab.click("Add dish")
-}
-
 test "the owner lists dishes and opens the menu, which a visitor then sees"
     with scenarios, test_tabs {
   play(() => {
@@ -75,9 +69,9 @@ test "the owner lists dishes and opens the menu, which a visitor then sees"
     tab.click("Set up the menu")
     expect tab.is_disabled("Open the menu")
     tab.click("Skewers")
-    add_dish(tab, "Satay", "8")
-    add_dish(tab, "Rojak", "4")
-    add_dish(tab, "Chicken Rice", "4.5")
+    submit_dish(tab, "Satay", "8", "Add dish")
+    submit_dish(tab, "Rojak", "4", "Add dish")
+    submit_dish(tab, "Chicken Rice", "4.5", "Add dish")
     tab.click("Remove Rojak")
     expect tab.texts(css(".list strong")) == ["1. Satay", "2. Chicken Rice"]
     tab.click("Open the menu")
@@ -96,10 +90,10 @@ test "a bad price or a repeated name is explained, and what was typed stays"
     with scenarios, test_tabs {
   play(() => {
     tab = signed_in("owner").open_tab("/setup")
-    add_dish(tab, "Mee Siam", "0")
+    submit_dish(tab, "Mee Siam", "0", "Add dish")
     expect tab.is_visible("Enter a price from $0.01 to $999.99.")
-    add_dish(tab, "Mee Siam", "4")
-    add_dish(tab, "mee-siam ", "5")
+    submit_dish(tab, "Mee Siam", "4", "Add dish")
+    submit_dish(tab, "mee-siam ", "5", "Add dish")
     expect tab.is_visible("Mee Siam is already on your list.") and tab.value("Price ($)") == "5"
   })
 }
