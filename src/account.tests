@@ -1,6 +1,6 @@
 import tasks
-import test_tabs { BrowserTab, css, open_tab }
-import server/scenarios { Checkpoint, TestClient, anonymous, as_user, becomes_true, last_as_reply }
+import test_tabs { css, open_tab }
+import server/scenarios { anonymous }
 import ./helpers {
   challenge_tab, invited, joined, otah_in_vote, refusal, sign_in_by_form, signed_in,
 }

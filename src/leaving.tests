@@ -1,7 +1,7 @@
 // What happens to someone's challenges when they're disabled.
-import calls { ExportCall }
+import calls
 import tasks
-import test_tabs { BrowserTab, css, open_tab }
+import test_tabs { css, open_tab }
 import server/scenarios { TestClient, anonymous, kill, start, stored_rows, wait }
 import ./account
 import ./challenges

@@ -1,9 +1,7 @@
 import calls { Edit }
 import tasks
 import test_tabs { BrowserTab, css, open_tab }
-import server/scenarios {
-  TestClient, anonymous, checkpoint, becomes_true, consistently, start, start_build,
-}
+import server/scenarios { anonymous, checkpoint, becomes_true, consistently, start, start_build }
 import ./account
 import ./dish { Listing }
 import ./helpers {

@@ -1,7 +1,7 @@
 import calls { ExportCall }
 import tasks
 import test_tabs { BrowserTab, css }
-import server/scenarios { TestClient, anonymous, becomes_true, kill, start, stored_rows, wait }
+import server/scenarios { anonymous, becomes_true, kill, start, stored_rows, wait }
 import ./helpers {
   day, decide, invited, joined, open_stall, plain_listing, proposal, refusal, signed_in, tasted,
 }

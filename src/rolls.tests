@@ -1,10 +1,8 @@
-import calls { ExportCall }
+import calls
 import tasks
 import test_tabs { BrowserTab, css, open_tab }
 import time
-import server/scenarios {
-  TestClient, anonymous, becomes_true, checkpoint, kill, move_clock, start, wait,
-}
+import server/scenarios { anonymous, becomes_true, checkpoint, kill, move_clock, start, wait }
 import ./challenge { Side }
 import ./challenges
 import ./helpers {

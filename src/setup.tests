@@ -1,5 +1,5 @@
 import test_tabs { css, open_tab }
-import server/scenarios { TestClient, anonymous }
+import server/scenarios { TestClient }
 import ./helpers { invited, menu_lines, open_stall, plain_listing, signed_in, submit_dish }
 import ./main { play }
 import ./menu

@@ -1,6 +1,6 @@
 import tasks
 import test_tabs { css, open_tab }
-import server/scenarios { TestClient, anonymous, becomes_true, kill, start, wait }
+import server/scenarios { anonymous, becomes_true, kill, start, wait }
 import ./challenges
 import ./helpers {
   adding, challenge_tab, day, decide, dish_id, invited, joined, menu_lines, open_stall,
